@@ -1,0 +1,37 @@
+// A ribbon can only be made here, by flying the leap that it hangs on.
+import ./flight { Flier, Flight, Leap, is_flight_of }
+import ./point { Point }
+import ./rig { Hold }
+
+// How near her hands have to come to take a ribbon.
+pub const reach = 24.0
+
+pub type Ribbon {
+  pub readonly leap: Leap,
+  pub readonly flight: Flight,
+  pub readonly landing: Hold,
+  pub readonly spot: Point,
+}
+  claim is_flight_of(@leap, @flight)
+  claim any flier in @flight.path { identical(flier.position, @spot) }
+  // No ribbon lures her into the net.
+  claim @flight.ending == :caught(@landing)
+
+// Flies the leap, and hangs a ribbon halfway through the flight, unless that ends in the net.
+pub fn hang_on(leap: Leap) -> Ribbon? {
+  claim (result is none) == (leap.fly().ending == :net)
+  claim if result is some(ribbon) { ribbon.leap == leap }
+
+  flown = leap.fly()
+  :caught(landing) = flown.ending else return none
+  Ribbon { leap, flight: flown, landing, spot: flown.path[flown.path.size / 2].position }
+}
+
+pub fn Ribbon.is_touched_by(self, flier: Flier) -> Bool {
+  flier.position.distance_to(@spot) <= reach
+}
+
+pub fn Ribbon.landing_tick(self) -> Int { @leap.tick + @flight.ticks() }
+
+// How many stations its leap goes to the right.
+pub fn Ribbon.stride(self) -> Int { @landing.station() - @leap.from.station() }
