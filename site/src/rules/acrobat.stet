@@ -1,0 +1,116 @@
+// The acrobat on a course, from one tick to the next.
+import ./course { Course }
+import ./flight { Flier, Steer }
+import ./point { Point }
+import ./ribbon { Ribbon }
+import ./rig { Hold }
+import ./wave { ticks_per_second }
+
+// The net takes this long to throw her back.
+pub const bounce_ticks = ticks_per_second * 3 / 2
+
+pub table Climb | grips: Int {
+  down          | -1
+  still         | 0
+  up            | 1
+}
+
+pub data Controls { steer: Steer = :straight, climb: Climb = :still, lets_go: Bool = false }
+
+pub type Posture = holding | flying(Flier) | bouncing
+
+pub type Acrobat {
+  pub readonly tick: Int,
+  pub readonly posture: Posture = :holding,
+  // While she's in the air, this is the hold that she left.
+  pub readonly hold: Hold = :platform(:left),
+  // The tick at which her posture last changed, and where she was then.
+  pub readonly changed_at: Int,
+  pub readonly changed_from: Point,
+  // She has the course's first so many ribbons, so there's no way to hold them out of order.
+  pub readonly ribbons: Size = 0,
+  pub readonly falls: Size = 0,
+}
+
+pub fn Acrobat.new(tick: Int) -> Acrobat {
+  Acrobat { tick, changed_at: tick, changed_from: Hold.platform(:left).position(tick) }
+}
+
+pub fn Acrobat.next_ribbon(self, course: Course) -> read Ribbon? { course.ribbons.get(@ribbons) }
+
+pub fn Acrobat.has_finished(self, course: Course) -> Bool {
+  @posture is :holding and @hold == :platform(course.goal) and @ribbons == course.ribbons.size
+}
+
+// This is the only way for another file to change an acrobat.
+pub fn Acrobat.step(edit self, course: Course, controls: Controls) {
+  // Nothing takes a ribbon back, whether it's a fall or anything else.
+  claim @ribbons >= old @ribbons
+
+  // She gains a ribbon just when she flies into the next one.
+  claim @ribbons
+    == old @ribbons + if (old self).is_about_to_collect(course, controls) { 1 } else { 0 }
+
+  airborne = @airborne(controls)
+  @tick += 1
+  if airborne is some(flier) {
+    @fly_to(flier.moved(controls.steer), course)
+  } else if @posture is :holding {
+    @hold = @hold.climbed(controls.climb.grips)
+  } else if @tick - @changed_at >= bounce_ticks {
+    @change_posture(:holding, @hold.position(@tick))
+  }
+}
+
+spec fn Acrobat.is_about_to_collect(self, course: Course, controls: Controls) -> Bool {
+  @ribbons < course.ribbons.size
+    and @airborne(controls) is some(flier)
+    and course.ribbons[@ribbons].is_touched_by(flier.moved(controls.steer))
+}
+
+// How she's moving, if she's flying or is letting go now.
+fn Acrobat.airborne(self, controls: Controls) -> Flier? {
+  match @posture {
+    :flying(flier) => flier
+    :holding if controls.lets_go => flight.launch(@hold, @tick)
+    else => none
+  }
+}
+
+fn Acrobat.fly_to(edit self, flier: Flier, course: Course) {
+  if @posture is :holding { @change_posture(:flying(flier), flier.position) }
+  if @next_ribbon(course)?.is_touched_by(flier) == true { @ribbons += 1 }
+
+  match flier.ending(@tick) {
+    none => @posture = :flying(flier)
+    some(:caught(hold)) => {
+      @hold = hold
+      @change_posture(:holding, flier.position)
+    }
+    some(:net) => {
+      @falls += 1
+      @change_posture(:bouncing, flier.position)
+    }
+  }
+}
+
+fn Acrobat.change_posture(edit self, posture: Posture, position: Point) {
+  (@posture, @changed_at, @changed_from) = (posture, @tick, position)
+}
+
+pub fn Acrobat.seconds_in_posture(self) -> F64 { wave.seconds(@tick - @changed_at) }
+
+pub fn Acrobat.position(self) -> Point {
+  match @posture {
+    :holding => @hold.position(@tick)
+    :flying(flier) => flier.position
+    :bouncing => {
+      share = F64(@tick - @changed_at) / F64(bounce_ticks)
+      home = @hold.position(@changed_at + bounce_ticks)
+
+      // The throw is an arc that peaks a little above her hold.
+      lift = (@changed_from.y - home.y + 300.0) * share * (1.0 - share)
+      @changed_from.toward(home, share) - Point { y: lift }
+    }
+  }
+}
