@@ -114,3 +114,10 @@ pub fn Acrobat.position(self) -> Point {
     }
   }
 }
+
+// Which way she has to climb to get to another hold on her own rope.
+pub fn Acrobat.climb_toward(self, target: Hold) -> Climb {
+  (:rope(cord, grip), :rope(target_cord, target_grip)) = (@hold, target) else return :still
+  if cord != target_cord or grip == target_grip { return :still }
+  if grip < target_grip { :up } else { :down }
+}

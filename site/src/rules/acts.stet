@@ -1,0 +1,31 @@
+// The acts on the bill.
+import ./course { Course, Plan }
+import ./wave { ticks_per_second }
+
+pub table Act | title: Str       | blurb: Str {
+  staircase   | "The Staircase"  | "Short steps, while the snake straightens out."
+  rows        | "Scattered Rows" | "The snake has melted. Mind the gaps."
+  great_leap  | "The Great Leap" | "Wait for it, and clear seven cords at once."
+  round_trip  | "There and Back" | "One whole cycle, and uphill all the way home."
+  encore      | "Encore"         | "A course from a random moment of the cycle."
+}
+
+// The second of the cycle at which an encore starts.
+pub type Second = Int where 0 <= it < 60
+
+pub fn Act.next(self) -> Act { Act.all.get(Int(self) + 1) else :encore }
+
+// The tests rehearse every course that this can be asked for.
+pub fn Act.course(self, encore_start: Second = 0) -> Course {
+  course.rehearse(@plan(encore_start)) else panic("the rehearsal found no way across")
+}
+
+fn Act.plan(self, encore_start: Second) -> Plan {
+  match self {
+    :staircase => Plan { start: 54 * ticks_per_second, strides: [1, 1, 1, 2, 2, 2, 2, 2, 2] }
+    :rows => Plan { start: 19 * ticks_per_second, strides: [2, 3, 1, 3] }
+    :great_leap => Plan { start: 28 * ticks_per_second, strides: [7] }
+    :round_trip => Plan { start: 0, strides: [3, 2], is_round_trip: true }
+    :encore => Plan { start: encore_start * ticks_per_second, strides: [2, 4, 1, 6, 3] }
+  }
+}
