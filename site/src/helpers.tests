@@ -1,0 +1,16 @@
+// What the page tests share.
+import test_tabs { BrowserTab, css }
+import ./rules/point { Point }
+
+// Reads a pair of coordinates such as "12.5 40".
+pub fn read_point(text: Str) -> Point {
+  [x, y] = text.split(' ').list().filter_map(word => word.to_float())
+    else panic("that isn't a pair of coordinates")
+  Point { x, y }
+}
+
+// Where an element is, if its transform begins with a translation.
+pub fn place_of(tab: BrowserTab, selector: Str) -> Point {
+  transform = tab.attribute(css(selector), "transform") else panic("it has no transform")
+  read_point(transform.replace("translate(", "").cut(')').0)
+}

@@ -1,0 +1,31 @@
+.stage {
+  position: relative;
+  overflow: clip;
+  container-type: size;
+  user-select: none;
+  background:
+    radial-gradient(ellipse 75% 85% at 55% 40%, #0e092000, #0e0920e6),
+    repeating-conic-gradient(from 1deg at 50% -70%, #2f1b55 0 3.5deg, #251546 3.6deg 7deg);
+}
+
+/* The whole row is shown if it fits. On a narrow screen, the camera follows --focus. */
+.camera {
+  --width: min(190cqh, max(100cqw, 1000px));
+  --centered: calc((100cqw - var(--width)) / 2);
+  position: absolute;
+  top: 50%;
+  width: var(--width);
+  aspect-ratio: 1520 / 800;
+  container-type: inline-size;
+  translate: clamp(
+      min(var(--centered), 100cqw - var(--width)),
+      50cqw - var(--focus, 0) * var(--width),
+      max(var(--centered), 0px)
+    )
+    -50%;
+}
+
+svg { position: absolute; inset: 0; width: 100%; height: 100%; overflow: visible }
+
+/* With a layer of its own, this can change without the tent being painted again. */
+.moving { will-change: transform }
