@@ -42,6 +42,8 @@ pub fn Flier.moved(self, steer: Steer) -> Flier {
   Flier { position: Point { ..position, x: position.x.clamp(20.0, rig.width - 20.0) }, velocity }
 }
 
+pub fn Flier.seconds_to_peak(self) -> F64 { max(0.0, -@velocity.y / gravity) }
+
 // She somersaults on the way up, and only catches hold on the way down.
 pub fn Flier.ending(self, tick: Int) -> Ending? {
   if @velocity.y <= 0.0 { return none }

@@ -29,3 +29,5 @@ svg { position: absolute; inset: 0; width: 100%; height: 100%; overflow: visible
 
 /* With a layer of its own, this can change without the tent being painted again. */
 .moving { will-change: transform }
+
+.light-beam { fill: #fff3dc08 }

@@ -2,6 +2,10 @@
 import ../rules/rig
 import ../show
 import ./pendulums { Pendulums }
+import ./figure { Figure }
+import ./ribbons { Ribbons }
+import ../drawing { line_through }
+import ../rules/point { Point }
 import ./tent { Tent }
 
 pub view Stage() {
@@ -14,8 +18,34 @@ pub view Stage() {
         role="img"
         aria-label="Fifteen pendulums in a circus tent"
       >
-        <Pendulums tick={show.tick}/>
+        <Spotlights on_point={figure.drawn_position(show.performer)}/>
+        <Pendulums tick={show.performer.tick}/>
+        <Ribbons
+          course={show.course}
+          collected={show.performer.ribbons}
+          tick={show.performer.tick}
+        />
+        <Figure acrobat={show.performer} course={show.course}/>
       </svg>
     </div>
   </div>
+}
+
+view Spotlights(on_point: Point) {
+  live middle = on_point + Point { y: rig.acrobat_height / 2.0 }
+
+  <radialGradient id="glow">
+    <stop offset="0" stop-color="#fff3dc" stop-opacity="0.26"/>
+    <stop offset="1" stop-color="#fff3dc" stop-opacity="0"/>
+  </radialGradient>
+  for lamp_x in [260, 1260] {
+    <path class="light-beam" d={beam_outline(Point { x: F64(lamp_x), y: -500.0 }, @middle)}/>
+  }
+  <circle fill="url(#glow)" cx={@middle.x} cy={@middle.y} r="90"/>
+}
+
+fn beam_outline(lamp: Point, target: Point) -> Text {
+  along = (target - lamp) / lamp.distance_to(target)
+  across = Point { x: along.y, y: -along.x } * 60.0
+  "{line_through([lamp, target + across])}A60 60 0 0 1 {drawing.coordinates(target - across)}Z"
 }

@@ -1,0 +1,31 @@
+import ../drawing { translate }
+import ../rules/course { Course }
+import ../rules/wave
+
+// More ribbons than this would crowd the air.
+const most_shown = 4
+
+pub view Ribbons(course: Course, collected: Int, tick: Int) {
+  for i in collected..min(collected + most_shown, course.ribbons.size) {
+    <g class="ribbon" class.next={i == collected} transform={translate(course.ribbons[i].spot)}>
+      <circle class="halo" r="27"/>
+      <g transform="rotate({(9.0 * (2.5 * wave.seconds(tick) + F64(i)).sin()).round_to(1)})">
+        <Bow/>
+      </g>
+      <text y="-34">"{i + 1}"</text>
+    </g>
+  }
+  if course.ribbons.get(collected - 1) is some(taken) {
+    <g key={collected} transform={translate(taken.spot)}><circle class="burst" r="27"/></g>
+  }
+}
+
+// A ribbon tied in a bow, some 40 units across, with its knot near the origin.
+pub view Bow() {
+  <path
+    class="tails"
+    d="M0 -4C-4 4 -9 8 -14 14l6 0l2 6C-3 12 -1 6 0 1C1 6 3 12 6 20l2 -6l6 0C9 8 4 4 0 -4Z"
+  />
+  <path class="loops" d="M0 -4C-8 -17 -19 -17 -19 -7S-8 3 0 -4C8 -17 19 -17 19 -7S8 3 0 -4Z"/>
+  <circle class="knot" cy="-4" r="4"/>
+}
