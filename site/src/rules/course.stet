@@ -99,7 +99,7 @@ fn is_forgiving(found: Ribbon) -> Bool {
     flown = Leap { ..found.leap, tick: found.leap.tick + error }.fly()
     :caught(hold) = flown.ending else return false
     if hold.station() != found.landing.station() { return false }
-    if not flown.path[1..].any(flier => found.is_touched_by(flier)) { return false }
+    if not found.is_taken_by(flown) { return false }
   }
 
   true

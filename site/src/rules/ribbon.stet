@@ -31,6 +31,10 @@ pub fn Ribbon.is_touched_by(self, flier: Flier) -> Bool {
   flier.position.distance_to(@spot) <= reach
 }
 
+pub fn Ribbon.is_taken_by(self, flown: Flight) -> Bool {
+  flown.path[1..].any(flier => @is_touched_by(flier))
+}
+
 pub fn Ribbon.landing_tick(self) -> Int { @leap.tick + @flight.ticks() }
 
 // How many stations its leap goes to the right.
