@@ -1,0 +1,81 @@
+// One attempt at a course, with the record that its chart and its replay are made from.
+import ./acrobat { Acrobat, Controls }
+import ./course { Course }
+import ./flight { Ending }
+import ./openings { Span }
+import ./rig { Hold }
+import ./wave { ticks_per_second }
+
+// A leap that the player made, however it was steered.
+pub data Jump { from: Hold, ending: Ending, span: Span }
+
+// The controls stay the same from one keyframe to the next, so the ticks between can be run again.
+data Keyframe { acrobat: Acrobat, controls: Controls }
+
+pub type Crossing {
+  pub readonly course: Frozen<Course>,
+  pub readonly acrobat: Acrobat,
+  pub readonly jumps: List<Jump> = [],
+  // The tick at which each ribbon was collected.
+  pub readonly ribbon_ticks: List<Int> = [],
+  open_spans: List<Span> = [],
+  keyframes: List<Keyframe> = [],
+}
+  claim @ribbon_ticks.size == @acrobat.ribbons <= @course.ribbons.size
+
+pub fn Crossing.new(take course: Frozen<Course>) -> Crossing {
+  Crossing { acrobat: Acrobat(course.start), course }
+}
+
+pub fn Crossing.is_finished(self) -> Bool { @acrobat.has_finished(@course) }
+
+pub fn Crossing.span(self) -> Span { Span { from: @course.start, until: @acrobat.tick } }
+
+pub fn Crossing.step(edit self, controls: Controls) {
+  // Every ribbon that was collected still is, with its time.
+  claim @acrobat.ribbons >= old @acrobat.ribbons
+  claim every i, tick in old @ribbon_ticks { @ribbon_ticks.get(i) == tick }
+
+  before = copy @acrobat
+  if @keyframes.last()?.controls != controls or before.tick % ticks_per_second == 0 {
+    @keyframes.push(Keyframe { acrobat: before, controls })
+  }
+
+  if openings.open_leap(before, @course) is not none {
+    openings.add_tick(edit @open_spans, before.tick)
+  }
+
+  @acrobat.step(@course, controls)
+  if @acrobat.ribbons > before.ribbons { @ribbon_ticks.push(@acrobat.tick) }
+  if ended_jump(before, @acrobat) is some(jump) { @jumps.push(jump) }
+}
+
+fn ended_jump(before: Acrobat, after: Acrobat) -> Jump? {
+  if before.posture is not :flying(_) or after.posture is :flying(_) { return none }
+  Jump {
+    from: before.hold,
+    ending: if after.posture is :holding { :caught(after.hold) } else { :net },
+    // She let go on the tick before her first one in the air.
+    span: Span { from: before.changed_at - 1, until: after.tick },
+  }
+}
+
+// Lets a leap or a bounce play out, so that a crossing which is cut short still ends on a hold.
+pub fn Crossing.settle(edit self) {
+  while @acrobat.posture is not :holding { @step(Controls {}) }
+}
+
+// The openings that she held on through. One that she took ends with the tick when she let go.
+pub fn Crossing.missed_openings(self) -> List<Span> {
+  takeoffs = Set.of(@jumps.map(jump => jump.span.from))
+  @open_spans.filter(span => span.is_fair() and not takeoffs.has(span.until - 1))
+}
+
+// The acrobat as she was at an earlier tick.
+pub fn Crossing.replay(self, tick: Int) -> Acrobat {
+  if tick >= @acrobat.tick { return @acrobat }
+  keyframe = @keyframes.last_where(it => it.acrobat.tick <= tick) else return Acrobat(@course.start)
+  var replayed = copy keyframe.acrobat
+  while replayed.tick < tick { replayed.step(@course, keyframe.controls) }
+  replayed
+}
