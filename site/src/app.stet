@@ -1,9 +1,30 @@
 // A game in which an acrobat leaps across a pendulum wave.
+import ./input
+import ./panels/bill { Bill }
+import ./panels/placard { Placard }
+import ./panels/top_bar { TopBar }
 import ./scene/stage { Stage }
+import ./show
+
+fn press_key(event: KeyEvent) {
+  if not show.is_crossing or event.ctrl or event.alt or event.meta { return }
+  control = input.control_for(event.code) else return
+  event.prevent_default()
+  if not event.repeat { show.press(control) }
+}
+
+fn release_key(event: KeyEvent) {
+  control = input.control_for(event.code) else return
+  input.release(control)
+
+  // Some browsers click the focused button when Space comes up.
+  if show.is_crossing { event.prevent_default() }
+}
 
 view Page() {
-  <main class="theater dark">
-    <header></header>
-    <Stage/>
+  <main class="theater dark" on.keydown={press_key(event)} on.keyup={release_key(event)}>
+    <TopBar/>
+    <Stage><Placard/></Stage>
+    if show.mode == :rehearsing { <Bill/> }
   </main>
 }

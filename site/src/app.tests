@@ -1,12 +1,13 @@
 import test_tabs { css, open_tab, wait }
 import ./rules/point { Point }
-import ./helpers { place_of }
+import ./helpers { place_of, score, start_act }
 
 with test_tabs
 
 test "fifteen weights swing, and are back where they began after a minute" {
   tab = open_tab("/")
   tab.set_frame_rate(10)
+  tab.click(css("#act-round_trip"))
   expect tab.count(css(".weight")) == 15
   start = place_of(tab, "#weight-15")
   wait(2s)
@@ -22,4 +23,83 @@ test "the acrobat performs the rehearsal, and wears each ribbon that she collect
   wait(4s)
   expect tab.texts(css(".ribbon.next")) == ["2"] and tab.count(css(".streamer")) == 1
   expect 55.0 < place_of(tab, ".acrobat").distance_to(place_of(tab, "#weight-1")) < 117.0
+}
+
+test "choosing an act starts its rehearsal, which starts over once it has ended" {
+  tab = open_tab("/")
+  tab.set_frame_rate(10)
+  tab.click(css("#act-great_leap"))
+  expect tab.texts(css(".act strong")) == ["The Great Leap"] and score(tab)[0] == "0 of 4"
+  wait(24s)
+  expect score(tab)[0] == "4 of 4"
+  wait(4s)
+  expect score(tab)[0] == "0 of 4"
+}
+
+test "the clock waits for the first control, and Space starts it without leaping" {
+  tab = start_act(:staircase)
+  wait(3s)
+  expect tab.is_visible("Ready?") and score(tab) == ["0 of 9", "0.0 s", "0"]
+  tab.press("space")
+  wait(520ms)
+  expect not tab.is_visible("Ready?") and score(tab)[1] == "0.5 s"
+  expect place_of(tab, ".acrobat").y == 190.0
+}
+
+test "she leaps to a cord through a ribbon, and climbs it" {
+  (right, up, down) = each(("right", "up", "down"), ("d", "w", "s"))
+  tab = start_act(:staircase)
+  tab.key_down(right)
+  wait(2s)
+  tab.press("space")
+  wait(2s)
+  expect score(tab) == ["1 of 9", "4.0 s", "0"]
+
+  tab.key_down(up)
+  wait(1s)
+  expect place_of(tab, ".acrobat").distance_to(place_of(tab, "#weight-1")).is_near(116.0, 0.2)
+
+  // The later key wins while both are held.
+  tab.key_down(down)
+  wait(1s)
+  expect place_of(tab, ".acrobat").distance_to(place_of(tab, "#weight-1")).is_near(56.0, 0.2)
+}
+
+test "a fall keeps the ribbon that was taken on the way down" {
+  tab = start_act(:staircase)
+  tab.key_down("right")
+  tab.press("space")
+  wait(500ms)
+  tab.key_down("left")
+  wait(300ms)
+  tab.key_up("left")
+  tab.key_up("right")
+  wait(4s)
+  expect score(tab) == ["1 of 9", "4.8 s", "1"]
+  expect place_of(tab, ".acrobat") == Point { x: 72.0, y: 190.0 }
+}
+
+test "holding Space leaps once, and a press in the air isn't saved for the landing" {
+  tab = start_act(:staircase)
+  tab.press("space")
+  tab.press("space")
+  wait(500ms)
+  expect place_of(tab, ".acrobat").y < 120.0
+  tab.key_down("space")
+  wait(1s)
+  expect place_of(tab, ".acrobat").y == 190.0
+}
+
+test "leaving the tab pauses the crossing, and releases the keys" {
+  tab = start_act(:staircase)
+  tab.key_down("right")
+  wait(1s)
+  tab.hide()
+  tab.show()
+  wait(5s)
+  expect tab.is_visible("Paused") and score(tab)[1] == "1.0 s"
+  tab.press("space")
+  tab.press("space")
+  wait(500ms)
+  expect place_of(tab, ".acrobat").x == 72.0 and place_of(tab, ".acrobat").y < 120.0
 }

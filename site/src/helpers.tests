@@ -1,5 +1,6 @@
 // What the page tests share.
-import test_tabs { BrowserTab, css }
+import test_tabs { BrowserTab, css, open_tab }
+import ./rules/acts { Act }
 import ./rules/point { Point }
 
 // Reads a pair of coordinates such as "12.5 40".
@@ -14,3 +15,13 @@ pub fn place_of(tab: BrowserTab, selector: Str) -> Point {
   transform = tab.attribute(css(selector), "transform") else panic("it has no transform")
   read_point(transform.replace("translate(", "").cut(')').0)
 }
+
+pub fn start_act(act: Act) -> BrowserTab {
+  tab = open_tab("/")
+  tab.click(css("#act-{act.name}"))
+  tab.click("Perform this act")
+  tab
+}
+
+// The ribbons, the time and the falls.
+pub fn score(tab: BrowserTab) -> List<Text> { tab.texts(css(".score dd")) }

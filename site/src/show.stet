@@ -1,13 +1,80 @@
 // What's going on in the tent, and the clock that drives it.
+import ./input { Control }
 import ./rules/acrobat { Acrobat }
 import ./rules/acts { Act }
 import ./rules/autopilot
+import ./rules/crossing { Crossing }
 import ./rules/wave { ticks_per_second }
 
-pub var course = Act.staircase.course()
-pub var performer = Acrobat(@course.start)
+// At the end of a rehearsal, she salutes for this long before it starts again.
+const salute_ticks = 4 * ticks_per_second
+
+pub type Mode = rehearsing | paused | playing | reviewing
+
+pub var mode = Mode.rehearsing
+pub var act = Act.staircase
+pub var course = Frozen.of(@act.course())
+
+// The program's acrobat, who performs while the player chooses an act.
+var understudy = Acrobat(@course.start)
+
+pub var attempt = Crossing(@course)
+
+// The acrobat who's on stage now.
+pub live performer = if @mode == :rehearsing { @understudy } else { @attempt.acrobat }
+
+pub live is_crossing = @mode is :paused | :playing
+
+pub fn choose(chosen: Act) {
+  @act = chosen
+  @course = Frozen.of(chosen.course(Random.below(60)))
+  rehearse()
+}
+
+pub fn rehearse() {
+  @understudy = Acrobat(@course.start)
+  @mode = :rehearsing
+}
+
+// A crossing starts out paused, so that its clock waits for the player's first move.
+pub fn start() {
+  @attempt = Crossing(@course)
+  @mode = :paused
+  input.release_all()
+}
+
+pub fn pause() {
+  if @mode == :playing { @mode = :paused }
+  input.release_all()
+}
+
+pub fn resume() {
+  if @mode == :paused { @mode = :playing }
+}
+
+// Any control ends a pause, but Let go doesn't also leap, since that would come as a surprise.
+pub fn press(control: Control) {
+  if @mode == :playing or control != :let_go { input.press(control) }
+  resume()
+}
+
+fn advance() {
+  match @mode {
+    :rehearsing => {
+      @understudy.step(@course, autopilot.controls_for(@understudy, @course))
+      if @understudy.tick > @course.start + @course.rehearsal_ticks() + salute_ticks { rehearse() }
+    }
+    :playing => {
+      @attempt.step(input.take_controls())
+      if @attempt.is_finished() { @mode = :reviewing }
+    }
+    :paused | :reviewing => {}
+  }
+}
 
 task run_clock {
+  run while @mode is :rehearsing | :playing
+
   var last_frame = await Window.next_frame(), owed_ticks = 0.0
   loop {
     now = await Window.next_frame()
@@ -16,8 +83,16 @@ task run_clock {
     owed_ticks += min(now - last_frame, 100.0) * F64(ticks_per_second) / 1000.0
     last_frame = now
     while owed_ticks >= 0.5 {
-      @performer.step(@course, autopilot.controls_for(@performer, @course))
+      advance()
       owed_ticks -= 1.0
     }
+  }
+}
+
+// A key that's released in another window is never reported, and pausing releases them all.
+task pause_when_away {
+  loop {
+    await Window.wait_for(["blur", "visibilitychange"])
+    pause()
   }
 }

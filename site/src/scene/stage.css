@@ -1,4 +1,6 @@
 .stage {
+  --width: min(190cqh, max(100cqw, 1000px));
+  --centered: calc((100cqw - var(--width)) / 2);
   position: relative;
   overflow: clip;
   container-type: size;
@@ -10,13 +12,10 @@
 
 /* The whole row is shown if it fits. On a narrow screen, the camera follows --focus. */
 .camera {
-  --width: min(190cqh, max(100cqw, 1000px));
-  --centered: calc((100cqw - var(--width)) / 2);
   position: absolute;
   top: 50%;
   width: var(--width);
   aspect-ratio: 1520 / 800;
-  container-type: inline-size;
   translate: clamp(
       min(var(--centered), 100cqw - var(--width)),
       50cqw - var(--focus, 0) * var(--width),

@@ -8,9 +8,11 @@ import ../drawing { line_through }
 import ../rules/point { Point }
 import ./tent { Tent }
 
-pub view Stage() {
+pub view Stage(children: view()) {
+  live focus = figure.drawn_position(show.performer)
+
   <div class="stage">
-    <div class="camera">
+    <div class="camera" style.--focus={(@focus.x / rig.width).round_to(3)}>
       <svg viewBox="0 0 {rig.width} {rig.height}" aria-hidden="true"><Tent/></svg>
       <svg
         class="moving"
@@ -18,7 +20,7 @@ pub view Stage() {
         role="img"
         aria-label="Fifteen pendulums in a circus tent"
       >
-        <Spotlights on_point={figure.drawn_position(show.performer)}/>
+        <Spotlights on_point={@focus}/>
         <Pendulums tick={show.performer.tick}/>
         <Ribbons
           course={show.course}
@@ -28,6 +30,7 @@ pub view Stage() {
         <Figure acrobat={show.performer} course={show.course}/>
       </svg>
     </div>
+    children()
   </div>
 }
 

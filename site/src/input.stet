@@ -1,0 +1,50 @@
+// What the player is pressing, on the keyboard or on the buttons under the stage.
+import ./rules/acrobat { Climb, Controls }
+import ./rules/flight { Steer }
+
+pub type Control = left | right | up | down | let_go
+
+// Letters go by their place on the keyboard, so that W, A, S and D work in any layout.
+pub table control_for(code: Str) -> Control? {
+  "ArrowLeft" or "KeyA"  => :left
+  "ArrowRight" or "KeyD" => :right
+  "ArrowUp" or "KeyW"    => :up
+  "ArrowDown" or "KeyS"  => :down
+  "Space"                => :let_go
+  else                   => none
+}
+
+// These are in the order that they were pressed, since the later of two opposites wins.
+pub var held: List<Control> = []
+
+// This keeps a tap that's over before the next tick, and stops a held key from leaping twice.
+var wants_to_let_go = false
+
+pub live steer: Steer = match @held.last_where(control => control is :left | :right) {
+  some(:left) => :left
+  some(:right) => :right
+  else => :straight
+}
+
+live climb: Climb = match @held.last_where(control => control is :up | :down) {
+  some(:up) => :up
+  some(:down) => :down
+  else => :still
+}
+
+pub fn press(control: Control) {
+  if @held.has(control) { return }
+  @held.push(control)
+  if control == :let_go { @wants_to_let_go = true }
+}
+
+pub fn release(control: Control) { @held.retain(other => other != control) }
+
+pub fn release_all() { (@held, @wants_to_let_go) = ([], false) }
+
+// The controls for one tick. This uses up a press of Let go.
+pub fn take_controls() -> Controls {
+  controls = Controls { steer: @steer, climb: @climb, lets_go: @wants_to_let_go }
+  @wants_to_let_go = false
+  controls
+}
