@@ -23,6 +23,11 @@ pub var attempt = Crossing(@course)
 // The acrobat who's on stage now.
 pub live performer = if @mode == :rehearsing { @understudy } else { @attempt.acrobat }
 
+pub live steer = match @mode {
+  :rehearsing => autopilot.controls_for(@understudy, @course).steer
+  else => input.steer
+}
+
 pub live is_crossing = @mode is :paused | :playing
 
 pub fn choose(chosen: Act) {

@@ -84,11 +84,16 @@ pub fn Flight.ticks(self) -> Int { @path.size - 1 }
 pub fn Leap.fly(self) -> Flight {
   claim is_flight_of(self, result)
 
-  var flier = launch(@from, @tick)
+  launch(@from, @tick).fly_on(@tick, @steer)
+}
+
+// The rest of her flight from `tick`, if she keeps steering one way.
+pub fn Flier.fly_on(self, tick: Int, steer: Steer) -> Flight {
+  var flier = self
   var path: List<Flier> = [flier]
   loop {
-    flier = flier.moved(@steer)
-    ending = flier.ending(@tick + path.size)
+    flier = flier.moved(steer)
+    ending = flier.ending(tick + path.size)
     path.push(flier)
     if ending is some(found) { return Flight { path, ending: found } }
   }

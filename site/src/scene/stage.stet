@@ -6,6 +6,7 @@ import ./figure { Figure }
 import ./ribbons { Ribbons }
 import ../drawing { line_through }
 import ../rules/point { Point }
+import ./guides { Guides }
 import ./tent { Tent }
 
 pub view Stage(children: view()) {
@@ -27,6 +28,7 @@ pub view Stage(children: view()) {
           collected={show.performer.ribbons}
           tick={show.performer.tick}
         />
+        <Guides/>
         <Figure acrobat={show.performer} course={show.course}/>
       </svg>
     </div>

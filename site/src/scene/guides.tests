@@ -1,0 +1,37 @@
+import test_tabs { becomes_true, css, wait }
+import ../helpers { place_of, score, start_act }
+
+with test_tabs
+
+test "the arc is plain for a safe leap, red for a fall, and green for an opening" {
+  tab = start_act(:staircase)
+  expect tab.count(css(".arc")) == 1 and tab.count(css(".arc.open, .arc.doomed")) == 0
+  tab.key_down("left")
+  expect tab.count(css(".arc.doomed")) == 1 and place_of(tab, ".arc circle").y > 690.0
+  tab.key_down("right")
+  wait(2s)
+  expect tab.count(css(".arc.open")) == 1
+}
+
+test "she lands where the arc ends" {
+  tab = start_act(:staircase)
+  tab.key_down("right")
+  wait(2s)
+  promised = place_of(tab, ".arc circle")
+  tab.press("space")
+  wait(300ms)
+  expect place_of(tab, ".arc circle") == promised
+  expect becomes_true(1s, () => place_of(tab, ".acrobat").distance_to(promised) < 3.0)
+  expect score(tab)[0] == "1 of 9"
+}
+
+test "a diamond marks where the next ribbon's leap took off" {
+  tab = start_act(:staircase)
+  tab.key_down("right")
+  wait(2s)
+  tab.press("space")
+  wait(2s)
+
+  // The second leap of the rehearsal leaves from the foot of cord 1.
+  expect place_of(tab, ".takeoff").distance_to(place_of(tab, "#weight-1")).is_near(56.0, 0.2)
+}
