@@ -3,7 +3,6 @@
 import ./acrobat { Acrobat }
 import ./course { Course }
 import ./flight { Flight, Leap, Steer }
-import ./rig { Hold }
 import ./wave { ticks_per_second }
 
 // Nobody could aim for an opening that's briefer than this, so it isn't shown or counted.
@@ -45,21 +44,4 @@ pub fn open_leap(acrobat: Acrobat, course: Course) -> Leap? {
   }
 
   none
-}
-
-// The openings for one way of steering, if she keeps to `hold` throughout `ahead`.
-pub fn forecast(
-  course: Course,
-  collected: Int,
-  hold: Hold,
-  steer: Steer,
-  ahead: Span,
-) -> List<Span> {
-  var spans = List<Span>()
-  for tick in ahead.from..ahead.until {
-    flown = Leap { from: hold, tick, steer }.fly()
-    if makes_progress(flown, course, collected) { add_tick(edit spans, tick) }
-  }
-
-  spans.filter(span => span.is_fair())
 }

@@ -1,0 +1,79 @@
+// The openings that are coming for the acrobat's present hold. Finding them takes nearly two
+// thousand flights, which is too many for one frame, so a forecast is extended a little at a time.
+import ./acrobat { Acrobat, Climb }
+import ./course { Course }
+import ./flight { Leap, Steer }
+import ./openings { Span }
+import ./rig { Hold, Station }
+import ./wave { ticks_per_second }
+
+pub const horizon_ticks = 5 * ticks_per_second
+
+pub type Forecast {
+  hold: Hold,
+  collected: Int,
+  // This is the first tick that hasn't been tried.
+  frontier: Int,
+  // There's a list for each way of steering.
+  spans: List<List<Span>> = [[], [], []],
+}
+
+pub fn Forecast.new(acrobat: Acrobat) -> Forecast {
+  Forecast { hold: acrobat.hold, collected: acrobat.ribbons, frontier: acrobat.tick }
+}
+
+// Tries up to `effort` more ticks, starting over if she has moved or has a new ribbon to go for.
+pub fn Forecast.extend(edit self, acrobat: Acrobat, course: Course, effort: Int) {
+  is_holding = acrobat.posture is :holding
+  if not is_holding or @hold != acrobat.hold or @collected != acrobat.ribbons {
+    self = Forecast(acrobat)
+  }
+
+  if not is_holding { return }
+  until = min(@frontier + effort, acrobat.tick + horizon_ticks)
+  while @frontier < until {
+    for steer in Steer.all {
+      flown = Leap { from: @hold, tick: @frontier, steer }.fly()
+      if openings.makes_progress(flown, course, @collected) {
+        openings.add_tick(edit @spans[Int(steer)], @frontier)
+      }
+    }
+
+    @frontier += 1
+  }
+
+  for edit spans in @spans { spans.retain(span => span.until > acrobat.tick) }
+}
+
+pub fn Forecast.openings_for(self, steer: Steer) -> List<Span> {
+  @spans[Int(steer)].filter(span => span.is_fair())
+}
+
+pub type Advice =
+  | let_go(Steer)
+  | get_ready(Steer)
+  | climb(Climb)
+  | go_to(Station)
+  | be_patient
+  | undecided
+  | steer_to_safety
+  | take_heart
+
+pub fn Forecast.advice(self, acrobat: Acrobat, course: Course) -> Advice {
+  if acrobat.posture is :flying(_) { return :steer_to_safety }
+  if acrobat.posture is :bouncing { return :take_heart }
+  if @soonest() is some((steer, span)) {
+    return if span.has(acrobat.tick) { :let_go(steer) } else { :get_ready(steer) }
+  }
+
+  target = acrobat.next_ribbon(course)?.leap.from else Hold.platform(course.goal)
+  climb = acrobat.climb_toward(target)
+  if climb != :still { return :climb(climb) }
+  if @frontier < acrobat.tick + horizon_ticks { return :undecided }
+  if acrobat.hold == target { :be_patient } else { :go_to(target.station()) }
+}
+
+fn Forecast.soonest(self) -> (Steer, Span)? {
+  firsts = Steer.all.filter_map(steer => @openings_for(steer).first().map(span => (steer, span)))
+  firsts.min_by(((_, span)) => span.from)
+}
