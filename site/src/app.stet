@@ -1,6 +1,7 @@
 // A game in which an acrobat leaps across a pendulum wave.
 import ./input
 import ./panels/bill { Bill }
+import ./panels/desk { Desk }
 import ./panels/placard { Placard }
 import ./panels/top_bar { TopBar }
 import ./scene/stage { Stage }
@@ -26,5 +27,6 @@ view Page() {
     <TopBar/>
     <Stage><Placard/></Stage>
     if show.mode == :rehearsing { <Bill/> }
+    if show.is_crossing { <Desk/> }
   </main>
 }

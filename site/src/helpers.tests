@@ -25,3 +25,9 @@ pub fn start_act(act: Act) -> BrowserTab {
 
 // The ribbons, the time and the falls.
 pub fn score(tab: BrowserTab) -> List<Text> { tab.texts(css(".score dd")) }
+
+// An attribute that's a number or a percentage.
+pub fn number_in(tab: BrowserTab, selector: Str, attribute: Str) -> F64 {
+  text = tab.attribute(css(selector), attribute) else panic("it has no such attribute")
+  text.replace("%", "").to_float() else panic("that isn't a number")
+}

@@ -4,10 +4,14 @@ import ./rules/acrobat { Acrobat }
 import ./rules/acts { Act }
 import ./rules/autopilot
 import ./rules/crossing { Crossing }
+import ./rules/forecast { Forecast, horizon_ticks }
 import ./rules/wave { ticks_per_second }
 
 // At the end of a rehearsal, she salutes for this long before it starts again.
 const salute_ticks = 4 * ticks_per_second
+
+// Each tick of play looks this many ticks further ahead, which fills a forecast in half a second.
+const forecast_effort = 12
 
 pub type Mode = rehearsing | paused | playing | reviewing
 
@@ -19,6 +23,7 @@ pub var course = Frozen.of(@act.course())
 var understudy = Acrobat(@course.start)
 
 pub var attempt = Crossing(@course)
+pub var outlook = Forecast(@attempt.acrobat)
 
 // The acrobat who's on stage now.
 pub live performer = if @mode == :rehearsing { @understudy } else { @attempt.acrobat }
@@ -44,6 +49,8 @@ pub fn rehearse() {
 // A crossing starts out paused, so that its clock waits for the player's first move.
 pub fn start() {
   @attempt = Crossing(@course)
+  @outlook = Forecast(@attempt.acrobat)
+  @outlook.extend(@attempt.acrobat, @course, horizon_ticks)
   @mode = :paused
   input.release_all()
 }
@@ -71,6 +78,7 @@ fn advance() {
     }
     :playing => {
       @attempt.step(input.take_controls())
+      @outlook.extend(@attempt.acrobat, @course, forecast_effort)
       if @attempt.is_finished() { @mode = :reviewing }
     }
     :paused | :reviewing => {}

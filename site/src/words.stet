@@ -1,4 +1,27 @@
 // How the page puts things.
+import ./rules/forecast { Advice }
+import ./rules/rig { Station }
 import ./rules/wave
 
 pub fn duration(ticks: Int) -> Text { "{wave.seconds(ticks).to_fixed(1)} s" }
+
+pub fn place(station: Station) -> Text {
+  if station == 0 { return "the left platform" }
+  if station == rig.last_station { return "the right platform" }
+  "cord {station}"
+}
+
+pub fn advice(given: Advice) -> Text {
+  match given {
+    :let_go(:straight) => "Now! Let go without steering."
+    :let_go(steer) => "Now! Steer {steer.name} and let go."
+    :get_ready(:straight) => "Don’t steer. Let go as the green bar crosses the line."
+    :get_ready(steer) => "Keep steering {steer.name}. Let go as the green bar crosses the line."
+    :climb(way) => "Climb {way.name} to the gold diamond."
+    :go_to(station) => "No opening from here for now. Wait, or make for {place(station)}."
+    :be_patient => "You’re on the mark. Wait for the pattern to come round."
+    :undecided => "Looking for an opening…"
+    :steer_to_safety => "Steer so that the arc doesn’t turn red."
+    :take_heart => "The net has you, and your ribbons are safe."
+  }
+}

@@ -59,10 +59,15 @@ pub type Advice =
   | steer_to_safety
   | take_heart
 
-pub fn Forecast.advice(self, acrobat: Acrobat, course: Course) -> Advice {
+pub fn Forecast.advice(
+  self,
+  acrobat: Acrobat,
+  course: Course,
+  steering: Steer = :straight,
+) -> Advice {
   if acrobat.posture is :flying(_) { return :steer_to_safety }
   if acrobat.posture is :bouncing { return :take_heart }
-  if @soonest() is some((steer, span)) {
+  if @best_opening(steering) is some((steer, span)) {
     return if span.has(acrobat.tick) { :let_go(steer) } else { :get_ready(steer) }
   }
 
@@ -73,7 +78,8 @@ pub fn Forecast.advice(self, acrobat: Acrobat, course: Course) -> Advice {
   if acrobat.hold == target { :be_patient } else { :go_to(target.station()) }
 }
 
-fn Forecast.soonest(self) -> (Steer, Span)? {
+// This keeps to the way that she's steering if it can, so that the advice doesn't flit about.
+fn Forecast.best_opening(self, steering: Steer) -> (Steer, Span)? {
   firsts = Steer.all.filter_map(steer => @openings_for(steer).first().map(span => (steer, span)))
-  firsts.min_by(((_, span)) => span.from)
+  firsts.min_by(((steer, span)) => (steer != steering, span.from))
 }

@@ -12,16 +12,17 @@
 
 /* The whole row is shown if it fits. On a narrow screen, the camera follows --focus. */
 .camera {
+  --pan: clamp(
+    min(var(--centered), 100cqw - var(--width)),
+    50cqw - var(--focus, 0) * var(--width),
+    max(var(--centered), 0px)
+  );
   position: absolute;
-  top: 50%;
   width: var(--width);
-  aspect-ratio: 1520 / 800;
-  translate: clamp(
-      min(var(--centered), 100cqw - var(--width)),
-      50cqw - var(--focus, 0) * var(--width),
-      max(var(--centered), 0px)
-    )
-    -50%;
+  aspect-ratio: 1.9;
+
+  /* The picture would blur if it sat between two pixels. */
+  translate: round(var(--pan), 1px) round(50cqh - var(--width) / 1.9 / 2, 1px);
 }
 
 svg { position: absolute; inset: 0; width: 100%; height: 100%; overflow: visible }

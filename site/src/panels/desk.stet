@@ -1,0 +1,70 @@
+// What a player has under the stage while crossing: the controls, and the coming openings.
+import icons { Icon }
+import ../input { Control }
+import ../rules/flight { Steer }
+import ../rules/forecast { horizon_ticks }
+import ../show
+import ../words
+
+pub view Desk() {
+  <section class="desk" aria-label="Controls">
+    <div class="arrows">
+      <PadButton control={:up} aria-label="Climb up"><Icon name={icons.arrow_up}/></PadButton>
+      <PadButton control={:left} aria-label="Steer left"><Icon name={icons.arrow_left}/></PadButton>
+      <PadButton control={:down} aria-label="Climb down"><Icon name={icons.arrow_down}/></PadButton>
+      <PadButton control={:right} aria-label="Steer right">
+        <Icon name={icons.arrow_right}/>
+      </PadButton>
+    </div>
+    <div class="outlook">
+      <p class="advice">
+        {words.advice(show.outlook.advice(show.performer, show.course, input.steer))}
+      </p>
+      <div class="lanes" role="img" aria-label="The openings in the next five seconds">
+        for steer in Steer.all { <Lane steer={steer}/> }
+      </div>
+    </div>
+    <PadButton control={:let_go}>"Let go"</PadButton>
+  </section>
+}
+
+// A button that works for as long as it's held, like its key.
+view PadButton(control: Control, children: view(), ...button) {
+  <button
+    class="plain pad pad-{control.name}"
+    class.held={input.held.has(control)}
+    on.pointerdown={if event.button == 0 { show.press(control) }}
+    // With this handler, the button hears the release even if the pointer has slid off it.
+    on.pointermove={}
+    on.pointerup={input.release(control)}
+    on.pointercancel={input.release(control)}
+    on.keydown.enter={if not event.repeat { show.press(control) }}
+    on.keyup={if event.key == "Enter" { input.release(control) }}
+    on.contextmenu.prevent={}
+    ...
+  >
+    children()
+  </button>
+}
+
+table lane_label(steer: Steer) -> Str {
+  :left     => "Left"
+  :straight => "No steering"
+  :right    => "Right"
+}
+
+fn percent_ahead(ticks: Int) -> F64 { (100.0 * F64(ticks) / F64(horizon_ticks)).round_to(2) }
+
+view Lane(steer: Steer) {
+  <span class="lane-label" class.chosen={steer == input.steer}>{lane_label(steer)}</span>
+  <svg class="lane lane-{steer.name}" class.chosen={steer == input.steer}>
+    for span in show.outlook.openings_for(steer) key span.from {
+      <rect
+        x="{percent_ahead(span.from - show.performer.tick)}%"
+        width="{percent_ahead(span.ticks())}%"
+        height="100%"
+        rx="4"
+      />
+    }
+  </svg>
+}
