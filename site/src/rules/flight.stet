@@ -67,7 +67,12 @@ fn lands_on(side: Side, hands: Point) -> Bool {
 }
 
 fn grab(cord: Cord, hands: Point, tick: Int) -> Hold? {
-  above = rig.length(cord) - hands.distance_to(rig.pivot(cord))
+  (pivot, length) = (rig.pivot(cord), rig.length(cord))
+
+  // Most cords never swing this far, and this rules them out cheaply.
+  if (hands.x - pivot.x).abs() > length * wave.widest_angle + reach { return none }
+
+  above = length - hands.distance_to(pivot)
   if not rig.rope_bottom <= above <= rig.rope_top { return none }
   if hands.distance_to(rig.on_cord(cord, above, tick)) > reach { return none }
   :rope(cord, rig.nearest_grip(above))

@@ -12,18 +12,20 @@
 
 /* The whole row is shown if it fits. On a narrow screen, the camera follows --focus. */
 .camera {
-  --pan: clamp(
-    min(var(--centered), 100cqw - var(--width)),
-    50cqw - var(--focus, 0) * var(--width),
-    max(var(--centered), 0px)
-  );
   position: absolute;
   width: var(--width);
   aspect-ratio: 1.9;
 
   /* The picture would blur if it sat between two pixels. */
-  translate: round(var(--pan), 1px) round(50cqh - var(--width) / 1.9 / 2, 1px);
+  translate:
+    round(clamp(var(--least), 50cqw - var(--focus) * var(--width), var(--most)), 1px)
+    round(50cqh - var(--width) / 1.9 / 2, 1px);
+  --least: min(var(--centered), 100cqw - var(--width));
+  --most: max(var(--centered), 0px);
 }
+
+/* If this were inherited, every shape would be restyled in every frame. */
+@property --focus { syntax: "<number>"; inherits: false; initial-value: 0 }
 
 svg { position: absolute; inset: 0; width: 100%; height: 100%; overflow: visible }
 
