@@ -2,6 +2,7 @@
 import ./input
 import ./panels/bill { Bill }
 import ./panels/desk { Desk }
+import ./panels/overhead { Overhead }
 import ./panels/placard { Placard }
 import ./panels/top_bar { TopBar }
 import ./scene/stage { Stage }
@@ -25,7 +26,10 @@ fn release_key(event: KeyEvent) {
 view Page() {
   <main class="theater dark" on.keydown={press_key(event)} on.keyup={release_key(event)}>
     <TopBar/>
-    <Stage><Placard/></Stage>
+    <Stage>
+      <Overhead tick={show.performer.tick} is_large={show.mode == :playing}/>
+      <Placard/>
+    </Stage>
     if show.mode == :rehearsing { <Bill/> }
     if show.is_crossing { <Desk/> }
   </main>
