@@ -1,0 +1,133 @@
+// The chart of a crossing. Time runs to the right, and each station has a lane, from the left
+// platform at the top to the right one at the bottom. A cord's line rises as it swings to the
+// right.
+import ./acrobat
+import ./pattern
+import ./crossing { Crossing, Jump }
+import ./openings { Span }
+import ./point { Point }
+import ./rig { Station, last_station }
+import ./wave { Cord, cycle_ticks, ticks_per_second }
+
+pub const width = 1000.0
+pub const lane_height = 15.0
+pub const net_y = lane_height * F64(last_station + 2)
+
+// A line has a point for one tick in this many.
+const sample_ticks = 12
+
+// A sheet holds a cycle and a half at most, so a longer crossing is split evenly over several.
+const longest_sheet = cycle_ticks * 3 / 2
+
+pub data Sheet { span: Span, number: Int, count: Int }
+
+pub fn sheet_at(whole: Span, tick: Int) -> Sheet {
+  ticks = max(whole.ticks(), ticks_per_second)
+  count = ticks.ceil_div(longest_sheet)
+  length = ticks.ceil_div(count)
+  index = min((tick - whole.from) / length, count - 1)
+  from = whole.from + index * length
+  Sheet { span: Span { from, until: from + length }, number: index + 1, count }
+}
+
+pub fn Sheet.x(self, tick: Int) -> F64 { width * F64(tick - @span.from) / F64(@span.ticks()) }
+
+pub fn Sheet.tick_at(self, x: F64) -> Int {
+  @span.from + (x / width * F64(@span.ticks())).round().to_int_clamped(0, @span.ticks() - 1)
+}
+
+pub fn lane_y(station: Station) -> F64 { lane_height * (F64(station) + 0.5) }
+
+pub fn Sheet.point(self, station: Station, tick: Int) -> Point {
+  sway = Cord.of(station).map(cord => wave.sway(cord, tick)) else 0.0
+  Point { x: @x(tick), y: lane_y(station) - 0.5 * lane_height * sway }
+}
+
+// The part of a span that's on this sheet.
+pub fn Sheet.clip(self, span: Span) -> Span? {
+  part = Span { from: max(span.from, @span.from), until: min(span.until, @span.until) }
+  if part.ticks() > 0 { part } else { none }
+}
+
+fn Sheet.samples(self, span: Span) -> List<Int> {
+  part = @clip(span) else return []
+  steps = part.ticks().ceil_div(sample_ticks)
+  List.filled_by(steps + 1, i => min(part.from + i * sample_ticks, part.until))
+}
+
+pub fn Sheet.swings(self, station: Station, span: Span) -> List<Point> {
+  @samples(span).map(tick => @point(station, tick))
+}
+
+// A jump eases from one lane to another, and a fall drops to the net.
+fn Sheet.jump_point(self, jump: Jump, tick: Int) -> Point {
+  start = @point(jump.from.station(), jump.span.from).y
+  end = match jump.ending {
+    :caught(hold) => @point(hold.station(), jump.span.until).y
+    :net => net_y
+  }
+
+  share = F64(tick - jump.span.from) / F64(jump.span.ticks())
+  Point { x: @x(tick), y: start + (end - start) * share * share * (3.0 - 2.0 * share) }
+}
+
+pub type StrokeKind = ride | leap | fall
+pub data Stroke { kind: StrokeKind, points: List<Point> }
+
+// Her way across, in order of time.
+pub fn Sheet.route(self, crossing: Crossing) -> List<Stroke> {
+  var strokes = List<Stroke>(), arrived = crossing.span().from
+  for jump in crossing.jumps {
+    strokes.push(@ride(jump.from.station(), arrived, jump.span.from))
+    strokes.push(@stroke_of(jump))
+    arrived = jump.span.until + if jump.ending == :net { acrobat.bounce_ticks } else { 0 }
+  }
+
+  strokes.push(@ride(crossing.acrobat.hold.station(), arrived, crossing.span().until))
+  strokes.filter(stroke => not stroke.points.is_empty())
+}
+
+fn Sheet.ride(self, station: Station, from: Int, until: Int) -> Stroke {
+  Stroke { kind: :ride, points: @swings(station, Span { from, until }) }
+}
+
+fn Sheet.stroke_of(self, jump: Jump) -> Stroke {
+  outward = @samples(jump.span).map(tick => @jump_point(jump, tick))
+  if jump.ending != :net { return Stroke { kind: :leap, points: outward } }
+
+  bounce = Span { from: jump.span.until, until: jump.span.until + acrobat.bounce_ticks }
+  (bottom, home) = (@jump_point(jump, bounce.from), @point(jump.from.station(), bounce.until))
+  back =
+    @samples(bounce).map(tick => bottom.toward(home, F64(tick - bounce.from) / F64(bounce.ticks())))
+  Stroke { kind: :fall, points: outward + back }
+}
+
+// Where each ribbon on this sheet was collected, with its number.
+pub fn Sheet.ribbon_marks(self, crossing: Crossing) -> List<(Int, Point)> {
+  var marks = List<(Int, Point)>()
+  for i, tick in crossing.ribbon_ticks {
+    jump = crossing.jumps.first_where(jump => tick <= jump.span.until) else continue
+    if @span.from < tick <= @span.until { marks.push((i + 1, @jump_point(jump, tick))) }
+  }
+
+  marks
+}
+
+// The seconds since `start` to write along the axis.
+pub fn Sheet.axis_seconds(self, start: Int) -> List<Int> {
+  step = if @span.ticks() <= 12 * ticks_per_second { 1 } else { 5 }
+  first = (@span.from - start).ceil_div(step * ticks_per_second)
+  last = (@span.until - start) / (step * ticks_per_second)
+  List.filled_by(last - first + 1, i => (first + i) * step)
+}
+
+// The ticks at which a pattern is at its sharpest.
+pub fn Sheet.formation_ticks(self) -> List<Int> {
+  var ticks = List<Int>()
+  for second in @span.from.ceil_div(ticks_per_second)..=@span.until / ticks_per_second {
+    tick = second * ticks_per_second
+    if pattern.formation_at(tick)?.clarity(tick) == 1.0 { ticks.push(tick) }
+  }
+
+  ticks
+}

@@ -1,0 +1,66 @@
+import ./acrobat { Controls }
+import ./acts { Act }
+import ./autopilot
+
+const ten_seconds = Span { from: 1200, until: 2400 }
+
+test "a sheet spreads its ticks over the chart's width" {
+  sheet = sheet_at(ten_seconds, 2400)
+  expect [sheet.x(1200), sheet.x(1500), sheet.x(2400)] == [0.0, 250.0, 1000.0]
+  expect [sheet.tick_at(-5.0), sheet.tick_at(250.0), sheet.tick_at(2000.0)] == [1200, 1500, 2399]
+  expect sheet.formation_ticks() == [1800, 2400]
+}
+
+test "a long crossing is split evenly, and an empty one still has a sheet" {
+  long = Span { from: 120, until: 120 + 200 * 120 }
+  expect sheet_at(long, 8119)
+    == Sheet { span: Span { from: 120, until: 8120 }, number: 1, count: 3 }
+  expect sheet_at(long, 8120).number == 2 and sheet_at(long, long.until).number == 3
+  expect sheet_at(long, 8120).axis_seconds(120) == List.filled_by(13, i => 70 + 5 * i)
+  expect sheet_at(Span { from: 5, until: 5 }, 5).axis_seconds(5) == [0, 1]
+}
+
+test "a cord's line peaks once for each of its swings" {
+  cycle = Span { from: 60, until: 7260 }
+  (cord, swings) = each((1, 30), (8, 23), (15, 16))
+  line = sheet_at(cycle, 60).swings(cord, cycle)
+  var peaks = 0
+  for i in 1..line.size - 1 {
+    if line[i].y < line[i - 1].y and line[i].y <= line[i + 1].y { peaks += 1 }
+  }
+
+  expect peaks == swings
+}
+
+fn expect_unbroken(route: [Stroke]) {
+  expect route[0].points[0] == Point { x: 0.0, y: lane_y(0) }
+  for i in 1..route.size { expect route[i - 1].points.last() == route[i].points[0] }
+}
+
+test "the route runs unbroken from one platform to the other, with a ribbon on each leap" {
+  var crossing = Crossing(Frozen.of(Act.great_leap.course()))
+  while not crossing.is_finished() {
+    crossing.step(autopilot.controls_for(crossing.acrobat, crossing.course))
+  }
+
+  sheet = sheet_at(crossing.span(), crossing.span().from)
+  route = sheet.route(crossing)
+  expect_unbroken(route)
+  expect route.size == 8 and route[7].points.last() == Point { x: 1000.0, y: lane_y(16) }
+  expect sheet.ribbon_marks(crossing).map(mark => mark.0) == [1, 2, 3, 4]
+  for (number, at) in sheet.ribbon_marks(crossing) {
+    expect route[2 * number - 1].points.any(point => point.distance_to(at) < 8.0)
+  }
+}
+
+test "a fall goes down to the net and back" {
+  var crossing = Crossing(Frozen.of(Act.great_leap.course()))
+  for tick in 0..600 {
+    crossing.step(Controls { steer: :left, lets_go: tick == 60 })
+  }
+
+  route = sheet_at(crossing.span(), crossing.span().from).route(crossing)
+  expect_unbroken(route)
+  expect route.map(stroke => stroke.kind) == [:ride, :fall, :ride]
+  expect route[1].points.map(point => point.y).max() == net_y
+}
