@@ -1,14 +1,25 @@
 // A game in which an acrobat leaps across a pendulum wave.
+import ./commands
 import ./input
 import ./panels/bill { Bill }
 import ./panels/desk { Desk }
+import ./panels/help { Help }
 import ./panels/overhead { Overhead }
 import ./panels/placard { Placard }
 import ./panels/top_bar { TopBar }
 import ./scene/stage { Stage }
 import ./show
+import widgets/shortcuts
+import widgets/tooltips
+
+var listener = shortcuts.Listener()
 
 fn press_key(event: KeyEvent) {
+  if @listener.press(event, commands.with_keys(commands.available)) is some(command) {
+    if not event.repeat { commands.run(command) }
+    return
+  }
+
   if not show.is_crossing or event.ctrl or event.alt or event.meta { return }
   control = input.control_for(event.code) else return
   event.prevent_default()
@@ -32,5 +43,7 @@ view Page() {
     </Stage>
     if show.mode == :rehearsing { <Bill/> }
     if show.is_crossing { <Desk/> }
+    if commands.is_help_open { <Help/> }
+    <tooltips.Tooltips/>
   </main>
 }

@@ -16,6 +16,7 @@ const forecast_effort = 12
 pub type Mode = rehearsing | paused | playing | reviewing
 
 pub var mode = Mode.rehearsing
+pub var is_slow = false
 pub var act = Act.staircase
 pub var course = Frozen.of(@act.course())
 
@@ -64,6 +65,8 @@ pub fn resume() {
   if @mode == :paused { @mode = :playing }
 }
 
+pub fn toggle_slow_motion() { @is_slow = not @is_slow }
+
 // Any control ends a pause, but Let go doesn't also leap, since that would come as a surprise.
 pub fn press(control: Control) {
   if @mode == :playing or control != :let_go { input.press(control) }
@@ -93,8 +96,9 @@ task run_clock {
     now = await Window.next_frame()
 
     // A hidden tab gets no frames, so a long gap counts as a short one.
-    owed_ticks += min(now - last_frame, 100.0) * F64(ticks_per_second) / 1000.0
+    seconds = min(now - last_frame, 100.0) / 1000.0
     last_frame = now
+    owed_ticks += seconds * F64(ticks_per_second) * if @is_slow { 0.5 } else { 1.0 }
     while owed_ticks >= 0.5 {
       advance()
       owed_ticks -= 1.0

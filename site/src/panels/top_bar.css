@@ -15,3 +15,17 @@ small, dt { color: var(--haze); font-size: 0.68rem; letter-spacing: 0.1em; text-
 .score { display: flex; justify-content: center; margin: 0; text-align: center }
 .score div { min-width: 5.5rem; margin: 0 }
 dd { margin: 0; font-size: 1.15rem; font-weight: 600; font-variant-numeric: tabular-nums }
+
+.commands { display: flex; justify-content: end; gap: 0.15rem }
+button { color: var(--cream); font-size: 1.1rem }
+button:hover { background: var(--edge) }
+button[aria-pressed="true"] { background: var(--gold); color: var(--night) }
+
+@media (width < 720px) {
+  header { grid-template-columns: minmax(0, 1fr) auto; column-gap: 0; padding-inline: 0.75rem }
+  .act strong { font-size: 1rem }
+  .score { grid-area: 2 / 1 / 3 / 3; justify-content: space-between }
+  .score div { display: flex; align-items: baseline; gap: 0.4rem; min-width: 0 }
+  .commands { gap: 0 }
+  dd { font-size: 1rem }
+}

@@ -1,5 +1,7 @@
+import ../commands { Command }
 import ../show
 import ../words
+import icons { Icon }
 
 pub view TopBar() {
   <header>
@@ -14,5 +16,27 @@ pub view TopBar() {
       <div><dt>"Time"</dt><dd>{words.duration(show.performer.tick - show.course.start)}</dd></div>
       <div><dt>"Falls"</dt><dd>"{show.performer.falls}"</dd></div>
     </dl>
+    <div class="commands">
+      for command in commands.available { <CommandButton command={command}/> }
+    </div>
   </header>
+}
+
+view CommandButton(command: Command) {
+  <button
+    class="ghost icon"
+    aria-label={command.label}
+    aria-pressed={commands.is_on(command)}
+    data-tip={command.label}
+    data-tip-keys={command.keys.upper_ascii()}
+    on.click={commands.run(command)}
+  >
+    match command {
+      :pause => <Icon name={icons.pause}/>
+      :restart => <Icon name={icons.rotate_ccw}/>
+      :leave => <Icon name={icons.tent}/>
+      :slow => <Icon name={icons.snail}/>
+      :help => <Icon name={icons.circle_question_mark}/>
+    }
+  </button>
 }

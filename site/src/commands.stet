@@ -1,0 +1,47 @@
+// The commands that the top bar's buttons and their keys run.
+import widgets/shortcuts
+import ./show
+
+pub table Command | label: Str         | keys: shortcuts.Keys {
+  pause           | "Pause"            | "p"
+  restart         | "Start again"      | "r"
+  leave           | "Back to the acts" | "b"
+  slow            | "Slow motion"      | "l"
+  help            | "How to play"      | "h"
+}
+
+pub var is_help_open = false
+
+pub live available: List<Command> = match show.mode {
+  :rehearsing => [:slow, :help]
+  :paused | :playing => [:pause, :restart, :leave, :slow, :help]
+  :reviewing => [:restart, :leave, :slow, :help]
+}
+
+pub fn with_keys(commands: [Command]) -> List<shortcuts.Command<Command>> {
+  commands.map(id => shortcuts.Command { id, label: id.label, keys: id.keys })
+}
+
+// This is none for a command that isn't a switch.
+pub fn is_on(command: Command) -> Bool? {
+  match command {
+    :pause => show.mode == :paused
+    :slow => show.is_slow
+    else => none
+  }
+}
+
+pub fn run(command: Command) {
+  match command {
+    :pause => if show.mode == :paused { show.resume() } else { show.pause() }
+    :restart => show.start()
+    :leave => show.rehearse()
+    :slow => show.toggle_slow_motion()
+    :help => {
+      show.pause()
+      @is_help_open = true
+    }
+  }
+}
+
+pub fn close_help() { @is_help_open = false }

@@ -1,0 +1,13 @@
+.help {
+  width: 40rem;
+  max-width: calc(100vw - 1.5rem);
+  border-color: var(--edge);
+  background: var(--panel);
+  color: #d9d0f0;
+}
+
+h2 { color: var(--gold); font-size: 1.7rem; outline: none }
+p, ul { margin: 0 }
+ul { display: grid; gap: 0.4rem; padding-left: 1.1rem }
+b { color: var(--cream) }
+.help[open] { display: grid; gap: 0.9rem }

@@ -1,0 +1,34 @@
+import ../commands { Command }
+import widgets/dialog
+import widgets/shortcuts
+
+pub view Help() {
+  <dialog.Dialog class="help" aria-label="How to play" on.close={commands.close_help()}>
+    <h2 tabindex="-1" autofocus>"How to cross"</h2>
+    <p>
+      "Fly through the ribbons in order, and finish on a platform. Climb with " <kbd>"↑"</kbd>
+      " and " <kbd>"↓"</kbd> ", let go with " <kbd>"Space"</kbd> ", and steer with "
+      <kbd>"←"</kbd> " and " <kbd>"→"</kbd> ". W, A, S and D work too."
+    </p>
+    <ul>
+      <li>
+        <b>"Only the thick ropes can be held."</b>
+        " You catch the first that you meet on the way down. The top of a rope gives you height, and its foot gives you speed."
+      </li>
+      <li>
+        <b>"The dotted arc is where you’d go."</b>
+        " It’s green if that takes the ribbon and lands safely, and red if it ends in the net."
+      </li>
+      <li>
+        <b>"Green bars are openings on their way."</b>
+        " If there are none, make for the gold diamond. The rehearsal flew this ribbon from there."
+      </li>
+      <li><b>"The net throws you back."</b>" You keep every ribbon."</li>
+    </ul>
+    <p>
+      "Cord 1 swings 30 times a minute, cord 2 swings 29 times, and so on down to 16. They drift apart, fall into rows, and line up again on the minute."
+    </p>
+    <shortcuts.Sheet commands={commands.with_keys(Command.all)}/>
+    <button class="primary" on.click={commands.close_help()}>"Got it"</button>
+  </dialog.Dialog>
+}
