@@ -14,9 +14,15 @@
   --coral: #ff7a8a;
 }
 
+h2, h3 { font-family: var(--font-heading) }
+
 html, body { background: var(--night) }
 
 .theater {
+  --secondary: #2c2153;
+  --muted: #2c2153;
+  --accent: var(--edge);
+  --border: var(--edge);
   display: grid;
   grid-template: auto minmax(14rem, 1fr) auto / minmax(0, 1fr);
   min-height: 100dvh;

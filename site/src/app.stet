@@ -7,6 +7,7 @@ import ./panels/help { Help }
 import ./panels/overhead { Overhead }
 import ./panels/placard { Placard }
 import ./panels/top_bar { TopBar }
+import ./review/review { Review }
 import ./scene/stage { Stage }
 import ./show
 import widgets/shortcuts
@@ -41,8 +42,11 @@ view Page() {
       <Overhead tick={show.performer.tick} is_large={show.mode == :playing}/>
       <Placard/>
     </Stage>
-    if show.mode == :rehearsing { <Bill/> }
-    if show.is_crossing { <Desk/> }
+    match show.mode {
+      :rehearsing => <Bill/>
+      :paused | :playing => <Desk/>
+      :reviewing => <Review/>
+    }
     if commands.is_help_open { <Help/> }
     <tooltips.Tooltips/>
   </main>

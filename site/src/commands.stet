@@ -5,6 +5,7 @@ import ./show
 pub table Command | label: Str         | keys: shortcuts.Keys {
   pause           | "Pause"            | "p"
   restart         | "Start again"      | "r"
+  end | "End here, and see the chart" | "c"
   leave           | "Back to the acts" | "b"
   slow            | "Slow motion"      | "l"
   help            | "How to play"      | "h"
@@ -14,7 +15,7 @@ pub var is_help_open = false
 
 pub live available: List<Command> = match show.mode {
   :rehearsing => [:slow, :help]
-  :paused | :playing => [:pause, :restart, :leave, :slow, :help]
+  :paused | :playing => [:pause, :restart, :end, :leave, :slow, :help]
   :reviewing => [:restart, :leave, :slow, :help]
 }
 
@@ -35,6 +36,7 @@ pub fn run(command: Command) {
   match command {
     :pause => if show.mode == :paused { show.resume() } else { show.pause() }
     :restart => show.start()
+    :end => show.end_crossing()
     :leave => show.rehearse()
     :slow => show.toggle_slow_motion()
     :help => {

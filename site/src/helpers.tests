@@ -1,5 +1,5 @@
 // What the page tests share.
-import test_tabs { BrowserTab, css, open_tab }
+import test_tabs { BrowserTab, css, open_tab, wait }
 import ./rules/acts { Act }
 import ./rules/point { Point }
 
@@ -30,4 +30,22 @@ pub fn score(tab: BrowserTab) -> List<Text> { tab.texts(css(".score dd")) }
 pub fn number_in(tab: BrowserTab, selector: Str, attribute: Str) -> F64 {
   text = tab.attribute(css(selector), attribute) else panic("it has no such attribute")
   text.replace("%", "").to_float() else panic("that isn't a number")
+}
+
+// Plays a whole act by the keyboard, leaping when its rehearsal did. Frames are 12 ticks apart
+// here, so each leap is up to 11 ticks early.
+pub fn perform(tab: BrowserTab, act: Act) {
+  course = act.course()
+  tab.set_frame_rate(10)
+  tab.press("space")
+  for ribbon in course.ribbons {
+    climb = if ribbon.leap.from is :rope(_, 0) { "down" } else { "up" }
+    keys = if ribbon.leap.steer == :straight { [climb, climb] } else { [climb, "{ribbon.leap.steer.name}"] }
+    for key in keys { tab.key_down(key) }
+    tenths = (ribbon.leap.tick - course.start) / 12
+    while score(tab)[1] != "{tenths / 10}.{tenths % 10} s" { wait(100ms) }
+    tab.press("space")
+    wait(2s)
+    for key in keys { tab.key_up(key) }
+  }
 }

@@ -26,8 +26,16 @@ var understudy = Acrobat(@course.start)
 pub var attempt = Crossing(@course)
 pub var outlook = Forecast(@attempt.acrobat)
 
+// The moment that's being reviewed.
+var replay_tick = 0
+pub var is_replaying = false
+
 // The acrobat who's on stage now.
-pub live performer = if @mode == :rehearsing { @understudy } else { @attempt.acrobat }
+pub live performer = match @mode {
+  :rehearsing => @understudy
+  :paused | :playing => @attempt.acrobat
+  :reviewing => @attempt.replay(@replay_tick)
+}
 
 pub live steer = match @mode {
   :rehearsing => autopilot.controls_for(@understudy, @course).steer
@@ -73,6 +81,22 @@ pub fn press(control: Control) {
   resume()
 }
 
+pub fn end_crossing() {
+  @attempt.settle()
+  @mode = :reviewing
+  look_at(@attempt.acrobat.tick)
+}
+
+pub fn look_at(tick: Int) {
+  @replay_tick = tick.clamp(@course.start, @attempt.acrobat.tick)
+  @is_replaying = false
+}
+
+pub fn toggle_replay() {
+  if @replay_tick == @attempt.acrobat.tick { @replay_tick = @course.start }
+  @is_replaying = not @is_replaying
+}
+
 fn advance() {
   match @mode {
     :rehearsing => {
@@ -82,14 +106,18 @@ fn advance() {
     :playing => {
       @attempt.step(input.take_controls())
       @outlook.extend(@attempt.acrobat, @course, forecast_effort)
-      if @attempt.is_finished() { @mode = :reviewing }
+      if @attempt.is_finished() { end_crossing() }
+    }
+    :reviewing if @is_replaying => {
+      @replay_tick += 1
+      if @replay_tick >= @attempt.acrobat.tick { look_at(@replay_tick) }
     }
     :paused | :reviewing => {}
   }
 }
 
 task run_clock {
-  run while @mode is :rehearsing | :playing
+  run while if @mode == :reviewing { @is_replaying } else { @mode != :paused }
 
   var last_frame = await Window.next_frame(), owed_ticks = 0.0
   loop {

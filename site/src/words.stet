@@ -1,14 +1,23 @@
 // How the page puts things.
+import ./rules/acrobat { Acrobat }
 import ./rules/forecast { Advice }
 import ./rules/rig { Station }
 import ./rules/wave
 
 pub fn duration(ticks: Int) -> Text { "{wave.seconds(ticks).to_fixed(1)} s" }
 
-pub fn place(station: Station) -> Text {
+fn place(station: Station) -> Text {
   if station == 0 { return "the left platform" }
   if station == rig.last_station { return "the right platform" }
   "cord {station}"
+}
+
+pub fn whereabouts(acrobat: Acrobat) -> Text {
+  match acrobat.posture {
+    :holding => "on {place(acrobat.hold.station())}"
+    :flying(_) => "leaping from {place(acrobat.hold.station())}"
+    :bouncing => "bouncing back from the net"
+  }
 }
 
 pub fn advice(given: Advice) -> Text {

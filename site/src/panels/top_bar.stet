@@ -34,6 +34,7 @@ view CommandButton(command: Command) {
     match command {
       :pause => <Icon name={icons.pause}/>
       :restart => <Icon name={icons.rotate_ccw}/>
+      :end => <Icon name={icons.chart_spline}/>
       :leave => <Icon name={icons.tent}/>
       :slow => <Icon name={icons.snail}/>
       :help => <Icon name={icons.circle_question_mark}/>

@@ -5,3 +5,6 @@
 .arc circle { stroke-width: 2.5 }
 .arc.open { stroke: var(--mint); stroke-width: 6 }
 .arc.doomed { stroke: var(--coral) }
+
+.trail { fill: none; stroke: #fff3dc59; stroke-width: 2.5 }
+.trail.doomed { stroke: #ff7a8a59 }

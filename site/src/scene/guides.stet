@@ -2,7 +2,7 @@
 import ../drawing { line_through, translate }
 import ../rules/acrobat { Acrobat }
 import ../rules/flight { Flight, Leap, Steer }
-import ../rules/openings
+import ../rules/openings { Span }
 import ../show
 
 pub view Guides() {
@@ -13,7 +13,10 @@ pub view Guides() {
       transform={translate(ribbon.leap.from.position(show.performer.tick))}
     />
   }
-  if show.mode != :reviewing and flight_ahead(show.performer, show.steer) is some(flown) {
+  if show.mode == :reviewing {
+    <Trails/>
+    if openings.open_leap(show.performer, show.course) is some(leap) { <Arc flown={leap.fly()}/> }
+  } else if flight_ahead(show.performer, show.steer) is some(flown) {
     <Arc flown={flown}/>
   }
 }
@@ -36,4 +39,16 @@ view Arc(flown: Flight) {
     <path d={line_through(flown.path.map(flier => flier.position))}/>
     <circle r="9" transform={translate(flown.path[flown.ticks()].position)}/>
   </g>
+}
+
+view Trails() {
+  for jump in show.attempt.jumps key jump.span.from {
+    <path class="trail" class.doomed={jump.ending == :net} d={trail(jump.span)}/>
+  }
+}
+
+fn trail(span: Span) -> Text {
+  steps = 30
+  ticks = List.filled_by(steps + 1, i => span.from + (span.ticks() - 1) * i / steps)
+  line_through(ticks.map(tick => show.attempt.replay(tick).position()))
 }

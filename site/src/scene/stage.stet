@@ -1,6 +1,7 @@
 // The picture of the tent.
 import ../rules/rig
 import ../show
+import ../words
 import ./pendulums { Pendulums }
 import ./figure { Figure }
 import ./ribbons { Ribbons }
@@ -19,7 +20,7 @@ pub view Stage(children: view()) {
         class="moving"
         viewBox="0 0 {rig.width} {rig.height}"
         role="img"
-        aria-label="Fifteen pendulums in a circus tent"
+        aria-label="Fifteen pendulums, with the acrobat {words.whereabouts(show.performer)}"
       >
         <Spotlights on_point={@focus}/>
         <Pendulums tick={show.performer.tick}/>

@@ -1,0 +1,21 @@
+.legend { display: flex; flex-wrap: wrap; align-items: center; gap: 0.1rem 1rem; color: var(--haze); font-size: 0.8rem }
+.legend h3 { flex: 1 0 auto; margin: 0; color: var(--cream); font-size: 1.1rem }
+.legend span { display: flex; align-items: center; gap: 0.35rem }
+.legend svg { width: 1.5rem }
+
+.scroller { overflow-x: auto; margin-block: 0.3rem }
+.chart { display: block; width: 100%; min-width: 44rem; color: var(--haze); cursor: ew-resize; user-select: none }
+
+path { fill: none; stroke-linecap: round; stroke-linejoin: round }
+.rule { stroke: var(--edge) }
+.swings { stroke: currentColor; stroke-opacity: 0.5; stroke-width: 1.2 }
+.ride, .leap { stroke: white; stroke-width: 2.6 }
+.fall { stroke: var(--coral); stroke-width: 2; stroke-dasharray: 4 4 }
+.missed { fill: #6ff0c266; stroke: var(--mint) }
+.prize { fill: var(--gold); stroke: var(--panel) }
+.cursor { stroke: var(--gold); stroke-width: 1.5 }
+
+text { fill: currentColor; font-size: 11.5px; text-anchor: middle; dominant-baseline: central }
+.lane-name { text-anchor: end }
+.formation { font: italic 13px var(--font-heading) }
+.ribbon-mark text { fill: var(--night); font-size: 10px; font-weight: 700 }

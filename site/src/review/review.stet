@@ -1,0 +1,73 @@
+// What's shown after a crossing.
+import icons { Icon }
+import ../show
+import ../words
+import ./chart_view { Chart }
+
+pub view Review() {
+  <section class="review" aria-label="Your crossing">
+    <Summary/>
+    <div class="chart-box">
+      <Chart/>
+      <Scrubber/>
+    </div>
+  </section>
+}
+
+view Summary() {
+  live is_finished = show.attempt.is_finished()
+
+  <div class="summary">
+    // The focus comes here and not to a button, in case Space is still being pressed.
+    <h2 tabindex="-1" autofocus>
+      if @is_finished { "Bravo!" } else { "The story so far" }
+    </h2>
+    <dl>
+      <dt>"Ribbons"</dt>
+      <dd>"{show.attempt.acrobat.ribbons} of {show.course.ribbons.size}"</dd>
+      <dt>"Your time"</dt>
+      <dd>{words.duration(show.attempt.span().ticks())}</dd>
+      <dt>"Falls"</dt>
+      <dd>"{show.attempt.acrobat.falls}"</dd>
+      <dt>"Openings missed"</dt>
+      <dd>"{show.attempt.missed_openings().size}"</dd>
+    </dl>
+    <div class="buttons">
+      if @is_finished {
+        <button class="primary" on.click={show.choose(show.act.next())}>"Next act"</button>
+      }
+      <button class.primary={not @is_finished} on.click={show.start()}>"Try again"</button>
+      if not @is_finished { <button on.click={show.rehearse()}>"All acts"</button> }
+    </div>
+  </div>
+}
+
+view Scrubber() {
+  live span = show.attempt.span()
+  live missed = show.attempt.missed_openings()
+
+  // After the last one, this goes round to the first.
+  fn show_next_miss() {
+    next = @missed.first_where(opening => opening.middle() > show.performer.tick) else @missed[0]
+    show.look_at(next.middle())
+  }
+
+  <div class="scrubber">
+    <button class="small" aria-pressed={show.is_replaying} on.click={show.toggle_replay()}>
+      <Icon name={if show.is_replaying { icons.pause } else { icons.play }}/>
+      "Replay"
+    </button>
+    <input
+      type="range"
+      aria-label="Moment of the crossing"
+      aria-valuetext="{words.duration(show.performer.tick - @span.from)}, {words.whereabouts(show.performer)}"
+      min="0"
+      max={@span.ticks()}
+      value={show.performer.tick - @span.from}
+      on.input={show.look_at(@span.from + value)}
+    />
+    <button class="small" disabled={@missed.is_empty()} on.click={show_next_miss()}>
+      "Next missed opening"
+    </button>
+  </div>
+}

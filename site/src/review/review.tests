@@ -1,0 +1,117 @@
+import test_tabs { BrowserTab, css, wait }
+import ../helpers { number_in, perform, place_of, read_point, score, start_act }
+import ../rules/point { Point }
+
+with test_tabs
+
+fn summary(tab: BrowserTab) -> List<Text> { tab.texts(css(".summary dd")) }
+
+fn points_of(tab: BrowserTab, selector: Str) -> List<Point> {
+  path = tab.attribute(css(selector), "d") else panic("that isn't a path")
+  path.replace("M", "").split('L').list().map(read_point)
+}
+
+test "a finished crossing is summed up and charted" {
+  set_time_limit(3m)
+  tab = start_act(:great_leap)
+  perform(tab, :great_leap)
+  tab.press("space")
+  expect tab.is_visible("Bravo!") and summary(tab)[..3] == ["4 of 4", "22.0 s", "0"]
+  expect summary(tab)[3] == "{tab.count(css(".chart .missed"))}"
+  expect tab.count(css(".swings")) == 15 and tab.count(css(".chart .fall")) == 0
+  expect tab.texts(css(".ribbon-mark")) == ["1", "2", "3", "4"]
+  expect tab.texts(css(".second")) == ["0 s", "5 s", "10 s", "15 s", "20 s"]
+
+  // The act runs from second 28 of the cycle to second 50.
+  expect tab.texts(css(".formation")) == ["Two rows", "Three rows", "Four rows"]
+
+  // The last leap goes from cord 14's lane to the right platform's. Each lane is 15 units high.
+  last_leap = points_of(tab, ".leap ~ .leap ~ .leap ~ .leap")
+  expect 210.0 <= last_leap[0].y <= 225.0 and last_leap.last() == Point { x: 1000.0, y: 247.5 }
+
+  tab.click("Next act")
+  expect tab.texts(css(".act strong")) == ["There and Back"]
+}
+
+// She stands on the left platform for five seconds, so each second is 200 units of the chart.
+fn stand_and_end() -> BrowserTab {
+  tab = start_act(:great_leap)
+  tab.set_frame_rate(10)
+  tab.press("space")
+  while score(tab)[1] != "5.0 s" { wait(100ms) }
+  tab.press("c")
+  tab
+}
+
+test "the openings that were forecast, and let pass, are the ones that the chart shows" {
+  ready = start_act(:great_leap)
+  tab = stand_and_end()
+  expect tab.is_visible("The story so far") and ready.count(css(".lane rect")) == 6
+  expect summary(tab) == ["0 of 4", "5.0 s", "0", "6"]
+
+  second_mark = ".chart rect:nth-of-type(2)"
+  expect number_in(tab, second_mark, "y") == -3.0
+  for attribute in ["x", "width"] {
+    percent = number_in(ready, ".lane-right rect:nth-of-type(2)", attribute)
+    expect number_in(tab, second_mark, attribute).is_near(10.0 * percent, 0.1)
+  }
+}
+
+test "each missed opening can be shown on the stage, with the leap that was open" {
+  tab = stand_and_end()
+  var times = List<Text>()
+  for _ in 0..7 {
+    tab.click("Next missed opening")
+    expect tab.count(css(".arc.open")) == 1
+    times.push(score(tab)[1])
+  }
+
+  expect times[..6] == times[..6].sorted() and Set.of(times).size == 6 and times[6] == times[0]
+  tab.type("Moment of the crossing", "120")
+  expect tab.count(css(".arc")) == 0 and tab.attribute(css(".cursor"), "d") == "M200 -3V273"
+}
+
+test "a replay runs from the start, stops at the end, and gives way to the slider" {
+  tab = stand_and_end()
+  tab.click("Replay")
+  wait(1s)
+  expect "0.8 s" <= score(tab)[1] <= "1.0 s"
+  tab.type("Moment of the crossing", "480")
+  wait(1s)
+  expect score(tab)[1] == "4.0 s"
+  tab.click("Replay")
+  wait(2s)
+  expect score(tab)[1] == "5.0 s" and tab.attribute("Replay", "aria-pressed") == "false"
+}
+
+test "pressing on the chart shows that moment, and passing over it doesn't" {
+  set_time_limit(2m)
+  tab = stand_and_end()
+  tab.point_at(css(".chart"), 400.0, 50.0)
+  tab.pointer_down()
+  expect score(tab)[1] == "2.0 s"
+  tab.point_at(css(".chart"), 600.0, 50.0)
+  tab.pointer_up()
+  tab.point_at(css(".chart"), 100.0, 50.0)
+  expect score(tab)[1] == "3.0 s"
+}
+
+test "ending in the middle of a fall charts the fall" {
+  tab = start_act(:staircase)
+  tab.key_down("left")
+  tab.press("space")
+  wait(1500ms)
+  tab.press("c")
+  expect summary(tab)[2] == "1" and tab.count(css(".trail.doomed")) == 1
+  expect points_of(tab, ".chart .fall").map(point => point.y).max() == 270.0
+}
+
+test "a crossing that's ended before it begins has an empty chart" {
+  tab = start_act(:staircase)
+  tab.press("c")
+  expect summary(tab) == ["0 of 9", "0.0 s", "0", "0"] and tab.is_disabled("Next missed opening")
+  tab.click("Replay")
+  wait(200ms)
+  tab.click("Try again")
+  expect tab.is_visible("Ready?")
+}
