@@ -6,6 +6,7 @@ import ./rules/autopilot
 import ./rules/crossing { Crossing }
 import ./rules/forecast { Forecast, horizon_ticks }
 import ./rules/wave { ticks_per_second }
+import ./saved
 
 // At the end of a rehearsal, she salutes for this long before it starts again.
 const salute_ticks = 4 * ticks_per_second
@@ -83,6 +84,7 @@ pub fn press(control: Control) {
 
 pub fn end_crossing() {
   @attempt.settle()
+  saved.keep_result(@act, @attempt)
   @mode = :reviewing
   look_at(@attempt.acrobat.tick)
 }

@@ -26,3 +26,5 @@ button[aria-pressed="true"] { border-color: var(--gold); background: #2a1c4a }
 strong { font: 600 1.1rem var(--font-heading) }
 [aria-pressed="true"] strong { color: var(--gold) }
 span { color: var(--haze); font-size: 0.82rem; line-height: 1.3 }
+small { color: var(--haze); font-size: 0.8rem; line-height: 1.2rem }
+b { color: var(--gold); font-size: 1rem; font-weight: 400 }

@@ -11,6 +11,8 @@ h2 { margin: 0; color: var(--gold); font-size: 2rem; line-height: 1.1; outline: 
 dl { display: grid; grid-template-columns: 1fr auto; gap: 0.25rem; margin: 0 }
 dt { margin: 0; color: var(--haze); font-size: 1em }
 dd { margin: 0; font-weight: 600; font-variant-numeric: tabular-nums; text-align: right }
+ul { margin: 0; padding: 0.6rem 0 0; border-top: 1px solid var(--edge); color: var(--haze); list-style: none }
+.earned { color: var(--gold) }
 .buttons { display: grid; grid-template-columns: 1fr 1fr; gap: 0.5rem }
 
 .chart-box { padding: 0.6rem 0.8rem; border: 1px solid var(--edge); border-radius: 0.7rem; background: var(--panel) }

@@ -1,5 +1,6 @@
 // What's shown after a crossing.
 import icons { Icon }
+import ../rules/honors { Star }
 import ../show
 import ../words
 import ./chart_view { Chart }
@@ -32,6 +33,9 @@ view Summary() {
       <dt>"Openings missed"</dt>
       <dd>"{show.attempt.missed_openings().size}"</dd>
     </dl>
+    <ul>
+      for star in Star.all { <Honor star={star}/> }
+    </ul>
     <div class="buttons">
       if @is_finished {
         <button class="primary" on.click={show.choose(show.act.next())}>"Next act"</button>
@@ -40,6 +44,21 @@ view Summary() {
       if not @is_finished { <button on.click={show.rehearse()}>"All acts"</button> }
     </div>
   </div>
+}
+
+view Honor(star: Star) {
+  live is_earned = star.is_earned_by(show.attempt)
+
+  <li class.earned={@is_earned}>
+    <b role="img" aria-label={if @is_earned { "Earned" } else { "Not earned" }}>
+      if @is_earned { "★ " } else { "☆ " }
+    </b>
+    match star {
+      :crossed => "Finish the crossing"
+      :no_falls => "Never touch the net"
+      :beat_rehearsal => "Beat the rehearsal’s {words.duration(show.course.rehearsal_ticks())}"
+    }
+  </li>
 }
 
 view Scrubber() {

@@ -11,7 +11,7 @@ fn points_of(tab: BrowserTab, selector: Str) -> List<Point> {
   path.replace("M", "").split('L').list().map(read_point)
 }
 
-test "a finished crossing is summed up and charted" {
+test "a finished crossing is summed up, charted and remembered" {
   set_time_limit(3m)
   tab = start_act(:great_leap)
   perform(tab, :great_leap)
@@ -29,8 +29,13 @@ test "a finished crossing is summed up and charted" {
   last_leap = points_of(tab, ".leap ~ .leap ~ .leap ~ .leap")
   expect 210.0 <= last_leap[0].y <= 225.0 and last_leap.last() == Point { x: 1000.0, y: 247.5 }
 
+  expect tab.texts(css(".summary li"))
+    == ["★ Finish the crossing", "★ Never touch the net", "☆ Beat the rehearsal’s 22.0 s"]
+
   tab.click("Next act")
   expect tab.texts(css(".act strong")) == ["There and Back"]
+  tab.reload()
+  expect tab.texts(css("nav small"))[..4] == ["☆☆☆", "☆☆☆", "★★☆ Best 22.0 s", "☆☆☆"]
 }
 
 // She stands on the left platform for five seconds, so each second is 200 units of the chart.
@@ -113,5 +118,5 @@ test "a crossing that's ended before it begins has an empty chart" {
   tab.click("Replay")
   wait(200ms)
   tab.click("Try again")
-  expect tab.is_visible("Ready?")
+  expect tab.is_visible("Ready?") and tab.stored(:local, "bests") is none
 }

@@ -3,6 +3,7 @@ import ../rules/rig
 import ../show
 import ../words
 import ./pendulums { Pendulums }
+import ./confetti { Confetti }
 import ./figure { Figure }
 import ./ribbons { Ribbons }
 import ../drawing { line_through }
@@ -30,6 +31,7 @@ pub view Stage(children: view()) {
           tick={show.performer.tick}
         />
         <Guides/>
+        if show.performer.has_finished(show.course) { <Confetti from={@focus}/> }
         <Figure acrobat={show.performer} course={show.course}/>
       </svg>
     </div>

@@ -1,0 +1,41 @@
+import ./acrobat { Controls }
+import ./course { Course }
+import ./flight { Leap }
+import ./ribbon
+
+fn stars_of(crossing: Crossing) -> List<Star> {
+  Star.all.filter(star => star.is_earned_by(crossing))
+}
+
+// The whole course is one hop on the left platform, which the rehearsal makes at tick 1000.
+fn hop_at(tick: Int, falls_first: Bool = false) -> Crossing {
+  hop = ribbon.hang_on(Leap { from: :platform(:left), tick: 1000, steer: :straight })
+    else panic("she fell")
+  var crossing = Crossing(Frozen.of(Course { start: 0, ribbons: [hop], goal: :left }))
+  while not crossing.is_finished() {
+    now = crossing.acrobat.tick
+    steer = if now < tick { flight.Steer.left } else { flight.Steer.straight }
+    crossing.step(Controls { steer, lets_go: now == tick or (falls_first and now == 0) })
+  }
+
+  crossing
+}
+
+test "a fall costs one star, and a tie with the rehearsal costs another" {
+  expect stars_of(hop_at(999)) == [:crossed, :no_falls, :beat_rehearsal]
+  expect stars_of(hop_at(1000)) == [:crossed, :no_falls]
+  expect stars_of(hop_at(999, falls_first: true)) == [:crossed, :beat_rehearsal]
+}
+
+test "an unfinished crossing earns nothing, and an encore isn't kept" {
+  unfinished = Crossing(Frozen.of(Act.rows.course()))
+  expect stars_of(unfinished).is_empty() and result_of(:rows, unfinished) is none
+  expect result_of(:encore, hop_at(999)) is none and result_of(:rows, hop_at(999))?.stars == 3
+}
+
+test "the best time and the most stars are kept apart" {
+  var bests = Bests {}
+  bests.add(:rows, Best { ticks: 3000, stars: 3 })
+  bests.add(:rows, Best { ticks: 2500, stars: 2 })
+  expect bests.of(:rows) == Best { ticks: 2500, stars: 3 } and bests.of(:staircase) is none
+}

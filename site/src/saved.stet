@@ -1,0 +1,14 @@
+// What the browser keeps between visits.
+import ./rules/acts { Act }
+import ./rules/crossing { Crossing }
+import ./rules/honors { Bests }
+import storage
+
+live slot = storage.slot("bests", Bests {})
+
+pub live bests = @slot.value
+
+pub fn keep_result(act: Act, crossing: Crossing) {
+  latest = honors.result_of(act, crossing) else return
+  @slot.change(kept => kept.add(act, latest))
+}
