@@ -1,22 +1,24 @@
 // The commands that the top bar's buttons and their keys run.
 import widgets/shortcuts
 import ./show
+import ./sound
 
-pub table Command | label: Str         | keys: shortcuts.Keys {
-  pause           | "Pause"            | "p"
-  restart         | "Start again"      | "r"
-  end | "End here, and see the chart" | "c"
-  leave           | "Back to the acts" | "b"
-  slow            | "Slow motion"      | "l"
-  help            | "How to play"      | "h"
+pub table Command | label: Str                    | keys: shortcuts.Keys {
+  pause           | "Pause"                       | "p"
+  restart         | "Start again"                 | "r"
+  end             | "End here, and see the chart" | "c"
+  leave           | "Back to the acts"            | "b"
+  slow            | "Slow motion"                 | "l"
+  sound           | "Sound"                       | "m"
+  help            | "How to play"                 | "h"
 }
 
 pub var is_help_open = false
 
 pub live available: List<Command> = match show.mode {
-  :rehearsing => [:slow, :help]
-  :paused | :playing => [:pause, :restart, :end, :leave, :slow, :help]
-  :reviewing => [:restart, :leave, :slow, :help]
+  :rehearsing => [:slow, :sound, :help]
+  :paused | :playing => [:pause, :restart, :end, :leave, :slow, :sound, :help]
+  :reviewing => [:restart, :leave, :slow, :sound, :help]
 }
 
 pub fn with_keys(commands: [Command]) -> List<shortcuts.Command<Command>> {
@@ -28,6 +30,7 @@ pub fn is_on(command: Command) -> Bool? {
   match command {
     :pause => show.mode == :paused
     :slow => show.is_slow
+    :sound => sound.is_on
     else => none
   }
 }
@@ -39,6 +42,7 @@ pub fn run(command: Command) {
     :end => show.end_crossing()
     :leave => show.rehearse()
     :slow => show.toggle_slow_motion()
+    :sound => sound.toggle()
     :help => {
       show.pause()
       @is_help_open = true

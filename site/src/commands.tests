@@ -48,3 +48,12 @@ test "the help pauses the crossing, and keeps the keys to itself" {
   expect not tab.is_visible("How to cross") and tab.is_visible("Paused")
   expect tab.texts(css(".lane-label.chosen")) == ["No steering"]
 }
+
+test "sound is off until it's asked for, and the show goes on with it" {
+  tab = open_tab("/")
+  tab.set_frame_rate(10)
+  expect tab.attribute("Sound", "aria-pressed") == "false"
+  tab.press("m")
+  wait(3s)
+  expect tab.attribute("Sound", "aria-pressed") == "true" and score(tab)[0] == "1 of 9"
+}

@@ -5,8 +5,10 @@ import ./rules/acts { Act }
 import ./rules/autopilot
 import ./rules/crossing { Crossing }
 import ./rules/forecast { Forecast, horizon_ticks }
+import ./rules/music
 import ./rules/wave { ticks_per_second }
 import ./saved
+import ./sound
 
 // At the end of a rehearsal, she salutes for this long before it starts again.
 const salute_ticks = 4 * ticks_per_second
@@ -130,7 +132,9 @@ task run_clock {
     last_frame = now
     owed_ticks += seconds * F64(ticks_per_second) * if @is_slow { 0.5 } else { 1.0 }
     while owed_ticks >= 0.5 {
+      before = copy @performer
       advance()
+      for note in music.notes_between(before, @performer) { sound.play(note) }
       owed_ticks -= 1.0
     }
   }

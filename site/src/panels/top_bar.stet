@@ -37,6 +37,7 @@ view CommandButton(command: Command) {
       :end => <Icon name={icons.chart_spline}/>
       :leave => <Icon name={icons.tent}/>
       :slow => <Icon name={icons.snail}/>
+      :sound => <Icon name={icons.music}/>
       :help => <Icon name={icons.circle_question_mark}/>
     }
   </button>
