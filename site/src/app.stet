@@ -1,4 +1,6 @@
 // A game in which an acrobat leaps across a pendulum wave.
+import widgets/shortcuts
+import widgets/tooltips
 import ./commands
 import ./input
 import ./panels/bill { Bill }
@@ -10,8 +12,6 @@ import ./panels/top_bar { TopBar }
 import ./review/review { Review }
 import ./scene/stage { Stage }
 import ./show
-import widgets/shortcuts
-import widgets/tooltips
 
 var listener = shortcuts.Listener()
 

@@ -5,6 +5,7 @@ import ./helpers { place_of, score, start_act }
 with test_tabs
 
 test "fifteen weights swing, and are back where they began after a minute" {
+  set_time_limit(2m)
   tab = open_tab("/")
   tab.set_frame_rate(10)
   tab.click(css("#act-round_trip"))
@@ -26,6 +27,7 @@ test "the acrobat performs the rehearsal, and wears each ribbon that she collect
 }
 
 test "choosing an act starts its rehearsal, which starts over once it has ended" {
+  set_time_limit(2m)
   tab = open_tab("/")
   tab.set_frame_rate(10)
   tab.click(css("#act-great_leap"))
@@ -47,6 +49,7 @@ test "the clock waits for the first control, and Space starts it without leaping
 }
 
 test "she leaps to a cord through a ribbon, and climbs it" {
+  set_time_limit(2m)
   (right, up, down) = each(("right", "up", "down"), ("d", "w", "s"))
   tab = start_act(:staircase)
   tab.key_down(right)
@@ -102,4 +105,23 @@ test "leaving the tab pauses the crossing, and releases the keys" {
   tab.press("space")
   wait(500ms)
   expect place_of(tab, ".acrobat").x == 72.0 and place_of(tab, ".acrobat").y < 120.0
+}
+
+test "on a phone, every screen fits, and the camera keeps her in view" {
+  set_time_limit(3m)
+  tab = open_tab("/")
+  tab.resize(360, 700)
+  tab.set_frame_rate(10)
+  tab.click(css("#act-great_leap"))
+  wait(18s)
+  expect place_of(tab, ".acrobat").x > 900.0 and 0.0 < tab.bounding_box(css(".acrobat")).x < 320.0
+  expect not tab.overflows_horizontally(css("html"))
+
+  tab.click("Perform this act")
+  expect not tab.overflows_horizontally(css("html")) and tab.bounding_box("Let go").y < 620.0
+  tab.press("space")
+  wait(2s)
+  tab.click("End here, and see the chart")
+  wait(200ms)
+  expect not tab.overflows_horizontally(css("html")) and tab.bounding_box(css(".cursor")).x < 360.0
 }

@@ -1,8 +1,8 @@
 // What the browser keeps between visits.
+import storage
 import ./rules/acts { Act }
 import ./rules/crossing { Crossing }
 import ./rules/honors { Bests }
-import storage
 
 live slot = storage.slot("bests", Bests {})
 

@@ -1,5 +1,5 @@
-import ./rules/music { Note }
 import browser
+import ./rules/music { Note }
 
 pub var is_on = false
 

@@ -1,7 +1,7 @@
 nav {
   display: grid;
   grid-auto-flow: column;
-  grid-auto-columns: minmax(10.5rem, 16rem);
+  grid-auto-columns: minmax(9.5rem, 16rem);
   justify-content: safe center;
   gap: 0.75rem;
   padding: 0.75rem 1.25rem 1rem;
@@ -28,3 +28,7 @@ strong { font: 600 1.1rem var(--font-heading) }
 span { color: var(--haze); font-size: 0.82rem; line-height: 1.3 }
 small { color: var(--haze); font-size: 0.8rem; line-height: 1.2rem }
 b { color: var(--gold); font-size: 1rem; font-weight: 400 }
+
+@media (height < 500px) {
+  span { display: none }
+}

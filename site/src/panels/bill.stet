@@ -30,7 +30,9 @@ view BestSoFar(act: Act) {
       "Press again for another"
     } else {
       <b role="img" aria-label="{@stars} of {Star.all.size} stars">
-        for i in 0..Star.all.size { if i < @stars { "★" } else { "☆" } }
+        for i in 0..Star.all.size {
+          if i < @stars { "★" } else { "☆" }
+        }
       </b>
       if saved.bests.of(act) is some(best) { " Best {words.duration(best.ticks)}" }
     }

@@ -18,7 +18,11 @@ pub view Desk() {
     </div>
     <div class="outlook">
       <p class="advice">
-        {words.advice(show.outlook.advice(show.performer, show.course, input.steer))}
+        if show.mode == :paused {
+          "Green bars show when to let go, for each way of steering."
+        } else {
+          {words.advice(show.outlook.advice(show.performer, show.course, input.steer))}
+        }
       </p>
       <div class="lanes" role="img" aria-label="The openings in the next five seconds">
         for steer in Steer.all { <Lane steer={steer}/> }

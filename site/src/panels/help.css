@@ -6,8 +6,9 @@
   color: #d9d0f0;
 }
 
-h2 { color: var(--gold); font-size: 1.7rem; outline: none }
-p, ul { margin: 0 }
+h2 { margin: 0; color: var(--gold); font-size: 1.7rem; outline: none }
+p, ul { margin: 0; color: inherit }
 ul { display: grid; gap: 0.4rem; padding-left: 1.1rem }
 b { color: var(--cream) }
 .help[open] { display: grid; gap: 0.9rem }
+.help :global(dl.shortcuts) { display: block; columns: 15rem; column-gap: 2rem }

@@ -1,6 +1,6 @@
-import ../commands { Command }
 import widgets/dialog
 import widgets/shortcuts
+import ../commands { Command }
 
 pub view Help() {
   <dialog.Dialog class="help" aria-label="How to play" on.close={commands.close_help()}>

@@ -18,12 +18,14 @@ strong { color: var(--cream); font: italic 1.5em var(--font-heading) }
 
 @container (width < 1000px) and (aspect-ratio < 1.9) {
   .overhead {
-    inset: 0.5rem 0.5rem auto auto;
-    width: 8rem;
-    padding: 0.4rem;
-    border-radius: 0.6rem;
-    background: #0e0920b0;
+    inset: auto 0.5rem 0 auto;
+    width: 7rem;
+    z-index: 1;
   }
 
-  .large { inset: auto auto 0.5rem 0.5rem }
+  .large { inset: auto auto 2.5rem 1.5rem }
+}
+
+@container (height < 300px) {
+  .overhead:not(.large) { opacity: 0 }
 }

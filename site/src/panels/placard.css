@@ -33,3 +33,9 @@ kbd { flex: 1; height: auto; color: var(--cream); font-size: 0.9em; text-align: 
 @media (width < 640px) {
   ul { display: none }
 }
+
+@media (height < 560px) {
+  .placard { left: 1.25rem }
+  h1, h2 { font-size: 2.2em }
+  h1 + p, ul { display: none }
+}

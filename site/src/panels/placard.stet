@@ -26,6 +26,6 @@ view Waiting() {
       <li><span><kbd>"Space"</kbd></span>"Let go"</li>
       <li><span><kbd>"↑"</kbd><kbd>"↓"</kbd></span>"Climb"</li>
     </ul>
-    <p>"Press any control to start the clock."</p>
+    <p>"Press any control to go."</p>
   </div>
 }

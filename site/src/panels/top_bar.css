@@ -27,5 +27,7 @@ button[aria-pressed="true"] { background: var(--gold); color: var(--night) }
   .score { grid-area: 2 / 1 / 3 / 3; justify-content: space-between }
   .score div { display: flex; align-items: baseline; gap: 0.4rem; min-width: 0 }
   .commands { gap: 0 }
+  .crowded .act { display: none }
+  .crowded .commands { grid-column: 1 / 3; justify-content: space-between }
   dd { font-size: 1rem }
 }

@@ -1,10 +1,10 @@
+import icons { Icon }
 import ../commands { Command }
 import ../show
 import ../words
-import icons { Icon }
 
 pub view TopBar() {
-  <header>
+  <header class.crowded={show.is_crossing}>
     <p class="act">
       <small>
         if show.mode == :rehearsing { "Now rehearsing" } else { "Your act" }

@@ -1,4 +1,5 @@
 // Draws the chart of swings over time. Pointing at it shows that moment on the stage.
+import page
 import ../drawing { hue, line_through, translate }
 import ../rules/chart { Sheet, lane_height, lane_y, net_y }
 import ../rules/openings { Span }
@@ -13,6 +14,9 @@ const top_margin = 20.0
 const full_width = left_margin + chart.width + 26.0
 const full_height = top_margin + net_y + 22.0
 
+// A window of this many pixels has room for the whole chart.
+const wide_window = 1100
+
 pub view Chart() {
   var is_dragging = false
   live sheet = chart.sheet_at(show.attempt.span(), show.performer.tick)
@@ -21,8 +25,19 @@ pub view Chart() {
     show.look_at(@sheet.tick_at(event.x * full_width / event.width - left_margin))
   }
 
+  // On a narrow screen the chart scrolls sideways, and this keeps the cursor in view.
+  task follow_cursor {
+    restart on show.performer.tick
+
+    if @is_dragging or Window.size().0 >= wide_window { return }
+    await next_draw()
+    (some(whole), some(visible)) = (page.rect(".chart"), page.rect("#chart-scroller")) else return
+    left = (whole.width - visible.width) * @sheet.x(show.performer.tick) / chart.width
+    Window.scroll("chart-scroller", left.to_int_clamped(), 0)
+  }
+
   <Legend sheet={@sheet}/>
-  <div class="scroller">
+  <div id="chart-scroller" class="scroller">
     <svg
       class="chart"
       viewBox="{-left_margin} {-top_margin} {full_width} {full_height}"
@@ -53,10 +68,22 @@ view Legend(sheet: Sheet) {
       "Swings over time"
       if sheet.count > 1 { ", part {sheet.number} of {sheet.count}" }
     </h3>
-    <span><svg viewBox="0 0 24 12" aria-hidden="true"><path class="ride" d="M1 6H23"/></svg>"Your route"</span>
-    <span><svg viewBox="0 0 24 12" aria-hidden="true"><circle class="prize" cx="16" cy="6" r="6"/></svg>"Ribbon"</span>
-    <span><svg viewBox="0 0 24 12" aria-hidden="true"><rect class="missed" x="1" y="1" width="22" height="10" rx="3"/></svg>"Missed opening"</span>
-    <span><svg viewBox="0 0 24 12" aria-hidden="true"><path class="fall" d="M1 6H23"/></svg>"Fall"</span>
+    <span>
+      <svg viewBox="0 0 24 12" aria-hidden="true"><path class="ride" d="M1 6H23"/></svg>"Your route"
+    </span>
+    <span>
+      <svg viewBox="0 0 24 12" aria-hidden="true"><circle class="prize" cx="16" cy="6" r="6"/></svg>
+      "Ribbon"
+    </span>
+    <span>
+      <svg viewBox="0 0 24 12" aria-hidden="true">
+        <rect class="missed" x="1" y="1" width="22" height="10" rx="3"/>
+      </svg>
+      "Missed opening"
+    </span>
+    <span>
+      <svg viewBox="0 0 24 12" aria-hidden="true"><path class="fall" d="M1 6H23"/></svg>"Fall"
+    </span>
   </div>
 }
 
@@ -66,7 +93,13 @@ view Axes(sheet: Sheet) {
     <text class="formation" x={sheet.x(tick)} y="-11">{pattern.name_at(tick)}</text>
   }
   for second in sheet.axis_seconds(show.course.start) {
-    <text class="second" x={sheet.x(show.course.start + second * ticks_per_second)} y={net_y + 12.0}>"{second} s"</text>
+    <text
+      class="second"
+      x={sheet.x(show.course.start + second * ticks_per_second)}
+      y={net_y + 12.0}
+    >
+      "{second} s"
+    </text>
   }
   <Level y={lane_y(0)} label="Platform"/>
   <Level y={lane_y(last_station)} label="Platform"/>
@@ -89,6 +122,7 @@ view Swings(sheet: Sheet) {
 
 view MissedOpening(sheet: Sheet, opening: Span) {
   part = sheet.clip(opening) else return
+
   <rect
     class="missed"
     x={sheet.x(part.from)}

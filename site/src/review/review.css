@@ -21,4 +21,8 @@ input { flex: 1 1 9rem; width: auto; accent-color: var(--gold) }
 
 @media (width < 900px) {
   .review { grid-template-columns: minmax(0, 1fr); padding-inline: 0.75rem }
+  .summary { grid-template-columns: 1fr auto; font-size: 0.8rem }
+  h2, .buttons { grid-column: 1 / 3 }
+  h2 { font-size: 1.5rem }
+  ul { padding: 0; border: 0 }
 }

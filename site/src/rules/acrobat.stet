@@ -32,8 +32,13 @@ pub type Acrobat {
   pub readonly falls: Size = 0,
 }
 
+// She has already been standing on the left platform for a moment.
 pub fn Acrobat.new(tick: Int) -> Acrobat {
-  Acrobat { tick, changed_at: tick, changed_from: Hold.platform(:left).position(tick) }
+  Acrobat {
+    tick,
+    changed_at: tick - ticks_per_second,
+    changed_from: Hold.platform(:left).position(tick),
+  }
 }
 
 pub fn Acrobat.next_ribbon(self, course: Course) -> read Ribbon? { course.ribbons.get(@ribbons) }

@@ -41,15 +41,20 @@ fn pose_of(acrobat: Acrobat, course: Course) -> Pose {
   poses.reaching.toward(resting, settled(acrobat))
 }
 
+// This is 1 while she's bound for the right, and -1 for the left.
+pub fn facing(acrobat: Acrobat, course: Course) -> F64 {
+  ribbon = acrobat.next_ribbon(course) else return if course.goal == :right { 1.0 } else { -1.0 }
+  F64(ribbon.stride()).sign()
+}
+
 fn placement(acrobat: Acrobat, course: Course) -> Text {
   lean = match (acrobat.posture, acrobat.hold) {
     (:holding, :rope(cord, _)) => -wave.angle(cord, acrobat.tick).to_degrees()
     else => 0.0
   }
 
-  facing = if (acrobat.next_ribbon(course)?.stride() else 1) < 0 { -1 } else { 1 }
   turn = 180.0 - 180.0 * (pi * somersault(acrobat)).cos()
-  "{translate(drawn_position(acrobat))} rotate({lean.round_to(1)}) scale({facing} 1)"
+  "{translate(drawn_position(acrobat))} rotate({lean.round_to(1)}) scale({facing(acrobat, course)} 1)"
     + " rotate({turn.round_to(1)} 0 20)"
 }
 

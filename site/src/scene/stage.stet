@@ -11,11 +11,15 @@ import ../rules/point { Point }
 import ./guides { Guides }
 import ./tent { Tent }
 
+// Where the whole row doesn't fit, the camera looks this far ahead of her.
+const camera_lead = 120.0
+
 pub view Stage(children: view()) {
   live focus = figure.drawn_position(show.performer)
+  live camera_x = @focus.x + camera_lead * figure.facing(show.performer, show.course)
 
   <div class="stage">
-    <div class="camera" style.--focus={(@focus.x / rig.width).round_to(3)}>
+    <div class="camera" style.--focus={(@camera_x / rig.width).round_to(3)}>
       <svg viewBox="0 0 {rig.width} {rig.height}" aria-hidden="true"><Tent/></svg>
       <svg
         class="moving"
