@@ -23,23 +23,51 @@ test "each leap of a rehearsal falls in an opening of the forecast" {
   }
 }
 
-test "whoever lets go when they're told to gains a ribbon, and doesn't fall" {
-  course = each(Act.staircase, Act.rows, Act.great_leap, Act.round_trip).course()
-  var acrobat = Acrobat(course.start)
+// A way of steering that would land her nearer to a station, if she let go now.
+fn hop_toward(station: Station, acrobat: Acrobat) -> Steer? {
+  Steer.all.first_where(steer => {
+    flown = Leap { from: acrobat.hold, tick: acrobat.tick, steer }.fly()
+    flown.ending is :caught(hold)
+      and (hold.station() - station).abs() < (acrobat.hold.station() - station).abs()
+  })
+}
+
+fn leap(edit acrobat: Acrobat, course: Course, steer: Steer) {
+  acrobat.step(course, Controls { steer, lets_go: true })
+  while acrobat.posture is :flying(_) { acrobat.step(course, Controls { steer }) }
+}
+
+// Returns the seconds that the crossing took, after she had dawdled.
+fn follow_advice(course: Course, dawdling_seconds: Int) -> F64 {
+  start = course.start + dawdling_seconds * 120
+  var acrobat = Acrobat(start)
   var forecast = Forecast(acrobat)
-  for _ in 0..20 * 120 {
+  while not acrobat.has_finished(course) {
+    expect acrobat.falls == 0 and acrobat.tick < start + 3 * 7200
     forecast.extend(acrobat, course, 12)
-    if not acrobat.has_finished(course) and forecast.advice(acrobat, course) is :let_go(steer) {
-      had = acrobat.ribbons
-      acrobat.step(course, Controls { steer, lets_go: true })
-      while acrobat.posture is :flying(_) { acrobat.step(course, Controls { steer }) }
-      expect acrobat.falls == 0 and (acrobat.ribbons > had or acrobat.has_finished(course))
-    } else {
-      acrobat.step(course, Controls {})
+    match forecast.advice(acrobat, course) {
+      :let_go(steer) => {
+        had = acrobat.ribbons
+        leap(edit acrobat, course, steer)
+        expect acrobat.ribbons > had or acrobat.has_finished(course)
+      }
+      :go_to(station) if hop_toward(station, acrobat) is some(steer) =>
+        leap(edit acrobat, course, steer)
+      :climb(climb) => acrobat.step(course, Controls { climb })
+      else => acrobat.step(course, Controls {})
     }
   }
 
-  expect acrobat.ribbons > 0
+  wave.seconds(acrobat.tick - start)
+}
+
+test "following the advice earns all three stars, and still gets across after a late start" {
+  set_time_limit(3m)
+  for act in Act.all {
+    course = act.course()
+    expect follow_advice(course, 0) < wave.seconds(course.rehearsal_ticks())
+    expect follow_advice(course, 23) < 60.0
+  }
 }
 
 test "with no opening in sight, the advice leads to where the ribbon's leap took off" {
