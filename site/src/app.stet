@@ -15,16 +15,15 @@ import ./show
 
 var listener = shortcuts.Listener()
 
+// The controls come first, since on some layouts the key in the place of S is a shortcut's letter.
 fn press_key(event: KeyEvent) {
-  if @listener.press(event, commands.with_keys(commands.available)) is some(command) {
+  is_plain = not (event.ctrl or event.alt or event.meta)
+  if show.is_crossing and is_plain and input.control_for(event.code) is some(control) {
+    event.prevent_default()
+    if not event.repeat { show.press(control) }
+  } else if @listener.press(event, commands.with_keys(commands.available)) is some(command) {
     if not event.repeat { commands.run(command) }
-    return
   }
-
-  if not show.is_crossing or event.ctrl or event.alt or event.meta { return }
-  control = input.control_for(event.code) else return
-  event.prevent_default()
-  if not event.repeat { show.press(control) }
 }
 
 fn release_key(event: KeyEvent) {

@@ -125,3 +125,13 @@ test "on a phone, every screen fits, and the camera keeps her in view" {
   wait(200ms)
   expect not tab.overflows_horizontally(css("html")) and tab.bounding_box(css(".cursor")).x < 360.0
 }
+
+test "random clicks and keys break nothing, before or after a crossing" {
+  set_time_limit(3m)
+  tab = start_act(:great_leap)
+  tab.set_frame_rate(4)
+  tab.key_down("right")
+  wait(1s)
+  tab.press(each("space", "c"))
+  tab.run_random_steps(40)
+}
