@@ -1,6 +1,6 @@
 import test_tabs { css, open_tab, wait }
-import ./rules/point { Point }
 import ./helpers { place_of, score, start_act }
+import ./rules/point { Point }
 
 with test_tabs
 

@@ -2,9 +2,9 @@
 // platform at the top to the right one at the bottom. A cord's line rises as it swings to the
 // right.
 import ./acrobat
-import ./pattern
 import ./crossing { Crossing, Jump }
 import ./openings { Span }
+import ./pattern
 import ./point { Point }
 import ./rig { Station, last_station }
 import ./wave { Cord, cycle_ticks, ticks_per_second }

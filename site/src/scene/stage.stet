@@ -1,14 +1,14 @@
 // The picture of the tent.
+import ../drawing { line_through }
+import ../rules/point { Point }
 import ../rules/rig
 import ../show
 import ../words
-import ./pendulums { Pendulums }
 import ./confetti { Confetti }
 import ./figure { Figure }
-import ./ribbons { Ribbons }
-import ../drawing { line_through }
-import ../rules/point { Point }
 import ./guides { Guides }
+import ./pendulums { Pendulums }
+import ./ribbons { Ribbons }
 import ./tent { Tent }
 
 // Where the whole row doesn't fit, the camera looks this far ahead of her.
