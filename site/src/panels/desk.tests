@@ -60,3 +60,15 @@ test "after a click on a button, Space still leaps, and doesn't press that butto
   expect place_of(tab, ".acrobat").x == 72.0 and place_of(tab, ".acrobat").y < 120.0
   expect tab.count(css(".lane rect")) == 0
 }
+
+test "one thumb keeps steering while the other lets go" {
+  set_time_limit(2m)
+  tab = start_act(:staircase)
+  tab.finger_down("Steer right", 10.0, 10.0)
+  tab.finger_down("Let go", 10.0, 10.0, finger: 2)
+  tab.finger_up(finger: 2)
+  wait(700ms)
+  expect score(tab)[0] == "1 of 9" and tab.texts(css(".lane-label.chosen")) == ["Right"]
+  tab.finger_up()
+  expect tab.count(css(".pad.held")) == 0
+}

@@ -25,6 +25,17 @@ test "a finished crossing is summed up, charted and remembered" {
   // The act runs from second 28 of the cycle to second 50.
   expect tab.texts(css(".formation")) == ["Two rows", "Three rows", "Four rows"]
 
+  // Two seconds in, the odd cords are at the far right, and the even ones at the far left.
+  expect points_of(tab, ".chart > g:nth-of-type(3) .swings")[20].y == 52.5 - 7.5
+  expect points_of(tab, ".chart > g:nth-of-type(4) .swings")[20].y == 67.5 + 7.5
+
+  // Each missed opening is in the lane of a station where she waited.
+  lanes = List.filled_by(
+    tab.count(css(".chart .missed")),
+    i => (number_in(tab, ".chart rect:nth-of-type({i + 1})", "y") + 3.0) / 15.0,
+  )
+  expect lanes.all(lane => [0.0, 2.0, 7.0, 14.0].has(lane)) and lanes.has(7.0)
+
   // The last leap goes from cord 14's lane to the right platform's. Each lane is 15 units high.
   last_leap = points_of(tab, ".leap ~ .leap ~ .leap ~ .leap")
   expect 210.0 <= last_leap[0].y <= 225.0 and last_leap.last() == Point { x: 1000.0, y: 247.5 }
