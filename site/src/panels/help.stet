@@ -6,7 +6,8 @@ pub view Help() {
   <dialog.Dialog class="help" aria-label="How to play" on.close={commands.close_help()}>
     <h2 tabindex="-1" autofocus>"How to cross"</h2>
     <p>
-      "Fly through the ribbons in order, and finish on a platform. Climb with " <kbd>"↑"</kbd>
+      "Fly through the ribbons in order, and land on the platform beyond the last. Climb with "
+      <kbd>"↑"</kbd>
       " and " <kbd>"↓"</kbd> ", let go with " <kbd>"Space"</kbd> ", and steer with "
       <kbd>"←"</kbd> " and " <kbd>"→"</kbd> ". W, A, S and D work too."
     </p>

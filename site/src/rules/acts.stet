@@ -5,7 +5,7 @@ import ./wave { ticks_per_second }
 pub table Act | title: Str       | blurb: Str {
   staircase   | "The Staircase"  | "Short steps, while the snake straightens out."
   rows        | "Scattered Rows" | "The snake has melted. Mind the gaps."
-  great_leap  | "The Great Leap" | "Wait for it, and clear seven cords at once."
+  great_leap  | "The Great Leap" | "Wait for it, and go seven cords in one leap."
   round_trip  | "There and Back" | "One whole cycle, and uphill all the way home."
   encore      | "Encore"         | "A course from a random moment of the cycle."
 }
