@@ -73,6 +73,12 @@ test "the openings that were forecast, and let pass, are the ones that the chart
   }
 }
 
+test "the seconds and the patterns are written where they happened" {
+  tab = stand_and_end()
+  expect tab.texts(css(`.second[x="0"], .second[x="600"]`)) == ["0 s", "3 s"]
+  expect tab.texts(css(`.formation[x="400"]`)) == ["Two rows"]
+}
+
 test "each missed opening can be shown on the stage, with the leap that was open" {
   tab = stand_and_end()
   var times = List<Text>()
@@ -120,6 +126,11 @@ test "ending in the middle of a fall charts the fall" {
   tab.press("c")
   expect summary(tab)[2] == "1" and tab.count(css(".trail.doomed")) == 1
   expect points_of(tab, ".chart .fall").map(point => point.y).max() == 270.0
+
+  // The top bar follows the replay, but the summary is of the whole crossing.
+  whole = summary(tab)
+  tab.type("Moment of the crossing", "0")
+  expect score(tab) == ["0 of 9", "0.0 s", "0"] and summary(tab) == whole
 }
 
 test "a crossing that's ended before it begins has an empty chart" {
