@@ -40,12 +40,8 @@ pub fn perform(tab: BrowserTab, act: Act) {
   tab.press("space")
   for ribbon in course.ribbons {
     climb = if ribbon.leap.from is :rope(_, 0) { "down" } else { "up" }
-    keys = if ribbon.leap.steer == :straight {
-      [climb, climb]
-    } else {
-      [climb, "{ribbon.leap.steer.name}"]
-    }
-
+    var keys: List<Text> = [climb]
+    if ribbon.leap.steer != :straight { keys.push(ribbon.leap.steer.name) }
     for key in keys { tab.key_down(key) }
     tenths = (ribbon.leap.tick - course.start) / 12
     while score(tab)[1] != "{tenths / 10}.{tenths % 10} s" { wait(100ms) }
