@@ -18,6 +18,7 @@ test "a finished crossing is summed up, charted and remembered" {
   tab.press("space")
   expect tab.is_visible("Bravo!") and summary(tab)[..3] == ["4 of 4", "22.0 s", "0"]
   expect summary(tab)[3] == "{tab.count(css(".chart .missed"))}"
+  expect tab.count(css(".confetti")) == 1 and tab.count(css(".arc")) == 0
   expect tab.count(css(".swings")) == 15 and tab.count(css(".chart .fall")) == 0
   expect tab.texts(css(".ribbon-mark")) == ["1", "2", "3", "4"]
   expect tab.texts(css(".second")) == ["0 s", "5 s", "10 s", "15 s", "20 s"]

@@ -37,7 +37,7 @@ pub fn makes_progress(flown: Flight, course: Course, collected: Int) -> Bool {
 
 // A leap that's open to her at this very tick.
 pub fn open_leap(acrobat: Acrobat, course: Course) -> Leap? {
-  if acrobat.posture is not :holding { return none }
+  if acrobat.posture is not :holding or acrobat.has_finished(course) { return none }
   for steer in Steer.all {
     leap = Leap { from: acrobat.hold, tick: acrobat.tick, steer }
     if makes_progress(leap.fly(), course, acrobat.ribbons) { return leap }

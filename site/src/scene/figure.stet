@@ -32,12 +32,10 @@ fn pose_of(acrobat: Acrobat, course: Course) -> Pose {
     return poses.reaching.toward(poses.tucked, 1.6 * (pi * somersault(acrobat)).sin())
   }
 
-  resting = match acrobat.hold {
-    :rope(_, _) => poses.hanging
-    :platform(_) if acrobat.has_finished(course) => poses.saluting
-    :platform(_) => poses.standing
-  }
+  // A crossing's clock stops as she lands, so her salute can't take any time.
+  if acrobat.has_finished(course) { return poses.saluting }
 
+  resting = if acrobat.hold is :rope(_, _) { poses.hanging } else { poses.standing }
   poses.reaching.toward(resting, settled(acrobat))
 }
 

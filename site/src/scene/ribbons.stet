@@ -12,7 +12,10 @@ pub view Ribbons(course: Course, collected: Int, tick: Int) {
       <g transform="rotate({(9.0 * (2.5 * wave.seconds(tick) + F64(i)).sin()).round_to(1)})">
         <Bow/>
       </g>
-      <text y="-34">"{i + 1}"</text>
+      // The number goes under a ribbon that's too near the top of the picture.
+      <text y={if course.ribbons[i].spot.y < 60.0 { 48 } else { -34 }}>
+        "{i + 1}"
+      </text>
     </g>
   }
   if course.ribbons.get(collected - 1) is some(taken) {
