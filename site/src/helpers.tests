@@ -1,10 +1,12 @@
 // What the page tests share.
 import test_tabs { BrowserTab, css, open_tab, wait }
 import ./rules/acts { Act }
+import ./rules/course { Course }
 import ./rules/point { Point }
+import ./rules/ribbon { Ribbon }
 
 // Reads a pair of coordinates such as "12.5 40".
-pub fn read_point(text: Str) -> Point {
+fn read_point(text: Str) -> Point {
   [x, y] = text.split(' ').list().filter_map(word => word.to_float())
     else panic("that isn't a pair of coordinates")
   Point { x, y }
@@ -14,6 +16,12 @@ pub fn read_point(text: Str) -> Point {
 pub fn place_of(tab: BrowserTab, selector: Str) -> Point {
   transform = tab.attribute(css(selector), "transform") else panic("it has no transform")
   read_point(transform.replace("translate(", "").cut(')').0)
+}
+
+// The corners of a path that's made of straight lines.
+pub fn points_of(tab: BrowserTab, selector: Str) -> List<Point> {
+  path = tab.attribute(css(selector), "d") else panic("that isn't a path")
+  path.replace("M", "").split('L').list().map(read_point)
 }
 
 pub fn start_act(act: Act) -> BrowserTab {
@@ -26,26 +34,37 @@ pub fn start_act(act: Act) -> BrowserTab {
 // The ribbons, the time and the falls.
 pub fn score(tab: BrowserTab) -> List<Text> { tab.texts(css(".score dd")) }
 
+// Waits until the clock shows so many tenths of a second. At ten frames a second, a frame is just
+// 12 ticks, so the test then knows the very tick that's drawn.
+pub fn wait_for_clock(tab: BrowserTab, tenths: Int) {
+  while score(tab)[1] != "{tenths / 10}.{tenths % 10} s" { wait(100ms) }
+}
+
 // An attribute that's a number or a percentage.
 pub fn number_in(tab: BrowserTab, selector: Str, attribute: Str) -> F64 {
   text = tab.attribute(css(selector), attribute) else panic("it has no such attribute")
   text.replace("%", "").to_float() else panic("that isn't a number")
 }
 
-// Plays a whole act by the keyboard, leaping when its rehearsal did. Frames are 12 ticks apart
-// here, so each leap is up to 11 ticks early.
+// Climbs, steers and lets go as the rehearsal did, and returns the keys that are still down. Frames
+// have to be 12 ticks apart, so the leap is up to 11 ticks early.
+pub fn take_off(tab: BrowserTab, course: Course, ribbon: Ribbon) -> List<Text> {
+  climb = if ribbon.leap.from is :rope(_, 0) { "down" } else { "up" }
+  var keys: List<Text> = [climb]
+  if ribbon.leap.steer != :straight { keys.push(ribbon.leap.steer.name) }
+  for key in keys { tab.key_down(key) }
+  wait_for_clock(tab, (ribbon.leap.tick - course.start) / 12)
+  tab.press("space")
+  keys
+}
+
+// Plays a whole act by the keyboard, leaping when its rehearsal did.
 pub fn perform(tab: BrowserTab, act: Act) {
   course = act.course()
   tab.set_frame_rate(10)
   tab.press("space")
   for ribbon in course.ribbons {
-    climb = if ribbon.leap.from is :rope(_, 0) { "down" } else { "up" }
-    var keys: List<Text> = [climb]
-    if ribbon.leap.steer != :straight { keys.push(ribbon.leap.steer.name) }
-    for key in keys { tab.key_down(key) }
-    tenths = (ribbon.leap.tick - course.start) / 12
-    while score(tab)[1] != "{tenths / 10}.{tenths % 10} s" { wait(100ms) }
-    tab.press("space")
+    keys = take_off(tab, course, ribbon)
     wait(2s)
     for key in keys { tab.key_up(key) }
   }

@@ -1,15 +1,10 @@
 import test_tabs { BrowserTab, css, wait }
-import ../helpers { number_in, perform, place_of, read_point, score, start_act }
+import ../helpers { number_in, perform, place_of, points_of, score, start_act }
 import ../rules/point { Point }
 
 with test_tabs
 
 fn summary(tab: BrowserTab) -> List<Text> { tab.texts(css(".summary dd")) }
-
-fn points_of(tab: BrowserTab, selector: Str) -> List<Point> {
-  path = tab.attribute(css(selector), "d") else panic("that isn't a path")
-  path.replace("M", "").split('L').list().map(read_point)
-}
 
 test "a finished crossing is summed up, charted and remembered" {
   set_time_limit(3m)

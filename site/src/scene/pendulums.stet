@@ -31,7 +31,7 @@ view Rope(cord: Cord, tick: Int) {
   live top = rig.on_cord(cord, rig.rope_top, tick)
   live rope = line_through([@top, rig.weight(cord, tick)])
 
-  <g style.color="oklch(0.8 0.14 {hue(cord)})">
+  <g id="cord-{cord}" style.color="oklch(0.8 0.14 {hue(cord)})">
     <path class="wire" d={line_through([rig.pivot(cord), @top])}/>
     <path class="rope" d={@rope}/>
     <path class="twist" d={@rope}/>

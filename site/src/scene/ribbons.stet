@@ -7,7 +7,12 @@ const most_shown = 4
 
 pub view Ribbons(course: Course, collected: Int, tick: Int) {
   for i in collected..min(collected + most_shown, course.ribbons.size) {
-    <g class="ribbon" class.next={i == collected} transform={translate(course.ribbons[i].spot)}>
+    <g
+      id="ribbon-{i + 1}"
+      class="ribbon"
+      class.next={i == collected}
+      transform={translate(course.ribbons[i].spot)}
+    >
       <circle class="halo" r="27"/>
       <g transform="rotate({(9.0 * (2.5 * wave.seconds(tick) + F64(i)).sin()).round_to(1)})">
         <Bow/>

@@ -22,7 +22,7 @@ view Tower(side: Side) {
   <path class="mast" d="M{top.x} {top.y}V1400M{top.x} {deck.y + 62.0}L{deck.x} {deck.y + 6.0}"/>
   <path class="mast-bands" d="M{top.x} {top.y}V1400"/>
   <circle class="brass" cx={top.x} cy={top.y} r="8"/>
-  <g transform={translate(deck - Point { x: rig.platform_half_width })}>
+  <g id="deck-{side.name}" transform={translate(deck - Point { x: rig.platform_half_width })}>
     <path class="valance" d="M0 6{"a11 13 0 0 0 22 0".repeat(4)}"/>
     <rect class="brass" width={2.0 * rig.platform_half_width} height="7" rx="2"/>
   </g>
