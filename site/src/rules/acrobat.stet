@@ -67,6 +67,13 @@ pub fn Acrobat.step(edit self, course: Course, controls: Controls) {
   }
 }
 
+// This is `step` in a form that a claim can call.
+pub fn Acrobat.stepped(self, course: Course, controls: Controls) -> Acrobat {
+  var next = self
+  next.step(course, controls)
+  next
+}
+
 spec fn Acrobat.is_about_to_collect(self, course: Course, controls: Controls) -> Bool {
   @ribbons < course.ribbons.size
     and @airborne(controls) is some(flier)

@@ -36,6 +36,9 @@ pub fn Crossing.step(edit self, controls: Controls) {
   claim @acrobat.ribbons >= old @acrobat.ribbons
   claim every i, tick in old @ribbon_ticks { @ribbon_ticks.get(i) == tick }
 
+  // The player's acrobat takes one step and nothing more, so promises.stet holds for her.
+  claim identical(@acrobat, (old @acrobat).stepped(@course, controls))
+
   before = copy @acrobat
   if @keyframes.last()?.controls != controls or before.tick % ticks_per_second == 0 {
     @keyframes.push(Keyframe { acrobat: before, controls })

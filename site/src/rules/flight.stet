@@ -46,6 +46,8 @@ pub fn Flier.seconds_to_peak(self) -> F64 { max(0.0, -@velocity.y / gravity) }
 
 // She somersaults on the way up, and only catches hold on the way down.
 pub fn Flier.ending(self, tick: Int) -> Ending? {
+  claim if result is some(:caught(_)) { @position.is_finite() }
+
   if @velocity.y <= 0.0 { return none }
   if @position.y + rig.acrobat_height >= rig.net_y { return :net }
 
@@ -114,4 +116,22 @@ pub spec fn is_flight_of(leap: Leap, flight: Flight) -> Bool {
     and every i in 1..path.size { identical(path[i], path[i - 1].moved(leap.steer)) }
     and every i in 1..path.size - 1 { path[i].ending(leap.tick + i) is none }
     and path[path.size - 1].ending(leap.tick + path.size - 1) == flight.ending
+}
+
+// A position that's infinite or not a number would stay so, and nothing could be caught from it.
+pub proof fn is_finite_before_a_catch(leap: Leap, flight: Flight, at: Int) {
+  require is_flight_of(leap, flight) and flight.ending != :net and 1 <= at < flight.path.size
+  decreases flight.path.size - at
+  claim flight.path[at].position.is_finite()
+
+  if at < flight.path.size - 1 {
+    is_finite_before_a_catch(leap, flight, at + 1)
+    was_finite(flight.path[at - 1], leap.steer)
+  }
+}
+
+proof fn was_finite(flier: Flier, steer: Steer) {
+  claim if flier.moved(steer).moved(steer).position.is_finite() {
+    flier.moved(steer).position.is_finite()
+  }
 }

@@ -2,6 +2,8 @@
 pub data Point { x: F64 = 0.0, y: F64 = 0.0 }
 pub Point is vector
 
+pub spec fn Point.is_finite(self) -> Bool { @x.is_finite() and @y.is_finite() }
+
 pub fn Point.length(self) -> F64 { (@x * @x + @y * @y).sqrt() }
 
 pub fn Point.distance_to(self, other: Point) -> F64 { (other - self).length() }

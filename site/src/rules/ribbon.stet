@@ -14,6 +14,8 @@ pub type Ribbon {
 }
   claim is_flight_of(@leap, @flight)
   claim any flier in @flight.path { identical(flier.position, @spot) }
+  // That flight comes near enough to take it.
+  claim any i in 1..@flight.path.size { @flight.path[i].position.distance_to(@spot) <= reach }
   // No ribbon lures her into the net.
   claim @flight.ending == :caught(@landing)
 
@@ -24,7 +26,12 @@ pub fn hang_on(leap: Leap) -> Ribbon? {
 
   flown = leap.fly()
   :caught(landing) = flown.ending else return none
-  Ribbon { leap, flight: flown, landing, spot: flown.path[flown.path.size / 2].position }
+  spot = flown.path[flown.path.size / 2].position
+  prove spot.distance_to(spot) <= reach by {
+    flight.is_finite_before_a_catch(leap, flown, flown.path.size / 2)
+  }
+
+  Ribbon { leap, flight: flown, landing, spot }
 }
 
 pub fn Ribbon.is_touched_by(self, flier: Flier) -> Bool {
