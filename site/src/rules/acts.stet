@@ -17,6 +17,8 @@ pub fn Act.next(self) -> Act { Act.all.get(Int(self) + 1) else :encore }
 
 // The tests rehearse every course that this can be asked for.
 pub fn Act.course(self, encore_start: Second = 0) -> Course {
+  claim result.leads_to_goal()
+
   course.rehearse(@plan(encore_start)) else panic("the rehearsal found no way across")
 }
 

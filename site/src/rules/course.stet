@@ -27,8 +27,40 @@ pub data Plan { start: Int, strides: List<Int>, is_round_trip: Bool = false } wh
 // She starts on the left platform at the tick `start`, and finishes on the platform `goal`.
 pub data Course { start: Int, ribbons: List<Ribbon>, goal: Side }
 
+// The leaps lead from the left platform to the goal, with no gap between them.
+pub spec fn Course.leads_to_goal(self) -> Bool {
+  @joins_up() and @hold_after(@ribbons.size) == :platform(@goal)
+}
+
+// Each leap leaves the rope or platform where the last one landed, two seconds later or more.
+pub spec fn Course.joins_up(self) -> Bool {
+  every i, next in @ribbons {
+    next.leap.from.station() == @hold_after(i).station()
+      and next.leap.tick >= @tick_after(i) + 2 * ticks_per_second
+  }
+}
+
+// Where and when the rehearsal has arrived, once it has made so many leaps.
+pub spec fn Course.hold_after(self, leaps: Int) -> Hold {
+  latest = @ribbons.get(leaps - 1) else return :platform(:left)
+  latest.landing
+}
+
+pub spec fn Course.tick_after(self, leaps: Int) -> Int {
+  latest = @ribbons.get(leaps - 1) else return @start
+  latest.leap.tick + latest.flight.path.size - 1
+}
+
 // This is none if the rehearsal waits a whole cycle on one cord and finds no way on.
 pub fn rehearse(plan: Plan) -> Course? {
+  claim if result is some(found) { found.leads_to_goal() and found.start == plan.start }
+
+  // Even a round trip, which ends where it began, goes all the way across.
+  claim if result is some(found) {
+    (found.goal == :left) == plan.is_round_trip
+      and any hung in found.ribbons { hung.landing == :platform(:right) }
+  }
+
   var course = Course { start: plan.start, ribbons: [], goal: :right }
   if not course.extend_to_goal(plan.strides) { return none }
   if plan.is_round_trip {
@@ -46,8 +78,16 @@ fn Course.last_tick(self) -> Int { @ribbons.last()?.landing_tick() else @start }
 fn Course.last_hold(self) -> Hold { @ribbons.last()?.landing else :platform(:left) }
 
 fn Course.extend_to_goal(edit self, strides: [Int]) -> Bool {
+  proved require @joins_up()
+  claim if result { @leads_to_goal() }
+  claim @start == old @start and @goal == old @goal
+  claim every i, hung in old @ribbons { @ribbons.get(i)?.landing == hung.landing }
+
   onward = if @goal == :right { Steer.right } else { Steer.left }
   while @last_hold() != :platform(@goal) {
+    invariant @joins_up()
+    invariant every i, hung in old @ribbons { @ribbons.get(i)?.landing == hung.landing }
+
     wish = strides[@ribbons.size % strides.size]
     next = choose_leap(@last_hold(), @last_tick() + rest_ticks, onward, wish) else return false
     @ribbons.push(next)
@@ -57,6 +97,10 @@ fn Course.extend_to_goal(edit self, strides: [Int]) -> Bool {
 }
 
 fn choose_leap(hold: Hold, earliest: Int, onward: Steer, wish: Int) -> Ribbon? {
+  claim if result is some(chosen) {
+    chosen.leap.from.station() == hold.station() and chosen.leap.tick >= earliest
+  }
+
   var best: Ribbon? = none, best_miss = Int.max_value()
   for tick in earliest..earliest + cycle_ticks by search_step {
     for leap in leaps_from(hold, tick, onward) {
@@ -76,6 +120,8 @@ fn choose_leap(hold: Hold, earliest: Int, onward: Steer, wish: Int) -> Ribbon? {
 
 // The rehearsal only leaves from the ends of a rope, which are easy for a player to find.
 fn leaps_from(hold: Hold, tick: Int, onward: Steer) -> List<Leap> {
+  claim every leap in result { leap.from.station() == hold.station() and leap.tick == tick }
+
   [hold.climbed(top_grip), hold.climbed(-top_grip)].flat_map(from => {
     [onward, Steer.straight].map(steer => Leap { from, tick, steer })
   })

@@ -4,6 +4,8 @@
 import ./acrobat { Acrobat, Controls }
 import ./course { Course }
 import ./flight { Flight, Leap, is_flight_of }
+import ./wave { ticks_per_second }
+import ./rig { Hold }
 
 spec fn is_ready_for(acrobat: Acrobat, leap: Leap) -> Bool {
   acrobat.posture is :holding and acrobat.hold == leap.from and acrobat.tick == leap.tick
@@ -43,7 +45,7 @@ pub fn repeat_leap(
   claim if flown.ending != :net { acrobat.falls == old acrobat.falls }
 
   // She takes the next ribbon just if the flight does.
-  claim acrobat.ribbons >= old acrobat.ribbons
+  claim old acrobat.ribbons <= acrobat.ribbons <= max(old acrobat.ribbons, course.ribbons.size)
   claim if presses.size == flown.ticks() and course.ribbons.get(old acrobat.ribbons) is some(next) {
     (acrobat.ribbons > old acrobat.ribbons) == next.is_taken_by(flown)
   }
@@ -52,7 +54,9 @@ pub fn repeat_leap(
     invariant acrobat.tick == leap.tick + i
     invariant if i == 0 { is_ready_for(acrobat, leap) } else { has_followed(acrobat, flown, i) }
     invariant if flown.ending != :net { acrobat.falls == old acrobat.falls }
-    invariant acrobat.ribbons >= old acrobat.ribbons
+    invariant old acrobat.ribbons
+      <= acrobat.ribbons
+      <= max(old acrobat.ribbons, course.ribbons.size)
     invariant if course.ribbons.get(old acrobat.ribbons) is some(next) {
       (acrobat.ribbons > old acrobat.ribbons)
         == any j in 1..=i { next.is_touched_by(flown.path[j]) }
@@ -64,14 +68,57 @@ pub fn repeat_leap(
 
 // A player who has the ribbons before this one, and makes its leap, has it too and lands safely.
 pub fn leap_for_ribbon(edit acrobat: Acrobat, course: Course, index: Size, presses: [Controls]) {
-  proved require index < course.ribbons.size and acrobat.ribbons >= index
+  proved require index < course.ribbons.size and index <= acrobat.ribbons <= course.ribbons.size
   proved require is_ready_for(acrobat, course.ribbons[index].leap)
   proved require makes_leap(presses, course.ribbons[index].leap)
   proved require presses.size == course.ribbons[index].flight.ticks()
 
-  claim acrobat.ribbons > index and acrobat.falls == old acrobat.falls
+  claim index < acrobat.ribbons <= course.ribbons.size and acrobat.falls == old acrobat.falls
   claim acrobat.posture is :holding and acrobat.hold == course.ribbons[index].landing
 
   ribbon = course.ribbons[index]
   repeat_leap(edit acrobat, course, ribbon.leap, ribbon.flight, presses)
+}
+
+// Two seconds are enough to climb to a takeoff, from anywhere on its rope.
+pub fn climb_for(edit acrobat: Acrobat, course: Course, leap: Leap) {
+  proved require acrobat.posture is :holding and acrobat.hold.station() == leap.from.station()
+  proved require leap.tick >= acrobat.tick + 2 * ticks_per_second
+
+  claim is_ready_for(acrobat, leap)
+  claim acrobat.ribbons == old acrobat.ribbons and acrobat.falls == old acrobat.falls
+
+  while acrobat.tick < leap.tick {
+    invariant acrobat.posture is :holding and acrobat.hold.station() == leap.from.station()
+    invariant acrobat.tick + grips_between(acrobat.hold, leap.from) <= leap.tick
+    invariant acrobat.ribbons == old acrobat.ribbons and acrobat.falls == old acrobat.falls
+
+    acrobat.step(course, Controls { climb: acrobat.climb_toward(leap.from) })
+  }
+}
+
+spec fn grips_between(one: Hold, other: Hold) -> Int {
+  (:rope(_, grip), :rope(_, other_grip)) = (one, other) else return 0
+  (grip - other_grip).abs()
+}
+
+// A player can finish any course whose leaps join up, in the rehearsal's time and without a fall.
+pub fn cross(course: Course) -> Acrobat {
+  proved require course.leads_to_goal()
+
+  claim result.has_finished(course) and result.falls == 0
+  claim result.tick == course.start + course.rehearsal_ticks()
+
+  var acrobat = Acrobat(course.start)
+  for index, ribbon in course.ribbons {
+    invariant acrobat.posture is :holding and acrobat.hold == course.hold_after(index)
+    invariant acrobat.tick == course.tick_after(index)
+    invariant index <= acrobat.ribbons <= course.ribbons.size and acrobat.falls == 0
+
+    climb_for(edit acrobat, course, ribbon.leap)
+    held = Controls { steer: ribbon.leap.steer, lets_go: true }
+    leap_for_ribbon(edit acrobat, course, index, List.filled(ribbon.flight.ticks(), held))
+  }
+
+  acrobat
 }

@@ -11,3 +11,10 @@ test "each act's first leap takes its ribbon, even with Let go and a climbing ke
     expect acrobat.ribbons == 1 and acrobat.posture is :holding and acrobat.hold == first.landing
   }
 }
+
+test "each act can be crossed" {
+  for act in Act.all {
+    course = act.course()
+    expect cross(course).has_finished(course)
+  }
+}
