@@ -31,6 +31,8 @@ pub type Acrobat {
   pub readonly ribbons: Size = 0,
   pub readonly falls: Size = 0,
 }
+  // Nothing takes a ribbon back, whether it's a fall or anything else.
+  claim every method { @ribbons >= old @ribbons }
 
 // She has already been standing on the left platform for a moment.
 pub fn Acrobat.new(tick: Int) -> Acrobat {
@@ -49,12 +51,14 @@ pub fn Acrobat.has_finished(self, course: Course) -> Bool {
 
 // This is the only way for another file to change an acrobat.
 pub fn Acrobat.step(edit self, course: Course, controls: Controls) {
-  // Nothing takes a ribbon back, whether it's a fall or anything else.
-  claim @ribbons >= old @ribbons
-
   // She gains a ribbon just when she flies into the next one.
   claim @ribbons
     == old @ribbons + if (old self).is_about_to_collect(course, controls) { 1 } else { 0 }
+
+  // A fall is counted just when she meets the net.
+  claim @falls
+    == old @falls + if @posture is :bouncing and old @posture is not :bouncing { 1 } else { 0 }
+  claim if @falls != old @falls { @changed_at == @tick }
 
   airborne = @airborne(controls)
   @tick += 1

@@ -22,6 +22,14 @@ pub type Crossing {
   keyframes: List<Keyframe> = [],
 }
   claim @ribbon_ticks.size == @acrobat.ribbons <= @course.ribbons.size
+  claim every method { @keeps_ribbons_of(old self) }
+
+// Every ribbon that was collected still is, with its time, and the course is the same.
+spec fn Crossing.keeps_ribbons_of(self, earlier: Crossing) -> Bool {
+  @acrobat.ribbons >= earlier.acrobat.ribbons
+    and earlier.ribbon_ticks.is_prefix_of(@ribbon_ticks)
+    and identical(@course, earlier.course)
+}
 
 pub fn Crossing.new(take course: Frozen<Course>) -> Crossing {
   Crossing { acrobat: Acrobat(course.start), course }
@@ -32,10 +40,6 @@ pub fn Crossing.is_finished(self) -> Bool { @acrobat.has_finished(@course) }
 pub fn Crossing.span(self) -> Span { Span { from: @course.start, until: @acrobat.tick } }
 
 pub fn Crossing.step(edit self, controls: Controls) {
-  // Every ribbon that was collected still is, with its time.
-  claim @acrobat.ribbons >= old @acrobat.ribbons
-  claim every i, tick in old @ribbon_ticks { @ribbon_ticks.get(i) == tick }
-
   // The player's acrobat takes one step and nothing more, so promises.stet holds for her.
   claim identical(@acrobat, (old @acrobat).stepped(@course, controls))
 
@@ -65,7 +69,15 @@ fn ended_jump(before: Acrobat, after: Acrobat) -> Jump? {
 
 // Lets a leap or a bounce play out, so that a crossing which is cut short still ends on a hold.
 pub fn Crossing.settle(edit self) {
-  while @acrobat.posture is not :holding { @step(Controls {}) }
+  claim @acrobat.posture is :holding
+  claim if old @acrobat.posture is :holding { identical(self, old self) }
+
+  while @acrobat.posture is not :holding {
+    invariant @keeps_ribbons_of(old self)
+    invariant if old @acrobat.posture is :holding { identical(self, old self) }
+
+    @step(Controls {})
+  }
 }
 
 // The openings that she held on through. One that she took ends with the tick when she let go.

@@ -7,6 +7,8 @@ import ./flight { Flight, Leap, is_flight_of }
 import ./wave { ticks_per_second }
 import ./rig { Hold }
 
+const second_and_a_half = ticks_per_second * 3 / 2
+
 spec fn is_ready_for(acrobat: Acrobat, leap: Leap) -> Bool {
   acrobat.posture is :holding and acrobat.hold == leap.from and acrobat.tick == leap.tick
 }
@@ -121,4 +123,44 @@ pub fn cross(course: Course) -> Acrobat {
   }
 
   acrobat
+}
+
+// She lets go, and then presses anything at all, until she has a hold again or the presses run out.
+// If she fell, the hold that the net returns her to is the one that she left, to the very grip.
+pub fn leap_anyhow(edit acrobat: Acrobat, course: Course, presses: [Controls]) {
+  proved require acrobat.posture is :holding and presses.size > 0 and presses[0].lets_go
+
+  claim if acrobat.falls != old acrobat.falls { acrobat.hold == old acrobat.hold }
+  claim acrobat.ribbons >= old acrobat.ribbons
+
+  for i, controls in presses {
+    invariant acrobat.hold == old acrobat.hold and acrobat.ribbons >= old acrobat.ribbons
+    invariant (acrobat.posture is :holding) == (i == 0)
+    invariant acrobat.falls == old acrobat.falls or acrobat.posture is :bouncing
+
+    acrobat.step(course, controls)
+    if acrobat.posture is :holding { return }
+  }
+}
+
+// She has just met the net. Whatever she presses, she's back on her hold after a second and a half,
+// and no sooner, with just the ribbons that she had.
+pub fn bounce_back(edit acrobat: Acrobat, course: Course, presses: [Controls]) {
+  proved require acrobat.posture is :bouncing and acrobat.changed_at == acrobat.tick
+  proved require presses.size <= second_and_a_half
+
+  claim acrobat.posture == if presses.size == second_and_a_half { :holding } else { :bouncing }
+  claim acrobat.hold == old acrobat.hold and acrobat.ribbons == old acrobat.ribbons
+
+  for i, controls in presses {
+    invariant if i == second_and_a_half {
+      acrobat.posture is :holding
+    } else {
+      acrobat.posture is :bouncing and acrobat.tick == acrobat.changed_at + i
+    }
+
+    invariant acrobat.hold == old acrobat.hold and acrobat.ribbons == old acrobat.ribbons
+
+    acrobat.step(course, controls)
+  }
 }

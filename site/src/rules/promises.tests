@@ -18,3 +18,22 @@ test "each act can be crossed" {
     expect cross(course).has_finished(course)
   }
 }
+
+test "a fall from halfway up a rope ends on the same grip, with the ribbon that she had" {
+  course = Act.staircase.course()
+  first = course.ribbons[0]
+  var acrobat = Acrobat(first.leap.tick)
+  leap_anyhow(edit acrobat, course, List.filled(600, Controls { steer: :right, lets_go: true }))
+
+  // At this moment, cord 1 is swinging left at full speed.
+  plunge = Leap { from: :rope(1, 45), tick: 60 * 120 + 60, steer: :left }
+  climb_for(edit acrobat, course, plunge)
+  held = Controls { steer: :left, climb: :up, lets_go: true }
+  repeat_leap(edit acrobat, course, plunge, plunge.fly(), List.filled(plunge.fly().ticks(), held))
+  expect acrobat.posture is :bouncing and acrobat.falls == 1
+
+  bounce_back(edit acrobat, course, List.filled(179, held))
+  expect acrobat.position().distance_to(plunge.from.position(acrobat.tick)) < 8.0
+  acrobat.step(course, held)
+  expect acrobat.position() == plunge.from.position(acrobat.tick) and acrobat.ribbons == 1
+}
