@@ -10,8 +10,17 @@ import ./panels/overhead { Overhead }
 import ./panels/placard { Placard }
 import ./panels/top_bar { TopBar }
 import ./review/review { Review }
+import ./rules/crossing
 import ./scene/stage { Stage }
 import ./show
+
+// Every change to a crossing keeps its ribbons, so it would take a new crossing to lose them. Apart
+// from the one that the page loads with, only a command, the title or the summary can begin one.
+claim never uses crossing.Crossing.new except [show.first_attempt, show.start]
+claim never uses show.start except [commands.run, placard.Title, review.Summary]
+
+// Going back to the rehearsals gives up a crossing too. `advance` is proved not to change the mode.
+claim never uses show.rehearse except [commands.run, bill.Bill, review.Summary, show.advance]
 
 var listener = shortcuts.Listener()
 

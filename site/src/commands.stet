@@ -36,6 +36,12 @@ pub fn is_on(command: Command) -> Bool? {
 }
 
 pub fn run(command: Command) {
+  // These neither change a crossing nor leave it.
+  claim if command is :pause | :help | :slow {
+    identical(show.attempt, old show.attempt)
+      and (show.mode == :rehearsing) == (old show.mode == :rehearsing)
+  }
+
   match command {
     :pause => if show.mode == :paused { show.resume() } else { show.pause() }
     :restart => show.start()
@@ -50,4 +56,8 @@ pub fn run(command: Command) {
   }
 }
 
-pub fn close_help() { @is_help_open = false }
+pub fn close_help() {
+  claim identical(show.attempt, old show.attempt) and show.mode == old show.mode
+
+  @is_help_open = false
+}

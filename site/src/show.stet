@@ -26,7 +26,7 @@ pub var course = Frozen.of(@act.course())
 // The program's acrobat, who performs while the player chooses an act.
 var understudy = Acrobat(@course.start)
 
-pub var attempt = Crossing(@course)
+pub var attempt = first_attempt()
 pub var outlook = Forecast(@attempt.acrobat)
 
 // The moment that's being reviewed.
@@ -46,6 +46,9 @@ pub live steer = match @mode {
 }
 
 pub live is_crossing = @mode is :paused | :playing
+
+// This has a name so that the claim in app.stet can allow it. No handler should call it.
+fn first_attempt() -> Crossing { Crossing(@course) }
 
 pub fn choose(chosen: Act) {
   @act = chosen
@@ -68,40 +71,68 @@ pub fn start() {
 }
 
 pub fn pause() {
+  claim identical(@attempt, old @attempt)
+  claim @mode == if old @mode == :playing { :paused } else { old @mode }
+
   if @mode == :playing { @mode = :paused }
   input.release_all()
 }
 
 pub fn resume() {
+  claim identical(@attempt, old @attempt)
+  claim @mode == if old @mode == :paused { :playing } else { old @mode }
+
   if @mode == :paused { @mode = :playing }
 }
 
-pub fn toggle_slow_motion() { @is_slow = not @is_slow }
+pub fn toggle_slow_motion() {
+  claim identical(@attempt, old @attempt) and @mode == old @mode
+
+  @is_slow = not @is_slow
+}
 
 // Any control ends a pause, but Let go doesn't also leap, since that would come as a surprise.
 pub fn press(control: Control) {
+  claim identical(@attempt, old @attempt)
+
   if @mode == :playing or control != :let_go { input.press(control) }
   resume()
 }
 
+// A proof can't follow the vars through saving a result, so `review` makes every change to them.
 pub fn end_crossing() {
-  @attempt.settle()
+  review()
   saved.keep_result(@act, @attempt)
+}
+
+// The review opens at the crossing's last moment, with every ribbon that she had.
+fn review() {
+  claim @attempt.keeps_ribbons_of(old @attempt)
+  claim @mode == :reviewing and @replay_tick == @attempt.acrobat.tick
+
+  @attempt.settle()
   @mode = :reviewing
   look_at(@attempt.acrobat.tick)
 }
 
 pub fn look_at(tick: Int) {
+  claim identical(@attempt, old @attempt) and @mode == old @mode
+
   @replay_tick = tick.clamp(@course.start, @attempt.acrobat.tick)
   @is_replaying = false
 }
 
 pub fn toggle_replay() {
+  claim identical(@attempt, old @attempt) and @mode == old @mode
+
   if @replay_tick == @attempt.acrobat.tick { @replay_tick = @course.start }
   @is_replaying = not @is_replaying
 }
 
 fn advance() {
+  claim @attempt.keeps_ribbons_of(old @attempt) and @mode == old @mode
+  claim if @mode != :playing { identical(@attempt, old @attempt) }
+
   match @mode {
     :rehearsing => {
       @understudy.step(@course, autopilot.controls_for(@understudy, @course))
@@ -110,7 +141,6 @@ fn advance() {
     :playing => {
       @attempt.step(input.take_controls())
       @outlook.extend(@attempt.acrobat, @course, forecast_effort)
-      if @attempt.is_finished() { end_crossing() }
     }
     :reviewing if @is_replaying => {
       @replay_tick += 1
@@ -134,6 +164,7 @@ task run_clock {
     while owed_ticks >= 0.5 {
       before = copy @performer
       advance()
+      if @mode == :playing and @attempt.is_finished() { end_crossing() }
       for note in music.notes_between(before, @performer) { sound.play(note) }
       owed_ticks -= 1.0
     }

@@ -25,7 +25,7 @@ pub type Crossing {
   claim every method { @keeps_ribbons_of(old self) }
 
 // Every ribbon that was collected still is, with its time, and the course is the same.
-spec fn Crossing.keeps_ribbons_of(self, earlier: Crossing) -> Bool {
+pub spec fn Crossing.keeps_ribbons_of(self, earlier: Crossing) -> Bool {
   @acrobat.ribbons >= earlier.acrobat.ribbons
     and earlier.ribbon_ticks.is_prefix_of(@ribbon_ticks)
     and identical(@course, earlier.course)
@@ -88,6 +88,8 @@ pub fn Crossing.missed_openings(self) -> List<Span> {
 
 // The acrobat as she was at an earlier tick.
 pub fn Crossing.replay(self, tick: Int) -> Acrobat {
+  claim if tick == @acrobat.tick { identical(result, @acrobat) }
+
   if tick >= @acrobat.tick { return @acrobat }
   keyframe = @keyframes.last_where(it => it.acrobat.tick <= tick) else return Acrobat(@course.start)
   var replayed = copy keyframe.acrobat

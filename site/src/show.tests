@@ -1,0 +1,91 @@
+import test_tabs { BrowserTab, css, wait }
+import ./helpers { number_in, score, start_act, wait_for_clock }
+
+with test_tabs
+
+type Interruption = pause | help | slow_motion | leave_the_tab
+
+fn interrupt(tab: BrowserTab, how: Interruption) {
+  match how {
+    :pause => tab.press("p")
+    :help => tab.press("h")
+    :slow_motion => tab.press("l")
+    :leave_the_tab => tab.hide()
+  }
+}
+
+fn carry_on(tab: BrowserTab, how: Interruption) {
+  match how {
+    :pause => {}
+    :help => tab.click("Got it")
+    :slow_motion => tab.press("l")
+    :leave_the_tab => tab.show()
+  }
+
+  if how != :slow_motion { tab.press("p") }
+}
+
+// The count, what she wears and what's left in the air all have to agree.
+fn expect_ribbons(tab: BrowserTab, count: Int) {
+  expect score(tab)[0] == "{count} of 9" and tab.count(css(".streamer")) == count
+  expect tab.texts(css(".ribbon.next")) == ["{count + 1}"]
+}
+
+// She flies through the first ribbon, and then turns back toward the net.
+fn take_a_ribbon_and_fall() -> BrowserTab {
+  tab = start_act(:staircase)
+  tab.set_frame_rate(10)
+  tab.key_down("right")
+  tab.press("space")
+  wait_for_clock(tab, 5)
+  tab.key_down("left")
+  wait_for_clock(tab, 8)
+  for key in ["left", "right"] { tab.key_up(key) }
+  tab
+}
+
+// Tenths of a second into that crossing, and where she is then.
+const moments: List<(Int, Text)> = [
+  (9, "leaping from the left platform"),
+  (25, "bouncing back from the net"),
+  (40, "on the left platform"),
+]
+
+test "no interruption loses a ribbon, in the air, in the net or back on her hold" {
+  set_time_limit(2m)
+  tab = take_a_ribbon_and_fall()
+  for (tenths, whereabouts) in moments {
+    wait_for_clock(tab, tenths)
+    for how in Interruption.all {
+      interrupt(tab, how)
+      expect_ribbons(tab, 1)
+      carry_on(tab, how)
+      expect_ribbons(tab, 1)
+    }
+
+    expect tab.attribute(css(".moving"), "aria-label")
+      == "Fifteen pendulums, with the acrobat {whereabouts}"
+  }
+
+  expect score(tab) == ["1 of 9", "4.0 s", "1"]
+}
+
+test "nor does ending the crossing there, or replaying it" {
+  set_time_limit(2m)
+  tab = take_a_ribbon_and_fall()
+  wait_for_clock(tab, moments[each(0..3)].0)
+  tab.press("c")
+  expect_ribbons(tab, 1)
+  ended = score(tab)
+  expect ended[2] == "1" and tab.texts(css(".summary dd"))[..3] == ended
+
+  tab.click("Replay")
+  expect_ribbons(tab, 0)
+  wait_for_clock(tab, 8)
+  while tab.attribute("Replay", "aria-pressed") == "true" {
+    expect_ribbons(tab, 1)
+    wait(200ms)
+  }
+
+  expect score(tab) == ended and tab.texts(css(".summary dd"))[..3] == ended
+}
