@@ -47,7 +47,9 @@ It's also proved that adding a result never worsens an act's best time or stars.
 
 - Only the thick rope at the end of a cord can be held. She catches the first that she meets on the way down, and falls more gently than the weights would.
 - The net throws her back to the hold that she left, which takes a second and a half.
-- An *opening* is a tenth of a second or more in which letting go, and steering one way or not at all, takes the next ribbon and lands safely. Once she has them all, it has to land on the last platform. It's judged from where she really was, and it's *missed* if she held on through it.
+- An *opening* belongs to one way of steering: left, right or not at all. It's a tenth of a second or more in which, at every tick, letting go and steering that way takes the next ribbon and lands safely. Once she has them all, it has to land on the last platform. Two briefer chances with different steering don't add up to one.
+  - Each green bar is one opening, supposing that she stays on her present hold.
+  - The chart judges from where she really was. It draws and counts openings that overlap or touch as one, since she could only have taken one of them. That's *missed* unless she let go during it, however she then steered.
 - A finished crossing earns a star, another for no falls, and a third for beating the rehearsal's time. Slow motion slows the clock too, and costs no star. The browser keeps the best for each act but the encore.
 - Leaving the window pauses a crossing. Ending one in the air lets her come down first, without steering.
 - A crossing of over 90 seconds is charted in parts, and the slider moves through them.

@@ -1,5 +1,6 @@
 import test_tabs { BrowserTab, css, wait }
-import ../helpers { number_in, perform, place_of, points_of, score, start_act }
+import ../helpers { number_in, perform, place_of, points_of, score, start_act, wait_for_clock }
+import ../rules/openings { Span }
 import ../rules/point { Point }
 
 with test_tabs
@@ -50,7 +51,7 @@ fn stand_and_end() -> BrowserTab {
   tab = start_act(:great_leap)
   tab.set_frame_rate(10)
   tab.press("space")
-  while score(tab)[1] != "5.0 s" { wait(100ms) }
+  wait_for_clock(tab, 50)
   tab.press("c")
   tab
 }
@@ -67,6 +68,42 @@ test "the openings that were forecast, and let pass, are the ones that the chart
     percent = number_in(ready, ".lane-right rect:nth-of-type(2)", attribute)
     expect number_in(tab, second_mark, attribute).is_near(10.0 * percent, 0.1)
   }
+}
+
+// The ticks that each rect of a picture covers, counted from the picture's left edge.
+fn spans_in(tab: BrowserTab, picture: Str, ticks_per_unit: F64) -> List<Span> {
+  List.filled_by(tab.count(css("{picture} > rect")), i => {
+    rect = "{picture} > rect:nth-of-type({i + 1})"
+    (x, width) = (number_in(tab, rect, "x"), number_in(tab, rect, "width"))
+    Span {
+      from: (x * ticks_per_unit).round().to_int_clamped(),
+      until: ((x + width) * ticks_per_unit).round().to_int_clamped(),
+    }
+  })
+}
+
+test "on a rope, green bars that overlap are charted and counted as one missed opening" {
+  set_time_limit(2m)
+  tab = start_act(:staircase)
+  tab.set_frame_rate(10)
+  tab.key_down("right")
+  wait_for_clock(tab, 20)
+  tab.press("space")
+
+  // The lanes show ticks 480 to 1080 of the crossing, and the chart shows all 1080.
+  wait_for_clock(tab, 40)
+  lanes = ["left", "straight", "right"].map(steer => spans_in(tab, ".lane-{steer}", 6.0))
+  wait_for_clock(tab, 90)
+  tab.press("c")
+  marks = spans_in(tab, ".chart", 1.08)
+  for tick in 0..600 {
+    expect marks.any(mark => mark.has(480 + tick))
+      == lanes.any(bars => bars.any(bar => bar.has(tick)))
+  }
+
+  // The first mark is from before she left the platform, and the rest are in cord 1's lane.
+  expect lanes.map(bars => bars.size) == [3, 2, 7] and marks.size == 7 and summary(tab)[3] == "7"
+  expect tab.count(css(`.chart .missed[y="12"]`)) == 6
 }
 
 test "the seconds and the patterns are written where they happened" {

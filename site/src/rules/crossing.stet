@@ -1,8 +1,8 @@
 // One attempt at a course, with the record that its chart and its replay are made from.
 import ./acrobat { Acrobat, Controls }
 import ./course { Course }
-import ./flight { Ending }
-import ./openings { Span }
+import ./flight { Ending, Steer }
+import ./openings { Chances, Span }
 import ./rig { Hold }
 import ./wave { ticks_per_second }
 
@@ -18,7 +18,7 @@ pub type Crossing {
   pub readonly jumps: List<Jump> = [],
   // The tick at which each ribbon was collected.
   pub readonly ribbon_ticks: List<Int> = [],
-  open_spans: List<Span> = [],
+  chances: Chances = Chances(),
   keyframes: List<Keyframe> = [],
 }
   claim @ribbon_ticks.size == @acrobat.ribbons <= @course.ribbons.size
@@ -48,8 +48,8 @@ pub fn Crossing.step(edit self, controls: Controls) {
     @keyframes.push(Keyframe { acrobat: before, controls })
   }
 
-  if openings.open_leap(before, @course) is not none {
-    openings.add_tick(edit @open_spans, before.tick)
+  if openings.is_waiting_to_leap(before, @course) {
+    @chances.try_tick(before.hold, before.tick, @course, before.ribbons)
   }
 
   @acrobat.step(@course, controls)
@@ -80,10 +80,16 @@ pub fn Crossing.settle(edit self) {
   }
 }
 
-// The openings that she held on through. One that she took ends with the tick when she let go.
+// The openings that she held on through. Those that overlap count as one, since she could only have
+// taken one of them, and none of them is missed if she let go during any.
 pub fn Crossing.missed_openings(self) -> List<Span> {
-  takeoffs = Set.of(@jumps.map(jump => jump.span.from))
-  @open_spans.filter(span => span.is_fair() and not takeoffs.has(span.until - 1))
+  // Letting go cuts a span short, so one that ends that way counts however brief it is.
+  cut_at = Set.of(@jumps.map(jump => jump.span.from + 1))
+  offered = Steer.all.flat_map(steer => {
+    @chances.spans_for(steer).filter(span => span.is_fair() or cut_at.has(span.until))
+  })
+
+  openings.join(offered).filter(span => not cut_at.has(span.until))
 }
 
 // The acrobat as she was at an earlier tick.

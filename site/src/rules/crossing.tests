@@ -1,6 +1,6 @@
 import ./acts { Act }
 import ./autopilot
-import ./flight { Steer }
+import ./forecast { Forecast, horizon_ticks }
 
 fn begin(act: Act) -> Crossing { Crossing(Frozen.of(act.course())) }
 
@@ -26,31 +26,46 @@ test "the record of a rehearsal has its leaps, with a ribbon in each" {
 
 // This tries the leap with a player's controls, and so shares nothing with openings.stet.
 fn would_succeed(take acrobat: Acrobat, course: Course, steer: Steer) -> Bool {
-  if acrobat.posture is not :holding { return false }
+  if acrobat.posture is not :holding or acrobat.has_finished(course) { return false }
   had = acrobat.ribbons
   acrobat.step(course, Controls { steer, lets_go: true })
   while acrobat.posture is :flying(_) { acrobat.step(course, Controls { steer }) }
+  if had == course.ribbons.size { return acrobat.has_finished(course) }
   acrobat.ribbons > had and acrobat.posture is :holding
 }
 
-test "the missed openings are the times when letting go would have worked, but she held on" {
-  crossing = performed(each(Act.staircase, Act.great_leap))
-  var expected = List<Span>(), run = 0
-  for tick in crossing.course.start..crossing.acrobat.tick {
-    then = crossing.replay(tick)
-    if Steer.all.any(steer => would_succeed(then, crossing.course, steer)) {
-      run += 1
-      continue
-    }
-
-    if run >= 12 and then.posture is :holding {
-      expected.push(Span { from: tick - run, until: tick })
-    }
-
-    run = 0
+// The stretches of a crossing in which something is true at every tick.
+fn stretches(crossing: Crossing, is_true: fn(Int) -> Bool) -> List<Span> {
+  var found = List<Span>(), from = crossing.course.start
+  for tick in crossing.course.start..=crossing.acrobat.tick {
+    if tick < crossing.acrobat.tick and is_true(tick) { continue }
+    if from < tick { found.push(Span { from, until: tick }) }
+    from = tick + 1
   }
 
-  expect crossing.missed_openings() == expected and not expected.is_empty()
+  found
+}
+
+fn held_through(crossing: Crossing, span: Span) -> Bool {
+  crossing.replay(span.until).posture is :holding
+}
+
+// A slow model of README.md's rule.
+fn model_missed(crossing: Crossing) -> List<Span> {
+  chances = Steer.all.flat_map(steer => {
+    stretches(crossing, tick => would_succeed(crossing.replay(tick), crossing.course, steer))
+  })
+
+  bars = chances.filter(span => span.until - span.from >= 12 or not held_through(crossing, span))
+  joined = stretches(crossing, tick => bars.any(bar => bar.from <= tick < bar.until))
+  joined.filter(span => held_through(crossing, span))
+}
+
+test "the missed openings are the times when letting go would have worked, but she held on" {
+  set_time_limit(2m)
+  crossing = performed(each(Act.staircase, Act.great_leap))
+  expect crossing.missed_openings() == model_missed(crossing)
+  expect not crossing.missed_openings().is_empty()
 }
 
 const staircase = Act.staircase.course()
@@ -71,4 +86,61 @@ test "a replay shows what happened, and no play loses a ribbon" (moves: List<(Co
   }
 
   expect crossing.jumps.count(jump => jump.ending == :net) == crossing.acrobat.falls
+}
+
+// She has just landed from so many of the rehearsal's leaps.
+fn after_leaps(course: Course, leaps: Int) -> Crossing {
+  var crossing = Crossing(Frozen.of(course))
+  while crossing.jumps.size < leaps {
+    crossing.step(autopilot.controls_for(crossing.acrobat, crossing.course))
+  }
+
+  crossing
+}
+
+type Moves = List<(Controls, u8)> where it.size <= 6
+
+test "the missed openings follow the model, however she climbs, leaps and falls" (moves: Moves) {
+  set_time_limit(3m)
+
+  // Starting at the first takeoff saves trying the same wait on the platform in every run.
+  var crossing = after_leaps(Course { ..staircase, start: staircase.ribbons[0].leap.tick }, 1)
+  for (controls, ticks) in moves {
+    for _ in 0..ticks { crossing.step(controls) }
+  }
+
+  crossing.settle()
+  expect crossing.missed_openings() == model_missed(crossing)
+}
+
+// She holds still for five seconds. This returns the green bars that were forecast for them.
+fn let_bars_pass(edit crossing: Crossing) -> List<Span> {
+  var outlook = Forecast(crossing.acrobat)
+  outlook.extend(crossing.acrobat, crossing.course, horizon_ticks)
+  for _ in 0..horizon_ticks { crossing.step(Controls {}) }
+  Steer.all.flat_map(steer => outlook.openings_for(steer))
+}
+
+test "on every rope of the staircase, the chart marks just the ticks that had a green bar" {
+  set_time_limit(2m)
+  var crossing = after_leaps(staircase, each(1..9))
+  landed = crossing.acrobat.tick
+  bars = let_bars_pass(edit crossing)
+  expect not bars.is_empty()
+  expect crossing.missed_openings().filter(span => span.from >= landed)
+    == stretches(crossing, tick => bars.any(bar => bar.has(tick)))
+}
+
+test "two chances that are too brief for a green bar don't add up to a missed opening" {
+  set_time_limit(2m)
+  var crossing = after_leaps(staircase, 6)
+  while crossing.acrobat.tick < 15600 { crossing.step(Controls { climb: :up }) }
+  bars = let_bars_pass(edit crossing)
+
+  // Steering right works for the first 11 of these ticks, and not steering for the last 10.
+  for tick in 15678..15697 {
+    expect Steer.all.any(steer => would_succeed(crossing.replay(tick), staircase, steer))
+    expect not bars.any(bar => bar.has(tick))
+    expect not crossing.missed_openings().any(span => span.has(tick))
+  }
 }

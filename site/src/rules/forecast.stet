@@ -2,8 +2,8 @@
 // thousand flights, which is too many for one frame, so a forecast is extended a little at a time.
 import ./acrobat { Acrobat, Climb }
 import ./course { Course }
-import ./flight { Leap, Steer }
-import ./openings { Span }
+import ./flight { Steer }
+import ./openings { Chances, Span }
 import ./rig { Hold, Station }
 import ./wave { ticks_per_second }
 
@@ -14,8 +14,7 @@ pub type Forecast {
   collected: Int,
   // This is the first tick that hasn't been tried.
   frontier: Int,
-  // There's a list for each way of steering.
-  spans: List<List<Span>> = [[], [], []],
+  chances: Chances = Chances(),
 }
 
 pub fn Forecast.new(acrobat: Acrobat) -> Forecast {
@@ -32,21 +31,15 @@ pub fn Forecast.extend(edit self, acrobat: Acrobat, course: Course, effort: Int)
   if not is_holding { return }
   until = min(@frontier + effort, acrobat.tick + horizon_ticks)
   while @frontier < until {
-    for steer in Steer.all {
-      flown = Leap { from: @hold, tick: @frontier, steer }.fly()
-      if openings.makes_progress(flown, course, @collected) {
-        openings.add_tick(edit @spans[Int(steer)], @frontier)
-      }
-    }
-
+    @chances.try_tick(@hold, @frontier, course, @collected)
     @frontier += 1
   }
 
-  for edit spans in @spans { spans.retain(span => span.until > acrobat.tick) }
+  @chances.forget_before(acrobat.tick)
 }
 
 pub fn Forecast.openings_for(self, steer: Steer) -> List<Span> {
-  @spans[Int(steer)].filter(span => span.is_fair())
+  @chances.spans_for(steer).filter(span => span.is_fair())
 }
 
 pub type Advice =

@@ -1,6 +1,7 @@
 import ./acrobat { Controls }
 import ./acts { Act }
 import ./autopilot
+import ./flight { Leap }
 
 fn advice_for(acrobat: Acrobat, course: Course, effort: Int = horizon_ticks) -> Advice {
   var forecast = Forecast(acrobat)

@@ -1,9 +1,11 @@
 // An opening is a stretch of time in which letting go, and steering one way throughout, takes the
-// next ribbon and lands safely. Once she has every ribbon, it's one that lands on the goal.
+// next ribbon and lands safely. Once she has every ribbon, it's one that lands on the goal. Each
+// way of steering has its own openings, and one that's too brief can't be eked out by another's.
 import ./acrobat { Acrobat }
 import ./course { Course }
 import ./flight { Flight, Leap, Steer }
 import ./wave { ticks_per_second }
+import ./rig { Hold }
 
 // Nobody could aim for an opening that's briefer than this, so it isn't shown or counted.
 const briefest_ticks = ticks_per_second / 10
@@ -20,12 +22,61 @@ pub fn Span.has(self, tick: Int) -> Bool { @from <= tick < @until }
 pub fn Span.is_fair(self) -> Bool { @ticks() >= briefest_ticks }
 
 // Lengthens the last span if it ends just before `tick`, and otherwise starts a new one.
-pub fn add_tick(edit spans: List<Span>, tick: Int) {
+fn add_tick(edit spans: List<Span>, tick: Int) {
   if not spans.is_empty() and spans[spans.size - 1].until == tick {
     spans[spans.size - 1].until += 1
   } else {
     spans.push(Span { from: tick, until: tick + 1 })
   }
+}
+
+// Makes one span of any that overlap or touch, and puts them in order.
+pub fn join(spans: [Span]) -> List<Span> {
+  claim every tick: Int { covers(result, tick) == covers(spans, tick) }
+  claim every i in 1..result.size { result[i - 1].until < result[i].from }
+
+  in_order = spans.sorted_by(span => span.from)
+  var joined = List<Span>()
+  for at, span in in_order {
+    invariant every tick: Int { covers(joined, tick) == covers(in_order[..at], tick) }
+    invariant every i in 1..joined.size { joined[i - 1].until < joined[i].from }
+    invariant joined.is_empty()
+      or every later in in_order[at..] { joined[joined.size - 1].from <= later.from }
+
+    if not joined.is_empty() and span.from <= joined[joined.size - 1].until {
+      edit latest = joined[joined.size - 1]
+      latest.until = max(latest.until, span.until)
+    } else {
+      joined.push(span)
+    }
+  }
+
+  joined
+}
+
+spec fn covers(spans: [Span], tick: Int) -> Bool {
+  any span in spans { span.from <= tick < span.until }
+}
+
+// The ticks at which each way of steering would work. The green bars and the chart both keep one.
+pub type Chances { by_steer: List<List<Span>> }
+
+pub fn Chances.new() -> Chances { Chances { by_steer: [[], [], []] } }
+
+// Flies the three leaps from a hold. The ticks have to be tried in order.
+pub fn Chances.try_tick(edit self, from: Hold, tick: Int, course: Course, collected: Int) {
+  for steer in Steer.all {
+    if makes_progress(Leap { from, tick, steer }.fly(), course, collected) {
+      add_tick(edit @by_steer[Int(steer)], tick)
+    }
+  }
+}
+
+// These include the spans that are too brief to be openings.
+pub fn Chances.spans_for(self, steer: Steer) -> [Span] { @by_steer[Int(steer)] }
+
+pub fn Chances.forget_before(edit self, tick: Int) {
+  for edit spans in @by_steer { spans.retain(span => span.until > tick) }
 }
 
 // Whether a flight does what's needed next, for someone who has `collected` so many ribbons.
@@ -35,9 +86,13 @@ pub fn makes_progress(flown: Flight, course: Course, collected: Int) -> Bool {
   ribbon.is_taken_by(flown)
 }
 
+pub fn is_waiting_to_leap(acrobat: Acrobat, course: Course) -> Bool {
+  acrobat.posture is :holding and not acrobat.has_finished(course)
+}
+
 // A leap that's open to her at this very tick.
 pub fn open_leap(acrobat: Acrobat, course: Course) -> Leap? {
-  if acrobat.posture is not :holding or acrobat.has_finished(course) { return none }
+  if not is_waiting_to_leap(acrobat, course) { return none }
   for steer in Steer.all {
     leap = Leap { from: acrobat.hold, tick: acrobat.tick, steer }
     if makes_progress(leap.fly(), course, acrobat.ribbons) { return leap }
