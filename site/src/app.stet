@@ -22,6 +22,9 @@ claim never uses show.start except [commands.run, placard.Title, review.Summary]
 // Going back to the rehearsals gives up a crossing too. `advance` is proved not to change the mode.
 claim never uses show.rehearse except [commands.run, bill.Bill, review.Summary, show.advance]
 
+// A command only runs when its key or its button is pressed.
+claim never uses commands.run except [press_key, top_bar.CommandButton]
+
 var listener = shortcuts.Listener()
 
 // The controls come first, since on some layouts the key in the place of S is a shortcut's letter.

@@ -3,12 +3,12 @@ import ./helpers { number_in, score, start_act, wait_for_clock }
 
 with test_tabs
 
-type Interruption = pause | help | slow_motion | leave_the_tab
+type Interruption = pause | help | help_then_escape | slow_motion | leave_the_tab
 
 fn interrupt(tab: BrowserTab, how: Interruption) {
   match how {
     :pause => tab.press("p")
-    :help => tab.press("h")
+    :help | :help_then_escape => tab.press("h")
     :slow_motion => tab.press("l")
     :leave_the_tab => tab.hide()
   }
@@ -18,6 +18,7 @@ fn carry_on(tab: BrowserTab, how: Interruption) {
   match how {
     :pause => {}
     :help => tab.click("Got it")
+    :help_then_escape => tab.press("escape")
     :slow_motion => tab.press("l")
     :leave_the_tab => tab.show()
   }
