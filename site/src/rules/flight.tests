@@ -21,6 +21,12 @@ test "steering bends her path its own way" {
   expect start.moved(:straight).position.x == start.position.x
 }
 
+test "steering closes a hundredth of the gap to her top speed at each tick" {
+  var flier = Flier { position: Point { x: 700.0 }, velocity: Point {} }
+  for _ in 0..120 { flier = flier.moved(:right) }
+  expect flier.velocity.x.is_near(280.0 / 1.2 * (1.0 - F64(0.99).powi(120)), 1e-6)
+}
+
 test "she catches a rope where she meets it, but only on the way down" {
   hold = Hold.rope(8, 40)
   expect dropping_at(hold.position(0)).ending(0) == :caught(hold)

@@ -1,5 +1,6 @@
-import test_tabs { becomes_true, css, wait }
-import ../helpers { place_of, score, start_act }
+import test_tabs { becomes_true, css, open_tab, wait }
+import ../helpers { place_of, score, start_act, wait_for_clock }
+import ../rules/acts { Act }
 
 with test_tabs
 
@@ -34,4 +35,17 @@ test "a diamond marks where the next ribbon's leap took off" {
 
   // The second leap of the rehearsal leaves from the foot of cord 1.
   expect place_of(tab, ".takeoff").distance_to(place_of(tab, "#weight-1")).is_near(56.0, 0.2)
+}
+
+test "each of a rehearsal's leaps from a rope takes off from the diamond" {
+  set_time_limit(2m)
+  course = Act.great_leap.course()
+  tab = open_tab("/")
+  tab.set_frame_rate(10)
+  tab.click(css("#act-great_leap"))
+  expect course.ribbons.any(ribbon => ribbon.leap.from is :rope(_, 90))
+  for ribbon in course.ribbons[1..] {
+    wait_for_clock(tab, (ribbon.leap.tick - course.start) / 12)
+    expect place_of(tab, ".takeoff") == place_of(tab, ".acrobat")
+  }
 }
