@@ -86,7 +86,6 @@ fn Course.extend_to_goal(edit self, strides: [Int]) -> Bool {
   onward = if @goal == :right { Steer.right } else { Steer.left }
   while @last_hold() != :platform(@goal) {
     invariant @joins_up()
-    invariant every i, hung in old @ribbons { @ribbons.get(i)?.landing == hung.landing }
 
     wish = strides[@ribbons.size % strides.size]
     next = choose_leap(@last_hold(), @last_tick() + rest_ticks, onward, wish) else return false

@@ -72,12 +72,7 @@ pub fn Crossing.settle(edit self) {
   claim @acrobat.posture is :holding
   claim if old @acrobat.posture is :holding { identical(self, old self) }
 
-  while @acrobat.posture is not :holding {
-    invariant @keeps_ribbons_of(old self)
-    invariant if old @acrobat.posture is :holding { identical(self, old self) }
-
-    @step(Controls {})
-  }
+  while @acrobat.posture is not :holding { @step(Controls {}) }
 }
 
 // The openings that she held on through. Those that overlap count as one, since she could only have

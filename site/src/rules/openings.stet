@@ -39,7 +39,6 @@ pub fn join(spans: [Span]) -> List<Span> {
   var joined = List<Span>()
   for at, span in in_order {
     invariant every tick: Int { covers(joined, tick) == covers(in_order[..at], tick) }
-    invariant every i in 1..joined.size { joined[i - 1].until < joined[i].from }
     invariant joined.is_empty()
       or every later in in_order[at..] { joined[joined.size - 1].from <= later.from }
 

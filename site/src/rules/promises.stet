@@ -93,7 +93,6 @@ pub fn climb_for(edit acrobat: Acrobat, course: Course, leap: Leap) {
   while acrobat.tick < leap.tick {
     invariant acrobat.posture is :holding and acrobat.hold.station() == leap.from.station()
     invariant acrobat.tick + grips_between(acrobat.hold, leap.from) <= leap.tick
-    invariant acrobat.ribbons == old acrobat.ribbons and acrobat.falls == old acrobat.falls
 
     acrobat.step(course, Controls { climb: acrobat.climb_toward(leap.from) })
   }
@@ -158,8 +157,6 @@ pub fn bounce_back(edit acrobat: Acrobat, course: Course, presses: [Controls]) {
     } else {
       acrobat.posture is :bouncing and acrobat.tick == acrobat.changed_at + i
     }
-
-    invariant acrobat.hold == old acrobat.hold and acrobat.ribbons == old acrobat.ribbons
 
     acrobat.step(course, controls)
   }
