@@ -27,25 +27,35 @@ The dotted arc shows where you'd go if you let go now. Green bars under the stag
 
 ## Its rules
 
-These three are from SPEC.md. The code that keeps them is in site/src/rules, which has no vars or views.
+These three are from SPEC.md. The code that keeps them is in site/src/rules, which has no vars or views. No proof covers what's drawn, so page tests read that back.
 
 **Each pendulum completes a whole number of swings per cycle, and all line up exactly when it ends.**
 - Proved (wave.stet): each goes through its swings at an even rate, with one more to a cycle than its neighbor. All have exactly the same angle at the end of every cycle, neighbors are in step at no other time, and every cycle is the same as the first.
-- Only tested: that the angles count out to 30 down to 16 swings, and where the cords are drawn.
+- Only tested: that the angles count out to 30 down to 16 swings. Also that all fifteen cords are drawn at those angles, with each rope where she can catch it, at sample moments of a rehearsal, a crossing and a replay, and that they're drawn in line when a cycle ends.
 
 **A ribbon is placed only on a leap that the program has already flown.**
 - Proved (ribbon.stet, flight.stet): every ribbon hangs at a point of a whole flight, which follows the rules of motion at every tick and ends on a rope or a platform.
-- Only tested: those rules of motion themselves, and that a player's leap follows them too. Also that a course is found for each act and all 60 encores, and can be finished with a player's controls.
+- Proved (promises.stet): a player who lets go from the same hold at the same tick, and steers the same way, follows that flight exactly and lands where it does. If she had the ribbons before it, she then has this one.
+- Proved (course.stet, acts.stet, promises.stet): the leaps of any course that the program finds lead from the left platform to its goal. Each leaves the rope or platform where the last one landed, two seconds later or more, which is time to climb to the takeoff. So a player's controls can finish it, in the rehearsal's time and without a fall.
+- Only tested: the rules of motion and catching themselves, and that the acts forgive a leap that's a tenth of a second early or late. Also that a course is found for each act and all 60 encores, since the page would panic otherwise, and that the rehearsal on stage finishes it.
+- Only tested: that the keys and buttons give those controls, and that the ribbons, the gold diamond, the platforms and the net are drawn where the rules have them.
 
 **Falling never takes back a collected ribbon.**
-- Proved (acrobat.stet, crossing.stet): no tick of play loses a ribbon, whatever is pressed, and one is gained just when she touches the next in the air.
-- Only tested: how near counts as touching, and the count on the page. Starting again begins a new crossing, with no ribbons.
+- Proved (acrobat.stet, crossing.stet): no method that changes an acrobat or a crossing loses a ribbon, including any that's added later. That covers each tick of play, whatever is pressed, and ending in the air. A ribbon is gained just when she touches the next in the air.
+- Proved (promises.stet): whatever she presses, the net returns her to the very hold that she left, a second and a half after she meets it, with the ribbons that she had then.
+- Proved (show.stet, commands.stet): the functions that pause and resume, open and close the help, switch slow motion, and run or move a replay leave the crossing just as it was. Ending one keeps its ribbons, and opens the review at its last moment. That proof stops before the result is saved. These rest on Stet's experimental model of a page's vars.
+- Checked by the compiler (app.stet): only the functions and views that are listed there can begin a new crossing, go back to the rehearsals or run a command.
+- Only tested: how near counts as touching, the count on the page, and that each key and button calls the right function.
+- Starting again begins a new crossing, with no ribbons, and going back to the acts gives one up. A replay shows the ribbons that she had at the moment that it's showing.
 
-It's also proved that adding a result never worsens an act's best time or stars. A proof says nothing about a call that panics or never ends. That a flight ends is only tested, as are the openings, the advice, the chart, the replay, the stars, saving and the controls. The pendulums' notes are tested, but nobody has listened to them.
+It's also proved that adding a result never worsens an act's best time or stars (honors.stet), and that joining openings for the chart neither adds a tick nor loses one (openings.stet). Finding the openings is only tested, against a slow model that tries each leap with a player's controls. So is the agreement of the chart with the green bars, on the left platform and on each rope that The Staircase lands on.
+
+A proof says nothing about a call that panics or never ends. That a flight ends is only tested, since the prover can't bound the sines and cosines that it starts from. The advice, the rest of the chart, what a replay shows, the stars and saving are only tested too. The pendulums' notes are tested, but nobody has listened to them.
 
 ## What the brief left open
 
 - Only the thick rope at the end of a cord can be held. She catches the first that she meets on the way down, and falls more gently than the weights would.
+- One leap can take more than one ribbon, if it meets them in order. The rehearsal of There and Back does that as it reaches the right platform.
 - The net throws her back to the hold that she left, which takes a second and a half.
 - An *opening* belongs to one way of steering: left, right or not at all. It's a tenth of a second or more in which, at every tick, letting go and steering that way takes the next ribbon and lands safely. Once she has them all, it has to land on the last platform. Two briefer chances with different steering don't add up to one.
   - Each green bar is one opening, supposing that she stays on her present hold.
@@ -56,7 +66,7 @@ It's also proved that adding a result never worsens an act's best time or stars.
 
 ## The code
 
-In site/src, rules/ has the game, show.stet has the page's state and clock, and input.stet has what's being pressed. scene/ draws the stage, panels/ what's round it, and review/ the chart.
+In site/src, rules/ has the game, show.stet has the page's state and clock, and input.stet has what's being pressed. scene/ draws the stage, panels/ what's round it, and review/ the chart. The page doesn't run rules/promises.stet, which has the claims that take many ticks to state.
 
 The page uses Stet's look, icons, dialog, tooltips and shortcuts. It leaves these parts:
 - widgets/shortcuts for climbing, steering and letting go, since those need to hear a key's release.
