@@ -34,3 +34,39 @@ test "releasing Enter stops a button's steering, even if the focus has moved on"
   tab.key_up("enter")
   expect steering(tab) == ["No steering"]
 }
+
+table Key | lane: Str {
+  left    | "Left"
+  a       | "Left"
+  right   | "Right"
+  d       | "Right"
+  enter   | "Left"
+}
+
+// A flip presses a key that's up, or releases one that's down.
+type Step = flip(Key) | tab_onward | pause | restart
+type Steps = List<Step> where it.size <= 12
+
+test "she always steers by the latest key that's still down" (steps: Steps) {
+  set_time_limit(3m)
+  tab = start_act(:staircase)
+  var down = List<Key>()
+  for step in steps {
+    match step {
+      :flip(key) if down.has(key) => {
+        tab.key_up(key.name)
+        down.retain(other => other != key)
+      }
+      :flip(key) => {
+        if key == :enter { tab.focus("Steer left") }
+        tab.key_down(key.name)
+        down.push(key)
+      }
+      :tab_onward => tab.press("tab")
+      :pause => tab.press("p")
+      :restart => tab.press("r")
+    }
+
+    expect steering(tab) == [down.last()?.lane else "No steering"]
+  }
+}
