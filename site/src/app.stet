@@ -32,18 +32,17 @@ fn press_key(event: KeyEvent) {
   is_plain = not (event.ctrl or event.alt or event.meta)
   if show.is_crossing and is_plain and input.control_for(event.code) is some(control) {
     event.prevent_default()
-    if not event.repeat { show.press(control) }
+    if not event.repeat { show.press(:key(event.code), control) }
   } else if @listener.press(event, commands.with_keys(commands.available)) is some(command) {
     if not event.repeat { commands.run(command) }
   }
 }
 
 fn release_key(event: KeyEvent) {
-  control = input.control_for(event.code) else return
-  input.release(control)
+  input.release(:key(event.code))
 
   // Some browsers click the focused button when Space comes up.
-  if show.is_crossing { event.prevent_default() }
+  if show.is_crossing and event.code == "Space" { event.prevent_default() }
 }
 
 view Page() {

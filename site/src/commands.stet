@@ -1,5 +1,6 @@
 // The commands that the top bar's buttons and their keys run.
 import widgets/shortcuts
+import ./input
 import ./show
 import ./sound
 
@@ -51,6 +52,7 @@ pub fn run(command: Command) {
     :sound => sound.toggle()
     :help => {
       show.pause()
+      input.release_all()
       @is_help_open = true
     }
   }

@@ -14,8 +14,15 @@ pub table control_for(code: Str) -> Control? {
   else                   => none
 }
 
-// These are in the order that they were pressed, since the later of two opposites wins.
-pub var held: List<Control> = []
+// A control can be held by several of these at once, and each lets go for itself.
+pub type Source = key(code: Text) | pointer(id: Int)
+
+data Press { source: Source, control: Control }
+
+// These are in the order that they were made, since the later of two opposites wins.
+var presses: List<Press> = []
+
+pub live held = @presses.map(it => it.control)
 
 // This keeps a tap that's over before the next tick, and stops a held key from leaping twice.
 var wants_to_let_go = false
@@ -32,19 +39,21 @@ live climb: Climb = match @held.last_where(control => control is :up | :down) {
   else => :still
 }
 
-pub fn press(control: Control) {
-  if @held.has(control) { return }
-  @held.push(control)
+pub fn press(source: Source, control: Control) {
+  @presses.push(Press { source, control })
   if control == :let_go { @wants_to_let_go = true }
 }
 
-pub fn release(control: Control) { @held.retain(other => other != control) }
+pub fn release(source: Source) { @presses.retain(it => it.source != source) }
 
-pub fn release_all() { (@held, @wants_to_let_go) = ([], false) }
+// This is for when a release may go unheard.
+pub fn release_all() { @presses = [] }
+
+pub fn forget_let_go() { @wants_to_let_go = false }
 
 // The controls for one tick. This uses up a press of Let go.
 pub fn take_controls() -> Controls {
   controls = Controls { steer: @steer, climb: @climb, lets_go: @wants_to_let_go }
-  @wants_to_let_go = false
+  forget_let_go()
   controls
 }

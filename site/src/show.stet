@@ -1,5 +1,5 @@
 // What's going on in the tent, and the clock that drives it.
-import ./input { Control }
+import ./input { Control, Source }
 import ./rules/acrobat { Acrobat }
 import ./rules/acts { Act }
 import ./rules/autopilot
@@ -63,11 +63,13 @@ pub fn rehearse() {
 
 // A crossing starts out paused, so that its clock waits for the player's first move.
 pub fn start() {
+  // A button that was held as the last crossing ended has gone, and never heard its release.
+  if not @is_crossing { input.release_all() }
+
   @attempt = Crossing(@course)
   @outlook = Forecast(@attempt.acrobat)
   @outlook.extend(@attempt.acrobat, @course, horizon_ticks)
   @mode = :paused
-  input.release_all()
 }
 
 pub fn pause() {
@@ -75,14 +77,17 @@ pub fn pause() {
   claim @mode == if old @mode == :playing { :paused } else { old @mode }
 
   if @mode == :playing { @mode = :paused }
-  input.release_all()
 }
 
 pub fn resume() {
   claim identical(@attempt, old @attempt)
   claim @mode == if old @mode == :paused { :playing } else { old @mode }
 
-  if @mode == :paused { @mode = :playing }
+  if @mode != :paused { return }
+
+  // She doesn't leap as a pause ends, since that would come as a surprise.
+  input.forget_let_go()
+  @mode = :playing
 }
 
 pub fn toggle_slow_motion() {
@@ -91,11 +96,11 @@ pub fn toggle_slow_motion() {
   @is_slow = not @is_slow
 }
 
-// Any control ends a pause, but Let go doesn't also leap, since that would come as a surprise.
-pub fn press(control: Control) {
+// Any control ends a pause.
+pub fn press(source: Source, control: Control) {
   claim identical(@attempt, old @attempt)
 
-  if @mode == :playing or control != :let_go { input.press(control) }
+  input.press(source, control)
   resume()
 }
 
@@ -171,10 +176,11 @@ task run_clock {
   }
 }
 
-// A key that's released in another window is never reported, and pausing releases them all.
+// A key that's released in another window is never reported.
 task pause_when_away {
   loop {
     await Window.wait_for(["blur", "visibilitychange"])
     pause()
+    input.release_all()
   }
 }

@@ -32,18 +32,18 @@ pub view Desk() {
   </section>
 }
 
-// A button that works for as long as it's held, like its key.
+// A button that works for as long as it's held, like its key. The page hears Enter's release,
+// since the focus may have moved by then.
 view PadButton(control: Control, children: view(), ...button) {
   <button
     class="plain pad pad-{control.name}"
     class.held={input.held.has(control)}
-    on.pointerdown={if event.button == 0 { show.press(control) }}
+    on.pointerdown={if event.button == 0 { show.press(:pointer(event.id), control) }}
     // With this handler, the button hears the release even if the pointer has slid off it.
     on.pointermove={}
-    on.pointerup={input.release(control)}
-    on.pointercancel={input.release(control)}
-    on.keydown.enter={if not event.repeat { show.press(control) }}
-    on.keyup={if event.key == "Enter" { input.release(control) }}
+    on.pointerup={input.release(:pointer(event.id))}
+    on.pointercancel={input.release(:pointer(event.id))}
+    on.keydown.enter={if not event.repeat { show.press(:key(event.code), control) }}
     on.contextmenu.prevent={}
     ...
   >
