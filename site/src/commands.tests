@@ -57,3 +57,10 @@ test "sound is off until it's asked for, and the show goes on with it" {
   wait(3s)
   expect tab.attribute("Sound", "aria-pressed") == "true" and score(tab)[0] == "1 of 9"
 }
+
+test "Space presses the help's button during a crossing" {
+  tab = start_act(:staircase)
+  tab.press("h")
+  tab.press_in("Got it", "space")
+  expect not tab.is_visible("How to cross") and tab.is_visible("Ready?")
+}
