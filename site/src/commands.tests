@@ -58,9 +58,22 @@ test "sound is off until it's asked for, and the show goes on with it" {
   expect tab.attribute("Sound", "aria-pressed") == "true" and score(tab)[0] == "1 of 9"
 }
 
-test "Space presses the help's button during a crossing" {
+test "on every screen, each key that should close the help does just that" {
+  set_time_limit(2m)
   tab = start_act(:staircase)
-  tab.press("h")
-  tab.press_in("Got it", "space")
-  expect not tab.is_visible("How to cross") and tab.is_visible("Ready?")
+  for (command, heading) in [("r", "Ready?"), ("c", "The story so far"), ("b", "Now rehearsing")] {
+    tab.press(command)
+    for key in ["enter", "escape", "space"] {
+      tab.press("h")
+      tab.press_in("Got it", key)
+      expect not tab.is_visible("How to cross") and tab.is_visible(heading)
+    }
+  }
+}
+
+test "outside the help, Space leaps even with the focus on Start again" {
+  tab = start_act(:staircase)
+  for _ in 0..2 { tab.press_in("Start again", "space") }
+  wait(300ms)
+  expect place_of(tab, ".acrobat").y < 150.0
 }
