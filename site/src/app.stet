@@ -41,8 +41,10 @@ fn press_key(event: KeyEvent) {
 fn release_key(event: KeyEvent) {
   input.release(:key(event.code))
 
-  // Some browsers click the focused button when Space comes up.
-  if show.is_crossing and event.code == "Space" { event.prevent_default() }
+  // Some browsers click the focused button when Space comes up. That's only wanted in the help.
+  if event.code == "Space" and show.is_crossing and not commands.is_help_open {
+    event.prevent_default()
+  }
 }
 
 view Page() {
