@@ -144,3 +144,14 @@ test "two chances that are too brief for a green bar don't add up to a missed op
     expect not crossing.missed_openings().any(span => span.has(tick))
   }
 }
+
+test "letting go just after a green bar misses it, though other steering had a brief chance" {
+  set_time_limit(2m)
+  var crossing = after_leaps(staircase, 4)
+  while crossing.acrobat.tick < 9050 { crossing.step(Controls { climb: :up }) }
+  expect Steer.all.count(steer => would_succeed(crossing.acrobat, staircase, steer)) == 1
+  expect not would_succeed(crossing.acrobat, staircase, :right)
+  crossing.step(Controls { steer: :right, lets_go: true })
+  crossing.settle()
+  expect crossing.missed_openings().last() == Span { from: 8814, until: 9043 }
+}
