@@ -50,13 +50,25 @@ fn held_through(crossing: Crossing, span: Span) -> Bool {
   crossing.replay(span.until).posture is :holding
 }
 
+// Whether a chance lasted a tenth of a second, or would have if she hadn't let go.
+fn is_long_enough(crossing: Crossing, steer: Steer, span: Span) -> Bool {
+  if held_through(crossing, span) { return span.until - span.from >= 12 }
+  var stayed = crossing.replay(span.until - 1)
+  while stayed.tick < span.from + 12 {
+    if not would_succeed(stayed, crossing.course, steer) { return false }
+    stayed.step(crossing.course, Controls {})
+  }
+
+  true
+}
+
 // A slow model of README.md's rule.
 fn model_missed(crossing: Crossing) -> List<Span> {
-  chances = Steer.all.flat_map(steer => {
+  bars = Steer.all.flat_map(steer => {
     stretches(crossing, tick => would_succeed(crossing.replay(tick), crossing.course, steer))
+      .filter(span => is_long_enough(crossing, steer, span))
   })
 
-  bars = chances.filter(span => span.until - span.from >= 12 or not held_through(crossing, span))
   joined = stretches(crossing, tick => bars.any(bar => bar.from <= tick < bar.until))
   joined.filter(span => held_through(crossing, span))
 }
@@ -113,12 +125,17 @@ test "the missed openings follow the model, however she climbs, leaps and falls"
   expect crossing.missed_openings() == model_missed(crossing)
 }
 
-// She holds still for five seconds. This returns the green bars that were forecast for them.
-fn let_bars_pass(edit crossing: Crossing) -> List<Span> {
+fn bars_ahead(crossing: Crossing) -> List<Span> {
   var outlook = Forecast(crossing.acrobat)
   outlook.extend(crossing.acrobat, crossing.course, horizon_ticks)
-  for _ in 0..horizon_ticks { crossing.step(Controls {}) }
   Steer.all.flat_map(steer => outlook.openings_for(steer))
+}
+
+// She holds still for five seconds. This returns the green bars that were forecast for them.
+fn let_bars_pass(edit crossing: Crossing) -> List<Span> {
+  bars = bars_ahead(crossing)
+  for _ in 0..horizon_ticks { crossing.step(Controls {}) }
+  bars
 }
 
 test "on every rope of the staircase, the chart marks just the ticks that had a green bar" {
@@ -129,6 +146,24 @@ test "on every rope of the staircase, the chart marks just the ticks that had a 
   expect not bars.is_empty()
   expect crossing.missed_openings().filter(span => span.from >= landed)
     == stretches(crossing, tick => bars.any(bar => bar.has(tick)))
+}
+
+test "whenever she lets go, she has missed just the green bars that had wholly passed" {
+  set_time_limit(2m)
+  var crossing = after_leaps(staircase, each(0..9))
+  for _ in 0..90 { crossing.step(Controls { climb: :up }) }
+  (arrived, forecast) = (crossing.acrobat.tick, bars_ahead(crossing))
+
+  // A bar that was already open as she arrived may have begun during her climb.
+  bars = openings.join(forecast).filter(bar => bar.from > arrived)
+  for tick in arrived..arrived + horizon_ticks - 12 {
+    var leapt = copy crossing
+    leapt.step(Controls { lets_go: true })
+    leapt.settle()
+    expect leapt.missed_openings().filter(span => span.from > arrived)
+      == bars.filter(bar => bar.until <= tick)
+    crossing.step(Controls {})
+  }
 }
 
 test "two chances that are too brief for a green bar don't add up to a missed opening" {
