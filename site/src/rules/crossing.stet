@@ -1,7 +1,7 @@
 // One attempt at a course, with the record that its chart and its replay are made from.
 import ./acrobat { Acrobat, Controls }
 import ./course { Course }
-import ./flight { Ending, Steer }
+import ./flight { Ending, Leap, Steer }
 import ./openings { Chances, Span }
 import ./rig { Hold }
 import ./wave { ticks_per_second }
@@ -78,13 +78,25 @@ pub fn Crossing.settle(edit self) {
 // The openings that she held on through. Those that overlap count as one, since she could only have
 // taken one of them, and none of them is missed if she let go during any.
 pub fn Crossing.missed_openings(self) -> List<Span> {
-  // Letting go cuts a span short, so one that ends that way counts however brief it is.
   cut_at = Set.of(@jumps.map(jump => jump.span.from + 1))
   offered = Steer.all.flat_map(steer => {
-    @chances.spans_for(steer).filter(span => span.is_fair() or cut_at.has(span.until))
+    @chances.spans_for(steer).filter(span => {
+      span.is_fair() or (cut_at.has(span.until) and @would_have_been_fair(span, steer))
+    })
   })
 
   openings.join(offered).filter(span => not cut_at.has(span.until))
+}
+
+// Letting go cuts a span short, so it's judged as its green bar was, by supposing that she stayed.
+fn Crossing.would_have_been_fair(self, span: Span, steer: Steer) -> Bool {
+  leaving = @replay(span.until - 1)
+  for tick in span.until..span.from + openings.briefest_ticks {
+    flown = Leap { from: leaving.hold, tick, steer }.fly()
+    if not openings.makes_progress(flown, @course, leaving.ribbons) { return false }
+  }
+
+  true
 }
 
 // The acrobat as she was at an earlier tick.

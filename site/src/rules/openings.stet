@@ -8,7 +8,7 @@ import ./wave { ticks_per_second }
 import ./rig { Hold }
 
 // Nobody could aim for an opening that's briefer than this, so it isn't shown or counted.
-const briefest_ticks = ticks_per_second / 10
+pub const briefest_ticks = ticks_per_second / 10
 
 // This includes `from`, but not `until`.
 pub data Span { from: Int, until: Int }
