@@ -86,3 +86,18 @@ test "with no opening in sight, the advice leads to where the ribbon's leap took
   acrobat.step(course, Controls { climb: :up })
   expect advice_for(acrobat, course, effort: 0) == :climb(:down)
 }
+
+test "a chance with 11 ticks left as the net returns her gets no green bar" {
+  course = Act.staircase.course()
+  var acrobat = Acrobat(course.start)
+  var forecast = Forecast(acrobat)
+
+  // She's back on the platform at tick 7001, and steering right works until 7012.
+  while acrobat.tick < 7002 {
+    acrobat.step(course, Controls { steer: :left, lets_go: acrobat.tick == 6580 })
+    forecast.extend(acrobat, course, 12)
+  }
+
+  expect acrobat.falls == 1 and acrobat.changed_at == 7001
+  expect forecast.openings_for(:right) == []
+}
