@@ -2,6 +2,7 @@ import ./acrobat { Controls }
 import ./acts { Act }
 import ./autopilot
 import ./flight { Leap }
+import ./ribbon
 
 fn advice_for(acrobat: Acrobat, course: Course, effort: Int = horizon_ticks) -> Advice {
   var forecast = Forecast(acrobat)
@@ -100,4 +101,26 @@ test "a chance with 11 ticks left as the net returns her gets no green bar" {
 
   expect acrobat.falls == 1 and acrobat.changed_at == 7001
   expect forecast.openings_for(:right) == []
+}
+
+type Leaps = List<(u8, Steer)> where it.size <= 4
+
+test "however she comes to a hold, the forecast is as if she'd started there" (leaps: Leaps) {
+  set_time_limit(2m)
+  first =
+    ribbon.hang_on(Leap { from: :platform(:left), tick: 240, steer: :right }) else panic("she fell")
+  course = Course { start: 0, ribbons: [first], goal: :right }
+  var acrobat = Acrobat(0)
+  var kept = Forecast(acrobat)
+  for (delay, steer) in leaps {
+    takeoff = acrobat.tick + delay
+    while acrobat.tick <= takeoff or acrobat.posture is not :holding {
+      acrobat.step(course, Controls { steer, lets_go: acrobat.tick == takeoff })
+      kept.extend(acrobat, course, 2)
+    }
+
+    var fresh = Forecast(acrobat)
+    fresh.extend(acrobat, course, 2)
+    expect kept == fresh
+  }
 }
