@@ -29,6 +29,9 @@ pub fn Forecast.extend(edit self, acrobat: Acrobat, course: Course, effort: Int)
   }
 
   if not is_holding { return }
+
+  // If she has come back to the hold that she left, the frontier is a tick from before she had it.
+  @frontier = max(@frontier, acrobat.tick)
   until = min(@frontier + effort, acrobat.tick + horizon_ticks)
   while @frontier < until {
     @chances.try_tick(@hold, @frontier, course, @collected)
