@@ -1,0 +1,33 @@
+import ./rules/acrobat { Controls }
+import ./rules/acts { Act }
+import ./rules/autopilot
+import ./rules/course { Course }
+import ./rules/forecast { Forecast, horizon_ticks }
+import ./rules/openings
+
+fn is_told_to_wait(acrobat: Acrobat, course: Course) -> Bool {
+  var outlook = Forecast(acrobat)
+  outlook.extend(acrobat, course, horizon_ticks)
+  advice(outlook.advice(acrobat, course)).lower_ascii().contains("wait")
+}
+
+// Every cycle is the same, so a chance that doesn't come in one never will.
+fn is_worth_waiting(take acrobat: Acrobat, course: Course) -> Bool {
+  for _ in 0..wave.cycle_ticks {
+    if openings.open_leap(acrobat, course) is not none { return true }
+    acrobat.step(course, Controls {})
+  }
+
+  false
+}
+
+test "at the turn of There and Back, she isn't told to wait for an opening that never comes" {
+  set_time_limit(2m)
+  course = Act.round_trip.course()
+  var acrobat = Acrobat(course.start)
+  while acrobat.hold != :platform(:right) {
+    acrobat.step(course, autopilot.controls_for(acrobat, course))
+  }
+
+  expect not is_told_to_wait(acrobat, course) or is_worth_waiting(acrobat, course)
+}
