@@ -27,7 +27,7 @@ pub fn advice(given: Advice) -> Text {
     :get_ready(:straight) => "Don’t steer. Let go as the green bar crosses the line."
     :get_ready(steer) => "Keep steering {steer.name}. Let go as the green bar crosses the line."
     :climb(way) => "Climb {way.name} to the gold diamond."
-    :go_to(station) => "No opening from here for now. Wait, or make for {place(station)}."
+    :go_to(station) => "No opening in sight from here. Make for {place(station)}."
     :be_patient => "You’re on the mark. Wait for the pattern to come round."
     :undecided => "Looking for an opening…"
     :steer_to_safety => "Steer so that the arc doesn’t turn red."
