@@ -151,6 +151,16 @@ test "pressing on the chart shows that moment, and passing over it doesn't" {
   expect score(tab)[1] == "3.0 s"
 }
 
+test "dragging to the chart's right edge reaches the crossing's last moment" {
+  set_time_limit(2m)
+  tab = stand_and_end()
+  tab.point_at(css(".chart"), 400.0, 50.0)
+  tab.pointer_down()
+  tab.point_at(css(".chart"), 1010.0, 50.0)
+  tab.pointer_up()
+  expect tab.value("Moment of the crossing") == "600"
+}
+
 test "ending in the middle of a fall charts the fall" {
   tab = start_act(:staircase)
   tab.key_down("left")
