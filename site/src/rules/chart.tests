@@ -20,6 +20,19 @@ test "a long crossing is split evenly, and an empty one still has a sheet" {
   expect sheet_at(Span { from: 5, until: 5 }, 5).axis_seconds(5) == [0, 1]
 }
 
+test "every moment can be pointed at, and pointing never turns the sheet" (
+  from: u16,
+  ticks: u16,
+  offset: u16,
+) {
+  whole = Span { from, until: Int(from) + ticks }
+  for tick in [whole.from, whole.from + offset % (Int(ticks) + 1), whole.until] {
+    sheet = sheet_at(whole, tick)
+    expect sheet.tick_at(sheet.x(tick)) == tick
+    for x in [-50.0, 1050.0] { expect sheet_at(whole, sheet.tick_at(x)) == sheet }
+  }
+}
+
 test "a cord's line peaks once for each of its swings" {
   cycle = Span { from: 60, until: 7260 }
   (cord, swings) = each((1, 30), (8, 23), (15, 16))
