@@ -33,7 +33,9 @@ pub fn sheet_at(whole: Span, tick: Int) -> Sheet {
 pub fn Sheet.x(self, tick: Int) -> F64 { width * F64(tick - @span.from) / F64(@span.ticks()) }
 
 pub fn Sheet.tick_at(self, x: F64) -> Int {
-  @span.from + (x / width * F64(@span.ticks())).round().to_int_clamped(0, @span.ticks() - 1)
+  // The tick at the right edge belongs to the next sheet, if there is one.
+  last = @span.ticks() - if @number < @count { 1 } else { 0 }
+  @span.from + (x / width * F64(@span.ticks())).round().to_int_clamped(0, last)
 }
 
 pub fn lane_y(station: Station) -> F64 { lane_height * (F64(station) + 0.5) }

@@ -7,7 +7,7 @@ const ten_seconds = Span { from: 1200, until: 2400 }
 test "a sheet spreads its ticks over the chart's width" {
   sheet = sheet_at(ten_seconds, 2400)
   expect [sheet.x(1200), sheet.x(1500), sheet.x(2400)] == [0.0, 250.0, 1000.0]
-  expect [sheet.tick_at(-5.0), sheet.tick_at(250.0), sheet.tick_at(2000.0)] == [1200, 1500, 2399]
+  expect [sheet.tick_at(-5.0), sheet.tick_at(250.0), sheet.tick_at(2000.0)] == [1200, 1500, 2400]
   expect sheet.formation_ticks() == [1800, 2400]
 }
 
