@@ -161,6 +161,15 @@ test "dragging to the chart's right edge reaches the crossing's last moment" {
   expect tab.value("Moment of the crossing") == "600"
 }
 
+test "a finger drags through time too" {
+  set_time_limit(2m)
+  tab = stand_and_end()
+  tab.finger_down(css(".chart"), 200.0, 50.0)
+  tab.finger_move(css(".chart"), 800.0, 50.0)
+  tab.finger_up()
+  expect score(tab)[1] == "4.0 s"
+}
+
 test "ending in the middle of a fall charts the fall" {
   tab = start_act(:staircase)
   tab.key_down("left")
