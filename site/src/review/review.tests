@@ -161,13 +161,18 @@ test "dragging to the chart's right edge reaches the crossing's last moment" {
   expect tab.value("Moment of the crossing") == "600"
 }
 
-test "a finger drags through time too" {
-  set_time_limit(2m)
+test "a finger drags through time wherever the chart fits, and scrolls it where it doesn't" {
+  set_time_limit(3m)
   tab = stand_and_end()
-  tab.finger_down(css(".chart"), 200.0, 50.0)
-  tab.finger_move(css(".chart"), 800.0, 50.0)
-  tab.finger_up()
-  expect score(tab)[1] == "4.0 s"
+  for (width, fits) in [(1280, true), (1080, true), (820, true), (768, true), (390, false)] {
+    tab.resize(width, 900)
+    left_edge = tab.bounding_box(css(".chart")).x
+    tab.finger_down(css(".chart"), 400.0, 50.0)
+    tab.finger_move(css(".chart"), 100.0, 50.0)
+    tab.finger_up()
+    expect (score(tab)[1] == "0.5 s") == fits
+    expect (tab.bounding_box(css(".chart")).x == left_edge) == fits
+  }
 }
 
 test "ending in the middle of a fall charts the fall" {
