@@ -3,8 +3,13 @@
 .legend span { display: flex; align-items: center; gap: 0.35rem }
 .legend svg { width: 1.5rem }
 
-.scroller { overflow-x: auto; margin-block: 0.3rem }
+.scroller { overflow-x: auto; margin-block: 0.3rem; container-type: inline-size }
 .chart { display: block; width: 100%; min-width: 44rem; color: var(--haze); cursor: ew-resize; user-select: none }
+
+/* Where the whole chart fits, a finger drags through time, since there's nothing to scroll. */
+@container (width >= 44rem) {
+  .chart { touch-action: pan-y pinch-zoom }
+}
 
 path { fill: none; stroke-linecap: round; stroke-linejoin: round }
 .rule { stroke: var(--edge) }
