@@ -126,6 +126,14 @@ test "on a phone, every screen fits, and the camera keeps her in view" {
   expect not tab.overflows_horizontally(css("html")) and tab.bounding_box(css(".cursor")).x < 360.0
 }
 
+test "on a phone that's held sideways, the last lane of green bars is on the screen" {
+  set_time_limit(2m)
+  tab = start_act(:staircase)
+  tab.resize(740, 360)
+  lane = tab.bounding_box(css(".lane-right"))
+  expect lane.y + lane.height <= 360.0
+}
+
 test "random clicks and keys break nothing, before or after a crossing" {
   set_time_limit(3m)
   tab = start_act(:great_leap)
