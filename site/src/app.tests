@@ -126,12 +126,16 @@ test "on a phone, every screen fits, and the camera keeps her in view" {
   expect not tab.overflows_horizontally(css("html")) and tab.bounding_box(css(".cursor")).x < 360.0
 }
 
-test "on a phone that's held sideways, the last lane of green bars is on the screen" {
+test "upright or sideways, a phone shows the score, the bars and the buttons all at once" {
   set_time_limit(2m)
   tab = start_act(:staircase)
-  tab.resize(740, 360)
-  lane = tab.bounding_box(css(".lane-right"))
-  expect lane.y + lane.height <= 360.0
+  for (width, height) in [(320, 550), (390, 660), (740, 360), (667, 330), (800, 290)] {
+    tab.resize(width, height)
+    for part in tab.bounding_boxes(css(".score, .acrobat, .lane, button")) {
+      expect 0.0 <= part.x and part.x + part.width <= F64(width)
+      expect 0.0 <= part.y and part.y + part.height <= F64(height)
+    }
+  }
 }
 
 test "random clicks and keys break nothing, before or after a crossing" {
