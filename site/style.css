@@ -29,3 +29,6 @@ html, body { background: var(--night) }
   color: var(--cream);
   background: var(--night);
 }
+
+/* Nobody can scroll in the middle of a leap, so on a low screen the stage gives way to the controls. */
+.theater.crossing { grid-template-rows: auto minmax(8rem, 1fr) auto }

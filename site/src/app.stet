@@ -48,7 +48,12 @@ fn release_key(event: KeyEvent) {
 }
 
 view Page() {
-  <main class="theater dark" on.keydown={press_key(event)} on.keyup={release_key(event)}>
+  <main
+    class="theater dark"
+    class.crossing={show.is_crossing}
+    on.keydown={press_key(event)}
+    on.keyup={release_key(event)}
+  >
     <TopBar/>
     <Stage>
       <Overhead tick={show.performer.tick} is_large={show.mode == :playing}/>

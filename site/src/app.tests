@@ -135,6 +135,12 @@ test "upright or sideways, a phone shows the score, the bars and the buttons all
       expect 0.0 <= part.x and part.x + part.width <= F64(width)
       expect 0.0 <= part.y and part.y + part.height <= F64(height)
     }
+
+    // The advice gets shorter as the clock starts. A line's height is rounded to 1/64 pixel.
+    stage = tab.bounding_box(css(".stage"))
+    tab.press("space")
+    expect tab.bounding_box(css(".stage")).height.is_near(stage.height, 0.1)
+    tab.press("r")
   }
 }
 

@@ -62,9 +62,14 @@
 
 .lane.chosen { background: #2a1f52; fill: var(--mint) }
 
+/* Here some advice takes two lines, and the stage mustn't change size with it. */
+@media (width < 730px), (width < 860px) and (height >= 500px) {
+  .advice { min-height: 2lh; align-content: center }
+}
+
 @media (width < 640px) {
   .desk { grid-template: "outlook outlook" "arrows leap" / 1fr auto; column-gap: 0.5rem; padding-inline: 0.75rem }
-  .advice { min-height: 2lh; font-size: 0.9rem; align-content: center }
+  .advice { font-size: 0.9rem }
   .pad-let_go { width: 7.5rem }
 }
 
