@@ -38,6 +38,18 @@ test "choosing an act starts its rehearsal, which starts over once it has ended"
   expect score(tab)[0] == "0 of 4"
 }
 
+test "each press of Encore hangs other ribbons" {
+  set_time_limit(3m)
+  tab = open_tab("/")
+  var shown = List<Point>()
+  for _ in 0..60 {
+    tab.click(css("#act-encore"))
+    hung = List.filled_by(tab.count(css(".ribbon")), i => place_of(tab, "#ribbon-{i + 1}"))
+    expect hung != shown
+    shown = hung
+  }
+}
+
 test "the clock waits for the first control, and Space starts it without leaping" {
   tab = start_act(:staircase)
   wait(3s)
