@@ -52,7 +52,7 @@ fn first_attempt() -> Crossing { Crossing(@course) }
 
 pub fn choose(chosen: Act) {
   @act = chosen
-  @course = Frozen.of(chosen.course(Random.below(60)))
+  @course = Frozen.of(chosen.course_after(@course, Random.below(60)))
   rehearse()
 }
 

@@ -1,5 +1,6 @@
 // The acts on the bill.
 import ./course { Course, Plan }
+import ./point { Point }
 import ./wave { ticks_per_second }
 
 pub table Act | title: Str       | blurb: Str {
@@ -21,6 +22,16 @@ pub fn Act.course(self, encore_start: Second = 0) -> Course {
 
   course.rehearse(@plan(encore_start)) else panic("the rehearsal found no way across")
 }
+
+// The course to put up in place of the one that's shown. `drawn` is a random second.
+pub fn Act.course_after(self, shown: Course, drawn: Second) -> Course {
+  claim result.leads_to_goal()
+  claim if self == :encore { spots_of(result) != spots_of(shown) }
+
+  @course(drawn)
+}
+
+fn spots_of(hung: Course) -> List<Point> { hung.ribbons.map(ribbon => ribbon.spot) }
 
 fn Act.plan(self, encore_start: Second) -> Plan {
   match self {
