@@ -28,7 +28,15 @@ pub fn Act.course_after(self, shown: Course, drawn: Second) -> Course {
   claim result.leads_to_goal()
   claim if self == :encore { spots_of(result) != spots_of(shown) }
 
-  @course(drawn)
+  if self != :encore { return @course() }
+
+  // Seconds that are near each other can lead to the same ribbons.
+  for second in [drawn, (drawn + 30) % 60] {
+    found = @course(second)
+    if spots_of(found) != spots_of(shown) { return found }
+  }
+
+  panic("two encores that are half a cycle apart have the same ribbons")
 }
 
 fn spots_of(hung: Course) -> List<Point> { hung.ribbons.map(ribbon => ribbon.spot) }

@@ -21,6 +21,15 @@ test "so can every encore" {
   for second in 0..60 { expect_playable(Act.encore.course(second)) }
 }
 
+test "every encore has another to follow it, even if its own second is drawn again" {
+  set_time_limit(3m)
+  second: Second = each(0..30)
+
+  // This leads to one of the other thirty, so it tries every pair.
+  shown = Act.encore.course(second)
+  expect Act.encore.course_after(shown, second).start == shown.start + 3600
+}
+
 test "every ribbon forgives letting go a tenth of a second early or late" {
   for act in Act.all {
     for ribbon in act.course().ribbons {
