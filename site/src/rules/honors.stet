@@ -40,6 +40,12 @@ pub fn Bests.add(edit self, act: Act, latest: Best) {
     @by_act.get(name) is some(best) and best.ticks <= was.ticks and best.stars >= was.stars
   }
 
+  // Nor does it get better than the player has done.
+  claim if @of(act) is some(best) {
+    (best.ticks == latest.ticks or best.ticks == (old self).of(act)?.ticks)
+      and (best.stars == latest.stars or best.stars == (old self).of(act)?.stars)
+  }
+
   before = @of(act) else latest
   @by_act[act.name] = Best {
     ticks: min(before.ticks, latest.ticks),
