@@ -1,6 +1,5 @@
 // The commands that the top bar's buttons and their keys run.
 import widgets/shortcuts
-import ./input
 import ./show
 import ./sound
 
@@ -37,10 +36,12 @@ pub fn is_on(command: Command) -> Bool? {
 }
 
 pub fn run(command: Command) {
-  // These neither change a crossing nor leave it.
+  // These neither change a crossing nor leave it. Nor does the sound's switch, but that's only
+  // tested, since a proof can't follow the vars through the browser's audio.
   claim if command is :pause | :help | :slow {
     identical(show.attempt, old show.attempt)
       and (show.mode == :rehearsing) == (old show.mode == :rehearsing)
+      and (show.mode == :reviewing) == (old show.mode == :reviewing)
   }
 
   match command {
@@ -51,8 +52,7 @@ pub fn run(command: Command) {
     :slow => show.toggle_slow_motion()
     :sound => sound.toggle()
     :help => {
-      show.pause()
-      input.release_all()
+      show.step_away()
       @is_help_open = true
     }
   }

@@ -47,8 +47,12 @@ pub live steer = match @mode {
 
 pub live is_crossing = @mode is :paused | :playing
 
-// This has a name so that the claim in app.stet can allow it. No handler should call it.
-fn first_attempt() -> Crossing { Crossing(@course) }
+// This has a name so that the claim in app.stet can allow it. That lets any function here call it,
+// so it refuses to replace a player's crossing.
+fn first_attempt() -> Crossing {
+  if @mode != :rehearsing { panic("only the page's first crossing may be made this way") }
+  Crossing(@course)
+}
 
 pub fn choose(chosen: Act) {
   @act = chosen
@@ -79,6 +83,15 @@ pub fn pause() {
   if @mode == :playing { @mode = :paused }
 }
 
+// The player has turned to the help or another window, so a release may never be reported.
+pub fn step_away() {
+  claim identical(@attempt, old @attempt)
+  claim @mode == if old @mode == :playing { :paused } else { old @mode }
+
+  pause()
+  input.release_all()
+}
+
 pub fn resume() {
   claim identical(@attempt, old @attempt)
   claim @mode == if old @mode == :paused { :playing } else { old @mode }
@@ -99,6 +112,7 @@ pub fn toggle_slow_motion() {
 // Any control ends a pause.
 pub fn press(source: Source, control: Control) {
   claim identical(@attempt, old @attempt)
+  claim @mode == if old @mode == :paused { :playing } else { old @mode }
 
   input.press(source, control)
   resume()
@@ -176,11 +190,9 @@ task run_clock {
   }
 }
 
-// A key that's released in another window is never reported.
 task pause_when_away {
   loop {
     await Window.wait_for(["blur", "visibilitychange"])
-    pause()
-    input.release_all()
+    step_away()
   }
 }

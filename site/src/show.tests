@@ -3,13 +3,14 @@ import ./helpers { number_in, score, start_act, wait_for_clock }
 
 with test_tabs
 
-type Interruption = pause | help | help_then_escape | slow_motion | leave_the_tab
+type Interruption = pause | help | help_then_escape | slow_motion | sound | leave_the_tab
 
 fn interrupt(tab: BrowserTab, how: Interruption) {
   match how {
     :pause => tab.press("p")
     :help | :help_then_escape => tab.press("h")
     :slow_motion => tab.press("l")
+    :sound => tab.press("m")
     :leave_the_tab => tab.hide()
   }
 }
@@ -20,10 +21,11 @@ fn carry_on(tab: BrowserTab, how: Interruption) {
     :help => tab.click("Got it")
     :help_then_escape => tab.press("escape")
     :slow_motion => tab.press("l")
+    :sound => tab.press("m")
     :leave_the_tab => tab.show()
   }
 
-  if how != :slow_motion { tab.press("p") }
+  if how is not :slow_motion | :sound { tab.press("p") }
 }
 
 // The count, what she wears and what's left in the air all have to agree.
