@@ -56,6 +56,18 @@ test "every leap stays in the tent, and ends within three seconds" (
   }
 }
 
+// Only gravity acts on her height after that, however she steers, so every flight ends.
+test "from every grip, at every tick of the cycle, she springs upward from inside the tent" {
+  set_time_limit(2m)
+  cord: Cord = each(1..=15)
+  for grip in 0..=90 {
+    for tick in 0..7200 {
+      flier = launch(:rope(cord, grip), tick)
+      expect -360.0 < flier.velocity.y < -260.0 and 0.0 < flier.position.y < rig.net_y
+    }
+  }
+}
+
 // How many cords further on she can land from the foot of cord 6, between two times in seconds.
 fn strides_between(from: Int, until: Int) -> List<Int> {
   var strides = List<Int>()
