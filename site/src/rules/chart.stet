@@ -108,7 +108,8 @@ fn Sheet.stroke_of(self, jump: Jump) -> Stroke {
 pub fn Sheet.ribbon_marks(self, crossing: Crossing) -> List<(Int, Point)> {
   var marks = List<(Int, Point)>()
   for i, tick in crossing.ribbon_ticks {
-    jump = crossing.jumps.first_where(jump => tick <= jump.span.until) else continue
+    jump = crossing.jumps.first_where(jump => tick <= jump.span.until)
+      else panic("only a crossing that has settled is charted")
     if @span.from < tick <= @span.until { marks.push((i + 1, @jump_point(jump, tick))) }
   }
 
