@@ -9,6 +9,13 @@ It's written in Stet, whose pages are experimental. This one has only been tried
     stet prove
     stet release        # writes the site to site/dist
 
+## Questions for the owner
+
+- **Should There and Back require a landing on the right platform?** Only the ribbons count, so a player can take the eighth and turn back in the air. One who follows the rehearsal takes it on the way in, and then has no green bar to show her off the platform. Requiring the landing before that ribbon would mend both, but saved best times would then be from an easier act.
+- **Is a leap backward an opening?** It is if it takes the ribbon and lands safely, so a green bar can lead away from the goal, and count as missed. The alternative is to count only leaps that lose no ground.
+- **Should R and B ask first?** One key gives up a crossing or its chart, as a reload does. That's quick for another try, but can't be undone.
+- **Should times be compared as they're shown?** They're shown in tenths of a second, and compared in 120ths, so a crossing of "22.0 s" may or may not beat a rehearsal of "22.0 s".
+
 ## Playing
 
 Choose one of five acts, watch the program rehearse it, and then perform it yourself.
@@ -21,7 +28,7 @@ Choose one of five acts, watch the program rehearse it, and then perform it your
 | P, R, C, B | Pause, start again, end and see the chart, go back to the acts |
 | L, M, H | Slow motion, sound, help |
 
-Each has a button too, for a touch screen. While you're crossing, Space always lets go, so use Enter to press a button that has the focus.
+Each has a button too, for a touch screen. While you're crossing, Space lets go, so outside the help, use Enter to press a button that has the focus.
 
 The dotted arc shows where you'd go if you let go now. Green bars under the stage show the openings in the next five seconds. A gold diamond marks where the rehearsal took off for the next ribbon.
 
@@ -43,14 +50,14 @@ These three are from SPEC.md. The code that keeps them is in site/src/rules, whi
 **Falling never takes back a collected ribbon.**
 - Proved (acrobat.stet, crossing.stet): no method that changes an acrobat or a crossing loses a ribbon, including any that's added later. That covers each tick of play, whatever is pressed, and ending in the air. A ribbon is gained just when she touches the next in the air.
 - Proved (promises.stet): whatever she presses, the net returns her to the very hold that she left, a second and a half after she meets it, with the ribbons that she had then.
-- Proved (show.stet, commands.stet): the functions that pause and resume, open and close the help, switch slow motion, and run or move a replay leave the crossing just as it was. Ending one keeps its ribbons, and opens the review at its last moment. That proof stops before the result is saved. These rest on Stet's experimental model of a page's vars.
-- Checked by the compiler (app.stet): only the functions and views that are listed there can begin a new crossing, go back to the rehearsals or run a command.
-- Only tested: how near counts as touching, the count on the page, and that each key and button calls the right function.
+- Proved (show.stet, commands.stet): the functions that press a control, pause and resume, open and close the help, switch slow motion, and run or move a replay leave the crossing just as it was. Ending one keeps its ribbons, and opens the review at its last moment. That proof stops before the result is saved. These rest on Stet's experimental model of a page's vars.
+- Checked by the compiler (app.stet): only the functions and views that are listed there can call the functions that begin a new crossing, go back to the rehearsals or run a command. The one that makes the page's first crossing checks on every call that none is being played or reviewed. New code in show.stet could still set the mode itself, or put back an earlier crossing.
+- Only tested: how near counts as touching, the count on the page, that switching the sound keeps the ribbons, and that each key and button calls the right function.
 - Starting again begins a new crossing, with no ribbons, and going back to the acts gives one up. A replay shows the ribbons that she had at the moment that it's showing.
 
-It's also proved that adding a result never worsens an act's best time or stars (honors.stet), and that joining openings for the chart neither adds a tick nor loses one (openings.stet). Finding the openings is only tested, against a slow model that tries each leap with a player's controls. So is the agreement of the chart with the green bars, on the left platform and on each rope that The Staircase lands on.
+It's also proved that adding a result never worsens an act's best time or stars, or makes them better than the old best and that result (honors.stet), and that joining openings for the chart neither adds a tick nor loses one (openings.stet). Finding the openings is only tested, against a slow model that tries each leap with a player's controls. So is the agreement of the chart with the green bars, on the left platform and on each rope that The Staircase lands on, for a leap at any tick of a forecast. That an encore's ribbons differ from those that it replaces is checked on every call (acts.stet), and it's tested that there's always such an encore.
 
-A proof says nothing about a call that panics or never ends. That a flight ends is only tested, since the prover can't bound the sines and cosines that it starts from. The advice, the rest of the chart, what a replay shows, the stars and saving are only tested too. The pendulums' notes are tested, but nobody has listened to them.
+A proof says nothing about a call that panics or never ends. That a flight ends is only tested, since the prover can't bound the sines and cosines that it starts from. A test tries the launch from every grip at every tick. Which controls are held, the advice, the rest of the chart, what a replay shows, the stars and saving are only tested too. The pendulums' notes are tested, but nobody has listened to them.
 
 ## What the brief left open
 
@@ -59,8 +66,9 @@ A proof says nothing about a call that panics or never ends. That a flight ends 
 - The net throws her back to the hold that she left, which takes a second and a half.
 - An *opening* belongs to one way of steering: left, right or not at all. It's a tenth of a second or more in which, at every tick, letting go and steering that way takes the next ribbon and lands safely. Once she has them all, it has to land on the last platform. Two briefer chances with different steering don't add up to one.
   - Each green bar is one opening, supposing that she stays on her present hold.
-  - The chart judges from where she really was. It draws and counts openings that overlap or touch as one, since she could only have taken one of them. That's *missed* unless she let go during it, however she then steered.
+  - The chart judges from where she really was. It draws and counts openings that overlap or touch as one, since she could only have taken one of them. That's *missed* unless she let go during it, however she then steered. One that's still open when she ends the crossing is missed if a tenth of a second of it had passed.
 - A finished crossing earns a star, another for no falls, and a third for beating the rehearsal's time. Slow motion slows the clock too, and costs no star. The browser keeps the best for each act but the encore.
+- A control stays held through a pause, or starting again in mid-crossing. Leaving the window or opening the help releases them all, and a crossing that's begun from the acts or the chart starts with none held.
 - Leaving the window pauses a crossing. Ending one in the air lets her come down first, without steering.
 - A crossing of over 90 seconds is charted in parts, and the slider moves through them.
 
