@@ -12,8 +12,6 @@ It's written in Stet, whose pages are experimental. This one has only been tried
 ## Questions for the owner
 
 - **Should There and Back require a landing on the right platform?** Only the ribbons count, so a player can take the eighth and turn back in the air. One who follows the rehearsal takes it on the way in, and then has no green bar to show her off the platform. Requiring the landing before that ribbon would mend both, but saved best times would then be from an easier act.
-- **Is a leap backward an opening?** It is if it takes the ribbon and lands safely, so a green bar can lead away from the goal, and count as missed. The alternative is to count only leaps that lose no ground.
-- **Should R and B ask first?** One key gives up a crossing or its chart, as a reload does. That's quick for another try, but can't be undone.
 - **Should times be compared as they're shown?** They're shown in tenths of a second, and compared in 120ths, so a crossing of "22.0 s" may or may not beat a rehearsal of "22.0 s".
 
 ## Playing
@@ -65,9 +63,11 @@ A proof says nothing about a call that panics or never ends. That a flight ends 
 - One leap can take more than one ribbon, if it meets them in order. The rehearsal of There and Back does that as it reaches the right platform.
 - The net throws her back to the hold that she left, which takes a second and a half.
 - An *opening* belongs to one way of steering: left, right or not at all. It's a tenth of a second or more in which, at every tick, letting go and steering that way takes the next ribbon and lands safely. Once she has them all, it has to land on the last platform. Two briefer chances with different steering don't add up to one.
+  - A leap backward is an opening only if she has overshot. *Forward* is the way that the rehearsal went for the next ribbon, and a leap is *backward* if it lands on a cord or platform behind the one that it left. She has *overshot* if she's on one beyond the one that the rehearsal left for that ribbon. Otherwise a backward leap gets no green bar, green arc or advice, and is never missed, though it still takes the ribbon. A leap to a platform that she owes is an opening whichever way it goes.
   - Each green bar is one opening, supposing that she stays on her present hold.
   - The chart judges from where she really was. It draws and counts openings that overlap or touch as one, since she could only have taken one of them. That's *missed* unless she let go during it, however she then steered. One that's still open when she ends the crossing is missed if a tenth of a second of it had passed.
 - A finished crossing earns a star, another for no falls, and a third for beating the rehearsal's time. Slow motion slows the clock too, and costs no star. The browser keeps the best for each act but the encore.
+- R and B act at once, without asking. A crossing is short, and a quick retry matters more.
 - A control stays held through a pause, or starting again in mid-crossing. Leaving the window or opening the help releases them all, and a crossing that's begun from the acts or the chart starts with none held.
 - Leaving the window pauses a crossing. Ending one in the air lets her come down first, without steering.
 - A crossing of over 90 seconds is charted in parts, and the slider moves through them.
