@@ -124,3 +124,40 @@ test "however she comes to a hold, the forecast is as if she'd started there" (l
     expect kept == fresh
   }
 }
+
+// She copies the rehearsal until the crossing's clock has run for so many ticks.
+fn copying(course: Course, ticks: Int) -> Acrobat {
+  var acrobat = Acrobat(course.start)
+  for _ in 0..ticks {
+    acrobat.step(course, autopilot.controls_for(acrobat, course))
+  }
+
+  acrobat
+}
+
+fn after_leaps(course: Course, leaps: Int) -> Acrobat {
+  copying(course, course.ribbons[leaps - 1].landing_tick() - course.start)
+}
+
+fn clock(tick: Int, course: Course) -> Text { wave.seconds(tick - course.start).to_fixed(1) }
+
+// One lane's green bars, by the crossing's clock.
+fn bars(acrobat: Acrobat, course: Course, steer: Steer) -> List<Text> {
+  var forecast = Forecast(acrobat)
+  forecast.extend(acrobat, course, horizon_ticks)
+  forecast.openings_for(steer).map(bar => "{clock(bar.from, course)} to {clock(bar.until, course)}")
+}
+
+test "a player who copies There and Back has a green bar off the right platform" {
+  course = Act.round_trip.course()
+  acrobat = after_leaps(course, 7)
+  expect acrobat.hold == :platform(:right) and clock(acrobat.tick, course) == "28.8"
+  expect bars(acrobat, course, :left) == ["32.1 to 33.1"] and acrobat.ribbons == 7
+
+  turned = after_leaps(course, 8)
+  expect turned.ribbons == 8 and turned.hold.station() == 15
+
+  home = after_leaps(course, 14)
+  expect home.has_finished(course) and clock(home.tick, course) == "59.6"
+  expect home.ribbons == 14 and home.falls == 0
+}
