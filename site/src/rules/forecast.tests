@@ -161,3 +161,21 @@ test "a player who copies There and Back has a green bar off the right platform"
   expect home.has_finished(course) and clock(home.tick, course) == "59.6"
   expect home.ribbons == 14 and home.falls == 0
 }
+
+fn expect_a_bar_at_each_takeoff(course: Course) {
+  for hung in course.ribbons {
+    acrobat = copying(course, hung.leap.tick - course.start)
+    var forecast = Forecast(acrobat)
+    forecast.extend(acrobat, course, 12)
+    expect forecast.advice(acrobat, course, hung.leap.steer) == :let_go(hung.leap.steer)
+  }
+}
+
+test "no act strands a player who copies it" {
+  for act in Act.all { expect_a_bar_at_each_takeoff(act.course()) }
+}
+
+test "nor does any encore" {
+  set_time_limit(3m)
+  for second in 0..60 { expect_a_bar_at_each_takeoff(Act.encore.course(second)) }
+}

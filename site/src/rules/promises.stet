@@ -161,3 +161,29 @@ pub fn bounce_back(edit acrobat: Acrobat, course: Course, presses: [Controls]) {
     acrobat.step(course, controls)
   }
 }
+
+spec fn stands_on_the_right_with(acrobat: Acrobat, ribbons: Int) -> Bool {
+  acrobat.posture is :holding and acrobat.hold == :platform(:right) and acrobat.ribbons == ribbons
+}
+
+// A round trip has so many ribbons on the way out. Whatever she presses, she has no more than those
+// until she has stood on the right platform with them all. This returns her as she was at each tick.
+pub fn play_round_trip(course: Course, outward: Size, presses: [Controls]) -> List<Acrobat> {
+  proved require outward < course.ribbons.size
+  proved require every i, hung in course.ribbons {
+    (hung.leap.from == :platform(:right)) == (i == outward)
+  }
+
+  claim result.size == presses.size
+  claim every now, later in result {
+    later.ribbons <= outward or any then in 0..now { stands_on_the_right_with(result[then], outward) }
+  }
+
+  var acrobat = Acrobat(course.start), seen = List<Acrobat>()
+  for controls in presses {
+    acrobat.step(course, controls)
+    seen.push(acrobat)
+  }
+
+  seen
+}
