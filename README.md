@@ -11,7 +11,6 @@ It's written in Stet, whose pages are experimental. This one has only been tried
 
 ## Questions for the owner
 
-- **Should There and Back require a landing on the right platform?** Only the ribbons count, so a player can take the eighth and turn back in the air. One who follows the rehearsal takes it on the way in, and then has no green bar to show her off the platform. Requiring the landing before that ribbon would mend both, but saved best times would then be from an easier act.
 - **Should times be compared as they're shown?** They're shown in tenths of a second, and compared in 120ths, so a crossing of "22.0 s" may or may not beat a rehearsal of "22.0 s".
 
 ## Playing
@@ -46,12 +45,19 @@ These three are from SPEC.md. The code that keeps them is in site/src/rules, whi
 - Only tested: that the keys and buttons give those controls, and that the ribbons, the gold diamond, the platforms and the net are drawn where the rules have them.
 
 **Falling never takes back a collected ribbon.**
-- Proved (acrobat.stet, crossing.stet): no method that changes an acrobat or a crossing loses a ribbon, including any that's added later. That covers each tick of play, whatever is pressed, and ending in the air. A ribbon is gained just when she touches the next in the air.
+- Proved (acrobat.stet, crossing.stet): no method that changes an acrobat or a crossing loses a ribbon, including any that's added later. That covers each tick of play, whatever is pressed, and ending in the air. A ribbon is gained just when she touches the next in the air, unless she still owes the landing at the turn.
 - Proved (promises.stet): whatever she presses, the net returns her to the very hold that she left, a second and a half after she meets it, with the ribbons that she had then.
 - Proved (show.stet, commands.stet): the functions that press a control, pause and resume, open and close the help, switch slow motion, and run or move a replay leave the crossing just as it was. Ending one keeps its ribbons, and opens the review at its last moment. That proof stops before the result is saved. These rest on Stet's experimental model of a page's vars.
 - Checked by the compiler (app.stet): only the functions and views that are listed there can call the functions that begin a new crossing, go back to the rehearsals or run a command. The one that makes the page's first crossing checks on every call that none is being played or reviewed. New code in show.stet could still set the mode itself, or put back an earlier crossing.
 - Only tested: how near counts as touching, the count on the page, that switching the sound keeps the ribbons, and that each key and button calls the right function.
 - Starting again begins a new crossing, with no ribbons, and going back to the acts gives one up. A replay shows the ribbons that she had at the moment that it's showing.
+
+The owner has added a fourth.
+
+**Nobody has ribbon 8 of There and Back without having stood on the right platform with the first seven, and falling never takes back that landing.**
+- Proved (promises.stet): on a course where just one leap leaves the right platform, whatever she presses, she doesn't have that leap's ribbon until she has stood there with all those before it.
+- Proved (acrobat.stet, crossing.stet): the landing counts just when she stands there with those ribbons, and no method that changes an acrobat or a crossing takes it back.
+- Only tested: that There and Back's eighth leap is its only one from that platform, how the ribbon is drawn, and that a player who copies any act or encore has a green bar at every takeoff.
 
 It's also proved that adding a result never worsens an act's best time or stars, or makes them better than the old best and that result (honors.stet), and that joining openings for the chart neither adds a tick nor loses one (openings.stet). Finding the openings is only tested, against a slow model that tries each leap with a player's controls. So is the agreement of the chart with the green bars, on the left platform and on each rope that The Staircase lands on, for a leap at any tick of a forecast. That an encore's ribbons differ from those that it replaces is checked on every call (acts.stet), and it's tested that there's always such an encore.
 
@@ -60,9 +66,10 @@ A proof says nothing about a call that panics or never ends. That a flight ends 
 ## What the brief left open
 
 - Only the thick rope at the end of a cord can be held. She catches the first that she meets on the way down, and falls more gently than the weights would.
-- One leap can take more than one ribbon, if it meets them in order. The rehearsal of There and Back does that as it reaches the right platform.
+- One leap can take more than one ribbon, if it meets them in order.
+- There and Back requires a landing at the turn. Ribbon 8 can't be taken until she has stood on the right platform with the first seven, in a crossing, a rehearsal or a replay. Until then it's drawn as an empty outline, she passes through it, and she still faces right. A visit with fewer than seven doesn't count, and one that counts lasts for the rest of the crossing.
 - The net throws her back to the hold that she left, which takes a second and a half.
-- An *opening* belongs to one way of steering: left, right or not at all. It's a tenth of a second or more in which, at every tick, letting go and steering that way takes the next ribbon and lands safely. Once she has them all, it has to land on the last platform. Two briefer chances with different steering don't add up to one.
+- An *opening* belongs to one way of steering: left, right or not at all. It's a tenth of a second or more in which, at every tick, letting go and steering that way takes the next ribbon and lands safely. While she has seven and owes the landing at the turn, it has to land on the right platform instead, and once she has them all, on the last platform. Two briefer chances with different steering don't add up to one.
   - A leap backward is an opening only if she has overshot. *Forward* is the way that the rehearsal went for the next ribbon, and a leap is *backward* if it lands on a cord or platform behind the one that it left. She has *overshot* if she's on one beyond the one that the rehearsal left for that ribbon. Otherwise a backward leap gets no green bar, green arc or advice, and is never missed, though it still takes the ribbon. A leap to a platform that she owes is an opening whichever way it goes.
   - Each green bar is one opening, supposing that she stays on her present hold.
   - The chart judges from where she really was. It draws and counts openings that overlap or touch as one, since she could only have taken one of them. That's *missed* unless she let go during it, however she then steered. One that's still open when she ends the crossing is missed if a tenth of a second of it had passed.

@@ -24,6 +24,10 @@ pub view Help() {
         <b>"Green bars are openings on their way."</b>
         " If there are none, make for the gold diamond. The rehearsal flew this ribbon from there."
       </li>
+      <li>
+        <b>"There and Back turns on the right platform."</b>
+        " Land there with the first seven ribbons. Until you have, ribbon 8 is only an outline, and you pass through it."
+      </li>
       <li><b>"The net throws you back."</b>" You keep every ribbon."</li>
     </ul>
     <p>

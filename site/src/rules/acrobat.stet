@@ -3,7 +3,7 @@ import ./course { Course }
 import ./flight { Flier, Steer }
 import ./point { Point }
 import ./ribbon { Ribbon }
-import ./rig { Hold }
+import ./rig { Hold, Side }
 import ./wave { ticks_per_second }
 
 // The net takes this long to throw her back.
@@ -29,10 +29,14 @@ pub type Acrobat {
   pub readonly changed_from: Point,
   // She has the course's first so many ribbons, so there's no way to hold them out of order.
   pub readonly ribbons: Size = 0,
+  // Whether she has stood on the right platform with all the ribbons of a round trip's way out.
+  pub readonly has_turned: Bool = false,
   pub readonly falls: Size = 0,
 }
   // Nothing takes a ribbon back, whether it's a fall or anything else.
   claim every method { @ribbons >= old @ribbons }
+  // Nor does anything take back the landing at the turn.
+  claim every method { @has_turned or not old @has_turned }
 
 // She has already been standing on the left platform for a moment.
 pub fn Acrobat.new(tick: Int) -> Acrobat {
@@ -45,15 +49,39 @@ pub fn Acrobat.new(tick: Int) -> Acrobat {
 
 pub fn Acrobat.next_ribbon(self, course: Course) -> read Ribbon? { course.ribbons.get(@ribbons) }
 
+// She passes through a ribbon that's locked, even if it's her next.
+pub fn Acrobat.finds_locked(self, ribbon: Ribbon) -> Bool {
+  ribbon.follows_the_turn() and not @has_turned
+}
+
+pub fn Acrobat.owes_the_turn(self, course: Course) -> Bool {
+  @next_ribbon(course) is some(next) and @finds_locked(next)
+}
+
+pub type Aim = take_ribbon(read Ribbon) | land_on(Side)
+
+// What she has to do next.
+pub fn Acrobat.aim(self, course: Course) -> Aim {
+  next = @next_ribbon(course) else return :land_on(course.goal)
+  if @finds_locked(next) { :land_on(:right) } else { :take_ribbon(next) }
+}
+
 pub fn Acrobat.has_finished(self, course: Course) -> Bool {
   @posture is :holding and @hold == :platform(course.goal) and @ribbons == course.ribbons.size
 }
 
 // This is the only way for another file to change an acrobat.
 pub fn Acrobat.step(edit self, course: Course, controls: Controls) {
-  // She gains a ribbon just when she flies into the next one.
+  // She gains a ribbon just when she flies into the next one, unless she owes the turn.
   claim @ribbons
     == old @ribbons + if (old self).is_about_to_collect(course, controls) { 1 } else { 0 }
+
+  // The turn counts just when she stands on the right platform with every ribbon before it.
+  claim @has_turned
+    == (old @has_turned
+      or (@posture is :holding
+        and @hold == :platform(:right)
+        and course.ribbons.get(@ribbons)?.leap.from == :platform(:right)))
 
   // A fall is counted just when she meets the net.
   claim @falls
@@ -69,6 +97,10 @@ pub fn Acrobat.step(edit self, course: Course, controls: Controls) {
   } else if @tick - @changed_at >= bounce_ticks {
     @change_posture(:holding, @hold.position(@tick))
   }
+
+  if @posture is :holding and @hold == :platform(:right) and @owes_the_turn(course) {
+    @has_turned = true
+  }
 }
 
 // This is `step` in a form that a claim can call.
@@ -80,6 +112,7 @@ pub fn Acrobat.stepped(self, course: Course, controls: Controls) -> Acrobat {
 
 spec fn Acrobat.is_about_to_collect(self, course: Course, controls: Controls) -> Bool {
   @ribbons < course.ribbons.size
+    and not @owes_the_turn(course)
     and @airborne(controls) is some(flier)
     and course.ribbons[@ribbons].is_touched_by(flier.moved(controls.steer))
 }
@@ -95,7 +128,7 @@ fn Acrobat.airborne(self, controls: Controls) -> Flier? {
 
 fn Acrobat.fly_to(edit self, flier: Flier, course: Course) {
   if @posture is :holding { @change_posture(:flying(flier), flier.position) }
-  if @next_ribbon(course)?.is_touched_by(flier) == true { @ribbons += 1 }
+  if @aim(course) is :take_ribbon(next) and next.is_touched_by(flier) { @ribbons += 1 }
 
   match flier.ending(@tick) {
     none => @posture = :flying(flier)

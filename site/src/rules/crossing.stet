@@ -24,10 +24,12 @@ pub type Crossing {
   claim @ribbon_ticks.size == @acrobat.ribbons <= @course.ribbons.size
   claim every method { @keeps_ribbons_of(old self) }
 
-// Every ribbon that was collected still is, with its time, and the course is the same.
+// Every ribbon that was collected still is, with its time. A landing at the turn still counts, and
+// the course is the same.
 pub spec fn Crossing.keeps_ribbons_of(self, earlier: Crossing) -> Bool {
   @acrobat.ribbons >= earlier.acrobat.ribbons
     and earlier.ribbon_ticks.is_prefix_of(@ribbon_ticks)
+    and (@acrobat.has_turned or not earlier.acrobat.has_turned)
     and identical(@course, earlier.course)
 }
 
@@ -49,7 +51,7 @@ pub fn Crossing.step(edit self, controls: Controls) {
   }
 
   if openings.is_waiting_to_leap(before, @course) {
-    @chances.try_tick(before.hold, before.tick, @course, before.ribbons)
+    @chances.try_tick(before, @course, before.tick)
   }
 
   @acrobat.step(@course, controls)
@@ -93,7 +95,7 @@ fn Crossing.would_have_been_fair(self, span: Span, steer: Steer) -> Bool {
   leaving = @replay(span.until - 1)
   for tick in span.until..span.from + openings.briefest_ticks {
     flown = Leap { from: leaving.hold, tick, steer }.fly()
-    if not openings.makes_progress(flown, @course, leaving.ribbons) { return false }
+    if not openings.makes_progress(flown, leaving, @course) { return false }
   }
 
   true

@@ -28,9 +28,14 @@ test "the record of a rehearsal has its leaps, with a ribbon in each" {
 fn would_succeed(take acrobat: Acrobat, course: Course, steer: Steer) -> Bool {
   if acrobat.posture is not :holding or acrobat.has_finished(course) { return false }
   had = acrobat.ribbons
+  owed_the_turn = course.goal == :left and had == 7 and not acrobat.has_turned
   acrobat.step(course, Controls { steer, lets_go: true })
   while acrobat.posture is :flying(_) { acrobat.step(course, Controls { steer }) }
   if had == course.ribbons.size { return acrobat.has_finished(course) }
+  if owed_the_turn {
+    return acrobat.posture is :holding and acrobat.hold == :platform(:right)
+  }
+
   acrobat.ribbons > had and acrobat.posture is :holding
 }
 
@@ -123,6 +128,26 @@ test "the missed openings follow the model, however she climbs, leaps and falls"
 
   crossing.settle()
   expect crossing.missed_openings() == model_missed(crossing)
+}
+
+test "the missed openings follow the model before the turn and after it, and so does a replay" {
+  set_time_limit(3m)
+  var crossing = after_leaps(Act.round_trip.course(), 6)
+  while crossing.acrobat.tick < 281 * 12 {
+    crossing.step(autopilot.controls_for(crossing.acrobat, crossing.course))
+  }
+
+  // She falls with seven ribbons, lets one bar pass, takes the next, and waits on the platform.
+  while crossing.acrobat.tick < 316 * 12 { crossing.step(Controls { steer: :left }) }
+  while crossing.acrobat.tick < 370 * 12 {
+    crossing.step(Controls { steer: :right, lets_go: crossing.acrobat.tick == 316 * 12 })
+  }
+
+  expect crossing.missed_openings() == model_missed(crossing)
+  since_the_fall = crossing.missed_openings().filter(span => span.from > 304 * 12)
+  replayed = since_the_fall.map(span => crossing.replay(span.from))
+  expect replayed.map(it => (it.hold.station(), it.ribbons, it.has_turned))
+    == [(14, 7, false), (16, 7, true)]
 }
 
 fn bars_ahead(crossing: Crossing) -> List<Span> {

@@ -12,29 +12,33 @@ pub const horizon_ticks = 5 * ticks_per_second
 pub type Forecast {
   hold: Hold,
   collected: Int,
+  has_turned: Bool,
   // This is the first tick that hasn't been tried.
   frontier: Int,
   chances: Chances = Chances(),
 }
 
 pub fn Forecast.new(acrobat: Acrobat) -> Forecast {
-  Forecast { hold: acrobat.hold, collected: acrobat.ribbons, frontier: acrobat.tick }
+  Forecast {
+    hold: acrobat.hold,
+    collected: acrobat.ribbons,
+    has_turned: acrobat.has_turned,
+    frontier: acrobat.tick,
+  }
 }
 
-// Tries up to `effort` more ticks, starting over if she has moved or has a new ribbon to go for.
+// Tries up to `effort` more ticks, starting over if she has moved or has something new to go for.
 pub fn Forecast.extend(edit self, acrobat: Acrobat, course: Course, effort: Int) {
   is_holding = acrobat.posture is :holding
-  if not is_holding or @hold != acrobat.hold or @collected != acrobat.ribbons {
-    self = Forecast(acrobat)
-  }
-
+  has_new_aim = @collected != acrobat.ribbons or @has_turned != acrobat.has_turned
+  if not is_holding or @hold != acrobat.hold or has_new_aim { self = Forecast(acrobat) }
   if not is_holding { return }
 
   // If she has come back to the hold that she left, the frontier is a tick from before she had it.
   @frontier = max(@frontier, acrobat.tick)
   until = min(@frontier + effort, acrobat.tick + horizon_ticks)
   while @frontier < until {
-    @chances.try_tick(@hold, @frontier, course, @collected)
+    @chances.try_tick(acrobat, course, @frontier)
     @frontier += 1
   }
 
@@ -67,7 +71,11 @@ pub fn Forecast.advice(
     return if span.has(acrobat.tick) { :let_go(steer) } else { :get_ready(steer) }
   }
 
-  target = acrobat.next_ribbon(course)?.leap.from else Hold.platform(course.goal)
+  target = match acrobat.aim(course) {
+    :take_ribbon(ribbon) => ribbon.leap.from
+    :land_on(side) => Hold.platform(side)
+  }
+
   climb = acrobat.climb_toward(target)
   if climb != :still { return :climb(climb) }
   if @frontier < acrobat.tick + horizon_ticks { return :undecided }

@@ -49,9 +49,11 @@ fn follow_advice(course: Course, dawdling_seconds: Int) -> F64 {
     forecast.extend(acrobat, course, 12)
     match forecast.advice(acrobat, course) {
       :let_go(steer) => {
-        had = acrobat.ribbons
+        before = copy acrobat
         leap(edit acrobat, course, steer)
-        expect acrobat.ribbons > had or acrobat.has_finished(course)
+        expect acrobat.ribbons > before.ribbons
+          or acrobat.has_turned != before.has_turned
+          or acrobat.has_finished(course)
       }
       :go_to(station) if hop_toward(station, acrobat) is some(steer) =>
         leap(edit acrobat, course, steer)
@@ -152,7 +154,7 @@ test "a player who copies There and Back has a green bar off the right platform"
   course = Act.round_trip.course()
   acrobat = after_leaps(course, 7)
   expect acrobat.hold == :platform(:right) and clock(acrobat.tick, course) == "28.8"
-  expect bars(acrobat, course, :left) == ["32.1 to 33.1"] and acrobat.ribbons == 7
+  expect bars(acrobat, course, :left) == ["28.8 to 29.3", "32.1 to 33.1"] and acrobat.ribbons == 7
 
   turned = after_leaps(course, 8)
   expect turned.ribbons == 8 and turned.hold.station() == 15
@@ -178,4 +180,75 @@ test "no act strands a player who copies it" {
 test "nor does any encore" {
   set_time_limit(3m)
   for second in 0..60 { expect_a_bar_at_each_takeoff(Act.encore.course(second)) }
+}
+
+// She keeps still until the crossing's clock has run for so many ticks, and she has a hold.
+fn wait_until(edit acrobat: Acrobat, course: Course, ticks: Int = 0) {
+  while acrobat.tick < course.start + ticks or acrobat.posture is not :holding {
+    acrobat.step(course, Controls {})
+  }
+}
+
+test "while she owes the turn, the bars and the advice lead to the right platform" {
+  course = Act.round_trip.course()
+  var acrobat = copying(course, 281 * 12)
+  leap(edit acrobat, course, :left)
+  wait_until(edit acrobat, course)
+  expect acrobat.hold == :rope(14, 90) and clock(acrobat.tick, course) == "30.4"
+  expect acrobat.ribbons == 7 and acrobat.falls == 1
+  expect bars(acrobat, course, :right)
+    == ["30.8 to 31.2", "31.4 to 31.8", "34.3 to 34.7", "34.9 to 35.3"]
+  expect advice_for(acrobat, course) == :get_ready(:right)
+
+  wait_until(edit acrobat, course, each(310, 316, 345, 351) * 12)
+  expect advice_for(acrobat, course) == :let_go(:right)
+  leap(edit acrobat, course, :right)
+  expect acrobat.hold == :platform(:right) and acrobat.ribbons == 7 and acrobat.has_turned
+}
+
+test "the landing at the turn still counts after a fall" {
+  course = Act.round_trip.course()
+  var acrobat = copying(course, 290 * 12)
+  leap(edit acrobat, course, :right)
+  expect acrobat.posture is :bouncing and acrobat.has_turned
+  wait_until(edit acrobat, course)
+  expect acrobat.hold == :platform(:right) and clock(acrobat.tick, course) == "31.8"
+  expect acrobat.ribbons == 7 and acrobat.falls == 1
+
+  wait_until(edit acrobat, course, 325 * 12)
+  leap(edit acrobat, course, :left)
+  expect acrobat.ribbons == 8 and acrobat.hold.station() == 15
+}
+
+// She waits for the first leap that ends safely and as it's wanted to, and makes it.
+fn leap_so_that(edit acrobat: Acrobat, course: Course, is_wanted: fn(Acrobat) -> Bool) {
+  for _ in 0..wave.cycle_ticks {
+    for steer in Steer.all {
+      var landed = copy acrobat
+      leap(edit landed, course, steer)
+      if landed.posture is :holding and is_wanted(landed) {
+        acrobat = landed
+        return
+      }
+    }
+
+    acrobat.step(course, Controls {})
+  }
+
+  panic("there's no such leap")
+}
+
+test "a visit to the right platform with six ribbons doesn't count as the turn" {
+  set_time_limit(2m)
+  course = Act.round_trip.course()
+  var acrobat = after_leaps(course, 6)
+  for station in [15, 16, 15, 14] {
+    leap_so_that(edit acrobat, course, it => it.hold.station() == station and it.ribbons == 6)
+  }
+
+  for _ in 0..90 { acrobat.step(course, Controls { climb: :up }) }
+  leap_so_that(edit acrobat, course, it => it.hold is :rope(_, _) and it.ribbons == 7)
+  expect acrobat.owes_the_turn(course)
+  leap_so_that(edit acrobat, course, it => it.hold == :platform(:right))
+  expect acrobat.ribbons == 7 and not acrobat.owes_the_turn(course)
 }

@@ -1,11 +1,11 @@
 // An opening is a stretch of time in which letting go, and steering one way throughout, takes the
-// next ribbon and lands safely. Once she has every ribbon, it's one that lands on the goal. Each
-// way of steering has its own openings, and one that's too brief can't be eked out by another's.
+// next ribbon and lands safely. While she owes a platform, at the turn or at the end, it's one that
+// lands there. Each way of steering has its own openings, and one that's too brief can't be eked
+// out by another's.
 import ./acrobat { Acrobat }
 import ./course { Course }
 import ./flight { Flight, Leap, Steer }
 import ./wave { ticks_per_second }
-import ./rig { Hold }
 
 // Nobody could aim for an opening that's briefer than this, so it isn't shown or counted.
 pub const briefest_ticks = ticks_per_second / 10
@@ -62,10 +62,10 @@ pub type Chances { by_steer: List<List<Span>> }
 
 pub fn Chances.new() -> Chances { Chances { by_steer: [[], [], []] } }
 
-// Flies the three leaps from a hold. The ticks have to be tried in order.
-pub fn Chances.try_tick(edit self, from: Hold, tick: Int, course: Course, collected: Int) {
+// Flies the three leaps from her hold. The ticks have to be tried in order.
+pub fn Chances.try_tick(edit self, acrobat: Acrobat, course: Course, tick: Int) {
   for steer in Steer.all {
-    if makes_progress(Leap { from, tick, steer }.fly(), course, collected) {
+    if makes_progress(Leap { from: acrobat.hold, tick, steer }.fly(), acrobat, course) {
       add_tick(edit @by_steer[Int(steer)], tick)
     }
   }
@@ -78,11 +78,13 @@ pub fn Chances.forget_before(edit self, tick: Int) {
   for edit spans in @by_steer { spans.retain(span => span.until > tick) }
 }
 
-// Whether a flight does what's needed next, for someone who has `collected` so many ribbons.
-pub fn makes_progress(flown: Flight, course: Course, collected: Int) -> Bool {
+// Whether a flight from her hold, or the rest of one, does what she has to do next.
+pub fn makes_progress(flown: Flight, acrobat: Acrobat, course: Course) -> Bool {
   :caught(landing) = flown.ending else return false
-  ribbon = course.ribbons.get(collected) else return landing == :platform(course.goal)
-  ribbon.is_taken_by(flown)
+  match acrobat.aim(course) {
+    :land_on(side) => landing == :platform(side)
+    :take_ribbon(ribbon) => ribbon.is_taken_by(flown)
+  }
 }
 
 pub fn is_waiting_to_leap(acrobat: Acrobat, course: Course) -> Bool {
@@ -94,7 +96,7 @@ pub fn open_leap(acrobat: Acrobat, course: Course) -> Leap? {
   if not is_waiting_to_leap(acrobat, course) { return none }
   for steer in Steer.all {
     leap = Leap { from: acrobat.hold, tick: acrobat.tick, steer }
-    if makes_progress(leap.fly(), course, acrobat.ribbons) { return leap }
+    if makes_progress(leap.fly(), acrobat, course) { return leap }
   }
 
   none

@@ -1,4 +1,5 @@
 import ./acts { Act }
+import ./promises
 
 test "ticks that follow each other make one span" {
   var spans = List<Span>()
@@ -19,12 +20,12 @@ test "an opening lasts a tenth of a second or more" {
 test "taking the ribbon and then falling isn't progress" {
   course = Act.rows.course()
   flown = course.ribbons[0].flight
-  expect makes_progress(flown, course, 0)
-  expect not makes_progress(Flight { ..flown, ending: :net }, course, 0)
+  expect makes_progress(flown, Acrobat(course.start), course)
+  expect not makes_progress(Flight { ..flown, ending: :net }, Acrobat(course.start), course)
 }
 
 test "with every ribbon collected, only a landing on the goal is progress" {
   course = Act.great_leap.course()
-  expect course.ribbons.map(it => makes_progress(it.flight, course, 4))
+  expect course.ribbons.map(it => makes_progress(it.flight, promises.cross(course), course))
     == [false, false, false, true]
 }

@@ -46,10 +46,11 @@ pub fn repeat_leap(
   claim acrobat.tick == leap.tick + presses.size and has_followed(acrobat, flown, presses.size)
   claim if flown.ending != :net { acrobat.falls == old acrobat.falls }
 
-  // She takes the next ribbon just if the flight does.
+  // She takes the next ribbon just if the flight does, unless she owes the turn.
   claim old acrobat.ribbons <= acrobat.ribbons <= max(old acrobat.ribbons, course.ribbons.size)
   claim if presses.size == flown.ticks() and course.ribbons.get(old acrobat.ribbons) is some(next) {
-    (acrobat.ribbons > old acrobat.ribbons) == next.is_taken_by(flown)
+    (acrobat.ribbons > old acrobat.ribbons)
+      == (next.is_taken_by(flown) and not (old acrobat).owes_the_turn(course))
   }
 
   for i, controls in presses {
@@ -61,8 +62,11 @@ pub fn repeat_leap(
       <= max(old acrobat.ribbons, course.ribbons.size)
     invariant if course.ribbons.get(old acrobat.ribbons) is some(next) {
       (acrobat.ribbons > old acrobat.ribbons)
-        == any j in 1..=i { next.is_touched_by(flown.path[j]) }
+        == (not (old acrobat).owes_the_turn(course)
+          and any j in 1..=i { next.is_touched_by(flown.path[j]) })
     }
+
+    invariant i == flown.ticks() or acrobat.has_turned == old acrobat.has_turned
 
     acrobat.step(course, controls)
   }
@@ -72,6 +76,7 @@ pub fn repeat_leap(
 pub fn leap_for_ribbon(edit acrobat: Acrobat, course: Course, index: Size, presses: [Controls]) {
   proved require index < course.ribbons.size and index <= acrobat.ribbons <= course.ribbons.size
   proved require is_ready_for(acrobat, course.ribbons[index].leap)
+  proved require acrobat.hold != :platform(:right) or not acrobat.owes_the_turn(course)
   proved require makes_leap(presses, course.ribbons[index].leap)
   proved require presses.size == course.ribbons[index].flight.ticks()
 
@@ -89,10 +94,14 @@ pub fn climb_for(edit acrobat: Acrobat, course: Course, leap: Leap) {
 
   claim is_ready_for(acrobat, leap)
   claim acrobat.ribbons == old acrobat.ribbons and acrobat.falls == old acrobat.falls
+  claim acrobat.hold != :platform(:right) or not acrobat.owes_the_turn(course)
 
   while acrobat.tick < leap.tick {
     invariant acrobat.posture is :holding and acrobat.hold.station() == leap.from.station()
     invariant acrobat.tick + grips_between(acrobat.hold, leap.from) <= leap.tick
+    invariant acrobat.tick == old acrobat.tick
+      or acrobat.hold != :platform(:right)
+      or not acrobat.owes_the_turn(course)
 
     acrobat.step(course, Controls { climb: acrobat.climb_toward(leap.from) })
   }
@@ -167,7 +176,8 @@ spec fn stands_on_the_right_with(acrobat: Acrobat, ribbons: Int) -> Bool {
 }
 
 // A round trip has so many ribbons on the way out. Whatever she presses, she has no more than those
-// until she has stood on the right platform with them all. This returns her as she was at each tick.
+// until she has stood on the right platform with them all. This returns her as she was at each
+// tick.
 pub fn play_round_trip(course: Course, outward: Size, presses: [Controls]) -> List<Acrobat> {
   proved require outward < course.ribbons.size
   proved require every i, hung in course.ribbons {
@@ -176,11 +186,20 @@ pub fn play_round_trip(course: Course, outward: Size, presses: [Controls]) -> Li
 
   claim result.size == presses.size
   claim every now, later in result {
-    later.ribbons <= outward or any then in 0..now { stands_on_the_right_with(result[then], outward) }
+    later.ribbons <= outward
+      or any then in 0..now { stands_on_the_right_with(result[then], outward) }
   }
 
   var acrobat = Acrobat(course.start), seen = List<Acrobat>()
   for controls in presses {
+    invariant acrobat.has_turned or acrobat.ribbons <= outward
+    invariant not acrobat.has_turned
+      or any then in 0..seen.size { stands_on_the_right_with(seen[then], outward) }
+    invariant every now, later in seen {
+      later.ribbons <= outward
+        or any then in 0..now { stands_on_the_right_with(seen[then], outward) }
+    }
+
     acrobat.step(course, controls)
     seen.push(acrobat)
   }

@@ -19,6 +19,14 @@ test "each act can be crossed" {
   }
 }
 
+test "There and Back turns after seven ribbons, and no other act turns at all" {
+  for act in Act.all {
+    for i, hung in act.course().ribbons {
+      expect (hung.leap.from == :platform(:right)) == (act == :round_trip and i == 7)
+    }
+  }
+}
+
 test "a fall from halfway up a rope ends on the same grip, with the ribbon that she had" {
   course = Act.staircase.course()
   first = course.ribbons[0]

@@ -42,6 +42,9 @@ pub fn Ribbon.is_taken_by(self, flown: Flight) -> Bool {
   flown.path[1..].any(flier => @is_touched_by(flier))
 }
 
+// Only a round trip leaves the right platform, and this is the first ribbon of its way home.
+pub fn Ribbon.follows_the_turn(self) -> Bool { @leap.from == :platform(:right) }
+
 pub fn Ribbon.landing_tick(self) -> Int { @leap.tick + @flight.ticks() }
 
 // How many stations its leap goes to the right.

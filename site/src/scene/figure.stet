@@ -41,8 +41,10 @@ fn pose_of(acrobat: Acrobat, course: Course) -> Pose {
 
 // This is 1 while she's bound for the right, and -1 for the left.
 pub fn facing(acrobat: Acrobat, course: Course) -> F64 {
-  ribbon = acrobat.next_ribbon(course) else return if course.goal == :right { 1.0 } else { -1.0 }
-  F64(ribbon.stride()).sign()
+  match acrobat.aim(course) {
+    :take_ribbon(ribbon) => F64(ribbon.stride()).sign()
+    :land_on(side) => if side == :right { 1.0 } else { -1.0 }
+  }
 }
 
 fn placement(acrobat: Acrobat, course: Course) -> Text {

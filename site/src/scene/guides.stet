@@ -33,7 +33,7 @@ fn flight_ahead(acrobat: Acrobat, steer: Steer) -> Flight? {
 view Arc(flown: Flight) {
   <g
     class="arc"
-    class.open={openings.makes_progress(flown, show.course, show.performer.ribbons)}
+    class.open={openings.makes_progress(flown, show.performer, show.course)}
     class.doomed={flown.ending == :net}
   >
     <path d={line_through(flown.path.map(flier => flier.position))}/>

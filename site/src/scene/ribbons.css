@@ -18,6 +18,11 @@ text {
   text-anchor: middle;
 }
 
+/* A ribbon that can't be taken yet is an empty outline, with no gold in it. */
+.locked :is(.tails, .loops, .knot) { fill: var(--panel); stroke: var(--haze); stroke-width: 1.5 }
+.locked.next .halo { stroke: var(--haze); stroke-dasharray: 4 6.6 }
+.locked text { fill: var(--haze) }
+
 .burst {
   fill: none;
   stroke: var(--gold);

@@ -1,20 +1,24 @@
 import ../drawing { translate }
+import ../rules/acrobat { Acrobat }
 import ../rules/course { Course }
 import ../rules/wave
 
 // More ribbons than this would crowd the air.
 const most_shown = 4
 
-pub view Ribbons(course: Course, collected: Int, tick: Int) {
-  for i in collected..min(collected + most_shown, course.ribbons.size) {
+pub view Ribbons(acrobat: Acrobat, course: Course) {
+  live collected = acrobat.ribbons
+
+  for i in @collected..min(@collected + most_shown, course.ribbons.size) {
     <g
       id="ribbon-{i + 1}"
       class="ribbon"
-      class.next={i == collected}
+      class.next={i == @collected}
+      class.locked={acrobat.finds_locked(course.ribbons[i])}
       transform={translate(course.ribbons[i].spot)}
     >
       <circle class="halo" r="27"/>
-      <g transform="rotate({(9.0 * (2.5 * wave.seconds(tick) + F64(i)).sin()).round_to(1)})">
+      <g transform="rotate({(9.0 * (2.5 * wave.seconds(acrobat.tick) + F64(i)).sin()).round_to(1)})">
         <Bow/>
       </g>
       // The number goes under a ribbon that's too near the top of the picture.
@@ -23,8 +27,8 @@ pub view Ribbons(course: Course, collected: Int, tick: Int) {
       </text>
     </g>
   }
-  if course.ribbons.get(collected - 1) is some(taken) {
-    <g key={collected} transform={translate(taken.spot)}><circle class="burst" r="27"/></g>
+  if course.ribbons.get(@collected - 1) is some(taken) {
+    <g key={@collected} transform={translate(taken.spot)}><circle class="burst" r="27"/></g>
   }
 }
 

@@ -19,15 +19,13 @@ test "all through a rehearsal, the next four ribbons are drawn halfway along the
   tab = open_tab("/")
   tab.set_frame_rate(10)
   tab.click(css("#act-{act.name}"))
-  for leaps_made, next in course.ribbons {
+  for collected, next in course.ribbons {
     wait_for_clock(tab, (next.leap.tick - course.start) / 12)
-
-    // The round trip's last leap out also takes the first ribbon of the way home.
-    collected = leaps_made + if next.leap.from == :platform(:right) { 1 } else { 0 }
     drawn = drawn_ribbons(tab)
     expect drawn.map(it => it.0)
       == List.filled_by(min(4, course.ribbons.size - collected), i => collected + i + 1)
     expect tab.texts(css(".ribbon.next")) == ["{collected + 1}"]
+    expect tab.texts(css(".ribbon.locked")) == if 4 <= collected <= 6 { ["8"] } else { [] }
 
     for (number, place) in drawn {
       path = course.ribbons[number - 1].leap.fly().path
@@ -55,4 +53,39 @@ test "a player gains each ribbon in the frame where she's first drawn within rea
     wait(1s)
     for key in keys { tab.key_up(key) }
   }
+}
+
+test "ribbon 8 is drawn locked until she lands at the turn, in a crossing and in its replay" {
+  set_time_limit(3m)
+  course = Act.round_trip.course()
+  tab = start_act(:round_trip)
+  tab.set_frame_rate(10)
+  tab.press("space")
+  for ribbon in course.ribbons[..6] {
+    keys = take_off(tab, course, ribbon)
+    wait(2s)
+    for key in keys { tab.key_up(key) }
+  }
+
+  for key in ["up", "right"] { tab.key_down(key) }
+  wait_for_clock(tab, 274)
+  tab.press("space")
+  wait_for_clock(tab, 286)
+  expect place_of(tab, ".acrobat").distance_to(place_of(tab, "#ribbon-8")) < 24.0
+  expect score(tab)[0] == "7 of 14" and tab.texts(css(".ribbon.locked")) == ["8"]
+  expect tab.count(css(".arc.open")) == 1
+    and tab.count(css(`.acrobat[transform*="scale(1 1)"]`)) == 1
+
+  wait_for_clock(tab, 300)
+  expect score(tab)[0] == "7 of 14" and tab.count(css(".ribbon.locked")) == 0
+  expect tab.count(css(".lane-left rect")) == 1
+
+  tab.press("c")
+  for (tenths, locked) in [(285, 1), (290, 0)] {
+    tab.type("Moment of the crossing", "{tenths * 12}")
+    expect score(tab)[0] == "7 of 14" and tab.count(css(".ribbon.locked")) == locked
+  }
+
+  tab.press("h")
+  expect tab.is_visible("There and Back turns on the right platform.")
 }

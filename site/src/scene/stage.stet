@@ -29,11 +29,7 @@ pub view Stage(children: view()) {
       >
         <Spotlights on_point={@focus}/>
         <Pendulums tick={show.performer.tick}/>
-        <Ribbons
-          course={show.course}
-          collected={show.performer.ribbons}
-          tick={show.performer.tick}
-        />
+        <Ribbons acrobat={show.performer} course={show.course}/>
         <Guides/>
         if show.performer.has_finished(show.course) { <Confetti from={@focus}/> }
         <Figure acrobat={show.performer} course={show.course}/>
