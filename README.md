@@ -59,7 +59,7 @@ The owner has added a fourth.
 - Proved (acrobat.stet, crossing.stet): the landing counts just when she stands there with those ribbons, and no method that changes an acrobat or a crossing takes it back.
 - Only tested: that There and Back's eighth leap is its only one from that platform, how the ribbon is drawn, and that a player who copies any act or encore has a green bar at every takeoff.
 
-It's also proved that adding a result never worsens an act's best time or stars, or makes them better than the old best and that result (honors.stet), and that joining openings for the chart neither adds a tick nor loses one (openings.stet). Finding the openings is only tested, against a slow model that tries each leap with a player's controls. So is the agreement of the chart with the green bars, on the left platform and on each rope that The Staircase lands on, for a leap at any tick of a forecast. That an encore's ribbons differ from those that it replaces is checked on every call (acts.stet), and it's tested that there's always such an encore.
+It's also proved that adding a result never worsens an act's best time or stars, or makes them better than the old best and that result (honors.stet), and that joining openings for the chart neither adds a tick nor loses one (openings.stet). It's proved there too that a leap never counts toward an opening if it ends in the net, or goes backward for a ribbon that she hasn't overshot, and that the rehearsal's leap for the ribbon that's ready always counts. The rest of finding the openings is only tested, against a slow model that tries each leap with a player's controls. So is the agreement of the chart with the green bars, on the left platform and on each rope that The Staircase lands on, for a leap at any tick of a forecast. That an encore's ribbons differ from those that it replaces is checked on every call (acts.stet), and it's tested that there's always such an encore.
 
 A proof says nothing about a call that panics or never ends. That a flight ends is only tested, since the prover can't bound the sines and cosines that it starts from. A test tries the launch from every grip at every tick. Which controls are held, the advice, the rest of the chart, what a replay shows, the stars and saving are only tested too. The pendulums' notes are tested, but nobody has listened to them.
 

@@ -18,7 +18,7 @@ pub view Help() {
       </li>
       <li>
         <b>"The dotted arc is where you’d go."</b>
-        " It’s green if that takes the ribbon and lands safely, and red if it ends in the net."
+        " It’s green if that takes the ribbon and lands safely, and red if it ends in the net. A leap backward is only green if you’ve overshot."
       </li>
       <li>
         <b>"Green bars are openings on their way."</b>

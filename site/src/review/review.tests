@@ -102,8 +102,8 @@ test "on a rope, green bars that overlap are charted and counted as one missed o
   }
 
   // The first mark is from before she left the platform, and the rest are in cord 1's lane.
-  expect lanes.map(bars => bars.size) == [3, 2, 7] and marks.size == 7 and summary(tab)[3] == "7"
-  expect tab.count(css(`.chart .missed[y="12"]`)) == 6
+  expect lanes.map(bars => bars.size) == [0, 2, 7] and marks.size == 8 and summary(tab)[3] == "8"
+  expect tab.count(css(`.chart .missed[y="12"]`)) == 7
 }
 
 test "the seconds and the patterns are written where they happened" {

@@ -27,7 +27,7 @@ test "the record of a rehearsal has its leaps, with a ribbon in each" {
 // This tries the leap with a player's controls, and so shares nothing with openings.stet.
 fn would_succeed(take acrobat: Acrobat, course: Course, steer: Steer) -> Bool {
   if acrobat.posture is not :holding or acrobat.has_finished(course) { return false }
-  had = acrobat.ribbons
+  (had, from) = (acrobat.ribbons, acrobat.hold.station())
   owed_the_turn = course.goal == :left and had == 7 and not acrobat.has_turned
   acrobat.step(course, Controls { steer, lets_go: true })
   while acrobat.posture is :flying(_) { acrobat.step(course, Controls { steer }) }
@@ -36,7 +36,10 @@ fn would_succeed(take acrobat: Acrobat, course: Course, steer: Steer) -> Bool {
     return acrobat.posture is :holding and acrobat.hold == :platform(:right)
   }
 
-  acrobat.ribbons > had and acrobat.posture is :holding
+  if acrobat.ribbons == had or acrobat.posture is not :holding { return false }
+  (to, takeoff) = (acrobat.hold.station(), course.ribbons[had].leap.from.station())
+  is_homeward = course.goal == :left and had >= 7
+  if is_homeward { to <= from or from < takeoff } else { to >= from or from > takeoff }
 }
 
 // The stretches of a crossing in which something is true at every tick.
@@ -80,12 +83,13 @@ fn model_missed(crossing: Crossing) -> List<Span> {
 
 test "the missed openings are the times when letting go would have worked, but she held on" {
   set_time_limit(2m)
-  crossing = performed(each(Act.staircase, Act.great_leap))
+  crossing = performed(each(Act.staircase, Act.great_leap, Act.round_trip))
   expect crossing.missed_openings() == model_missed(crossing)
   expect not crossing.missed_openings().is_empty()
 }
 
 const staircase = Act.staircase.course()
+const round_trip = Act.round_trip.course()
 
 test "a replay shows what happened, and no play loses a ribbon" (moves: List<(Controls, u8)>) {
   set_time_limit(2m)
@@ -132,7 +136,7 @@ test "the missed openings follow the model, however she climbs, leaps and falls"
 
 test "the missed openings follow the model before the turn and after it, and so does a replay" {
   set_time_limit(3m)
-  var crossing = after_leaps(Act.round_trip.course(), 6)
+  var crossing = after_leaps(round_trip, 6)
   while crossing.acrobat.tick < 281 * 12 {
     crossing.step(autopilot.controls_for(crossing.acrobat, crossing.course))
   }
@@ -150,6 +154,36 @@ test "the missed openings follow the model before the turn and after it, and so 
     == [(14, 7, false), (16, 7, true)]
 }
 
+test "the green bars follow the model wherever she strays, on the way out or home" (
+  leaps: u8,
+  moves: Moves,
+) {
+  set_time_limit(3m)
+  var acrobat = Acrobat(round_trip.start)
+  while acrobat.tick < round_trip.ribbons[leaps % 13].landing_tick() {
+    acrobat.step(round_trip, autopilot.controls_for(acrobat, round_trip))
+  }
+
+  for (controls, ticks) in moves {
+    for _ in 0..ticks { acrobat.step(round_trip, controls) }
+  }
+
+  while acrobat.posture is not :holding { acrobat.step(round_trip, Controls {}) }
+
+  // A crossing that's finished shows no bars.
+  if acrobat.has_finished(round_trip) { return }
+  var chances = Chances()
+  for _ in 0..240 {
+    chances.try_tick(acrobat, round_trip, acrobat.tick)
+    for steer in Steer.all {
+      expect chances.spans_for(steer).any(span => span.has(acrobat.tick))
+        == would_succeed(acrobat, round_trip, steer)
+    }
+
+    acrobat.step(round_trip, Controls {})
+  }
+}
+
 fn bars_ahead(crossing: Crossing) -> List<Span> {
   var outlook = Forecast(crossing.acrobat)
   outlook.extend(crossing.acrobat, crossing.course, horizon_ticks)
@@ -165,10 +199,13 @@ fn let_bars_pass(edit crossing: Crossing) -> List<Span> {
 
 test "on every rope of the staircase, the chart marks just the ticks that had a green bar" {
   set_time_limit(2m)
-  var crossing = after_leaps(staircase, each(1..9))
+  leaps = each(1..9)
+  var crossing = after_leaps(staircase, leaps)
   landed = crossing.acrobat.tick
   bars = let_bars_pass(edit crossing)
-  expect not bars.is_empty()
+
+  // From where she catches cord 10, only leaps backward would make a bar.
+  expect bars.is_empty() == (leaps == 6)
   expect crossing.missed_openings().filter(span => span.from >= landed)
     == stretches(crossing, tick => bars.any(bar => bar.has(tick)))
 }

@@ -252,3 +252,28 @@ test "a visit to the right platform with six ribbons doesn't count as the turn" 
   leap_so_that(edit acrobat, course, it => it.hold == :platform(:right))
   expect acrobat.ribbons == 7 and not acrobat.owes_the_turn(course)
 }
+
+test "a leap backward gets no bar or advice, but still takes the ribbon" {
+  course = Act.staircase.course()
+  var acrobat = after_leaps(course, 1)
+  expect bars(acrobat, course, :left) == [] and clock(acrobat.tick + horizon_ticks, course) == "7.9"
+  expect bars(acrobat, course, :straight) != [] and bars(acrobat, course, :right) != []
+
+  wait_until(edit acrobat, course, 39 * 12)
+  expect advice_for(acrobat, course) is not :let_go(:left) | :get_ready(:left)
+  leap(edit acrobat, course, :left)
+  expect acrobat.ribbons == 2 and acrobat.hold == :platform(:left)
+}
+
+test "once she has overshot, a leap backward has its bar" {
+  course = Act.staircase.course()
+  var acrobat = after_leaps(course, 2)
+  wait_until(edit acrobat, course, 80 * 12)
+  leap(edit acrobat, course, :right)
+  expect acrobat.hold.station() == 5 and acrobat.ribbons == 3
+  expect bars(acrobat, course, :left).has("11.0 to 11.5")
+
+  wait_until(edit acrobat, course, 112 * 12)
+  leap(edit acrobat, course, :left)
+  expect acrobat.hold.station() == 3 and acrobat.ribbons == 4
+}

@@ -49,3 +49,24 @@ test "each of a rehearsal's leaps from a rope takes off from the diamond" {
     expect place_of(tab, ".takeoff") == place_of(tab, ".acrobat")
   }
 }
+
+test "the arc of a leap backward is plain on the rope and in the air, though it takes the ribbon" {
+  set_time_limit(2m)
+  tab = start_act(:staircase)
+  tab.set_frame_rate(10)
+  tab.key_down("right")
+  wait_for_clock(tab, 20)
+  tab.press("space")
+  wait_for_clock(tab, 39)
+  tab.key_down("left")
+  expect tab.count(css(".lane-left rect")) == 0
+  tab.press("space")
+  for _ in 0..8 {
+    expect tab.count(css(".arc")) == 1 and tab.count(css(".arc.open, .arc.doomed")) == 0
+    wait(100ms)
+  }
+
+  wait(1s)
+  expect score(tab)[0] == "2 of 9"
+  expect tab.name_of(css(".moving")) == "Fifteen pendulums, with the acrobat on the left platform"
+}
