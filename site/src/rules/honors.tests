@@ -1,7 +1,9 @@
 import ./acrobat { Controls }
+import ./autopilot
 import ./course { Course }
 import ./flight { Leap }
 import ./ribbon
+import ../words
 
 fn stars_of(crossing: Crossing) -> List<Star> {
   Star.all.filter(star => star.is_earned_by(crossing))
@@ -38,4 +40,26 @@ test "the best time and the most stars are kept apart" {
   bests.add(:rows, Best { ticks: 3000, stars: 3 })
   bests.add(:rows, Best { ticks: 2500, stars: 2 })
   expect bests.of(:rows) == Best { ticks: 2500, stars: 3 } and bests.of(:staircase) is none
+}
+
+// She copies The Great Leap, but makes its last leap so many ticks early.
+fn great_leap_early_by(ticks: Int) -> Crossing {
+  var crossing = Crossing(Frozen.of(Act.great_leap.course()))
+  takeoff = crossing.course.ribbons[3].leap.tick - ticks
+  while not crossing.is_finished() {
+    copied = autopilot.controls_for(crossing.acrobat, crossing.course)
+    crossing.step(Controls {
+      ..copied,
+      lets_go: copied.lets_go or crossing.acrobat.tick == takeoff,
+    })
+  }
+
+  crossing
+}
+
+test "22.0 s doesn't beat The Great Leap's 22.0 s, and 21.8 s does" {
+  for (early, time, stars) in [(2, "22.0 s", 2), (12, "21.8 s", 3)] {
+    crossing = great_leap_early_by(early)
+    expect words.duration(crossing.span().ticks()) == time and stars_of(crossing).size == stars
+  }
 }
