@@ -9,9 +9,9 @@ fn stars_of(crossing: Crossing) -> List<Star> {
   Star.all.filter(star => star.is_earned_by(crossing))
 }
 
-// The whole course is one hop on the left platform, which the rehearsal makes at tick 1000.
-fn hop_at(tick: Int, falls_first: Bool = false) -> Crossing {
-  hop = ribbon.hang_on(Leap { from: :platform(:left), tick: 1000, steer: :straight })
+// The whole course is one hop on the left platform, which the rehearsal makes at `rehearsed`.
+fn hop_at(tick: Int, falls_first: Bool = false, rehearsed: Int = 1000) -> Crossing {
+  hop = ribbon.hang_on(Leap { from: :platform(:left), tick: rehearsed, steer: :straight })
     else panic("she fell")
   var crossing = Crossing(Frozen.of(Course { start: 0, ribbons: [hop], goal: :left }))
   while not crossing.is_finished() {
@@ -61,5 +61,22 @@ test "22.0 s doesn't beat The Great Leap's 22.0 s, and 21.8 s does" {
   for (early, time, stars) in [(2, "22.0 s", 2), (12, "21.8 s", 3)] {
     crossing = great_leap_early_by(early)
     expect words.duration(crossing.span().ticks()) == time and stars_of(crossing).size == stars
+  }
+}
+
+fn as_read(ticks: Int) -> F64 {
+  words.duration(ticks).replace(" s", "").to_float() else panic("that isn't a time")
+}
+
+test "the third star goes to just the times that read as less than the rehearsal's" {
+  set_time_limit(2m)
+
+  // A second has ten times that are halfway between two tenths, and they don't all round one way.
+  for rehearsed in 14..134 {
+    for tick in rehearsed - 14..=rehearsed + 14 {
+      crossing = hop_at(tick, rehearsed: rehearsed)
+      expect Star.beat_rehearsal.is_earned_by(crossing)
+        == (as_read(crossing.span().ticks()) < as_read(crossing.course.rehearsal_ticks()))
+    }
   }
 }
