@@ -9,10 +9,6 @@ It's written in Stet, whose pages are experimental. This one has only been tried
     stet prove
     stet release        # writes the site to site/dist
 
-## Questions for the owner
-
-- **Should times be compared as they're shown?** They're shown in tenths of a second, and compared in 120ths, so a crossing of "22.0 s" may or may not beat a rehearsal of "22.0 s".
-
 ## Playing
 
 Choose one of five acts, watch the program rehearse it, and then perform it yourself.
@@ -73,7 +69,7 @@ A proof says nothing about a call that panics or never ends. That a flight ends 
   - A leap backward is an opening only if she has overshot. *Forward* is the way that the rehearsal went for the next ribbon, and a leap is *backward* if it lands on a cord or platform behind the one that it left. She has *overshot* if she's on one beyond the one that the rehearsal left for that ribbon. Otherwise a backward leap gets no green bar, green arc or advice, and is never missed, though it still takes the ribbon. A leap to a platform that she owes is an opening whichever way it goes.
   - Each green bar is one opening, supposing that she stays on her present hold.
   - The chart judges from where she really was. It draws and counts openings that overlap or touch as one, since she could only have taken one of them. That's *missed* unless she let go during it, however she then steered. One that's still open when she ends the crossing is missed if a tenth of a second of it had passed.
-- A finished crossing earns a star, another for no falls, and a third for beating the rehearsal's time. Slow motion slows the clock too, and costs no star. The browser keeps the best for each act but the encore.
+- A finished crossing earns a star, another for no falls, and a third if its time is less than the rehearsal's as they're shown, in tenths of a second. Slow motion slows the clock too, and costs no star. The browser keeps the best for each act but the encore, even one that was earned under earlier rules.
 - R and B act at once, without asking. A crossing is short, and a quick retry matters more.
 - A control stays held through a pause, or starting again in mid-crossing. Leaving the window or opening the help releases them all, and a crossing that's begun from the acts or the chart starts with none held.
 - Leaving the window pauses a crossing. Ending one in the air lets her come down first, without steering.

@@ -4,7 +4,7 @@ import ./rules/forecast { Advice }
 import ./rules/rig { Station }
 import ./rules/wave
 
-pub fn duration(ticks: Int) -> Text { "{wave.seconds(ticks).to_fixed(1)} s" }
+pub fn duration(ticks: Int) -> Text { "{wave.shown_seconds(ticks)} s" }
 
 fn place(station: Station) -> Text {
   if station == 0 { return "the left platform" }

@@ -46,6 +46,16 @@ test "a finished crossing is summed up, charted and remembered" {
   expect tab.texts(css("nav small"))[..4] == ["☆☆☆", "☆☆☆", "★★☆ Best 22.0 s", "☆☆☆"]
 }
 
+test "three stars that were saved for 22.0 s are kept, though that time now earns two" {
+  set_time_limit(3m)
+  tab = start_act(:great_leap)
+  tab.store(:local, "bests", `{"by_act":{"great_leap":{"ticks":2636,"stars":3}}}`)
+  perform(tab, :great_leap)
+  expect summary(tab)[1] == "22.0 s" and tab.count(css(".summary .earned")) == 2
+  tab.reload()
+  expect tab.texts(css("#act-great_leap small")) == ["★★★ Best 22.0 s"]
+}
+
 // She stands on the left platform for five seconds, so each second is 200 units of the chart.
 fn stand_and_end() -> BrowserTab {
   tab = start_act(:great_leap)

@@ -141,7 +141,7 @@ fn after_leaps(course: Course, leaps: Int) -> Acrobat {
   copying(course, course.ribbons[leaps - 1].landing_tick() - course.start)
 }
 
-fn clock(tick: Int, course: Course) -> Text { wave.seconds(tick - course.start).to_fixed(1) }
+fn clock(tick: Int, course: Course) -> Text { wave.shown_seconds(tick - course.start) }
 
 // One lane's green bars, by the crossing's clock.
 fn bars(acrobat: Acrobat, course: Course, steer: Steer) -> List<Text> {

@@ -2,6 +2,7 @@
 import json { Json }
 import ./acts { Act }
 import ./crossing { Crossing }
+import ./wave { shown_seconds }
 
 pub type Star = crossed | no_falls | beat_rehearsal
 
@@ -10,8 +11,13 @@ pub fn Star.is_earned_by(self, crossing: Crossing) -> Bool {
   match self {
     :crossed => true
     :no_falls => crossing.acrobat.falls == 0
-    :beat_rehearsal => crossing.span().ticks() < crossing.course.rehearsal_ticks()
+    :beat_rehearsal => beats(crossing.span().ticks(), crossing.course.rehearsal_ticks())
   }
+}
+
+// Two times that are shown alike are a tie.
+fn beats(ticks: Int, rival_ticks: Int) -> Bool {
+  ticks < rival_ticks and shown_seconds(ticks) != shown_seconds(rival_ticks)
 }
 
 // The shortest time and the most stars may be from different crossings.

@@ -24,15 +24,15 @@ fn hop_at(tick: Int, falls_first: Bool = false, rehearsed: Int = 1000) -> Crossi
 }
 
 test "a fall costs one star, and a tie with the rehearsal costs another" {
-  expect stars_of(hop_at(999)) == [:crossed, :no_falls, :beat_rehearsal]
+  expect stars_of(hop_at(988)) == [:crossed, :no_falls, :beat_rehearsal]
   expect stars_of(hop_at(1000)) == [:crossed, :no_falls]
-  expect stars_of(hop_at(999, falls_first: true)) == [:crossed, :beat_rehearsal]
+  expect stars_of(hop_at(988, falls_first: true)) == [:crossed, :beat_rehearsal]
 }
 
 test "an unfinished crossing earns nothing, and an encore isn't kept" {
   unfinished = Crossing(Frozen.of(Act.rows.course()))
   expect stars_of(unfinished).is_empty() and result_of(:rows, unfinished) is none
-  expect result_of(:encore, hop_at(999)) is none and result_of(:rows, hop_at(999))?.stars == 3
+  expect result_of(:encore, hop_at(988)) is none and result_of(:rows, hop_at(988))?.stars == 3
 }
 
 test "the best time and the most stars are kept apart" {
@@ -70,13 +70,22 @@ fn as_read(ticks: Int) -> F64 {
 
 test "the third star goes to just the times that read as less than the rehearsal's" {
   set_time_limit(2m)
-
-  // A second has ten times that are halfway between two tenths, and they don't all round one way.
-  for rehearsed in 14..134 {
+  for rehearsed in 14..26 {
     for tick in rehearsed - 14..=rehearsed + 14 {
       crossing = hop_at(tick, rehearsed: rehearsed)
       expect Star.beat_rehearsal.is_earned_by(crossing)
         == (as_read(crossing.span().ticks()) < as_read(crossing.course.rehearsal_ticks()))
+    }
+  }
+}
+
+// Times that are halfway between two tenths don't all round the same way.
+test "any two close times of up to two minutes compare as they read" {
+  set_time_limit(2m)
+  readings = List.filled_by(120 * 120, as_read)
+  for rival in 14..readings.size - 14 {
+    for ticks in rival - 14..=rival + 14 {
+      expect beats(ticks, rival) == (readings[ticks] < readings[rival])
     }
   }
 }

@@ -14,6 +14,9 @@ pub type Cord = Int where 1 <= it <= cord_count
 
 pub fn seconds(ticks: Int) -> F64 { F64(ticks) / F64(ticks_per_second) }
 
+// A time is shown in tenths of a second.
+pub fn shown_seconds(ticks: Int) -> Text { seconds(ticks).to_fixed(1) }
+
 // A swing is one trip there and back.
 pub fn swings_per_cycle(cord: Cord) -> Int { 31 - cord }
 
