@@ -209,3 +209,28 @@ test "a crossing that's ended before it begins has an empty chart" {
   tab.click("Try again")
   expect tab.is_visible("Ready?") and tab.stored(:local, "bests") is none
 }
+
+fn stand_for_88_seconds() -> BrowserTab {
+  tab = start_act(:staircase)
+  tab.set_frame_rate(10)
+  tab.press("space")
+  wait(87s)
+  wait_for_clock(tab, 880)
+  tab.press("c")
+  tab
+}
+
+fn expect_names_apart(tab: BrowserTab) {
+  names = tab.bounding_boxes(css(".formation"))
+  for i in 1..names.size {
+    expect names[i - 1].x + names[i - 1].width + 3.0 < names[i].x
+  }
+}
+
+test "a chart of 88 s can be read, before and after the window narrows" {
+  set_time_limit(5m)
+  tab = stand_for_88_seconds()
+  expect_names_apart(tab)
+  tab.resize(390, 800)
+  expect_names_apart(tab)
+}
