@@ -88,9 +88,9 @@ view Legend(sheet: Sheet) {
 }
 
 view Axes(sheet: Sheet) {
-  for tick in sheet.formation_ticks() {
-    <path class="rule" d="M{sheet.x(tick)} -3V{net_y}"/>
-    <text class="formation" x={sheet.x(tick)} y="-11">{pattern.name_at(tick)}</text>
+  for name in sheet.pattern_names() key name.tick {
+    <path class="rule" d="M{sheet.x(name.tick)} -3V{net_y}"/>
+    <text class="formation" x={name.x} y="-11">{pattern.name_at(name.tick)}</text>
   }
   for second in sheet.axis_seconds(show.course.start) {
     <text

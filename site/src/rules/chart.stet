@@ -13,6 +13,9 @@ pub const width = 1000.0
 pub const lane_height = 15.0
 pub const net_y = lane_height * F64(last_station + 2)
 
+// The longest of the patterns' names fits in this with a gap to spare, even in a wide typeface.
+pub const name_width = 80.0
+
 // A line has a point for one tick in this many.
 const sample_ticks = 12
 
@@ -133,4 +136,11 @@ pub fn Sheet.formation_ticks(self) -> List<Int> {
   }
 
   ticks
+}
+
+// `x` is the middle of the name.
+pub data PatternName { tick: Int, x: F64 }
+
+pub fn Sheet.pattern_names(self) -> List<PatternName> {
+  @formation_ticks().map(tick => PatternName { tick, x: @x(tick) })
 }

@@ -33,6 +33,19 @@ test "every moment can be pointed at, and pointing never turns the sheet" (
   }
 }
 
+test "on a sheet of any length, each pattern's name has its own room, over its own moment" {
+  set_time_limit(2m)
+  for from in 0..7200 by 60 {
+    for ticks in 120..=90 * 120 by 60 {
+      sheet = sheet_at(Span { from, until: from + ticks }, from)
+      names = sheet.pattern_names()
+      expect names.map(name => name.tick) == sheet.formation_ticks()
+      for name in names { expect name.x.is_near(sheet.x(name.tick), name_width / 2.0) }
+      for i in 1..names.size { expect names[i - 1].x <= names[i].x - name_width }
+    }
+  }
+}
+
 test "a cord's line peaks once for each of its swings" {
   cycle = Span { from: 60, until: 7260 }
   (cord, swings) = each((1, 30), (8, 23), (15, 16))
