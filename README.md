@@ -74,6 +74,7 @@ A proof says nothing about a call that panics or never ends. That a flight ends 
 - A control stays held through a pause, or starting again in mid-crossing. Leaving the window or opening the help releases them all, and a crossing that's begun from the acts or the chart starts with none held.
 - Leaving the window pauses a crossing. Ending one in the air lets her come down first, without steering.
 - A crossing of over 90 seconds is charted in parts, and the slider moves through them.
+- The patterns' names on the chart always stand clear of each other. Two that would touch are moved apart, and their lines stay where they are.
 
 ## The code
 

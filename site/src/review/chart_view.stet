@@ -11,7 +11,7 @@ import ../show
 // The labels go in a margin round the lanes.
 const left_margin = 58.0
 const top_margin = 20.0
-const full_width = left_margin + chart.width + 26.0
+const full_width = left_margin + chart.width + chart.right_margin
 const full_height = top_margin + net_y + 22.0
 
 // A window of this many pixels has room for the whole chart.

@@ -1,5 +1,6 @@
 import test_tabs { BrowserTab, css, wait }
 import ../helpers { number_in, perform, place_of, points_of, score, start_act, wait_for_clock }
+import ../rules/chart
 import ../rules/openings { Span }
 import ../rules/point { Point }
 
@@ -222,6 +223,11 @@ fn stand_for_88_seconds() -> BrowserTab {
 
 fn expect_names_apart(tab: BrowserTab) {
   names = tab.bounding_boxes(css(".formation"))
+
+  // On any chart, the names are kept apart by giving each this much room, so they have to fit in
+  // it.
+  room = chart.name_width * tab.bounding_box(css(".chart")).width / 1084.0
+  expect names.size == 9 and names.all(name => name.width + 3.0 < room)
   for i in 1..names.size {
     expect names[i - 1].x + names[i - 1].width + 3.0 < names[i].x
   }

@@ -10,6 +10,7 @@ import ./rig { Station, last_station }
 import ./wave { Cord, cycle_ticks, ticks_per_second }
 
 pub const width = 1000.0
+pub const right_margin = 26.0
 pub const lane_height = 15.0
 pub const net_y = lane_height * F64(last_station + 2)
 
@@ -141,6 +142,15 @@ pub fn Sheet.formation_ticks(self) -> List<Int> {
 // `x` is the middle of the name.
 pub data PatternName { tick: Int, x: F64 }
 
+// Two names that would crowd each other move apart by the same amount, as far as the margin allows.
 pub fn Sheet.pattern_names(self) -> List<PatternName> {
-  @formation_ticks().map(tick => PatternName { tick, x: @x(tick) })
+  var names = @formation_ticks().map(tick => PatternName { tick, x: @x(tick) })
+  var rightmost = width + right_margin - name_width / 2.0
+  for i in reverse 0..names.size {
+    overlap = if i == 0 { 0.0 } else { max(0.0, names[i - 1].x + name_width - names[i].x) }
+    names[i].x = min(names[i].x + overlap / 2.0, rightmost)
+    rightmost = names[i].x - name_width
+  }
+
+  names
 }
