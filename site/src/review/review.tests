@@ -233,10 +233,17 @@ fn expect_names_apart(tab: BrowserTab) {
   }
 }
 
+fn expect_cursor_in_view(tab: BrowserTab) {
+  wait(300ms)
+  (cursor, visible) = (tab.bounding_box(css(".cursor")), tab.bounding_box(css("#chart-scroller")))
+  expect visible.x <= cursor.x and cursor.x + cursor.width <= visible.x + visible.width
+}
+
 test "a chart of 88 s can be read, before and after the window narrows" {
   set_time_limit(5m)
   tab = stand_for_88_seconds()
   expect_names_apart(tab)
   tab.resize(390, 800)
   expect_names_apart(tab)
+  expect_cursor_in_view(tab)
 }
