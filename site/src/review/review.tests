@@ -247,3 +247,18 @@ test "a chart of 88 s can be read, before and after the window narrows" {
   expect_names_apart(tab)
   expect_cursor_in_view(tab)
 }
+
+test "the cursor stays in view however the window changes, wherever it is on the chart" {
+  set_time_limit(3m)
+  tab = stand_and_end()
+  for moment in ["600", "400", "0"] {
+    tab.type("Moment of the crossing", moment)
+    for (width, height) in [
+      (1280, 500), (1280, 800), (390, 800), (800, 390), (320, 550), (550, 320), (920, 800),
+      (1280, 800),
+    ] {
+      tab.resize(width, height)
+      expect_cursor_in_view(tab)
+    }
+  }
+}
