@@ -75,6 +75,7 @@ A proof says nothing about a call that panics or never ends. That a flight ends 
 - Leaving the window pauses a crossing. Ending one in the air lets her come down first, without steering.
 - A crossing of over 90 seconds is charted in parts, and the slider moves through them.
 - The patterns' names on the chart always stand clear of each other. Two that would touch are moved apart, and their lines stay where they are.
+- A chart that doesn't fit scrolls sideways to its cursor whenever that moves, or the window's width changes.
 
 ## The code
 

@@ -14,22 +14,31 @@ const top_margin = 20.0
 const full_width = left_margin + chart.width + chart.right_margin
 const full_height = top_margin + net_y + 22.0
 
-// A window of this many pixels has room for the whole chart.
-const wide_window = 1100
+// review.css gives the whole chart room in such a window, however low it is.
+const wide_window = "(min-width: 68rem)"
 
 pub view Chart() {
   var is_dragging = false
+  var window_width = Window.size().0
   live sheet = chart.sheet_at(show.attempt.span(), show.performer.tick)
 
   fn look_under(event: PointerEvent) {
     show.look_at(@sheet.tick_at(event.x * full_width / event.width - left_margin))
   }
 
+  // The height is left out, since a phone changes that whenever its address bar slides away.
+  task follow_window {
+    loop {
+      await Window.wait_for(["resize"])
+      @window_width = Window.size().0
+    }
+  }
+
   // On a narrow screen the chart scrolls sideways, and this keeps the cursor in view.
   task follow_cursor {
-    restart on show.performer.tick
+    restart on show.performer.tick, @window_width
 
-    if @is_dragging or Window.size().0 >= wide_window { return }
+    if @is_dragging or Window.matches_media(wide_window) { return }
     await next_draw()
     (some(whole), some(visible)) = (page.rect(".chart"), page.rect("#chart-scroller")) else return
     left = (whole.width - visible.width) * @sheet.x(show.performer.tick) / chart.width

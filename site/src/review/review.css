@@ -1,6 +1,8 @@
 .review {
   display: grid;
-  grid-template-columns: 15rem minmax(0, max(44rem, 122dvh));
+
+  /* 46rem holds the narrowest chart, with the padding of its box. */
+  grid-template-columns: 15rem minmax(0, max(46rem, 122dvh));
   justify-content: center;
   gap: 1rem 2rem;
   padding: 0.75rem 1.25rem 1rem;
