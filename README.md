@@ -35,7 +35,7 @@ These three are from SPEC.md. The code that keeps them is in site/src/rules, whi
 
 **A ribbon is placed only on a leap that the program has already flown.**
 - Proved (ribbon.stet, flight.stet): every ribbon hangs at a point of a whole flight, which follows the rules of motion at every tick and ends on a rope or a platform.
-- Proved (promises.stet): a player who lets go from the same hold at the same tick, and steers the same way, follows that flight exactly and lands where it does. If she had the ribbons before it, she then has this one.
+- Proved (promises.stet): a player who lets go from the same hold at the same tick, and steers the same way, follows that flight exactly and lands where it does. If she had the ribbons before it, and didn't owe the landing at the turn, she then has this one.
 - Proved (course.stet, acts.stet, promises.stet): the leaps of any course that the program finds lead from the left platform to its goal. Each leaves the rope or platform where the last one landed, two seconds later or more, which is time to climb to the takeoff. So a player's controls can finish it, in the rehearsal's time and without a fall.
 - Only tested: the rules of motion and catching themselves, and that the acts forgive a leap that's a tenth of a second early or late. Also that a course is found for each act and all 60 encores, since the page would panic otherwise, and that the rehearsal on stage finishes it.
 - Only tested: that the keys and buttons give those controls, and that the ribbons, the gold diamond, the platforms and the net are drawn where the rules have them.
@@ -48,14 +48,14 @@ These three are from SPEC.md. The code that keeps them is in site/src/rules, whi
 - Only tested: how near counts as touching, the count on the page, that switching the sound keeps the ribbons, and that each key and button calls the right function.
 - Starting again begins a new crossing, with no ribbons, and going back to the acts gives one up. A replay shows the ribbons that she had at the moment that it's showing.
 
-The owner has added a fourth.
+This fourth rule is the owner's too.
 
 **Nobody has ribbon 8 of There and Back without having stood on the right platform with the first seven, and falling never takes back that landing.**
 - Proved (promises.stet): on a course where just one leap leaves the right platform, whatever she presses, she doesn't have that leap's ribbon until she has stood there with all those before it.
 - Proved (acrobat.stet, crossing.stet): the landing counts just when she stands there with those ribbons, and no method that changes an acrobat or a crossing takes it back.
 - Only tested: that There and Back's eighth leap is its only one from that platform, how the ribbon is drawn, and that a player who copies any act or encore has a green bar at every takeoff.
 
-It's also proved that adding a result never worsens an act's best time or stars, or makes them better than the old best and that result (honors.stet), and that joining openings for the chart neither adds a tick nor loses one (openings.stet). It's proved there too that a leap never counts toward an opening if it ends in the net, or goes backward for a ribbon that she hasn't overshot, and that the rehearsal's leap for the ribbon that's ready always counts. The rest of finding the openings is only tested, against a slow model that tries each leap with a player's controls. So is the agreement of the chart with the green bars, on the left platform and on each rope that The Staircase lands on, for a leap at any tick of a forecast. That an encore's ribbons differ from those that it replaces is checked on every call (acts.stet), and it's tested that there's always such an encore.
+It's also proved that adding a result never worsens an act's best time or stars, or makes them better than the old best and that result (honors.stet), and that joining openings for the chart neither adds a tick nor loses one (openings.stet). It's proved there too that a leap never counts toward an opening if it ends in the net, or goes backward for a ribbon that she hasn't overshot, and that the rehearsal's leap for the ribbon that's ready always counts. The rest of finding the openings, including those that lead to a platform, is only tested, against a slow model that tries each leap with a player's controls. So is the agreement of the chart with the green bars, on the left platform and on each rope that The Staircase lands on, for a leap at any tick of a forecast. That an encore's ribbons differ from those that it replaces is checked on every call (acts.stet), and it's tested that there's always such an encore.
 
 A proof says nothing about a call that panics or never ends. That a flight ends is only tested, since the prover can't bound the sines and cosines that it starts from. A test tries the launch from every grip at every tick. Which controls are held, the advice, the rest of the chart, what a replay shows, the stars and saving are only tested too. The pendulums' notes are tested, but nobody has listened to them.
 
