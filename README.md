@@ -18,12 +18,13 @@ Choose one of five acts, watch the program rehearse it, and then perform it your
 | ↑ ↓, or W S | Climb |
 | Space | Let go |
 | ← →, or A D | Steer, for as long as it's held |
+| G | Show me: hand her to the coach, or take her back |
 | P, R, C, B | Pause, start again, end and see the chart, go back to the acts |
 | L, M, H | Slow motion, sound, help |
 
 Each has a button too, for a touch screen. While you're crossing, Space lets go, so outside the help, use Enter to press a button that has the focus.
 
-The dotted arc shows where you'd go if you let go now. Green bars under the stage show the openings in the next five seconds. A gold diamond marks where the rehearsal took off for the next ribbon.
+The dotted arc shows where you'd go if you let go now. Green bars under the stage show the openings in the next five seconds. A gold diamond marks where the rehearsal took off for the next ribbon, and thin blue bars show the leaps that would bring you nearer to it. If you're stuck, the coach takes her as far as the next ribbon, but that crossing earns no stars.
 
 ## Its rules
 
@@ -69,13 +70,25 @@ A proof says nothing about a call that panics or never ends. That a flight ends 
   - A leap backward is an opening only if she has overshot. *Forward* is the way that the rehearsal went for the next ribbon, and a leap is *backward* if it lands on a cord or platform behind the one that it left. She has *overshot* if she's on one beyond the one that the rehearsal left for that ribbon. Otherwise a backward leap gets no green bar, green arc or advice, and is never missed, though it still takes the ribbon. A leap to a platform that she owes is an opening whichever way it goes.
   - Each green bar is one opening, supposing that she stays on her present hold.
   - The chart judges from where she really was. It draws and counts openings that overlap or touch as one, since she could only have taken one of them. That's *missed* unless she let go during it, however she then steered. One that's still open when she ends the crossing is missed if a tenth of a second of it had passed.
-- A finished crossing earns a star, another for no falls, and a third if its time is less than the rehearsal's as they're shown, in tenths of a second. Slow motion slows the clock too, and costs no star. The browser keeps the best for each act but the encore, even one that was earned under earlier rules.
+- Her *mark* is the platform that she owes, or else the cord or platform that the rehearsal left for her next ribbon. A *step* is a tenth of a second or more in which, at every tick, letting go and steering one way lands her fewer places from the mark, on either side of it.
+  - Each step in the next five seconds is a thin blue bar, which a green one covers. An arc that lands nearer the mark is blue, unless it's green. In the air that's judged from the hold that she left, and the mark moves on as she takes a ribbon. A step is never a missed opening.
+  - The advice prefers a green bar, and then a blue one. With neither, off the mark, it says to climb down to the bottom, or to wait if she's there already or on a platform. It first looks for half a second after a landing. On the mark it says to climb to the diamond, and wait.
+- G or "Show me" hands her to the *coach*, and ends a pause. It does nothing while she's in the air or bouncing.
+  - The coach waits half a second, and again after each landing. It then does as the advice says, with a player's controls, and takes the soonest bar of the color that's preferred. The page says that it has her, and lights the buttons that it presses.
+  - It hands her back when she next has a hold with one more ribbon at least, or stands on the platform that she owed. The crossing then pauses, unless it's finished.
+  - Controls that were already held are ignored meanwhile, and count again afterward. G again, or a new press of any control, takes her back at once, even in the air. That press acts as usual, and taking her back with G neither starts nor ends a pause.
+  - The coach keeps her through a pause, the help, slow motion and leaving the window. R and B dismiss it. C during its leap lets it finish that leap first.
+  - Once the coach has climbed or let go, the crossing is *coached*. The top bar and the summary say so. It earns no stars, and saves no best.
+  - The chart draws the route differently wherever the coach had her, and a replay says when it did. An opening isn't missed if the coach had her at any moment of it. Both hold even if it only waited, and the crossing isn't coached.
+- A finished crossing that isn't coached earns a star, another for no falls, and a third if its time is less than the rehearsal's as they're shown, in tenths of a second. Slow motion slows the clock too, and costs no star. The browser keeps the best for each act but the encore, even one that was earned under earlier rules.
 - R and B act at once, without asking. A crossing is short, and a quick retry matters more.
 - A control stays held through a pause, or starting again in mid-crossing. Leaving the window or opening the help releases them all, and a crossing that's begun from the acts or the chart starts with none held.
-- Leaving the window pauses a crossing. Ending one in the air lets her come down first, without steering.
+- Leaving the window pauses a crossing. Ending one in the air lets her come down first, without steering unless the coach has her.
 - A crossing of over 90 seconds is charted in parts, and the slider moves through them.
 - The patterns' names on the chart always stand clear of each other. Two that would touch are moved apart, and their lines stay where they are.
-- A chart that doesn't fit scrolls sideways to its cursor whenever that moves, or the window's width changes.
+- A chart that doesn't fit scrolls sideways to its cursor whenever that moves, or the window's width changes. The lanes' names stay in view.
+- A rehearsal draws no arc that ends in the net, since that would run through the title.
+- While she's crossing in a low, wide window such as a sideways phone's, the stage is drawn at least half as large again as would fit, and the view follows her up and down too.
 
 ## The code
 
