@@ -4,7 +4,7 @@ import ./rules/acrobat { Acrobat }
 import ./rules/acts { Act }
 import ./rules/autopilot
 import ./rules/crossing { Crossing }
-import ./rules/forecast { Forecast, horizon_ticks }
+import ./rules/forecast { Forecast, effort_per_tick, horizon_ticks }
 import ./rules/music
 import ./rules/wave { ticks_per_second }
 import ./saved
@@ -12,9 +12,6 @@ import ./sound
 
 // At the end of a rehearsal, she salutes for this long before it starts again.
 const salute_ticks = 4 * ticks_per_second
-
-// Each tick of play looks this many ticks further ahead, which fills a forecast in half a second.
-const forecast_effort = 12
 
 pub type Mode = rehearsing | paused | playing | reviewing
 
@@ -159,7 +156,7 @@ fn advance() {
     }
     :playing => {
       @attempt.step(input.take_controls())
-      @outlook.extend(@attempt.acrobat, @course, forecast_effort)
+      @outlook.extend(@attempt.acrobat, @course, effort_per_tick)
     }
     :reviewing if @is_replaying => {
       @replay_tick += 1

@@ -26,9 +26,14 @@ pub fn advice(given: Advice) -> Text {
     :let_go(steer) => "Now! Steer {steer.name} and let go."
     :get_ready(:straight) => "Don’t steer. Let go as the green bar crosses the line."
     :get_ready(steer) => "Keep steering {steer.name}. Let go as the green bar crosses the line."
+    :step_now(:straight) => "Now! Let go on the blue bar, without steering."
+    :step_now(steer) => "Now! Steer {steer.name} and let go on the blue bar."
+    :get_ready_to_step(:straight) => "Don’t steer. Let go as the blue bar crosses the line."
+    :get_ready_to_step(steer) => "Steer {steer.name}, and let go as the blue bar crosses the line."
     :climb(way) => "Climb {way.name} to the gold diamond."
-    :go_to(station) => "No opening in sight from here. Make for {place(station)}."
+    :climb_to_the_bottom => "No bar in sight. Climb down to the bottom of the rope."
     :be_patient => "You’re on the mark. Wait for the pattern to come round."
+    :wait_for_a_bar => "No bar in sight. Wait here for one."
     :undecided => "Looking for an opening…"
     :steer_to_safety => "Steer so that the arc doesn’t turn red."
     :take_heart => "The net has you, and your ribbons are safe."

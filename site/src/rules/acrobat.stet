@@ -66,6 +66,14 @@ pub fn Acrobat.aim(self, course: Course) -> Aim {
   if @finds_locked(next) { :land_on(:right) } else { :take_ribbon(next) }
 }
 
+// Her mark is this hold's cord or platform.
+pub fn Acrobat.mark(self, course: Course) -> Hold {
+  match @aim(course) {
+    :take_ribbon(ribbon) => ribbon.leap.from
+    :land_on(side) => :platform(side)
+  }
+}
+
 pub fn Acrobat.has_finished(self, course: Course) -> Bool {
   @posture is :holding and @hold == :platform(course.goal) and @ribbons == course.ribbons.size
 }

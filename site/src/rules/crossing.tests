@@ -42,6 +42,22 @@ fn would_succeed(take acrobat: Acrobat, course: Course, steer: Steer) -> Bool {
   if is_homeward { to <= from or from < takeoff } else { to >= from or from > takeoff }
 }
 
+// A slow model of one tick of a step, which shares nothing with openings.stet either.
+fn would_come_nearer(take acrobat: Acrobat, course: Course, steer: Steer) -> Bool {
+  mark = if acrobat.ribbons == course.ribbons.size {
+    if course.goal == :left { 0 } else { 16 }
+  } else if course.goal == :left and acrobat.ribbons == 7 and not acrobat.has_turned {
+    16
+  } else {
+    course.ribbons[acrobat.ribbons].leap.from.station()
+  }
+
+  places = (acrobat.hold.station() - mark).abs()
+  acrobat.step(course, Controls { steer, lets_go: true })
+  while acrobat.posture is :flying(_) { acrobat.step(course, Controls { steer }) }
+  acrobat.posture is :holding and mark - places < acrobat.hold.station() < mark + places
+}
+
 // The stretches of a crossing in which something is true at every tick.
 fn stretches(crossing: Crossing, is_true: fn(Int) -> Bool) -> List<Span> {
   var found = List<Span>(), from = crossing.course.start
@@ -154,7 +170,7 @@ test "the missed openings follow the model before the turn and after it, and so 
     == [(14, 7, false), (16, 7, true)]
 }
 
-test "the green bars follow the model wherever she strays, on the way out or home" (
+test "the green and blue bars follow the model wherever she strays, on the way out or home" (
   leaps: u8,
   moves: Moves,
 ) {
@@ -178,6 +194,8 @@ test "the green bars follow the model wherever she strays, on the way out or hom
     for steer in Steer.all {
       expect chances.spans_for(steer).any(span => span.has(acrobat.tick))
         == would_succeed(acrobat, round_trip, steer)
+      expect chances.step_spans_for(steer).any(span => span.has(acrobat.tick))
+        == would_come_nearer(acrobat, round_trip, steer)
     }
 
     acrobat.step(round_trip, Controls {})

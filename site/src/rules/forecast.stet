@@ -1,13 +1,18 @@
-// The openings that are coming for the acrobat's present hold. Finding them takes nearly two
-// thousand flights, which is too many for one frame, so a forecast is extended a little at a time.
+// The openings and steps that are coming for the acrobat's present hold. Finding them takes nearly
+// two thousand flights, which is too many for one frame, so a forecast is extended a little at a
+// time.
 import ./acrobat { Acrobat, Climb }
 import ./course { Course }
 import ./flight { Steer }
 import ./openings { Chances, Span }
-import ./rig { Hold, Station }
+import ./rig { Hold }
 import ./wave { ticks_per_second }
 
 pub const horizon_ticks = 5 * ticks_per_second
+
+// Each tick of play looks this many ticks further ahead, which fills a forecast in `looking_ticks`.
+pub const effort_per_tick = 12
+const looking_ticks = ticks_per_second / 2
 
 pub type Forecast {
   hold: Hold,
@@ -49,12 +54,19 @@ pub fn Forecast.openings_for(self, steer: Steer) -> List<Span> {
   @chances.spans_for(steer).filter(span => span.is_fair())
 }
 
+pub fn Forecast.steps_for(self, steer: Steer) -> List<Span> {
+  @chances.step_spans_for(steer).filter(span => span.is_fair())
+}
+
 pub type Advice =
   | let_go(Steer)
   | get_ready(Steer)
+  | step_now(Steer)
+  | get_ready_to_step(Steer)
   | climb(Climb)
-  | go_to(Station)
+  | climb_to_the_bottom
   | be_patient
+  | wait_for_a_bar
   | undecided
   | steer_to_safety
   | take_heart
@@ -67,23 +79,31 @@ pub fn Forecast.advice(
 ) -> Advice {
   if acrobat.posture is :flying(_) { return :steer_to_safety }
   if acrobat.posture is :bouncing { return :take_heart }
-  if @best_opening(steering) is some((steer, span)) {
+  if best_bar(steering, steer => @openings_for(steer)) is some((steer, span)) {
     return if span.has(acrobat.tick) { :let_go(steer) } else { :get_ready(steer) }
   }
 
-  target = match acrobat.aim(course) {
-    :take_ribbon(ribbon) => ribbon.leap.from
-    :land_on(side) => Hold.platform(side)
+  if best_bar(steering, steer => @steps_for(steer)) is some((steer, span)) {
+    return if span.has(acrobat.tick) { :step_now(steer) } else { :get_ready_to_step(steer) }
   }
 
-  climb = acrobat.climb_toward(target)
+  mark = acrobat.mark(course)
+  climb = acrobat.climb_toward(mark)
   if climb != :still { return :climb(climb) }
-  if @frontier < acrobat.tick + horizon_ticks { return :undecided }
-  if acrobat.hold == target { :be_patient } else { :go_to(target.station()) }
+
+  // A climb keeps starting the forecast over, so the advice to climb only waits for it after a
+  // landing.
+  is_looking = @frontier < acrobat.tick + horizon_ticks
+  has_just_landed = acrobat.tick - acrobat.changed_at < looking_ticks
+  is_on_the_mark = acrobat.hold.station() == mark.station()
+  should_descend = not is_on_the_mark and acrobat.hold.climbed(-1) != acrobat.hold
+  if is_looking and (has_just_landed or not should_descend) { return :undecided }
+  if should_descend { return :climb_to_the_bottom }
+  if is_on_the_mark { :be_patient } else { :wait_for_a_bar }
 }
 
 // This keeps to the way that she's steering if it can, so that the advice doesn't flit about.
-fn Forecast.best_opening(self, steering: Steer) -> (Steer, Span)? {
-  firsts = Steer.all.filter_map(steer => @openings_for(steer).first().map(span => (steer, span)))
+fn best_bar(steering: Steer, bars_for: fn(Steer) -> List<Span>) -> (Steer, Span)? {
+  firsts = Steer.all.filter_map(steer => bars_for(steer).first().map(span => (steer, span)))
   firsts.min_by(((steer, span)) => (steer != steering, span.from))
 }

@@ -25,15 +25,6 @@ test "each leap of a rehearsal falls in an opening of the forecast" {
   }
 }
 
-// A way of steering that would land her nearer to a station, if she let go now.
-fn hop_toward(station: Station, acrobat: Acrobat) -> Steer? {
-  Steer.all.first_where(steer => {
-    flown = Leap { from: acrobat.hold, tick: acrobat.tick, steer }.fly()
-    flown.ending is :caught(hold)
-      and (hold.station() - station).abs() < (acrobat.hold.station() - station).abs()
-  })
-}
-
 fn leap(edit acrobat: Acrobat, course: Course, steer: Steer) {
   acrobat.step(course, Controls { steer, lets_go: true })
   while acrobat.posture is :flying(_) { acrobat.step(course, Controls { steer }) }
@@ -55,8 +46,8 @@ fn follow_advice(course: Course, dawdling_seconds: Int) -> F64 {
           or acrobat.has_turned != before.has_turned
           or acrobat.has_finished(course)
       }
-      :go_to(station) if hop_toward(station, acrobat) is some(steer) =>
-        leap(edit acrobat, course, steer)
+      :step_now(steer) => leap(edit acrobat, course, steer)
+      :climb_to_the_bottom => acrobat.step(course, Controls { climb: :down })
       :climb(climb) => acrobat.step(course, Controls { climb })
       else => acrobat.step(course, Controls {})
     }
@@ -83,7 +74,8 @@ test "with no opening in sight, the advice leads to where the ribbon's leap took
 
   // On this course, her next ribbon is one that was flown from cord 5.
   far_off = Course { ..course, ribbons: course.ribbons[3..] }
-  expect advice_for(acrobat, far_off) == :go_to(5)
+  expect acrobat.mark(far_off).station() == 5
+  expect advice_for(acrobat, far_off) == :get_ready_to_step(:straight)
   expect advice_for(acrobat, far_off, effort: 10) == :undecided
 
   acrobat.step(course, Controls { climb: :up })
@@ -276,4 +268,79 @@ test "once she has overshot, a leap backward has its bar" {
   wait_until(edit acrobat, course, 112 * 12)
   leap(edit acrobat, course, :left)
   expect acrobat.hold.station() == 3 and acrobat.ribbons == 4
+}
+
+fn blue_bars(acrobat: Acrobat, course: Course, steer: Steer) -> List<Text> {
+  var forecast = Forecast(acrobat)
+  forecast.extend(acrobat, course, horizon_ticks)
+  forecast.steps_for(steer).map(bar => "{clock(bar.from, course)} to {clock(bar.until, course)}")
+}
+
+// She lets go at 1.0 s of Scattered Rows, and comes down a cord short of the rehearsal.
+fn short_of_the_mark(course: Course) -> Acrobat {
+  var acrobat = Acrobat(course.start)
+  wait_until(edit acrobat, course, 120)
+  leap(edit acrobat, course, :right)
+  acrobat
+}
+
+test "with no green bar, a blue one leads to the mark, where there are no blue ones" {
+  course = Act.rows.course()
+  var acrobat = short_of_the_mark(course)
+  expect acrobat.hold.station() == 1 and clock(acrobat.tick, course) == "1.9"
+  expect acrobat.ribbons == 1 and acrobat.mark(course).station() == 2
+  expect Steer.all.all(steer => bars(acrobat, course, steer) == [])
+
+  // The first ends at just 3.75 s.
+  expect blue_bars(acrobat, course, :right) == ["3.3 to 3.8", "5.3 to 5.7"]
+  expect advice_for(acrobat, course) == :get_ready_to_step(:right)
+
+  wait_until(edit acrobat, course, 35 * 12)
+  expect advice_for(acrobat, course) == :step_now(:right)
+  leap(edit acrobat, course, :right)
+  expect acrobat.hold == :rope(2, 90) and bars(acrobat, course, :right)[0] == "5.2 to 5.9"
+  expect Steer.all.all(steer => blue_bars(acrobat, course, steer) == [])
+}
+
+test "with no bar of either color, off the mark, the advice is to climb down" {
+  course = Act.rows.course()
+  var acrobat = short_of_the_mark(course)
+
+  // A bar may yet be found for where she has landed.
+  expect advice_for(acrobat, course, effort: 12) == :undecided
+  while acrobat.tick < course.start + 35 * 12 { acrobat.step(course, Controls { climb: :up }) }
+  for steer in Steer.all {
+    expect bars(acrobat, course, steer) == [] and blue_bars(acrobat, course, steer) == []
+  }
+
+  expect advice_for(acrobat, course) == :climb_to_the_bottom
+  while acrobat.hold != :rope(1, 0) {
+    expect advice_for(acrobat, course, effort: 12) == :climb_to_the_bottom
+    acrobat.step(course, Controls { climb: :down })
+  }
+
+  expect blue_bars(acrobat, course, :right)[0] == "5.1 to 5.6"
+}
+
+test "the advice waits for a green bar, even while a blue one is at the line" {
+  course = Act.staircase.course()
+  var acrobat = after_leaps(course, 2)
+  wait_until(edit acrobat, course, 80 * 12)
+  leap(edit acrobat, course, :right)
+  expect acrobat.hold.station() == 5 and acrobat.mark(course).station() == 3
+  expect blue_bars(acrobat, course, :left).has("10.5 to 11.5")
+  expect bars(acrobat, course, :left).has("11.0 to 11.5")
+  wait_until(edit acrobat, course, 107 * 12)
+  expect advice_for(acrobat, course) == :get_ready(:left)
+}
+
+test "after a fall with ribbon 8, a blue bar leads off the right platform" {
+  course = Act.round_trip.course()
+  var acrobat = after_leaps(course, 7)
+  wait_until(edit acrobat, course, 305 * 12)
+  leap(edit acrobat, course, :left)
+  wait_until(edit acrobat, course)
+  expect acrobat.hold == :platform(:right) and clock(acrobat.tick, course) == "33.3"
+  expect acrobat.ribbons == 8 and acrobat.falls == 1
+  expect blue_bars(acrobat, course, :left) == ["35.9 to 36.8"]
 }

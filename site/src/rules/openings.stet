@@ -2,6 +2,8 @@
 // next ribbon and lands safely, without going backward unless she has overshot. While she owes a
 // platform, at the turn or at the end, it's one that lands there. Each way of steering has its own
 // openings, and one that's too brief can't be eked out by another's.
+//
+// A step is the same kind of stretch, but for a leap that lands her nearer to her mark.
 import ./acrobat { Acrobat }
 import ./course { Course }
 import ./flight { Flight, Leap, Steer }
@@ -59,25 +61,29 @@ spec fn covers(spans: [Span], tick: Int) -> Bool {
   any span in spans { span.from <= tick < span.until }
 }
 
-// The ticks at which each way of steering would work. The green bars and the chart both keep one.
-pub type Chances { by_steer: List<List<Span>> }
+// The ticks at which each way of steering would work. The bars and the chart both keep one.
+pub type Chances { by_steer: List<List<Span>>, steps_by_steer: List<List<Span>> }
 
-pub fn Chances.new() -> Chances { Chances { by_steer: [[], [], []] } }
+pub fn Chances.new() -> Chances { Chances { by_steer: [[], [], []], steps_by_steer: [[], [], []] } }
 
 // Flies the three leaps from her hold. The ticks have to be tried in order.
 pub fn Chances.try_tick(edit self, acrobat: Acrobat, course: Course, tick: Int) {
   for steer in Steer.all {
-    if makes_progress(Leap { from: acrobat.hold, tick, steer }.fly(), acrobat, course) {
-      add_tick(edit @by_steer[Int(steer)], tick)
-    }
+    flown = Leap { from: acrobat.hold, tick, steer }.fly()
+    if makes_progress(flown, acrobat, course) { add_tick(edit @by_steer[Int(steer)], tick) }
+    if lands_nearer(flown, acrobat, course) { add_tick(edit @steps_by_steer[Int(steer)], tick) }
   }
 }
 
 // These include the spans that are too brief to be openings.
 pub fn Chances.spans_for(self, steer: Steer) -> [Span] { @by_steer[Int(steer)] }
 
+// And these include those that are too brief to be steps.
+pub fn Chances.step_spans_for(self, steer: Steer) -> [Span] { @steps_by_steer[Int(steer)] }
+
 pub fn Chances.forget_before(edit self, tick: Int) {
   for edit spans in @by_steer { spans.retain(span => span.until > tick) }
+  for edit spans in @steps_by_steer { spans.retain(span => span.until > tick) }
 }
 
 // Whether a flight from her hold, or the rest of one, does what she has to do next.
@@ -109,6 +115,17 @@ fn loses_ground(from: Hold, landing: Hold, ribbon: Ribbon) -> Bool {
   is_backward = forward * (landing.station() - from.station()) < 0
   has_overshot = forward * (from.station() - ribbon.leap.from.station()) > 0
   is_backward and not has_overshot
+}
+
+// Whether a flight from her hold, or the rest of one, ends fewer places from her mark.
+pub fn lands_nearer(flown: Flight, acrobat: Acrobat, course: Course) -> Bool {
+  // She's never sent into the net, or off her mark.
+  claim if result { flown.ending != :net }
+  claim if acrobat.hold.station() == acrobat.mark(course).station() { not result }
+
+  :caught(landing) = flown.ending else return false
+  mark = acrobat.mark(course).station()
+  (landing.station() - mark).abs() < (acrobat.hold.station() - mark).abs()
 }
 
 pub fn is_waiting_to_leap(acrobat: Acrobat, course: Course) -> Bool {
