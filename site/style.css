@@ -11,6 +11,7 @@
   --haze: #b3a7d4;
   --gold: #ffcf6b;
   --mint: #6ff0c2;
+  --sky: #62a8ff;
   --coral: #ff7a8a;
 }
 

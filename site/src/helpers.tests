@@ -46,6 +46,18 @@ pub fn number_in(tab: BrowserTab, selector: Str, attribute: Str) -> F64 {
   text.replace("%", "").to_float() else panic("that isn't a number")
 }
 
+// She lets go at 1.0 s of Scattered Rows, and catches cord 1 at 1.9 s, while her mark is cord 2.
+// The right arrow is still down.
+pub fn land_short_of_the_mark() -> BrowserTab {
+  tab = start_act(:rows)
+  tab.set_frame_rate(10)
+  tab.key_down("right")
+  wait_for_clock(tab, 10)
+  tab.press("space")
+  wait_for_clock(tab, 19)
+  tab
+}
+
 // Climbs, steers and lets go as the rehearsal did, and returns the keys that are still down. Frames
 // have to be 12 ticks apart, so the leap is up to 11 ticks early.
 pub fn take_off(tab: BrowserTab, course: Course, ribbon: Ribbon) -> List<Text> {

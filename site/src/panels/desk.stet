@@ -1,8 +1,9 @@
-// What a player has under the stage while crossing: the controls, and the coming openings.
+// What a player has under the stage while crossing: the controls, and the coming bars.
 import icons { Icon }
 import ../input { Control }
 import ../rules/flight { Steer }
 import ../rules/forecast { horizon_ticks }
+import ../rules/openings { Span }
 import ../show
 import ../words
 
@@ -24,7 +25,7 @@ pub view Desk() {
           {words.advice(show.outlook.advice(show.performer, show.course, input.steer))}
         }
       </p>
-      <div class="lanes" role="img" aria-label="The openings in the next five seconds">
+      <div class="lanes" role="img" aria-label="The openings and steps in the next five seconds">
         for steer in Steer.all { <Lane steer={steer}/> }
       </div>
     </div>
@@ -62,13 +63,19 @@ fn percent_ahead(ticks: Int) -> F64 { (100.0 * F64(ticks) / F64(horizon_ticks)).
 view Lane(steer: Steer) {
   <span class="lane-label" class.chosen={steer == input.steer}>{lane_label(steer)}</span>
   <svg class="lane lane-{steer.name}" class.chosen={steer == input.steer}>
-    for span in show.outlook.openings_for(steer) key span.from {
-      <rect
-        x="{percent_ahead(span.from - show.performer.tick)}%"
-        width="{percent_ahead(span.ticks())}%"
-        height="100%"
-        rx="4"
-      />
+    // The green bars come last, so that they cover the blue.
+    for span in show.outlook.steps_for(steer) key span.from {
+      <Bar span={span} class="step" y="27.5%" height="45%"/>
     }
+    for span in show.outlook.openings_for(steer) key span.from { <Bar span={span} height="100%"/> }
   </svg>
+}
+
+view Bar(span: Span, ...rect) {
+  <rect
+    x="{percent_ahead(span.from - show.performer.tick)}%"
+    width="{percent_ahead(span.ticks())}%"
+    rx="4"
+    ...
+  />
 }

@@ -1,5 +1,8 @@
 import test_tabs { BrowserTab, becomes_true, css, wait }
-import ../helpers { number_in, place_of, score, start_act }
+import ../helpers {
+  land_short_of_the_mark, number_in, place_of, score, start_act, take_off, wait_for_clock,
+}
+import ../rules/acts { Act }
 
 with test_tabs
 
@@ -71,4 +74,76 @@ test "one thumb keeps steering while the other lets go" {
   expect score(tab)[0] == "1 of 9" and tab.texts(css(".lane-label.chosen")) == ["Right"]
   tab.finger_up()
   expect tab.count(css(".pad.held")) == 0
+}
+
+// Where a bar begins and ends, in tenths of a second from now.
+fn tenths_ahead(tab: BrowserTab, bar: Str) -> (F64, F64) {
+  (x, width) = (number_in(tab, bar, "x"), number_in(tab, bar, "width"))
+  ((x / 2.0).round(), ((x + width) / 2.0).round())
+}
+
+test "a blue bar and a blue arc lead to the mark, where a green bar takes over" {
+  set_time_limit(2m)
+  tab = land_short_of_the_mark()
+  wait_for_clock(tab, 25)
+  expect tab.count(css(".lane rect:not(.step)")) == 0 and tab.count(css(".arc.nearer")) == 0
+  expect tenths_ahead(tab, ".lane-right .step:nth-child(1)") == (8.0, 13.0)
+  expect tenths_ahead(tab, ".lane-right .step:nth-child(2)") == (28.0, 32.0)
+  expect tab.is_visible("Steer right, and let go as the blue bar crosses the line.")
+
+  wait_for_clock(tab, 35)
+  expect tab.is_visible("Now! Steer right and let go on the blue bar.")
+  tab.press("space")
+  for _ in 0..5 {
+    expect tab.count(css(".arc.nearer")) == 1
+    wait(100ms)
+  }
+
+  wait_for_clock(tab, 50)
+  expect tab.name_of(css(".moving")) == "Fifteen pendulums, with the acrobat on cord 2"
+  expect tab.count(css(".step")) == 0
+  expect tenths_ahead(tab, ".lane-right rect:first-child") == (2.0, 9.0)
+}
+
+test "with no bar she's told to climb down, and a blue bar that she lets pass isn't missed" {
+  set_time_limit(2m)
+  tab = land_short_of_the_mark()
+  tab.key_down("up")
+  wait_for_clock(tab, 35)
+  expect tab.count(css(".lane rect")) == 0
+  expect tab.is_visible("No bar in sight. Climb down to the bottom of the rope.")
+
+  tab.key_down("down")
+  wait_for_clock(tab, 48)
+  expect tenths_ahead(tab, ".lane-right .step:first-child") == (3.0, 8.0)
+  wait_for_clock(tab, 80)
+  tab.press("c")
+  expect tab.count(css(".chart")) == 1 and tab.count(css(`.chart .missed[y="12"]`)) == 0
+}
+
+test "green covers blue, in the lane, the arc and the advice" {
+  set_time_limit(2m)
+  course = Act.staircase.course()
+  tab = start_act(:staircase)
+  tab.set_frame_rate(10)
+  for ribbon in course.ribbons[..2] {
+    keys = take_off(tab, course, ribbon)
+    wait(1100ms)
+    for key in keys { tab.key_up(key) }
+  }
+
+  tab.key_down("right")
+  wait_for_clock(tab, 80)
+  tab.press("space")
+  wait_for_clock(tab, 100)
+  tab.key_down("left")
+  (blue, green) = (".lane-left .step:first-child", ".lane-left .step + rect:not(.step)")
+  expect tenths_ahead(tab, blue) == (5.0, 15.0) and tenths_ahead(tab, green) == (10.0, 15.0)
+  expect number_in(tab, blue, "height") < number_in(tab, green, "height")
+
+  wait_for_clock(tab, 107)
+  expect tab.count(css(".arc.nearer")) == 1 and tab.count(css(".arc.open")) == 0
+  expect tab.is_visible("Keep steering left. Let go as the green bar crosses the line.")
+  wait_for_clock(tab, 112)
+  expect tab.count(css(".arc.nearer")) == 0 and tab.count(css(".arc.open")) == 1
 }

@@ -18,11 +18,15 @@ pub view Help() {
       </li>
       <li>
         <b>"The dotted arc is where you’d go."</b>
-        " It’s green if that takes the ribbon and lands safely, and red if it ends in the net. A leap backward is only green if you’ve overshot."
+        " It’s green if that takes the ribbon and lands safely, blue if it only lands nearer your mark, and red if it ends in the net. A leap backward is only green if you’ve overshot."
       </li>
       <li>
         <b>"Green bars are openings on their way."</b>
-        " If there are none, make for the gold diamond. The rehearsal flew this ribbon from there."
+        " Let go as one crosses the line, steering as its lane says."
+      </li>
+      <li>
+        <b>"Thin blue bars are steps toward your mark."</b>
+        " That’s the platform that you have to reach, or else where the rehearsal took off for this ribbon, which on a cord has a gold diamond. Take a blue bar if there’s no green one. With neither, climb down to the bottom, or to the diamond if it’s on your cord."
       </li>
       <li>
         <b>"There and Back turns on the right platform."</b>

@@ -31,9 +31,12 @@ fn flight_ahead(acrobat: Acrobat, steer: Steer) -> Flight? {
 }
 
 view Arc(flown: Flight) {
+  live is_open = openings.makes_progress(flown, show.performer, show.course)
+
   <g
     class="arc"
-    class.open={openings.makes_progress(flown, show.performer, show.course)}
+    class.open={@is_open}
+    class.nearer={not @is_open and openings.lands_nearer(flown, show.performer, show.course)}
     class.doomed={flown.ending == :net}
   >
     <path d={line_through(flown.path.map(flier => flier.position))}/>
