@@ -1,7 +1,9 @@
 // One attempt at a course, with the record that its chart and its replay are made from.
 import ./acrobat { Acrobat, Controls }
+import ./coach { Coach }
 import ./course { Course }
 import ./flight { Ending, Leap, Steer }
+import ./forecast { Forecast }
 import ./openings { Chances, Span }
 import ./rig { Hold }
 import ./wave { ticks_per_second }
@@ -18,11 +20,19 @@ pub type Crossing {
   pub readonly jumps: List<Jump> = [],
   // The tick at which each ribbon was collected.
   pub readonly ribbon_ticks: List<Int> = [],
+  // This is none while she's the player's.
+  pub readonly coach: Coach? = none,
+  // The ticks for which the coach had her, in order.
+  pub readonly coach_spans: List<Span> = [],
+  // Whether the coach has ever climbed or let go.
+  pub readonly is_coached: Bool = false,
   chances: Chances = Chances(),
   keyframes: List<Keyframe> = [],
 }
   claim @ribbon_ticks.size == @acrobat.ribbons <= @course.ribbons.size
   claim every method { @keeps_ribbons_of(old self) }
+  // Nothing makes a coached crossing the player's own again.
+  claim every method { @is_coached or not old @is_coached }
 
 // Every ribbon that was collected still is, with its time. A landing at the turn still counts, and
 // the course is the same.
@@ -33,6 +43,11 @@ pub spec fn Crossing.keeps_ribbons_of(self, earlier: Crossing) -> Bool {
     and identical(@course, earlier.course)
 }
 
+// She's where she was, with the same clock, ribbons and record. Only who has her may differ.
+pub spec fn Crossing.is_just_as(self, earlier: Crossing) -> Bool {
+  identical(self, Crossing { ..earlier, coach: @coach })
+}
+
 pub fn Crossing.new(take course: Frozen<Course>) -> Crossing {
   Crossing { acrobat: Acrobat(course.start), course }
 }
@@ -41,9 +56,41 @@ pub fn Crossing.is_finished(self) -> Bool { @acrobat.has_finished(@course) }
 
 pub fn Crossing.span(self) -> Span { Span { from: @course.start, until: @acrobat.tick } }
 
+pub fn Crossing.can_hand_over(self) -> Bool {
+  @coach is none and openings.is_waiting_to_leap(@acrobat, @course)
+}
+
+pub fn Crossing.hand_over(edit self) {
+  claim @is_just_as(old self)
+  claim (@coach is none)
+    == (old @coach is none and (@acrobat.posture is not :holding or @is_finished()))
+
+  if @can_hand_over() { @coach = Coach(@acrobat) }
+}
+
+pub fn Crossing.take_back(edit self) {
+  claim @is_just_as(old self) and @coach is none
+
+  @coach = none
+}
+
+// One tick of play. What the player has pressed is ignored while the coach has her.
+pub fn Crossing.play(edit self, pressed: Controls, outlook: Forecast) {
+  claim if old @coach is none { identical(@acrobat, (old @acrobat).stepped(@course, pressed)) }
+
+  if edit @coach is some(coach) { coach.decide(@acrobat, @course, outlook) }
+  @step(@coach?.pressing else pressed)
+}
+
 pub fn Crossing.step(edit self, controls: Controls) {
   // The player's acrobat takes one step and nothing more, so promises.stet holds for her.
   claim identical(@acrobat, (old @acrobat).stepped(@course, controls))
+
+  // It becomes coached just when she leaves her grip in the coach's hands.
+  claim @is_coached
+    == (old @is_coached
+      or (old @coach is not none
+        and (@acrobat.posture is not :holding or @acrobat.hold != old @acrobat.hold)))
 
   before = copy @acrobat
   if @keyframes.last()?.controls != controls or before.tick % ticks_per_second == 0 {
@@ -57,6 +104,11 @@ pub fn Crossing.step(edit self, controls: Controls) {
   @acrobat.step(@course, controls)
   if @acrobat.ribbons > before.ribbons { @ribbon_ticks.push(@acrobat.tick) }
   if ended_jump(before, @acrobat) is some(jump) { @jumps.push(jump) }
+
+  coach = @coach else return
+  openings.add_tick(edit @coach_spans, before.tick)
+  if @acrobat.posture is not :holding or @acrobat.hold != before.hold { @is_coached = true }
+  if coach.is_done(@acrobat, @course) { @coach = none }
 }
 
 fn ended_jump(before: Acrobat, after: Acrobat) -> Jump? {
@@ -69,12 +121,13 @@ fn ended_jump(before: Acrobat, after: Acrobat) -> Jump? {
   }
 }
 
-// Lets a leap or a bounce play out, so that a crossing which is cut short still ends on a hold.
+// Lets a leap or a bounce play out, so that a crossing which is cut short still ends on a hold. The
+// coach keeps steering through a leap of its own.
 pub fn Crossing.settle(edit self) {
   claim @acrobat.posture is :holding
   claim if old @acrobat.posture is :holding { identical(self, old self) }
 
-  while @acrobat.posture is not :holding { @step(Controls {}) }
+  while @acrobat.posture is not :holding { @step(@coach?.pressing else Controls {}) }
 }
 
 // The openings that she held on through. Those that overlap count as one, since she could only have

@@ -26,7 +26,7 @@ pub fn Span.has(self, tick: Int) -> Bool { @from <= tick < @until }
 pub fn Span.is_fair(self) -> Bool { @ticks() >= briefest_ticks }
 
 // Lengthens the last span if it ends just before `tick`, and otherwise starts a new one.
-fn add_tick(edit spans: List<Span>, tick: Int) {
+pub fn add_tick(edit spans: List<Span>, tick: Int) {
   if not spans.is_empty() and spans[spans.size - 1].until == tick {
     spans[spans.size - 1].until += 1
   } else {
