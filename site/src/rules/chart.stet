@@ -50,10 +50,7 @@ pub fn Sheet.point(self, station: Station, tick: Int) -> Point {
 }
 
 // The part of a span that's on this sheet.
-pub fn Sheet.clip(self, span: Span) -> Span? {
-  part = Span { from: max(span.from, @span.from), until: min(span.until, @span.until) }
-  if part.ticks() > 0 { part } else { none }
-}
+pub fn Sheet.clip(self, span: Span) -> Span? { @span.overlap(span) }
 
 fn Sheet.samples(self, span: Span) -> List<Int> {
   part = @clip(span) else return []

@@ -114,6 +114,7 @@ test "the coach takes her right across each act, and a replay shows what it did"
   }
 
   expect crossing.acrobat.falls == 0 and crossing.coach_spans == [crossing.span()]
+  expect crossing.missed_openings().is_empty()
   for then in seen { expect crossing.replay(then.tick) == then }
 }
 

@@ -76,7 +76,9 @@ pub fn Crossing.take_back(edit self) {
 
 // One tick of play. What the player has pressed is ignored while the coach has her.
 pub fn Crossing.play(edit self, pressed: Controls, outlook: Forecast) {
-  claim if old @coach is none { identical(@acrobat, (old @acrobat).stepped(@course, pressed)) }
+  claim if old @coach is none {
+    identical(@acrobat, (old @acrobat).stepped(@course, pressed))
+  }
 
   if edit @coach is some(coach) { coach.decide(@acrobat, @course, outlook) }
   @step(@coach?.pressing else pressed)
@@ -131,8 +133,14 @@ pub fn Crossing.settle(edit self) {
 }
 
 // The openings that she held on through. Those that overlap count as one, since she could only have
-// taken one of them, and none of them is missed if she let go during any.
+// taken one of them, and none of them is missed if she let go, or the coach had her, during any.
 pub fn Crossing.missed_openings(self) -> List<Span> {
+  claim every missed in result {
+    every coached in @coach_spans {
+      every tick: Int { not (missed.has(tick) and coached.has(tick)) }
+    }
+  }
+
   cut_at = Set.of(@jumps.map(jump => jump.span.from + 1))
   offered = Steer.all.flat_map(steer => {
     @chances.spans_for(steer).filter(span => {
@@ -140,7 +148,9 @@ pub fn Crossing.missed_openings(self) -> List<Span> {
     })
   })
 
-  openings.join(offered).filter(span => not cut_at.has(span.until))
+  openings.join(offered).filter(span => {
+    not cut_at.has(span.until) and @coach_spans.all(coached => coached.overlap(span) is none)
+  })
 }
 
 // Letting go cuts a span short, so it's judged as its green bar was, by supposing that she stayed.

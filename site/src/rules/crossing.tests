@@ -270,3 +270,26 @@ test "letting go just after a green bar misses it, though other steering had a b
   crossing.settle()
   expect crossing.missed_openings().last() == Span { from: 8814, until: 9043 }
 }
+
+test "an opening isn't missed if the coach had her for even one tick of it" {
+  set_time_limit(2m)
+  var alone = Crossing(Frozen.of(staircase))
+  _ = let_bars_pass(edit alone)
+  [first, second, third] = alone.missed_openings() else panic("three openings should have passed")
+  (tick, is_missed) = each(
+    (second.from - 1, true),
+    (second.from, false),
+    (second.until - 1, false),
+    (second.until, true),
+  )
+
+  var crossing = Crossing(Frozen.of(staircase))
+  for _ in 0..horizon_ticks {
+    if crossing.acrobat.tick == tick { crossing.hand_over() }
+    crossing.play(Controls {}, Forecast(crossing.acrobat))
+    crossing.take_back()
+  }
+
+  expect crossing.missed_openings().has(second) == is_missed
+  expect crossing.missed_openings().filter(span => span != second) == [first, third]
+}

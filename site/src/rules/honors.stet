@@ -7,7 +7,9 @@ import ./wave { shown_seconds }
 pub type Star = crossed | no_falls | beat_rehearsal
 
 pub fn Star.is_earned_by(self, crossing: Crossing) -> Bool {
-  if not crossing.is_finished() { return false }
+  claim if crossing.is_coached { not result }
+
+  if crossing.is_coached or not crossing.is_finished() { return false }
   match self {
     :crossed => true
     :no_falls => crossing.acrobat.falls == 0
@@ -31,7 +33,9 @@ pub fn Bests.of(self, act: Act) -> Best? { @by_act.get(act.name) }
 
 // An encore's course changes, so its times can't be compared, and aren't kept.
 pub fn result_of(act: Act, crossing: Crossing) -> Best? {
-  if act == :encore or not crossing.is_finished() { return none }
+  claim (result is none) == (crossing.is_coached or act == :encore or not crossing.is_finished())
+
+  if act == :encore or crossing.is_coached or not crossing.is_finished() { return none }
   Best {
     ticks: crossing.span().ticks(),
     stars: Star.all.count(star => star.is_earned_by(crossing)),

@@ -2,6 +2,7 @@ import ./acrobat { Controls }
 import ./autopilot
 import ./course { Course }
 import ./flight { Leap }
+import ./forecast { Forecast }
 import ./ribbon
 import ../words
 
@@ -87,5 +88,26 @@ test "any two close times of up to two minutes compare as they read" {
     for ticks in rival - 14..=rival + 14 {
       expect beats(ticks, rival) == (readings[ticks] < readings[rival])
     }
+  }
+}
+
+// The coach has her for so many ticks of the hop's course, and the player then hops if it hasn't.
+fn hop_after_coaching(ticks: Int) -> Crossing {
+  var crossing = Crossing(hop_at(0).course), outlook = Forecast(crossing.acrobat)
+  crossing.hand_over()
+  while not crossing.is_finished() {
+    if crossing.acrobat.tick == ticks { crossing.take_back() }
+    crossing.play(Controls { lets_go: true }, outlook)
+    outlook.extend(crossing.acrobat, crossing.course, 12)
+  }
+
+  crossing
+}
+
+test "once the coach has let go there are no stars and no result, but its waiting costs nothing" {
+  waited = hop_after_coaching(60)
+  expect stars_of(waited).size == 3 and result_of(:rows, waited)?.stars == 3
+  for coached in [hop_after_coaching(61), hop_after_coaching(1000)] {
+    expect stars_of(coached).is_empty() and result_of(:rows, coached) is none
   }
 }

@@ -23,6 +23,12 @@ pub fn Span.middle(self) -> Int { @from + @ticks() / 2 }
 
 pub fn Span.has(self, tick: Int) -> Bool { @from <= tick < @until }
 
+// The ticks that are in both, if there are any.
+pub fn Span.overlap(self, other: Span) -> Span? {
+  part = Span { from: max(@from, other.from), until: min(@until, other.until) }
+  if part.ticks() > 0 { part } else { none }
+}
+
 pub fn Span.is_fair(self) -> Bool { @ticks() >= briefest_ticks }
 
 // Lengthens the last span if it ends just before `tick`, and otherwise starts a new one.
