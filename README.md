@@ -74,12 +74,12 @@ A proof says nothing about a call that panics or never ends. That a flight ends 
   - Each step in the next five seconds is a thin blue bar, which a green one covers. An arc that lands nearer the mark is blue, unless it's green. In the air that's judged from the hold that she left, and the mark moves on as she takes a ribbon. A step is never a missed opening.
   - The advice prefers a green bar, and then a blue one. With neither, off the mark, it says to climb down to the bottom, or to wait if she's there already or on a platform. It first looks for half a second after a landing. On the mark it says to climb to the diamond, and wait.
 - G or "Show me" hands her to the *coach*, and ends a pause. It does nothing while she's in the air or bouncing.
-  - The coach waits half a second, and again after each landing. It then does as the advice says, with a player's controls, and takes the soonest bar of the color that's preferred. The page says that it has her, and lights the buttons that it presses.
+  - The coach waits half a second, and again after each landing. It then does as the advice says, with a player's controls, and takes the soonest bar of the color that's preferred. The page says that it has her, in place of the advice, and lights the buttons that it presses.
   - It hands her back when she next has a hold with one more ribbon at least, or stands on the platform that she owed. The crossing then pauses, unless it's finished.
   - Controls that were already held are ignored meanwhile, and count again afterward. G again, or a new press of any control, takes her back at once, even in the air. That press acts as usual, and taking her back with G neither starts nor ends a pause.
   - The coach keeps her through a pause, the help, slow motion and leaving the window. R and B dismiss it. C during its leap lets it finish that leap first.
   - Once the coach has climbed or let go, the crossing is *coached*. The top bar and the summary say so. It earns no stars, and saves no best.
-  - The chart draws the route differently wherever the coach had her, and a replay says when it did. An opening isn't missed if the coach had her at any moment of it. Both hold even if it only waited, and the crossing isn't coached.
+  - The chart draws the route differently wherever the coach had her, and a replay shows what it did. An opening isn't missed if the coach had her at any moment of it. Both hold even if it only waited, and the crossing isn't coached.
 - A finished crossing that isn't coached earns a star, another for no falls, and a third if its time is less than the rehearsal's as they're shown, in tenths of a second. Slow motion slows the clock too, and costs no star. The browser keeps the best for each act but the encore, even one that was earned under earlier rules.
 - R and B act at once, without asking. A crossing is short, and a quick retry matters more.
 - A control stays held through a pause, or starting again in mid-crossing. Leaving the window or opening the help releases them all, and a crossing that's begun from the acts or the chart starts with none held.

@@ -12,6 +12,7 @@
   --gold: #ffcf6b;
   --mint: #6ff0c2;
   --sky: #62a8ff;
+  --orchid: #eba6ff;
   --coral: #ff7a8a;
 }
 

@@ -4,6 +4,7 @@ import ./show
 import ./sound
 
 pub table Command | label: Str                    | keys: shortcuts.Keys {
+  coach           | "Show me"                     | "g"
   pause           | "Pause"                       | "p"
   restart         | "Start again"                 | "r"
   end             | "End here, and see the chart" | "c"
@@ -17,7 +18,7 @@ pub var is_help_open = false
 
 pub live available: List<Command> = match show.mode {
   :rehearsing => [:slow, :sound, :help]
-  :paused | :playing => [:pause, :restart, :end, :leave, :slow, :sound, :help]
+  :paused | :playing => [:coach, :pause, :restart, :end, :leave, :slow, :sound, :help]
   :reviewing => [:restart, :leave, :slow, :sound, :help]
 }
 
@@ -28,11 +29,17 @@ pub fn with_keys(commands: [Command]) -> List<shortcuts.Command<Command>> {
 // This is none for a command that isn't a switch.
 pub fn is_on(command: Command) -> Bool? {
   match command {
+    :coach => show.coach is not none
     :pause => show.mode == :paused
     :slow => show.is_slow
     :sound => sound.is_on
     else => none
   }
+}
+
+// The coach can't be started while she's in the air or bouncing.
+pub fn is_blocked(command: Command) -> Bool {
+  command == :coach and show.attempt.acrobat.posture is not :holding and show.coach is none
 }
 
 pub fn run(command: Command) {
@@ -44,7 +51,11 @@ pub fn run(command: Command) {
       and (show.mode == :reviewing) == (old show.mode == :reviewing)
   }
 
+  // Handing her over or taking her back changes nothing else.
+  claim if command == :coach { show.attempt.is_just_as(old show.attempt) }
+
   match command {
+    :coach => show.toggle_coach()
     :pause => if show.mode == :paused { show.resume() } else { show.pause() }
     :restart => show.start()
     :end => show.end_crossing()

@@ -39,6 +39,16 @@ live climb: Climb = match @held.last_where(control => control is :up | :down) {
   else => :still
 }
 
+pub fn Control.is_among(self, controls: Controls) -> Bool {
+  match self {
+    :left => controls.steer == :left
+    :right => controls.steer == :right
+    :up => controls.climb == :up
+    :down => controls.climb == :down
+    :let_go => controls.lets_go
+  }
+}
+
 pub fn press(source: Source, control: Control) {
   @presses.push(Press { source, control })
   if control == :let_go { @wants_to_let_go = true }

@@ -39,10 +39,13 @@ pub live performer = match @mode {
 
 pub live steer = match @mode {
   :rehearsing => autopilot.controls_for(@understudy, @course).steer
-  else => input.steer
+  else => @coach?.pressing.steer else input.steer
 }
 
 pub live is_crossing = @mode is :paused | :playing
+
+// The coach, if it has her in a crossing that's still going on.
+pub live coach = if @is_crossing { @attempt.coach } else { none }
 
 // This has a name so that the claim in app.stet can allow it. That lets any function here call it,
 // so it refuses to replace a player's crossing.
@@ -106,11 +109,33 @@ pub fn toggle_slow_motion() {
   @is_slow = not @is_slow
 }
 
-// Any control ends a pause.
-pub fn press(source: Source, control: Control) {
+// Handing her to the coach ends a pause.
+pub fn toggle_coach() {
+  claim @attempt.is_just_as(old @attempt)
+  claim @mode == old @mode or (old @mode == :paused and @mode == :playing)
+
+  if @attempt.can_hand_over() {
+    @attempt.hand_over()
+    resume()
+  } else {
+    @attempt.take_back()
+  }
+}
+
+// The coach has done. The player gets a pause, with all the bars of her new hold to look at.
+fn hand_back() {
   claim identical(@attempt, old @attempt)
+
+  pause()
+  @outlook.extend(@attempt.acrobat, @course, horizon_ticks)
+}
+
+// Any control ends a pause, and takes her back from the coach.
+pub fn press(source: Source, control: Control) {
+  claim @attempt.is_just_as(old @attempt) and @attempt.coach is none
   claim @mode == if old @mode == :paused { :playing } else { old @mode }
 
+  @attempt.take_back()
   input.press(source, control)
   resume()
 }
@@ -155,7 +180,7 @@ fn advance() {
       if @understudy.tick > @course.start + @course.rehearsal_ticks() + salute_ticks { rehearse() }
     }
     :playing => {
-      @attempt.step(input.take_controls())
+      @attempt.play(input.take_controls(), @outlook)
       @outlook.extend(@attempt.acrobat, @course, effort_per_tick)
     }
     :reviewing if @is_replaying => {
@@ -179,8 +204,14 @@ task run_clock {
     owed_ticks += seconds * F64(ticks_per_second) * if @is_slow { 0.5 } else { 1.0 }
     while owed_ticks >= 0.5 {
       before = copy @performer
+      had_coach = @coach is not none
       advance()
-      if @mode == :playing and @attempt.is_finished() { end_crossing() }
+      if @mode == :playing and @attempt.is_finished() {
+        end_crossing()
+      } else if had_coach and @coach is none {
+        hand_back()
+      }
+
       for note in music.notes_between(before, @performer) { sound.play(note) }
       owed_ticks -= 1.0
     }

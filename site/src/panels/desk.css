@@ -43,6 +43,8 @@
 }
 
 .pad.held { background: var(--gold); color: var(--night) }
+.with-coach .advice { color: var(--orchid) }
+.with-coach .pad.held { border-color: var(--orchid); background: var(--orchid) }
 
 .outlook { grid-area: outlook }
 .advice { margin: 0 0 0.4rem; text-align: center }

@@ -8,7 +8,7 @@ import ../show
 import ../words
 
 pub view Desk() {
-  <section class="desk" aria-label="Controls">
+  <section class="desk" class.with-coach={show.coach is not none} aria-label="Controls">
     <div class="arrows">
       <PadButton control={:up} aria-label="Climb up"><Icon name={icons.arrow_up}/></PadButton>
       <PadButton control={:left} aria-label="Steer left"><Icon name={icons.arrow_left}/></PadButton>
@@ -19,10 +19,12 @@ pub view Desk() {
     </div>
     <div class="outlook">
       <p class="advice">
-        if show.mode == :paused {
+        if show.coach is not none {
+          "The coach has her. Any control takes her back."
+        } else if show.mode == :paused {
           "Green bars show when to let go, for each way of steering."
         } else {
-          {words.advice(show.outlook.advice(show.performer, show.course, input.steer))}
+          {words.advice(show.outlook.advice(show.performer, show.course, show.steer))}
         }
       </p>
       <div class="lanes" role="img" aria-label="The openings and steps in the next five seconds">
@@ -33,12 +35,17 @@ pub view Desk() {
   </section>
 }
 
+fn is_lit(control: Control) -> Bool {
+  coach = show.coach else return input.held.has(control)
+  control.is_among(coach.pressing)
+}
+
 // A button that works for as long as it's held, like its key. The page hears Enter's release,
 // since the focus may have moved by then.
 view PadButton(control: Control, children: view(), ...button) {
   <button
     class="plain pad pad-{control.name}"
-    class.held={input.held.has(control)}
+    class.held={is_lit(control)}
     on.pointerdown={if event.button == 0 { show.press(:pointer(event.id), control) }}
     // With this handler, the button hears the release even if the pointer has slid off it.
     on.pointermove={}
@@ -61,8 +68,8 @@ table lane_label(steer: Steer) -> Str {
 fn percent_ahead(ticks: Int) -> F64 { (100.0 * F64(ticks) / F64(horizon_ticks)).round_to(2) }
 
 view Lane(steer: Steer) {
-  <span class="lane-label" class.chosen={steer == input.steer}>{lane_label(steer)}</span>
-  <svg class="lane lane-{steer.name}" class.chosen={steer == input.steer}>
+  <span class="lane-label" class.chosen={steer == show.steer}>{lane_label(steer)}</span>
+  <svg class="lane lane-{steer.name}" class.chosen={steer == show.steer}>
     // The green bars come last, so that they cover the blue.
     for span in show.outlook.steps_for(steer) key span.from {
       <Bar span={span} class="step" y="27.5%" height="45%"/>

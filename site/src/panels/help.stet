@@ -29,6 +29,10 @@ pub view Help() {
         " That’s the platform that you have to reach, or else where the rehearsal took off for this ribbon, which on a cord has a gold diamond. Take a blue bar if there’s no green one. With neither, climb down to the bottom, or to the diamond if it’s on your cord."
       </li>
       <li>
+        <b>"Stuck? Press " <kbd>"G"</kbd> " or Show me."</b>
+        " From any hold, a coach takes her to the next ribbon, or the platform that you have to reach, and lights the buttons that it presses. Press it again, or any control, to take her back sooner. Once the coach has climbed or let go, the crossing earns no stars and saves no best."
+      </li>
+      <li>
         <b>"There and Back turns on the right platform."</b>
         " Land there with the first seven ribbons. Until you have, ribbon 8 is only an outline, and you pass through it."
       </li>

@@ -26,6 +26,8 @@ view Waiting() {
       <li><span><kbd>"Space"</kbd></span>"Let go"</li>
       <li><span><kbd>"↑"</kbd><kbd>"↓"</kbd></span>"Climb"</li>
     </ul>
-    <p>"Press any control to go."</p>
+    <p>
+      if show.coach is none { "Press any control to go." } else { "Unpause for the coach to go on." }
+    </p>
   </div>
 }

@@ -1,4 +1,5 @@
 header {
+  position: relative;
   display: grid;
   grid-template-columns: 1fr auto 1fr;
   align-items: center;
@@ -16,10 +17,34 @@ small, dt { color: var(--haze); font-size: 0.68rem; letter-spacing: 0.1em; text-
 .score div { min-width: 5.5rem; margin: 0 }
 dd { margin: 0; font-size: 1.15rem; font-weight: 600; font-variant-numeric: tabular-nums }
 
+/* This sits on the bar's lower edge, so that nothing moves when it comes. */
+.coached {
+  position: absolute;
+  top: calc(100% - 0.4rem);
+  left: 50%;
+  z-index: 1;
+  translate: -50%;
+  margin: 0;
+  padding: 0.05rem 0.6rem;
+  border-radius: 1rem;
+  background: var(--orchid);
+  color: var(--night);
+  font-size: 0.8rem;
+  font-weight: 600;
+}
+
 .commands { display: flex; justify-content: end; gap: 0.15rem }
 button { color: var(--cream); font-size: 1.1rem }
 button:hover { background: var(--edge) }
 button[aria-pressed="true"] { background: var(--gold); color: var(--night) }
+button[aria-disabled="true"] { background: none; opacity: 0.4 }
+button:not(.icon) { padding-inline: 0.4rem; border: 1px solid var(--orchid); font-size: 0.8rem }
+button:not(.icon)[aria-pressed="true"] { background: var(--orchid) }
+
+@media (720px <= width < 860px) {
+  header { column-gap: 0.5rem; padding-inline: 0.75rem }
+  .score div { min-width: 4.6rem }
+}
 
 @media (width < 720px) {
   header { grid-template-columns: minmax(0, 1fr) auto; column-gap: 0; padding-inline: 0.75rem }
@@ -29,5 +54,6 @@ button[aria-pressed="true"] { background: var(--gold); color: var(--night) }
   .commands { gap: 0 }
   .crowded .act { display: none }
   .crowded .commands { grid-column: 1 / 3; justify-content: space-between }
+  .coached { right: 0.75rem; left: auto; translate: none }
   dd { font-size: 1rem }
 }

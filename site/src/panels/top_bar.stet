@@ -16,6 +16,7 @@ pub view TopBar() {
       <div><dt>"Time"</dt><dd>{words.duration(show.performer.tick - show.course.start)}</dd></div>
       <div><dt>"Falls"</dt><dd>"{show.performer.falls}"</dd></div>
     </dl>
+    if show.mode != :rehearsing and show.attempt.is_coached { <p class="coached">"Coached"</p> }
     <div class="commands">
       for command in commands.available { <CommandButton command={command}/> }
     </div>
@@ -24,14 +25,17 @@ pub view TopBar() {
 
 view CommandButton(command: Command) {
   <button
-    class="ghost icon"
+    class="ghost"
+    class.icon={command != :coach}
     aria-label={command.label}
     aria-pressed={commands.is_on(command)}
+    aria-disabled={commands.is_blocked(command)}
     data-tip={command.label}
     data-tip-keys={command.keys.upper_ascii()}
     on.click={commands.run(command)}
   >
     match command {
+      :coach => "{command.label}"
       :pause => <Icon name={icons.pause}/>
       :restart => <Icon name={icons.rotate_ccw}/>
       :end => <Icon name={icons.chart_spline}/>

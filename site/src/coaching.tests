@@ -1,0 +1,167 @@
+// The coach, as a player meets it.
+import test_tabs { BrowserTab, becomes_true, css, wait }
+import ./helpers { place_of, score, start_act, take_off, wait_for_clock }
+import ./rules/acts { Act }
+
+with test_tabs
+
+fn has_coach(tab: BrowserTab) -> Bool {
+  tab.is_visible("The coach has her. Any control takes her back.")
+}
+
+fn is_coached(tab: BrowserTab) -> Bool { tab.texts(css("header .coached")) == ["Coached"] }
+
+fn whereabouts(tab: BrowserTab) -> Text {
+  tab.name_of(css(".moving")).replace("Fifteen pendulums, with the acrobat ", "")
+}
+
+fn lit(tab: BrowserTab) -> List<Str> {
+  ["left", "right", "up", "down", "let_go"].filter(name => tab.count(css(".pad-{name}.held")) == 1)
+}
+
+fn wait_for_hand_back(tab: BrowserTab) { expect becomes_true(60s, () => not has_coach(tab)) }
+
+fn ready_for(act: Act) -> BrowserTab {
+  tab = start_act(act)
+  tab.set_frame_rate(10)
+  tab
+}
+
+// The coach has just let go of The Staircase's left platform, steering right.
+fn in_the_coachs_leap() -> BrowserTab {
+  tab = ready_for(:staircase)
+  tab.press("g")
+  expect becomes_true(5s, () => whereabouts(tab) == "leaping from the left platform")
+  tab
+}
+
+test "the coach lights what it presses, ignores what was held, and hands her back paused" {
+  tab = ready_for(:staircase)
+  for key in ["left", "up"] { tab.key_down(key) }
+  tab.press("p")
+  tab.click("Show me")
+  wait_for_clock(tab, 4)
+  expect has_coach(tab) and not is_coached(tab) and lit(tab) == []
+  wait_for_clock(tab, 8)
+  expect lit(tab) == ["right"] and tab.texts(css(".lane-label.chosen")) == ["Right"]
+  expect becomes_true(5s, () => lit(tab) == ["right", "let_go"])
+  expect is_coached(tab)
+
+  wait_for_hand_back(tab)
+  handed_back = score(tab)
+  wait(1s)
+  expect tab.is_visible("Paused") and score(tab) == handed_back and handed_back[0] == "1 of 9"
+  expect whereabouts(tab) == "on cord 1" and tab.count(css(".lane rect")) > 0
+  expect lit(tab) == ["left", "up"] and is_coached(tab)
+}
+
+test "G again or any new press takes her back in the air, where she is, and that press acts" {
+  (key, held) = each(("g", []), ("left", ["left"]), ("s", ["down"]), ("space", ["let_go"]))
+  tab = in_the_coachs_leap()
+  before = (place_of(tab, ".acrobat"), score(tab))
+  tab.key_down(key)
+  expect not has_coach(tab) and is_coached(tab) and lit(tab) == held
+  expect (place_of(tab, ".acrobat"), score(tab)) == before
+
+  // She's in the air, so the coach can't have her again, and G doesn't end a pause.
+  tab.key_up(key)
+  tab.press("p")
+  tab.press("g")
+  expect not has_coach(tab) and tab.is_visible("Paused")
+  expect tab.attribute("Show me", "aria-disabled") == "true"
+}
+
+test "Space takes her back from a hold, and lets go as usual" {
+  tab = ready_for(:staircase)
+  tab.press("g")
+  wait_for_clock(tab, 3)
+  tab.press("space")
+  wait_for_clock(tab, 6)
+  expect whereabouts(tab) == "leaping from the left platform" and not is_coached(tab)
+}
+
+test "the coach keeps her through a pause, the help, slow motion and leaving the window" {
+  tab = in_the_coachs_leap()
+  for keys in [["p", "l", "p"], ["h", "escape", "p"]] {
+    for key in keys {
+      tab.press(key)
+      expect has_coach(tab)
+    }
+  }
+
+  tab.hide()
+  tab.show()
+  expect has_coach(tab) and tab.is_visible("Paused")
+  tab.press("p")
+  wait_for_hand_back(tab)
+  expect whereabouts(tab) == "on cord 1" and score(tab)[0] == "1 of 9"
+}
+
+test "R and B dismiss the coach" {
+  tab = in_the_coachs_leap()
+  key = each("r", "b")
+  tab.press(key)
+  expect not has_coach(tab) and not is_coached(tab)
+  if key == "b" { tab.click("Perform this act") }
+  tab.press("space")
+  wait_for_clock(tab, 40)
+  expect not has_coach(tab) and whereabouts(tab) == "on the left platform"
+}
+
+test "C lets the coach finish its leap" {
+  tab = in_the_coachs_leap()
+  tab.press("c")
+  expect whereabouts(tab) == "on cord 1" and score(tab)[0] == "1 of 9" and score(tab)[2] == "0"
+  expect is_coached(tab) and not has_coach(tab)
+}
+
+// She copies so many of There and Back's leaps.
+fn on_the_round_trip(leaps: Int) -> BrowserTab {
+  course = Act.round_trip.course()
+  tab = ready_for(:round_trip)
+  tab.press("space")
+  for ribbon in course.ribbons[..leaps] {
+    keys = take_off(tab, course, ribbon)
+    wait(2s)
+    for key in keys { tab.key_up(key) }
+  }
+
+  tab
+}
+
+test "after a fall with ribbon 8, G waits for the net, and the coach goes on to ribbon 9" {
+  set_time_limit(3m)
+  tab = on_the_round_trip(7)
+  tab.key_down("left")
+  wait_for_clock(tab, 305)
+  tab.press("space")
+  for tenths in 306..333 {
+    wait_for_clock(tab, tenths)
+    tab.press("g")
+    expect not has_coach(tab)
+  }
+
+  wait_for_clock(tab, 334)
+  expect whereabouts(tab) == "on the right platform" and score(tab)[0] == "8 of 14"
+  tab.press("g")
+  expect becomes_true(10s, () => whereabouts(tab) == "on cord 15")
+  expect has_coach(tab)
+  wait_for_hand_back(tab)
+  expect score(tab)[0] == "9 of 14" and score(tab)[2] == "1" and tab.is_visible("Paused")
+  expect whereabouts(tab).starts_with("on cord")
+}
+
+test "when she owes the turn, the coach hands her back on the right platform" {
+  set_time_limit(3m)
+  course = Act.round_trip.course()
+  tab = on_the_round_trip(6)
+  _ = take_off(tab, course, course.ribbons[6])
+  wait_for_clock(tab, 281)
+  tab.key_down("left")
+  wait_for_clock(tab, 305)
+  expect whereabouts(tab) == "on cord 14" and tab.texts(css(".ribbon.next.locked")) == ["8"]
+  tab.press("g")
+  wait_for_hand_back(tab)
+  expect whereabouts(tab) == "on the right platform" and score(tab)[0] == "7 of 14"
+  expect tab.texts(css(".ribbon.next:not(.locked)")) == ["8"] and tab.is_visible("Paused")
+}
