@@ -1,9 +1,11 @@
 // The coach, as a player meets it.
 import test_tabs { BrowserTab, becomes_true, css, wait }
-import ./helpers { place_of, score, start_act, take_off, wait_for_clock }
+import ./helpers { perform, place_of, score, start_act, take_off, wait_for_clock }
 import ./rules/acts { Act }
 
 with test_tabs
+
+const coached_summary = "This crossing was coached, so it earns no stars and saves no best."
 
 fn has_coach(tab: BrowserTab) -> Bool {
   tab.is_visible("The coach has her. Any control takes her back.")
@@ -56,6 +58,7 @@ test "the coach lights what it presses, ignores what was held, and hands her bac
 }
 
 test "G again or any new press takes her back in the air, where she is, and that press acts" {
+  set_time_limit(2m)
   (key, held) = each(("g", []), ("left", ["left"]), ("s", ["down"]), ("space", ["let_go"]))
   tab = in_the_coachs_leap()
   before = (place_of(tab, ".acrobat"), score(tab))
@@ -98,6 +101,7 @@ test "the coach keeps her through a pause, the help, slow motion and leaving the
 }
 
 test "R and B dismiss the coach" {
+  set_time_limit(2m)
   tab = in_the_coachs_leap()
   key = each("r", "b")
   tab.press(key)
@@ -112,7 +116,56 @@ test "C lets the coach finish its leap" {
   tab = in_the_coachs_leap()
   tab.press("c")
   expect whereabouts(tab) == "on cord 1" and score(tab)[0] == "1 of 9" and score(tab)[2] == "0"
-  expect is_coached(tab) and not has_coach(tab)
+  expect is_coached(tab) and not has_coach(tab) and tab.is_visible(coached_summary)
+  expect tab.texts(css(".summary dd"))[..3] == score(tab)
+}
+
+test "a crossing that the coach finishes earns nothing, and leaves the saved best alone" {
+  set_time_limit(3m)
+  tab = ready_for(:great_leap)
+  saved = `{"by_act":{"great_leap":{"ticks":2640,"stars":2}}}`
+  tab.store(:local, "bests", saved)
+  while not tab.is_visible("Bravo!") {
+    tab.press("g")
+    wait_for_hand_back(tab)
+  }
+
+  [ribbons, time, falls, missed] = tab.texts(css(".summary dd")) else panic("there's no summary")
+  expect (ribbons, falls, missed) == ("4 of 4", "0", "0") and time < "22.0 s"
+  expect tab.is_visible(coached_summary) and is_coached(tab) and tab.count(css(".earned")) == 0
+  expect tab.is_visible("The coach’s part") and tab.count(css(".chart .coached")) >= 8
+  expect tab.count(css(".chart .ride, .chart .leap")) == 0
+
+  tab.click("Replay")
+  expect becomes_true(5s, () => whereabouts(tab) == "leaping from the left platform")
+  expect becomes_true(2s, () => score(tab)[0] == "1 of 4")
+
+  tab.click("Try again")
+  expect not is_coached(tab) and not has_coach(tab)
+  tab.press("c")
+  expect not tab.is_visible(coached_summary) and not tab.is_visible("The coach’s part")
+  tab.press("b")
+  expect tab.texts(css("#act-great_leap small")) == ["★★☆ Best 22.0 s"]
+  tab.reload()
+  expect tab.texts(css("#act-great_leap small")) == ["★★☆ Best 22.0 s"]
+  expect tab.stored(:local, "bests") == saved
+}
+
+test "if she's taken back before the coach has moved, the crossing earns stars and a best" {
+  set_time_limit(3m)
+  tab = ready_for(:staircase)
+  tab.press("g")
+  wait_for_clock(tab, 3)
+  tab.press("right")
+  wait_for_clock(tab, 10)
+  expect not has_coach(tab) and not is_coached(tab) and whereabouts(tab) == "on the left platform"
+
+  tab.press("p")
+  perform(tab, :staircase)
+  expect tab.is_visible("Bravo!") and not tab.is_visible(coached_summary)
+  expect tab.count(css(".earned")) == 3
+  tab.press("b")
+  expect tab.texts(css("#act-staircase small")) == ["★★★ Best 34.6 s"]
 }
 
 // She copies so many of There and Back's leaps.

@@ -15,6 +15,7 @@ path { fill: none; stroke-linecap: round; stroke-linejoin: round }
 .rule { stroke: var(--edge) }
 .swings { stroke: currentColor; stroke-opacity: 0.5; stroke-width: 1.2 }
 .ride, .leap { stroke: white; stroke-width: 2.6 }
+.coached { stroke: var(--orchid); stroke-width: 3.6; stroke-dasharray: 0 5 }
 .fall { stroke: var(--coral); stroke-width: 2; stroke-dasharray: 4 4 }
 .missed { fill: #6ff0c266; stroke: var(--mint) }
 .prize { fill: var(--gold); stroke: var(--panel) }

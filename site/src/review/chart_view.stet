@@ -80,6 +80,12 @@ view Legend(sheet: Sheet) {
     <span>
       <svg viewBox="0 0 24 12" aria-hidden="true"><path class="ride" d="M1 6H23"/></svg>"Your route"
     </span>
+    if not show.attempt.coach_spans.is_empty() {
+      <span>
+        <svg viewBox="0 0 24 12" aria-hidden="true"><path class="coached" d="M2 6H23"/></svg>
+        "The coach’s part"
+      </span>
+    }
     <span>
       <svg viewBox="0 0 24 12" aria-hidden="true"><circle class="prize" cx="16" cy="6" r="6"/></svg>
       "Ribbon"

@@ -36,6 +36,9 @@ view Summary() {
     <ul>
       for star in Star.all { <Honor star={star}/> }
     </ul>
+    if show.attempt.is_coached {
+      <p class="coached">"This crossing was coached, so it earns no stars and saves no best."</p>
+    }
     <div class="buttons">
       if @is_finished {
         <button class="primary" on.click={show.choose(show.act.next())}>"Next act"</button>

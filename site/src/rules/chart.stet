@@ -74,34 +74,52 @@ fn Sheet.jump_point(self, jump: Jump, tick: Int) -> Point {
   Point { x: @x(tick), y: start + (end - start) * share * share * (3.0 - 2.0 * share) }
 }
 
-pub type StrokeKind = ride | leap | fall
+pub type StrokeKind = ride | leap | fall | coached
 pub data Stroke { kind: StrokeKind, points: List<Point> }
 
-// Her way across, in order of time.
+// Her way across, in order of time. A stroke ends wherever she changed hands.
 pub fn Sheet.route(self, crossing: Crossing) -> List<Stroke> {
+  var strokes = List<Stroke>(), from = crossing.span().from
+  for coached in crossing.coach_spans {
+    strokes.append(@route_during(Span { from, until: coached.from }, crossing))
+    strokes.append(@route_during(coached, crossing).map(it => Stroke { ..it, kind: :coached }))
+    from = coached.until
+  }
+
+  strokes + @route_during(Span { from, until: crossing.span().until }, crossing)
+}
+
+fn Sheet.route_during(self, stint: Span, crossing: Crossing) -> List<Stroke> {
   var strokes = List<Stroke>(), arrived = crossing.span().from
   for jump in crossing.jumps {
-    strokes.push(@ride(jump.from.station(), arrived, jump.span.from))
-    strokes.push(@stroke_of(jump))
+    strokes.push(@ride(jump.from.station(), Span { from: arrived, until: jump.span.from }, stint))
+    strokes.push(@stroke_of(jump, stint))
     arrived = jump.span.until + if jump.ending == :net { acrobat.bounce_ticks } else { 0 }
   }
 
-  strokes.push(@ride(crossing.acrobat.hold.station(), arrived, crossing.span().until))
+  last_ride = Span { from: arrived, until: crossing.span().until }
+  strokes.push(@ride(crossing.acrobat.hold.station(), last_ride, stint))
   strokes.filter(stroke => not stroke.points.is_empty())
 }
 
-fn Sheet.ride(self, station: Station, from: Int, until: Int) -> Stroke {
-  Stroke { kind: :ride, points: @swings(station, Span { from, until }) }
+fn Sheet.samples_during(self, stint: Span, span: Span) -> List<Int> {
+  @samples(span.overlap(stint) else return [])
 }
 
-fn Sheet.stroke_of(self, jump: Jump) -> Stroke {
-  outward = @samples(jump.span).map(tick => @jump_point(jump, tick))
+fn Sheet.ride(self, station: Station, span: Span, stint: Span) -> Stroke {
+  Stroke { kind: :ride, points: @samples_during(stint, span).map(tick => @point(station, tick)) }
+}
+
+fn Sheet.stroke_of(self, jump: Jump, stint: Span) -> Stroke {
+  outward = @samples_during(stint, jump.span).map(tick => @jump_point(jump, tick))
   if jump.ending != :net { return Stroke { kind: :leap, points: outward } }
 
   bounce = Span { from: jump.span.until, until: jump.span.until + acrobat.bounce_ticks }
   (bottom, home) = (@jump_point(jump, bounce.from), @point(jump.from.station(), bounce.until))
-  back =
-    @samples(bounce).map(tick => bottom.toward(home, F64(tick - bounce.from) / F64(bounce.ticks())))
+  back = @samples_during(stint, bounce).map(tick => {
+    bottom.toward(home, F64(tick - bounce.from) / F64(bounce.ticks()))
+  })
+
   Stroke { kind: :fall, points: outward + back }
 }
 

@@ -1,6 +1,7 @@
 import ./acrobat { Controls }
 import ./acts { Act }
 import ./autopilot
+import ./forecast { Forecast }
 
 const ten_seconds = Span { from: 1200, until: 2400 }
 
@@ -89,4 +90,20 @@ test "a fall goes down to the net and back" {
   expect_unbroken(route)
   expect route.map(stroke => stroke.kind) == [:ride, :fall, :ride]
   expect route[1].points.map(point => point.y).max() == net_y
+}
+
+test "the coach's part runs from the hand-over to where she's taken back, even in the air" {
+  var crossing = Crossing(Frozen.of(Act.staircase.course())), outlook = Forecast(crossing.acrobat)
+  for tick in 0..1000 {
+    if tick == 30 { crossing.hand_over() }
+    if tick == 160 { crossing.take_back() }
+    crossing.play(Controls { steer: :left }, outlook)
+    outlook.extend(crossing.acrobat, crossing.course, 12)
+  }
+
+  // Each tick is one unit wide.
+  route = sheet_at(crossing.span(), crossing.span().from).route(crossing)
+  expect_unbroken(route)
+  expect route.map(stroke => stroke.kind) == [:ride, :coached, :coached, :fall, :ride]
+  expect route[1].points[0].x == 30.0 and route[3].points[0].x == 160.0
 }
