@@ -17,7 +17,8 @@ pub view Guides() {
     <Trails/>
     if openings.open_leap(show.performer, show.course) is some(leap) { <Arc flown={leap.fly()}/> }
   } else if flight_ahead(show.performer, show.steer) is some(flown) {
-    <Arc flown={flown}/>
+    // The title stands between the weights and the net.
+    if show.is_crossing or flown.ending != :net { <Arc flown={flown}/> }
   }
 }
 

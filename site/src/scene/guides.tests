@@ -1,6 +1,7 @@
 import test_tabs { becomes_true, css, open_tab, wait }
-import ../helpers { place_of, score, start_act, wait_for_clock }
+import ../helpers { place_of, points_of, score, start_act, wait_for_clock }
 import ../rules/acts { Act }
+import ../rules/rig
 
 with test_tabs
 
@@ -69,4 +70,31 @@ test "the arc of a leap backward is plain on the rope and in the air, though it 
   wait(1s)
   expect score(tab)[0] == "2 of 9"
   expect tab.name_of(css(".moving")) == "Fifteen pendulums, with the acrobat on the left platform"
+}
+
+test "no arc crosses the title, its text or its button while The Staircase is rehearsed" {
+  set_time_limit(5m)
+  tab = open_tab("/")
+  tab.resize(1280, 800)
+  tab.set_frame_rate(10)
+  (picture, words) = (tab.bounding_box(css(".moving")), tab.bounding_boxes(css(".placard > *")))
+  scale = picture.width / rig.width
+
+  // This leaves room for the ring at an arc's end.
+  margin = 12.0
+  var arcs = 0
+  while score(tab)[0] != "9 of 9" {
+    wait(100ms)
+    if tab.count(css(".arc")) == 0 { continue }
+    arcs += 1
+    for point in points_of(tab, ".arc path") {
+      (x, y) = (picture.x + scale * point.x, picture.y + scale * point.y)
+      expect not words.any(box => {
+        box.x - margin < x < box.x + box.width + margin
+          and box.y - margin < y < box.y + box.height + margin
+      })
+    }
+  }
+
+  expect words.size == 3 and arcs > 200
 }
