@@ -141,7 +141,9 @@ test "on a phone, every screen fits, and the camera keeps her in view" {
 test "upright or sideways, a phone shows the score, the bars and the buttons all at once" {
   set_time_limit(2m)
   tab = start_act(:staircase)
-  for (width, height) in [(320, 550), (390, 660), (740, 360), (667, 330), (800, 290)] {
+  for (width, height) in [
+    (320, 550), (390, 660), (390, 800), (844, 390), (740, 360), (667, 330), (800, 290),
+  ] {
     tab.resize(width, height)
     for part in tab.bounding_boxes(css(".score, .acrobat, .lane, button")) {
       expect 0.0 <= part.x and part.x + part.width <= F64(width)
@@ -153,6 +155,31 @@ test "upright or sideways, a phone shows the score, the bars and the buttons all
     tab.press("space")
     expect tab.bounding_box(css(".stage")).height.is_near(stage.height, 0.1)
     tab.press("r")
+  }
+}
+
+test "on a sideways phone she's half as large again, and in view from one platform to the other" {
+  set_time_limit(5m)
+  tab = start_act(:great_leap)
+  tab.resize(844, 390)
+  tab.set_frame_rate(10)
+
+  // When the whole picture had to fit, it was 461 pixels wide.
+  stage = tab.bounding_box(css(".stage"))
+  expect tab.bounding_box(css(".moving")).width >= 1.5 * 461.0
+
+  // She falls to the net first, and the coach then takes her across.
+  tab.key_down("left")
+  tab.press("space")
+  while not tab.is_visible("Bravo!") {
+    her = tab.bounding_box(css(".acrobat"))
+    expect stage.x <= her.x and her.x + her.width <= stage.x + stage.width
+    expect stage.y <= her.y and her.y + her.height <= stage.y + stage.height
+    if score(tab)[2] == "1" and tab.attribute("Show me", "aria-pressed") == "false" {
+      tab.press("g")
+    }
+
+    wait(100ms)
   }
 }
 

@@ -29,3 +29,9 @@ strong { color: var(--cream); font: italic 1.5em var(--font-heading) }
 @container (height < 300px) {
   .overhead:not(.large) { opacity: 0 }
 }
+
+/* Here the camera moves up and down, so this keeps to the corner. */
+@media (height < 500px) and (orientation: landscape) {
+  .large { inset: auto auto 0.25rem 2.75rem; width: min(7rem, 46cqh); font-size: 0.62rem; white-space: nowrap }
+  :global(.close) .overhead:not(.large) { opacity: 0 }
+}

@@ -39,3 +39,8 @@ kbd { flex: 1; height: auto; color: var(--cream); font-size: 0.9em; text-align: 
   h1, h2 { font-size: 2.2em }
   h1 + p, ul { display: none }
 }
+
+/* Here the camera moves up and down, so the words keep to the corner that has only wires. */
+@media (height < 500px) and (orientation: landscape) {
+  .waiting { inset: 1.25rem 2.75rem auto auto; justify-items: end; gap: 0.3em }
+}

@@ -17,7 +17,7 @@ view Title() {
 }
 
 view Waiting() {
-  <div class="placard">
+  <div class="placard waiting">
     <h2>
       if show.attempt.span().ticks() == 0 { "Ready?" } else { "Paused" }
     </h2>

@@ -10,7 +10,13 @@
     repeating-conic-gradient(from 1deg at 50% -70%, #2f1b55 0 3.5deg, #251546 3.6deg 7deg);
 }
 
-/* The whole row is shown if it fits. On a narrow screen, the camera follows --focus. */
+/* On a sideways phone she would be tiny, so a crossing fills the width, and is cut off above and
+   below. The margin is for her limbs, which reach past the picture's edge. */
+@media (height < 500px) and (orientation: landscape) {
+  .close { --width: clamp(300cqh, 100cqw - 2rem, 480cqh) }
+}
+
+/* The whole picture is shown if it fits. Otherwise the camera follows --focus and --focus-y. */
 .camera {
   position: absolute;
   width: var(--width);
@@ -19,13 +25,18 @@
   /* The picture would blur if it sat between two pixels. */
   translate:
     round(clamp(var(--least), 50cqw - var(--focus) * var(--width), var(--most)), 1px)
-    round(50cqh - var(--width) / 1.9 / 2, 1px);
+    round(clamp(var(--least-y), 50cqh - var(--focus-y) * var(--height), var(--most-y)), 1px);
   --least: min(var(--centered), 100cqw - var(--width));
   --most: max(var(--centered), 0px);
+  --height: calc(var(--width) / 1.9);
+  --centered-y: calc((100cqh - var(--height)) / 2);
+  --least-y: min(var(--centered-y), 100cqh - var(--height));
+  --most-y: max(var(--centered-y), 0px);
 }
 
-/* If this were inherited, every shape would be restyled in every frame. */
+/* If these were inherited, every shape would be restyled in every frame. */
 @property --focus { syntax: "<number>"; inherits: false; initial-value: 0 }
+@property --focus-y { syntax: "<number>"; inherits: false; initial-value: 0 }
 
 svg { position: absolute; inset: 0; width: 100%; height: 100%; overflow: visible }
 

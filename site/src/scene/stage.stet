@@ -17,9 +17,14 @@ const camera_lead = 120.0
 pub view Stage(children: view()) {
   live focus = figure.drawn_position(show.performer)
   live camera_x = @focus.x + camera_lead * figure.facing(show.performer, show.course)
+  live camera_y = @focus.y + rig.acrobat_height / 2.0
 
-  <div class="stage">
-    <div class="camera" style.--focus={(@camera_x / rig.width).round_to(3)}>
+  <div class="stage" class.close={show.is_crossing}>
+    <div
+      class="camera"
+      style.--focus={(@camera_x / rig.width).round_to(3)}
+      style.--focus-y={(@camera_y / rig.height).round_to(3)}
+    >
       <svg viewBox="0 0 {rig.width} {rig.height}" aria-hidden="true"><Tent/></svg>
       <svg
         class="moving"
