@@ -4,7 +4,10 @@
 .legend svg { width: 1.5rem }
 
 .scroller { overflow-x: auto; margin-block: 0.3rem; container-type: inline-size }
-.chart { display: block; width: 100%; min-width: 44rem; color: var(--haze); cursor: ew-resize; user-select: none }
+.sheet { display: grid; grid-template-columns: minmax(0, 1fr); min-width: 44rem; color: var(--haze); user-select: none }
+.chart { grid-area: 1 / 1; width: 100%; cursor: ew-resize }
+.lane-names { grid-area: 1 / 1; position: sticky; left: 0; overflow: visible; pointer-events: none }
+.lane-names rect { fill: var(--panel) }
 
 /* Where the whole chart fits, a finger drags through time, since there's nothing to scroll. */
 @container (width >= 44rem) {

@@ -47,27 +47,30 @@ pub view Chart() {
 
   <Legend sheet={@sheet}/>
   <div id="chart-scroller" class="scroller">
-    <svg
-      class="chart"
-      viewBox="{-left_margin} {-top_margin} {full_width} {full_height}"
-      role="img"
-      aria-label="Each cord’s swings over time, with your route and the openings that you missed"
-      on.pointerdown={
-        @is_dragging = event.button == 0
-        look_under(event)
-      }
-      on.pointermove={if @is_dragging { look_under(event) }}
-      on.pointerup={@is_dragging = false}
-      on.pointercancel={@is_dragging = false}
-    >
-      <Axes sheet={@sheet}/>
-      <Swings sheet={@sheet}/>
-      for opening in show.attempt.missed_openings() key opening.from {
-        <MissedOpening sheet={@sheet} opening={opening}/>
-      }
-      <Route sheet={@sheet}/>
-      <path class="cursor" d="M{@sheet.x(show.performer.tick).round_to(1)} -3V{net_y + 3.0}"/>
-    </svg>
+    <div class="sheet">
+      <svg
+        class="chart"
+        viewBox="{-left_margin} {-top_margin} {full_width} {full_height}"
+        role="img"
+        aria-label="Each cord’s swings over time, with your route and the openings that you missed"
+        on.pointerdown={
+          @is_dragging = event.button == 0
+          look_under(event)
+        }
+        on.pointermove={if @is_dragging { look_under(event) }}
+        on.pointerup={@is_dragging = false}
+        on.pointercancel={@is_dragging = false}
+      >
+        <Axes sheet={@sheet}/>
+        <Swings sheet={@sheet}/>
+        for opening in show.attempt.missed_openings() key opening.from {
+          <MissedOpening sheet={@sheet} opening={opening}/>
+        }
+        <Route sheet={@sheet}/>
+        <path class="cursor" d="M{@sheet.x(show.performer.tick).round_to(1)} -3V{net_y + 3.0}"/>
+      </svg>
+      <LaneNames/>
+    </div>
   </div>
 }
 
@@ -116,13 +119,28 @@ view Axes(sheet: Sheet) {
       "{second} s"
     </text>
   }
-  <Level y={lane_y(0)} label="Platform"/>
-  <Level y={lane_y(last_station)} label="Platform"/>
-  <Level y={net_y} label="Net"/>
+  for i, y in [lane_y(0), lane_y(last_station), net_y] key i { <path class="rule" d="M0 {y}H{chart.width}"/> }
 }
 
-view Level(y: F64, label: Str) {
-  <path class="rule" d="M0 {y}H{chart.width}"/>
+// These lie over the chart's left margin, and stay there while it scrolls beneath them.
+view LaneNames() {
+  <svg
+    class="lane-names"
+    viewBox="{-left_margin} {-top_margin} {left_margin} {full_height}"
+    style.width="{100.0 * left_margin / full_width}%"
+    aria-hidden="true"
+  >
+    <rect x={-left_margin} y="-4" width={left_margin - 6.0} height={net_y + 10.0}/>
+    <LaneName y={lane_y(0)} label="Platform"/>
+    for cord in 1..=cord_count {
+      <g style.color="oklch(0.8 0.14 {hue(cord)})"><LaneName y={lane_y(cord)} label="{cord}"/></g>
+    }
+    <LaneName y={lane_y(last_station)} label="Platform"/>
+    <LaneName y={net_y} label="Net"/>
+  </svg>
+}
+
+view LaneName(y: F64, label: Str) {
   <text class="lane-name" x="-10" y={y}>{label}</text>
 }
 
@@ -130,7 +148,6 @@ view Swings(sheet: Sheet) {
   for cord in 1..=cord_count {
     <g style.color="oklch(0.8 0.14 {hue(cord)})">
       <path class="swings" d={line_through(sheet.swings(cord, sheet.span))}/>
-      <text class="lane-name" x="-10" y={lane_y(cord)}>"{cord}"</text>
     </g>
   }
 }

@@ -237,6 +237,15 @@ fn expect_cursor_in_view(tab: BrowserTab) {
   wait(300ms)
   (cursor, visible) = (tab.bounding_box(css(".cursor")), tab.bounding_box(css("#chart-scroller")))
   expect visible.x <= cursor.x and cursor.x + cursor.width <= visible.x + visible.width
+
+  // The lanes' names are in view too, and don't hide it.
+  (names, whole) = (tab.bounding_boxes(css(".lane-name")), tab.bounding_box(css(".chart")))
+  expect names.size == 18
+  for lane, name in names {
+    expect visible.x <= name.x and name.x + name.width < cursor.x
+    y = if lane == 17 { 270.0 } else { 15.0 * F64(lane) + 7.5 }
+    expect (name.y + name.height / 2.0).is_near(whole.y + (y + 20.0) * whole.width / 1084.0, 1.0)
+  }
 }
 
 test "a chart of 88 s can be read, before and after the window narrows" {
@@ -246,6 +255,7 @@ test "a chart of 88 s can be read, before and after the window narrows" {
   tab.resize(390, 800)
   expect_names_apart(tab)
   expect_cursor_in_view(tab)
+  expect tab.bounding_box(css(".chart")).x < -300.0
 }
 
 test "the cursor stays in view however the window changes, wherever it is on the chart" {
