@@ -27,7 +27,11 @@ view Waiting() {
       <li><span><kbd>"↑"</kbd><kbd>"↓"</kbd></span>"Climb"</li>
     </ul>
     <p>
-      if show.coach is none { "Press any control to go." } else { "Unpause for the coach to go on." }
+      if show.coach is none {
+        "Press any control to go."
+      } else {
+        "Unpause for the coach to go on."
+      }
     </p>
   </div>
 }

@@ -119,7 +119,9 @@ view Axes(sheet: Sheet) {
       "{second} s"
     </text>
   }
-  for i, y in [lane_y(0), lane_y(last_station), net_y] key i { <path class="rule" d="M0 {y}H{chart.width}"/> }
+  for i, y in [lane_y(0), lane_y(last_station), net_y] key i {
+    <path class="rule" d="M0 {y}H{chart.width}"/>
+  }
 }
 
 // These lie over the chart's left margin, and stay there while it scrolls beneath them.

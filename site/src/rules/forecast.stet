@@ -102,8 +102,8 @@ pub fn Forecast.advice(
   if is_on_the_mark { :be_patient } else { :wait_for_a_bar }
 }
 
-// This keeps to the way that she's steering if it can, so that the advice doesn't flit about. With no
-// way to keep to, it's the soonest bar.
+// This keeps to the way that she's steering if it can, so that the advice doesn't flit about. With
+// no way to keep to, it's the soonest bar.
 fn best_bar(steering: Steer?, bars_for: fn(Steer) -> List<Span>) -> (Steer, Span)? {
   firsts = Steer.all.filter_map(steer => bars_for(steer).first().map(span => (steer, span)))
   firsts.min_by(((steer, span)) => (steer != steering, span.from))

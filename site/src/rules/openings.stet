@@ -70,7 +70,9 @@ spec fn covers(spans: [Span], tick: Int) -> Bool {
 // The ticks at which each way of steering would work. The bars and the chart both keep one.
 pub type Chances { by_steer: List<List<Span>>, steps_by_steer: List<List<Span>> }
 
-pub fn Chances.new() -> Chances { Chances { by_steer: [[], [], []], steps_by_steer: [[], [], []] } }
+pub fn Chances.new() -> Chances {
+  Chances { by_steer: [[], [], []], steps_by_steer: [[], [], []] }
+}
 
 // Flies the three leaps from her hold. The ticks have to be tried in order.
 pub fn Chances.try_tick(edit self, acrobat: Acrobat, course: Course, tick: Int) {
