@@ -11,6 +11,8 @@ import ./panels/placard { Placard }
 import ./panels/top_bar { TopBar }
 import ./review/review { Review }
 import ./rules/crossing
+import ./rules/honors
+import ./saved
 import ./scene/stage { Stage }
 import ./show
 
@@ -21,6 +23,9 @@ claim never uses show.start except [commands.run, placard.Title, review.Summary]
 
 // Going back to the rehearsals gives up a crossing too. `advance` is proved not to change the mode.
 claim never uses show.rehearse except [commands.run, bill.Bill, review.Summary, show.advance]
+
+// A best only changes by the result of a crossing, and a coached one is proved to have none.
+claim never uses honors.Bests.add except [saved.keep_result]
 
 // A command only runs when its key or its button is pressed.
 claim never uses commands.run except [press_key, top_bar.CommandButton]

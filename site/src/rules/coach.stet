@@ -2,6 +2,7 @@
 // the advice says, with no more than a player's controls.
 import ./acrobat { Acrobat, Controls }
 import ./course { Course }
+import ./flight { Leap }
 import ./forecast { Forecast }
 import ./wave { ticks_per_second }
 
@@ -18,6 +19,13 @@ pub fn Coach.new(handed: Acrobat) -> Coach { Coach { handed } }
 
 // Chooses what to press for one tick.
 pub fn Coach.decide(edit self, acrobat: Acrobat, course: Course, outlook: Forecast) {
+  // It only lets go for a leap that lands safely, and it keeps to that leap's steering in the air.
+  claim if acrobat.posture is :holding and @pressing.lets_go and outlook.hold == acrobat.hold {
+    Leap { from: acrobat.hold, tick: acrobat.tick, steer: @pressing.steer }.is_safe()
+  }
+
+  claim if acrobat.posture is :flying(_) { @pressing.steer == old @pressing.steer }
+
   @pressing = if acrobat.posture is :flying(_) {
     Controls { steer: @pressing.steer, lets_go: acrobat.tick - acrobat.changed_at < press_ticks }
   } else if acrobat.tick - max(@handed.tick, acrobat.changed_at) < waiting_ticks {

@@ -94,6 +94,11 @@ pub fn Leap.fly(self) -> Flight {
   launch(@from, @tick).fly_on(@tick, @steer)
 }
 
+pub spec fn Leap.is_safe(self) -> Bool {
+  opaque
+  @fly().ending != :net
+}
+
 // The rest of her flight from `tick`, if she keeps steering one way.
 pub fn Flier.fly_on(self, tick: Int, steer: Steer) -> Flight {
   var flier = self

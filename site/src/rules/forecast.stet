@@ -3,7 +3,7 @@
 // time.
 import ./acrobat { Acrobat, Climb }
 import ./course { Course }
-import ./flight { Steer }
+import ./flight { Leap, Steer }
 import ./openings { Chances, Span }
 import ./rig { Hold }
 import ./wave { ticks_per_second }
@@ -15,13 +15,15 @@ pub const effort_per_tick = 12
 const looking_ticks = ticks_per_second / 2
 
 pub type Forecast {
-  hold: Hold,
+  pub readonly hold: Hold,
   collected: Int,
   has_turned: Bool,
   // This is the first tick that hasn't been tried.
   frontier: Int,
   chances: Chances = Chances(),
 }
+  // No bar of either color leads into the net.
+  claim @chances.are_safe_from(@hold)
 
 pub fn Forecast.new(acrobat: Acrobat) -> Forecast {
   Forecast {
@@ -34,6 +36,8 @@ pub fn Forecast.new(acrobat: Acrobat) -> Forecast {
 
 // Tries up to `effort` more ticks, starting over if she has moved or has something new to go for.
 pub fn Forecast.extend(edit self, acrobat: Acrobat, course: Course, effort: Int) {
+  claim @hold == acrobat.hold
+
   is_holding = acrobat.posture is :holding
   has_new_aim = @collected != acrobat.ribbons or @has_turned != acrobat.has_turned
   if not is_holding or @hold != acrobat.hold or has_new_aim { self = Forecast(acrobat) }
@@ -43,6 +47,8 @@ pub fn Forecast.extend(edit self, acrobat: Acrobat, course: Course, effort: Int)
   @frontier = max(@frontier, acrobat.tick)
   until = min(@frontier + effort, acrobat.tick + horizon_ticks)
   while @frontier < until {
+    invariant @hold == acrobat.hold and @chances.are_safe_from(@hold)
+
     @chances.try_tick(acrobat, course, @frontier)
     @frontier += 1
   }
@@ -77,6 +83,10 @@ pub fn Forecast.advice(
   course: Course,
   steering: Steer? = :straight,
 ) -> Advice {
+  claim if result is :let_go(steer) | :step_now(steer) {
+    Leap { from: @hold, tick: acrobat.tick, steer }.is_safe()
+  }
+
   if acrobat.posture is :flying(_) { return :steer_to_safety }
   if acrobat.posture is :bouncing { return :take_heart }
   if best_bar(steering, steer => @openings_for(steer)) is some((steer, span)) {

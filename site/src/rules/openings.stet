@@ -33,6 +33,10 @@ pub fn Span.is_fair(self) -> Bool { @ticks() >= briefest_ticks }
 
 // Lengthens the last span if it ends just before `tick`, and otherwise starts a new one.
 pub fn add_tick(edit spans: List<Span>, tick: Int) {
+  claim every other: Int {
+    not covers(spans, other) or other == tick or covers(old spans, other)
+  }
+
   if not spans.is_empty() and spans[spans.size - 1].until == tick {
     spans[spans.size - 1].until += 1
   } else {
@@ -69,13 +73,29 @@ spec fn covers(spans: [Span], tick: Int) -> Bool {
 
 // The ticks at which each way of steering would work. The bars and the chart both keep one.
 pub type Chances { by_steer: List<List<Span>>, steps_by_steer: List<List<Span>> }
+  claim @by_steer.size == 3 and @steps_by_steer.size == 3
 
 pub fn Chances.new() -> Chances {
   Chances { by_steer: [[], [], []], steps_by_steer: [[], [], []] }
 }
 
+// Whether a tick is in one of a lane's spans, green or blue.
+pub spec fn Chances.has(self, steer: Steer, tick: Int) -> Bool {
+  covers(@spans_for(steer), tick) or covers(@step_spans_for(steer), tick)
+}
+
+pub spec fn Chances.are_safe_from(self, from: Hold) -> Bool {
+  every steer: Steer {
+    every tick: Int {
+      not @has(steer, tick) or Leap { from, tick, steer }.is_safe()
+    }
+  }
+}
+
 // Flies the three leaps from her hold. The ticks have to be tried in order.
 pub fn Chances.try_tick(edit self, acrobat: Acrobat, course: Course, tick: Int) {
+  claim if (old self).are_safe_from(acrobat.hold) { @are_safe_from(acrobat.hold) }
+
   for steer in Steer.all {
     flown = Leap { from: acrobat.hold, tick, steer }.fly()
     if makes_progress(flown, acrobat, course) { add_tick(edit @by_steer[Int(steer)], tick) }
@@ -90,8 +110,18 @@ pub fn Chances.spans_for(self, steer: Steer) -> [Span] { @by_steer[Int(steer)] }
 pub fn Chances.step_spans_for(self, steer: Steer) -> [Span] { @steps_by_steer[Int(steer)] }
 
 pub fn Chances.forget_before(edit self, tick: Int) {
-  for edit spans in @by_steer { spans.retain(span => span.until > tick) }
-  for edit spans in @steps_by_steer { spans.retain(span => span.until > tick) }
+  claim every steer: Steer {
+    every other: Int { not @has(steer, other) or (old self).has(steer, other) }
+  }
+
+  @by_steer = @by_steer.map(spans => still_to_end(spans, tick))
+  @steps_by_steer = @steps_by_steer.map(spans => still_to_end(spans, tick))
+}
+
+fn still_to_end(spans: [Span], tick: Int) -> List<Span> {
+  claim every other: Int { not covers(result, other) or covers(spans, other) }
+
+  spans.filter(span => span.until > tick)
 }
 
 // Whether a flight from her hold, or the rest of one, does what she has to do next.
