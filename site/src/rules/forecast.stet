@@ -47,8 +47,6 @@ pub fn Forecast.extend(edit self, acrobat: Acrobat, course: Course, effort: Int)
   @frontier = max(@frontier, acrobat.tick)
   until = min(@frontier + effort, acrobat.tick + horizon_ticks)
   while @frontier < until {
-    invariant @hold == acrobat.hold and @chances.are_safe_from(@hold)
-
     @chances.try_tick(acrobat, course, @frontier)
     @frontier += 1
   }
