@@ -72,7 +72,7 @@ A proof says nothing about a call that panics or never ends. That a flight ends 
   - The chart judges from where she really was. It draws and counts openings that overlap or touch as one, since she could only have taken one of them. That's *missed* unless she let go during it, however she then steered. One that's still open when she ends the crossing is missed if a tenth of a second of it had passed.
 - Her *mark* is the platform that she owes, or else the cord or platform that the rehearsal left for her next ribbon. A *step* is a tenth of a second or more in which, at every tick, letting go and steering one way lands her fewer places from the mark, on either side of it.
   - Each step in the next five seconds is a thin blue bar, which a green one covers. An arc that lands nearer the mark is blue, unless it's green. In the air that's judged from the hold that she left, and the mark moves on as she takes a ribbon. A step is never a missed opening.
-  - The advice prefers a green bar, and then a blue one. With neither, off the mark, it says to climb down to the bottom, or to wait if she's there already or on a platform. It first looks for half a second after a landing. On the mark it says to climb to the diamond, and wait.
+  - The advice prefers a green bar, and then a blue one. With neither, off the mark, it says to climb down to the bottom, where there's always a bar in sight, as there is on a platform. It first looks for half a second after a landing. On the mark it says to climb to the diamond, and wait.
 - G or "Show me" hands her to the *coach*, and ends a pause. It does nothing while she's in the air or bouncing.
   - The coach waits half a second, and again after each landing. It then does as the advice says, with a player's controls, and takes the soonest bar of the color that's preferred. The page says that it has her, in place of the advice, and lights the buttons that it presses.
   - It hands her back when she next has a hold with one more ribbon at least, or stands on the platform that she owed. The crossing then pauses, unless it's finished.

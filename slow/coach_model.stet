@@ -114,6 +114,9 @@ fn slowest(allowed: [Bool], to_go: [Int], tick: Int) -> Int? {
 fn Model.work_out(self, hold: Int, leaps: Leaps) -> ToGo {
   (green, blue, to_go) = @survey(hold, leaps)
   next_grip = hold + (@task.climbs_to(hold) - hold).sign()
+  if next_grip == hold and @task.places_from(hold) > 0 and blue.is_in_sight.has(false) {
+    panic("she could be told to climb down when she can't")
+  }
 
   // A wait can run over the end of the cycle, so this goes round twice.
   var rested = List.filled(cycle_ticks, i32(forever))

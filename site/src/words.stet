@@ -33,7 +33,6 @@ pub fn advice(given: Advice) -> Text {
     :climb(way) => "Climb {way.name} to the gold diamond."
     :climb_to_the_bottom => "No bar in sight. Climb down to the bottom of the rope."
     :be_patient => "You’re on the mark. Wait for the pattern to come round."
-    :wait_for_a_bar => "No bar in sight. Wait here for one."
     :undecided => "Looking for an opening…"
     :steer_to_safety => "Steer so that the arc doesn’t turn red."
     :take_heart => "The net has you, and your ribbons are safe."

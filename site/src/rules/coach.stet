@@ -41,7 +41,7 @@ fn follow(advice: forecast.Advice) -> Controls {
     :get_ready(steer) | :get_ready_to_step(steer) => Controls { steer }
     :climb(climb) => Controls { climb }
     :climb_to_the_bottom => Controls { climb: :down }
-    :be_patient | :wait_for_a_bar | :undecided | :steer_to_safety | :take_heart => Controls {}
+    :be_patient | :undecided | :steer_to_safety | :take_heart => Controls {}
   }
 }
 

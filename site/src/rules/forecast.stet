@@ -70,7 +70,6 @@ pub type Advice =
   | climb(Climb)
   | climb_to_the_bottom
   | be_patient
-  | wait_for_a_bar
   | undecided
   | steer_to_safety
   | take_heart
@@ -98,16 +97,20 @@ pub fn Forecast.advice(
   mark = acrobat.mark(course)
   climb = acrobat.climb_toward(mark)
   if climb != :still { return :climb(climb) }
-
-  // A climb keeps starting the forecast over, so the advice to climb only waits for it after a
-  // landing.
   is_looking = @frontier < acrobat.tick + horizon_ticks
+  if acrobat.hold == mark {
+    return if is_looking { :undecided } else { :be_patient }
+  }
+
+  // Each grip of a climb starts the forecast over, so this can't wait for it on the way down. At
+  // the bottom, or on a platform, a whole forecast always has a bar.
   has_just_landed = acrobat.tick - acrobat.changed_at < looking_ticks
-  is_on_the_mark = acrobat.hold.station() == mark.station()
-  should_descend = not is_on_the_mark and acrobat.hold.climbed(-1) != acrobat.hold
-  if is_looking and (has_just_landed or not should_descend) { return :undecided }
-  if should_descend { return :climb_to_the_bottom }
-  if is_on_the_mark { :be_patient } else { :wait_for_a_bar }
+  is_at_the_bottom = acrobat.hold.climbed(-1) == acrobat.hold
+  if is_looking and (has_just_landed or is_at_the_bottom) {
+    :undecided
+  } else {
+    :climb_to_the_bottom
+  }
 }
 
 // This keeps to the way that she's steering if it can, so that the advice doesn't flit about. With

@@ -319,6 +319,7 @@ test "with no bar of either color, off the mark, the advice is to climb down" {
     acrobat.step(course, Controls { climb: :down })
   }
 
+  expect advice_for(acrobat, course, effort: 12) == :undecided
   expect blue_bars(acrobat, course, :right)[0] == "5.1 to 5.6"
 }
 
