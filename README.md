@@ -8,6 +8,7 @@ It's written in Stet, whose pages are experimental. This one has only been tried
     stet test
     stet prove
     stet release        # writes the site to site/dist
+    stet build slow/coach_everywhere.stet && tmp/coach_everywhere   # some five minutes
 
 ## Playing
 
@@ -44,7 +45,7 @@ These three are from SPEC.md. The code that keeps them is in site/src/rules, whi
 **Falling never takes back a collected ribbon.**
 - Proved (acrobat.stet, crossing.stet): no method that changes an acrobat or a crossing loses a ribbon, including any that's added later. That covers each tick of play, whatever is pressed, and ending in the air. A ribbon is gained just when she touches the next in the air, unless she still owes the landing at the turn.
 - Proved (promises.stet): whatever she presses, the net returns her to the very hold that she left, a second and a half after she meets it, with the ribbons that she had then.
-- Proved (show.stet, commands.stet): the functions that press a control, pause and resume, open and close the help, switch slow motion, and run or move a replay leave the crossing just as it was. Ending one keeps its ribbons, and opens the review at its last moment. That proof stops before the result is saved. These rest on Stet's experimental model of a page's vars.
+- Proved (show.stet, commands.stet): the functions that press a control, pause and resume, open and close the help, switch slow motion, and run or move a replay leave the crossing just as it was, except that a control takes her back from the coach. Ending one keeps its ribbons, and opens the review at its last moment. That proof stops before the result is saved. These rest on Stet's experimental model of a page's vars.
 - Checked by the compiler (app.stet): only the functions and views that are listed there can call the functions that begin a new crossing, go back to the rehearsals or run a command. The one that makes the page's first crossing checks on every call that none is being played or reviewed. New code in show.stet could still set the mode itself, or put back an earlier crossing.
 - Only tested: how near counts as touching, the count on the page, that switching the sound keeps the ribbons, and that each key and button calls the right function.
 - Starting again begins a new crossing, with no ribbons, and going back to the acts gives one up. A replay shows the ribbons that she had at the moment that it's showing.
@@ -56,7 +57,22 @@ This fourth rule is the owner's too.
 - Proved (acrobat.stet, crossing.stet): the landing counts just when she stands there with those ribbons, and no method that changes an acrobat or a crossing takes it back.
 - Only tested: that There and Back's eighth leap is its only one from that platform, how the ribbon is drawn, and that a player who copies any act or encore has a green bar at every takeoff.
 
-It's also proved that adding a result never worsens an act's best time or stars, or makes them better than the old best and that result (honors.stet), and that joining openings for the chart neither adds a tick nor loses one (openings.stet). It's proved there too that a leap never counts toward an opening if it ends in the net, or goes backward for a ribbon that she hasn't overshot, and that the rehearsal's leap for the ribbon that's ready always counts. The rest of finding the openings, including those that lead to a platform, is only tested, against a slow model that tries each leap with a player's controls. So is the agreement of the chart with the green bars, on the left platform and on each rope that The Staircase lands on, for a leap at any tick of a forecast. That an encore's ribbons differ from those that it replaces is checked on every call (acts.stet), and it's tested that there's always such an encore.
+So are these three, about the coach.
+
+**From any hold, at any moment of any act or encore, a coach that's left alone gets her the next ribbon, or the platform that she owes, within 60 seconds and without a fall.**
+- Proved (forecast.stet, coach.stet): no bar of either color leads into the net. Given the forecast for her hold, the coach only lets go for a leap that lands safely, and it keeps that leap's steering in the air.
+- Only tested: the 60 seconds. slow/coach_everywhere.stet flies every leap that there is, and a model of the coach then works out the time from every grip and platform, at every tick, for every ribbon of the acts and all 60 encores, and for both platforms. The longest is 35.1 s. The real coach is tried from 2,520 of those starts, and is never slower than the model. The gate doesn't run that program, so run it after a change to the flights, the courses, the advice or the coach.
+- Only tested: that the page gives the coach that forecast, when it hands her back, and what the page says and lights meanwhile.
+
+**A coached crossing never earns a star or changes a saved best.**
+- Proved (crossing.stet): a crossing becomes coached just when she leaves her grip while the coach has her, and no method makes it the player's own again.
+- Proved (honors.stet): a coached crossing earns no star, and has no result to save.
+- Checked by the compiler (app.stet): only one function adds a result to the bests. That it saves nothing when there's no result is only tested, and so are the stars in the summary.
+
+**Handing her over or taking her back never moves her, changes the clock or loses a ribbon.**
+- Proved (crossing.stet, show.stet, commands.stet): handing her over, taking her back, the command for G and "Show me", and pressing a control change nothing in the crossing but who has her. The pause after the coach has done changes nothing in it. The coach hands her back as part of an ordinary tick, in which she takes one step by its controls and nothing more.
+
+It's also proved that adding a result never worsens an act's best time or stars, or makes them better than the old best and that result (honors.stet), and that joining openings for the chart neither adds a tick nor loses one (openings.stet). It's proved there too that a leap never counts toward an opening if it ends in the net, or goes backward for a ribbon that she hasn't overshot, and that the rehearsal's leap for the ribbon that's ready always counts. No missed opening has a tick that's recorded as the coach's (crossing.stet), and keeping that record is only tested. The rest of finding the openings and the steps, including those that lead to a platform, is only tested, against a slow model that tries each leap with a player's controls. So is the agreement of the chart with the green bars, on the left platform and on each rope that The Staircase lands on, for a leap at any tick of a forecast. That an encore's ribbons differ from those that it replaces is checked on every call (acts.stet), and it's tested that there's always such an encore.
 
 A proof says nothing about a call that panics or never ends. That a flight ends is only tested, since the prover can't bound the sines and cosines that it starts from. A test tries the launch from every grip at every tick. Which controls are held, the advice, the rest of the chart, what a replay shows, the stars and saving are only tested too. The pendulums' notes are tested, but nobody has listened to them.
 
@@ -92,11 +108,11 @@ A proof says nothing about a call that panics or never ends. That a flight ends 
 
 ## The code
 
-In site/src, rules/ has the game, show.stet has the page's state and clock, and input.stet has what's being pressed. scene/ draws the stage, panels/ what's round it, and review/ the chart. The page doesn't run rules/promises.stet, which has the claims that take many ticks to state.
+In site/src, rules/ has the game, show.stet has the page's state and clock, and input.stet has what's being pressed. scene/ draws the stage, panels/ what's round it, and review/ the chart. The page doesn't run rules/promises.stet, which has the claims that take many ticks to state, or anything in slow/.
 
 The page uses Stet's look, icons, dialog, tooltips and shortcuts. It leaves these parts:
 - widgets/shortcuts for climbing, steering and letting go, since those need to hear a key's release.
 - widgets/tabs for the acts, since they have no panel of their own, and pressing the encore again draws a new course.
-- widgets/toasts for the advice, which changes too often for a notice.
+- widgets/toasts for the advice, which changes too often for a notice, and for saying that the coach has her, which has to last just as long as it does.
 - extra/zoomable for the chart, since dragging there moves through time.
 - extra/panes and extra/data_table, since nothing is resized and there's no table.
