@@ -80,6 +80,11 @@ pub fn Crossing.play(edit self, pressed: Controls, outlook: Forecast) {
     identical(@acrobat, (old @acrobat).stepped(@course, pressed))
   }
 
+  // The coach has only a player's controls, and handing her back adds nothing to their step.
+  claim any controls: Controls {
+    identical(@acrobat, (old @acrobat).stepped(@course, controls))
+  }
+
   if edit @coach is some(coach) { coach.decide(@acrobat, @course, outlook) }
   @step(@coach?.pressing else pressed)
 }
