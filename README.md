@@ -20,6 +20,7 @@ Choose one of five acts, watch the program rehearse it, and then perform it your
 | Space | Let go |
 | ← →, or A D | Steer, for as long as it's held |
 | G | Show me: hand her to the coach, or take her back |
+| T | Second chances: after a fall, go back and try that leap again |
 | P, R, C, B | Pause, start again, end and see the chart, go back to the acts |
 | L, M, H | Slow motion, sound, help |
 
@@ -82,6 +83,13 @@ A proof says nothing about a call that panics or never ends. That a flight ends 
 - One leap can take more than one ribbon, if it meets them in order.
 - There and Back requires a landing at the turn. Ribbon 8 can't be taken until she has stood on the right platform with the first seven, in a crossing, a rehearsal or a replay. Until then it's drawn as an empty outline, she passes through it, and she still faces right. A visit with fewer than seven doesn't count, and one that counts lasts for the rest of the crossing.
 - The net throws her back to the hold that she left, which takes a second and a half.
+- T or its button switches *second chances*, while she's crossing. The switch is off when the page loads, stays as set from one crossing to the next, and neither starts nor ends a pause.
+  - If it's on when she meets the net, she doesn't bounce. The crossing goes back to one second before she let go, or to when she got to that rope or platform if that's later. Landing where she left, or being thrown back there, counts as getting there. It then pauses, and says "Second chance" until that pause ends.
+  - The clock, the pendulums, her grip and the bars go back. The fall still counts, and the other stars and the best go by the clock.
+  - **A ribbon that she took during the fall doesn't go back,** since falling never takes one back. She has it from the moment that she went back to, and the bars are for what she has to do next. If that leaves her on the right platform with the first seven of There and Back, the turn counts, and if on the last platform with them all, she has finished.
+  - A coached crossing stays coached, even if all that the coach did is undone. The coach doesn't get her again.
+  - The chart and the replay leave out the time that was undone, and judge missed openings without it. The fall and any such ribbon count from the moment that she went back to, and move back again if a later second chance undoes that moment too. The chart marks the ribbon there.
+  - C in the air lets her come down and bounce, whatever the switch says.
 - An *opening* belongs to one way of steering: left, right or not at all. It's a tenth of a second or more in which, at every tick, letting go and steering that way takes the next ribbon and lands safely. While she has seven and owes the landing at the turn, it has to land on the right platform instead, and once she has them all, on the last platform. Two briefer chances with different steering don't add up to one.
   - A leap backward is an opening only if she has overshot. *Forward* is the way that the rehearsal went for the next ribbon, and a leap is *backward* if it lands on a cord or platform behind the one that it left. She has *overshot* if she's on one beyond the one that the rehearsal left for that ribbon. Otherwise a backward leap gets no green bar, green arc or advice, and is never missed, though it still takes the ribbon. A leap to a platform that she owes is an opening whichever way it goes.
   - Each green bar is one opening, supposing that she stays on her present hold.
@@ -89,6 +97,7 @@ A proof says nothing about a call that panics or never ends. That a flight ends 
 - Her *mark* is the platform that she owes, or else the cord or platform that the rehearsal left for her next ribbon. A *step* is a tenth of a second or more in which, at every tick, letting go and steering one way lands her fewer places from the mark, on either side of it.
   - Each step in the next five seconds is a thin blue bar, which a green one covers. An arc that lands nearer the mark is blue, unless it's green. In the air that's judged from the hold that she left, and the mark moves on as she takes a ribbon. A step is never a missed opening.
   - The advice prefers a green bar, and then a blue one. With neither, off the mark, it says to climb down to the bottom, where there's always a bar in sight, as there is on a platform. It first looks for half a second after a landing. On the mark it says to climb to the diamond, and wait.
+  - A pause says what the green bars are for. But if she's on a hold with no bar of either color, and the coach doesn't have her, it gives the advice. It first finishes looking for bars, in case she had only just landed or climbed.
 - G or "Show me" hands her to the *coach*, and ends a pause. It does nothing while she's in the air or bouncing.
   - The coach waits half a second, and again after each landing. It then does as the advice says, with a player's controls, and takes the soonest bar of the color that's preferred. The page says that it has her, in place of the advice, and lights the buttons that it presses.
   - It hands her back when she next has a hold with one more ribbon at least, or stands on the platform that she owed. The crossing then pauses, unless it's finished.
