@@ -86,7 +86,7 @@ A proof says nothing about a call that panics or never ends. That a flight ends 
 - T or its button switches *second chances*, while she's crossing. The switch is off when the page loads, stays as set from one crossing to the next, and neither starts nor ends a pause.
   - If it's on when she meets the net, she doesn't bounce. The crossing goes back to one second before she let go, or to when she got to that rope or platform if that's later. Landing where she left, or being thrown back there, counts as getting there. It then pauses, and says "Second chance" until that pause ends.
   - The clock, the pendulums, her grip and the bars go back. The fall still counts, and the other stars and the best go by the clock.
-  - **A ribbon that she took during the fall doesn't go back,** since falling never takes one back. She has it from the moment that she went back to, and the bars are for what she has to do next. If that leaves her on the right platform with the first seven of There and Back, the turn counts, and if on the last platform with them all, she has finished.
+  - **A ribbon that she took during the fall doesn't go back,** since falling never takes one back. She has it from the moment that she went back to, and the bars are for what she has to do next.
   - A coached crossing stays coached, even if all that the coach did is undone. The coach doesn't get her again.
   - The chart and the replay leave out the time that was undone, and judge missed openings without it. The fall and any such ribbon count from the moment that she went back to, and move back again if a later second chance undoes that moment too. The chart marks the ribbon there.
   - C in the air lets her come down and bounce, whatever the switch says.

@@ -74,11 +74,13 @@ pub fn Acrobat.mark(self, course: Course) -> Hold {
   }
 }
 
+pub fn Acrobat.has_just_met_the_net(self) -> Bool { @posture is :bouncing and @changed_at == @tick }
+
 pub fn Acrobat.has_finished(self, course: Course) -> Bool {
   @posture is :holding and @hold == :platform(course.goal) and @ribbons == course.ribbons.size
 }
 
-// This is the only way for another file to change an acrobat.
+// One tick. Only this and `go_back_to` let another file change an acrobat.
 pub fn Acrobat.step(edit self, course: Course, controls: Controls) {
   // She gains a ribbon just when she flies into the next one, unless she owes the turn.
   claim @ribbons
@@ -106,6 +108,18 @@ pub fn Acrobat.step(edit self, course: Course, controls: Controls) {
     @change_posture(:holding, @hold.position(@tick))
   }
 
+  @count_the_turn(course)
+}
+
+// She's as she was at an earlier moment, but keeps her ribbons, her turn and her falls.
+pub fn Acrobat.go_back_to(edit self, earlier: Acrobat, course: Course) {
+  self = Acrobat { ..earlier, ribbons: @ribbons, has_turned: @has_turned, falls: @falls }
+
+  // She may now be on the right platform with a ribbon that she didn't have there before.
+  @count_the_turn(course)
+}
+
+fn Acrobat.count_the_turn(edit self, course: Course) {
   if @posture is :holding and @hold == :platform(:right) and @owes_the_turn(course) {
     @has_turned = true
   }

@@ -18,7 +18,7 @@ pub type Crossing {
   pub readonly course: Frozen<Course>,
   pub readonly acrobat: Acrobat,
   pub readonly jumps: List<Jump> = [],
-  // The tick at which each ribbon was collected.
+  // The tick at which each ribbon was collected, or that she went back to with it.
   pub readonly ribbon_ticks: List<Int> = [],
   // This is none while she's the player's.
   pub readonly coach: Coach? = none,
@@ -30,15 +30,16 @@ pub type Crossing {
   keyframes: List<Keyframe> = [],
 }
   claim @ribbon_ticks.size == @acrobat.ribbons <= @course.ribbons.size
+  claim every taken in @ribbon_ticks { taken <= @acrobat.tick }
   claim every method { @keeps_ribbons_of(old self) }
   // Nothing makes a coached crossing the player's own again.
   claim every method { @is_coached or not old @is_coached }
 
-// Every ribbon that was collected still is, with its time. A landing at the turn still counts, and
-// the course is the same.
+// Every ribbon that was collected still is, with its time, or with the present one if the clock has
+// gone back past that. A landing at the turn still counts, and the course is the same.
 pub spec fn Crossing.keeps_ribbons_of(self, earlier: Crossing) -> Bool {
   @acrobat.ribbons >= earlier.acrobat.ribbons
-    and earlier.ribbon_ticks.is_prefix_of(@ribbon_ticks)
+    and every i, taken in earlier.ribbon_ticks { @ribbon_ticks.get(i) == min(taken, @acrobat.tick) }
     and (@acrobat.has_turned or not earlier.acrobat.has_turned)
     and identical(@course, earlier.course)
 }
@@ -126,6 +127,25 @@ fn ended_jump(before: Acrobat, after: Acrobat) -> Jump? {
     // She let go on the tick before her first one in the air.
     span: Span { from: before.changed_at - 1, until: after.tick },
   }
+}
+
+// A second chance, in place of the bounce. It undoes the leap and the second before it, or as much
+// of that second as she spent on the same rope or platform. Her ribbons and falls aren't undone,
+// and a coached crossing stays coached.
+pub fn Crossing.go_back(edit self) {
+  require @acrobat.has_just_met_the_net()
+
+  fall = @jumps.last() else panic("she can't have met the net without a leap")
+  arrived = max(@replay(fall.span.from).changed_at, @course.start)
+  tick = max(fall.span.from - ticks_per_second, arrived)
+  @acrobat.go_back_to(@replay(tick), @course)
+
+  @jumps.retain(jump => jump.span.until <= tick)
+  @ribbon_ticks = @ribbon_ticks.map(taken => min(taken, tick))
+  @coach_spans = openings.cut_off(@coach_spans, tick)
+  @chances.forget_from(tick)
+  @keyframes.retain(it => it.acrobat.tick < tick)
+  @keyframes.push(Keyframe { acrobat: @acrobat, controls: Controls {} })
 }
 
 // Lets a leap or a bounce play out, so that a crossing which is cut short still ends on a hold. The

@@ -293,3 +293,139 @@ test "an opening isn't missed if the coach had her for even one tick of it" {
   expect crossing.missed_openings().has(second) == is_missed
   expect crossing.missed_openings().filter(span => span != second) == [first, third]
 }
+
+// She holds the controls until the crossing's clock shows so many tenths of a second.
+fn play_until(edit crossing: Crossing, tenths: Int, controls: Controls = Controls {}) {
+  while crossing.span().ticks() < 12 * tenths { crossing.step(controls) }
+}
+
+// She lets go at that time, and steers one way until she has a hold or meets the net.
+fn leap_at(edit crossing: Crossing, tenths: Int, steer: Steer) {
+  play_until(edit crossing, tenths)
+  crossing.step(Controls { steer, lets_go: true })
+  while crossing.acrobat.posture is :flying(_) { crossing.step(Controls { steer }) }
+}
+
+fn clock(crossing: Crossing) -> Text { wave.shown_seconds(crossing.span().ticks()) }
+
+test "a second chance goes back a second, or to the start, and takes the later falls with it" {
+  var crossing = Crossing(Frozen.of(staircase))
+  for falls, (let_go, back_to) in [(5, 0), (30, 240), (25, 180)] {
+    leap_at(edit crossing, let_go, :left)
+    crossing.go_back()
+    expect crossing.span().ticks() == back_to and crossing.acrobat.falls == falls + 1
+    expect crossing.acrobat.posture is :holding and crossing.acrobat.hold == :platform(:left)
+  }
+
+  play_until(edit crossing, 30)
+  expect [0, 179, 180, 240].map(ticks => crossing.replay(staircase.start + ticks).falls)
+    == [1, 1, 3, 3]
+  expect crossing.jumps.is_empty()
+}
+
+test "a second chance goes back no further than her landing, and to the grip that she had" {
+  (climbs, let_go, net, back_to) = each((25, 25, "4.5", "1.9"), (40, 45, "6.6", "3.5"))
+  var crossing = begin(:rows)
+  leap_at(edit crossing, 10, :right)
+  landed = copy crossing.acrobat
+  play_until(edit crossing, climbs)
+  play_until(edit crossing, let_go, Controls { climb: :up })
+  expect (crossing.acrobat.hold == :rope(1, 90)) == (climbs < let_go)
+  leap_at(edit crossing, let_go, :straight)
+  expect clock(crossing) == net
+
+  crossing.go_back()
+  expect clock(crossing) == back_to and crossing.acrobat.hold == landed.hold
+  expect crossing.acrobat.tick >= landed.tick and crossing.jumps.size == 1
+}
+
+test "a second chance goes back no further than the end of a bounce, which stays in the record" {
+  var crossing = Crossing(Frozen.of(staircase))
+  leap_at(edit crossing, 30, :left)
+  leap_at(edit crossing, 70, :left)
+  crossing.go_back()
+  expect clock(crossing) == "6.5" and crossing.acrobat.posture is :holding
+  expect crossing.acrobat.falls == 2 and crossing.jumps.map(jump => jump.ending) == [:net]
+}
+
+test "a second chance undoes the coach's part, but the crossing stays coached" {
+  var crossing = Crossing(Frozen.of(staircase)), outlook = Forecast(crossing.acrobat)
+  crossing.hand_over()
+  while crossing.acrobat.posture is :holding {
+    outlook.extend(crossing.acrobat, staircase, 12)
+    crossing.play(Controls {}, outlook)
+  }
+
+  crossing.take_back()
+  while crossing.acrobat.posture is :flying(_) { crossing.step(Controls { steer: :left }) }
+  crossing.go_back()
+  expect crossing.is_coached and crossing.coach is none
+  expect crossing.coach_spans == [crossing.span()] and crossing.span().ticks() > 0
+}
+
+test "a second chance leaves her the ribbon that she took as she fell, and her turn" {
+  var crossing = after_leaps(round_trip, 7)
+  leap_at(edit crossing, 305, :left)
+  expect crossing.acrobat.ribbons == 8 and crossing.acrobat.posture is :bouncing
+  earlier_ticks = crossing.ribbon_ticks[..7].list()
+  crossing.go_back()
+  expect clock(crossing) == "29.5" and crossing.acrobat.hold == :platform(:right)
+  expect crossing.acrobat.ribbons == 8 and crossing.acrobat.has_turned
+  expect crossing.ribbon_ticks == earlier_ticks + [295 * 12]
+
+  play_until(edit crossing, 300)
+  expect [295 * 12 - 1, 295 * 12, 298 * 12].map(tick => crossing.replay(tick).ribbons) == [7, 8, 8]
+}
+
+// A slow model of the ticket's rule. `lived` has her as she was at each tick that hasn't been
+// undone, and the last is in the net. This cuts it back to the moment that she returns to.
+fn model_going_back(edit lived: List<Acrobat>) {
+  while lived[lived.size - 1].posture is not :holding { _ = lived.pop() }
+  for _ in 0..120 {
+    if lived.size > 1 and lived[lived.size - 2].posture is :holding { _ = lived.pop() }
+  }
+}
+
+// All of her but what a second chance leaves alone.
+fn bearing(acrobat: Acrobat) -> Text {
+  "{acrobat.tick} {acrobat.hold} {acrobat.posture} {acrobat.changed_at} {acrobat.changed_from}"
+}
+
+type SwitchedMoves = List<(Controls, u8, Bool)> where it.size <= 8
+
+test "second chances follow the model, in the crossing, its replay and its missed openings" (
+  is_on_a_rope: Bool,
+  moves: SwitchedMoves,
+) {
+  set_time_limit(3m)
+  course = Course { ..staircase, start: staircase.ribbons[0].leap.tick }
+  var crossing = after_leaps(course, if is_on_a_rope { 1 } else { 0 })
+  var lived = List.filled_by(crossing.span().ticks() + 1, i => crossing.replay(course.start + i))
+  var (bounces, second_chances) = (0, 0)
+  for (controls, ticks, is_switched_off) in moves {
+    for _ in 0..ticks {
+      was_flying = crossing.acrobat.posture is :flying(_)
+      crossing.step(controls)
+      lived.push(crossing.acrobat)
+      if not (was_flying and crossing.acrobat.posture is :bouncing) { continue }
+      if is_switched_off {
+        bounces += 1
+        continue
+      }
+
+      second_chances += 1
+      ribbons = crossing.acrobat.ribbons
+      crossing.go_back()
+      model_going_back(edit lived)
+      expect bearing(crossing.acrobat) == bearing(lived[lived.size - 1])
+      expect crossing.acrobat.ribbons == ribbons
+      lived[lived.size - 1] = crossing.acrobat
+    }
+  }
+
+  expect crossing.acrobat.falls == bounces + second_chances
+  expect crossing.jumps.count(jump => jump.ending == :net) == bounces
+  crossing.settle()
+  for then in lived { expect crossing.replay(then.tick) == then }
+  expect crossing.missed_openings() == model_missed(crossing)
+}

@@ -44,6 +44,11 @@ pub fn add_tick(edit spans: List<Span>, tick: Int) {
   }
 }
 
+// The parts of the spans that come before `tick`.
+pub fn cut_off(spans: [Span], tick: Int) -> List<Span> {
+  spans.filter(span => span.from < tick).map(span => Span { ..span, until: min(span.until, tick) })
+}
+
 // Makes one span of any that overlap or touch, and puts them in order.
 pub fn join(spans: [Span]) -> List<Span> {
   claim every tick: Int { covers(result, tick) == covers(spans, tick) }
@@ -116,6 +121,12 @@ pub fn Chances.forget_before(edit self, tick: Int) {
 
   @by_steer = @by_steer.map(spans => still_to_end(spans, tick))
   @steps_by_steer = @steps_by_steer.map(spans => still_to_end(spans, tick))
+}
+
+// The ticks from this one on can then be tried again.
+pub fn Chances.forget_from(edit self, tick: Int) {
+  @by_steer = @by_steer.map(spans => cut_off(spans, tick))
+  @steps_by_steer = @steps_by_steer.map(spans => cut_off(spans, tick))
 }
 
 fn still_to_end(spans: [Span], tick: Int) -> List<Span> {
