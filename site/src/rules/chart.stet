@@ -127,9 +127,16 @@ fn Sheet.stroke_of(self, jump: Jump, stint: Span) -> Stroke {
 pub fn Sheet.ribbon_marks(self, crossing: Crossing) -> List<(Int, Point)> {
   var marks = List<(Int, Point)>()
   for i, tick in crossing.ribbon_ticks {
-    jump = crossing.jumps.first_where(jump => tick <= jump.span.until)
-      else panic("only a crossing that has settled is charted")
-    if @span.from < tick <= @span.until { marks.push((i + 1, @jump_point(jump, tick))) }
+    // The tick between two sheets goes on the earlier.
+    if tick > @span.until or (tick <= @span.from and @number > 1) { continue }
+
+    // A ribbon that she kept through a second chance has no leap, and goes on her hold's line.
+    at = match crossing.jumps.first_where(jump => jump.span.from < tick <= jump.span.until) {
+      some(jump) => @jump_point(jump, tick)
+      none => @point(crossing.replay(tick).hold.station(), tick)
+    }
+
+    marks.push((i + 1, at))
   }
 
   marks

@@ -107,3 +107,24 @@ test "the coach's part runs from the hand-over to where she's taken back, even i
   expect route.map(stroke => stroke.kind) == [:ride, :coached, :coached, :fall, :ride]
   expect route[1].points[0].x == 30.0 and route[3].points[0].x == 160.0
 }
+
+test "a ribbon that she kept through a second chance is marked where she went back to" {
+  (let_go, x) = each((0, 0.0), (180, 100.0))
+  var crossing = Crossing(Frozen.of(Act.staircase.course()))
+  for _ in 0..let_go { crossing.step(Controls {}) }
+  for tick in 0..96 {
+    crossing.step(Controls { steer: if tick < 60 { :right } else { :left }, lets_go: true })
+  }
+
+  while crossing.acrobat.posture is :flying(_) { crossing.step(Controls {}) }
+  crossing.go_back()
+
+  // A later hop mustn't be taken for the ribbon's leap.
+  while crossing.span().ticks() < 600 {
+    crossing.step(Controls { lets_go: crossing.span().ticks() == 240 })
+  }
+
+  sheet = sheet_at(crossing.span(), crossing.acrobat.tick)
+  expect sheet.ribbon_marks(crossing) == [(1, Point { x, y: 7.5 })]
+  expect sheet.route(crossing).map(stroke => stroke.kind) == [:ride, :leap, :ride]
+}
