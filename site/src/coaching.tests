@@ -1,6 +1,6 @@
 // The coach, as a player meets it.
 import test_tabs { BrowserTab, becomes_true, css, wait }
-import ./helpers { perform, place_of, score, start_act, take_off, wait_for_clock }
+import ./helpers { perform, place_of, score, start_act, take_off, wait_for_clock, whereabouts }
 import ./rules/acts { Act }
 
 with test_tabs
@@ -12,10 +12,6 @@ fn has_coach(tab: BrowserTab) -> Bool {
 }
 
 fn is_coached(tab: BrowserTab) -> Bool { tab.texts(css("header .coached")) == ["Coached"] }
-
-fn whereabouts(tab: BrowserTab) -> Text {
-  tab.name_of(css(".moving")).replace("Fifteen pendulums, with the acrobat ", "")
-}
 
 fn lit(tab: BrowserTab) -> List<Str> {
   ["left", "right", "up", "down", "let_go"].filter(name => tab.count(css(".pad-{name}.held")) == 1)

@@ -5,6 +5,7 @@ import ./sound
 
 pub table Command | label: Str                    | keys: shortcuts.Keys {
   coach           | "Show me"                     | "g"
+  second_chances  | "Second chances"              | "t"
   pause           | "Pause"                       | "p"
   restart         | "Start again"                 | "r"
   end             | "End here, and see the chart" | "c"
@@ -18,7 +19,9 @@ pub var is_help_open = false
 
 pub live available: List<Command> = match show.mode {
   :rehearsing => [:slow, :sound, :help]
-  :paused | :playing => [:coach, :pause, :restart, :end, :leave, :slow, :sound, :help]
+  :paused | :playing => [
+    :coach, :second_chances, :pause, :restart, :end, :leave, :slow, :sound, :help,
+  ]
   :reviewing => [:restart, :leave, :slow, :sound, :help]
 }
 
@@ -30,6 +33,7 @@ pub fn with_keys(commands: [Command]) -> List<shortcuts.Command<Command>> {
 pub fn is_on(command: Command) -> Bool? {
   match command {
     :coach => show.coach is not none
+    :second_chances => show.gives_second_chances
     :pause => show.mode == :paused
     :slow => show.is_slow
     :sound => sound.is_on
@@ -45,7 +49,7 @@ pub fn is_blocked(command: Command) -> Bool {
 pub fn run(command: Command) {
   // These neither change a crossing nor leave it. Nor does the sound's switch, but that's only
   // tested, since a proof can't follow the vars through the browser's audio.
-  claim if command is :pause | :help | :slow {
+  claim if command is :pause | :help | :slow | :second_chances {
     identical(show.attempt, old show.attempt)
       and (show.mode == :rehearsing) == (old show.mode == :rehearsing)
       and (show.mode == :reviewing) == (old show.mode == :reviewing)
@@ -56,6 +60,7 @@ pub fn run(command: Command) {
 
   match command {
     :coach => show.toggle_coach()
+    :second_chances => show.toggle_second_chances()
     :pause => if show.mode == :paused { show.resume() } else { show.pause() }
     :restart => show.start()
     :end => show.end_crossing()

@@ -46,6 +46,16 @@ pub fn number_in(tab: BrowserTab, selector: Str, attribute: Str) -> F64 {
   text.replace("%", "").to_float() else panic("that isn't a number")
 }
 
+// Where a bar begins and ends, in tenths of a second from now.
+pub fn tenths_ahead(tab: BrowserTab, bar: Str) -> (F64, F64) {
+  (x, width) = (number_in(tab, bar, "x"), number_in(tab, bar, "width"))
+  ((x / 2.0).round(), ((x + width) / 2.0).round())
+}
+
+pub fn whereabouts(tab: BrowserTab) -> Text {
+  tab.name_of(css(".moving")).replace("Fifteen pendulums, with the acrobat ", "")
+}
+
 // She lets go at 1.0 s of Scattered Rows, and catches cord 1 at 1.9 s, while her mark is cord 2.
 // The right arrow is still down.
 pub fn land_short_of_the_mark() -> BrowserTab {

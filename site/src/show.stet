@@ -17,6 +17,7 @@ pub type Mode = rehearsing | paused | playing | reviewing
 
 pub var mode = Mode.rehearsing
 pub var is_slow = false
+pub var gives_second_chances = false
 pub var act = Act.staircase
 pub var course = Frozen.of(@act.course())
 
@@ -25,6 +26,9 @@ var understudy = Acrobat(@course.start)
 
 pub var attempt = first_attempt()
 pub var outlook = Forecast(@attempt.acrobat)
+
+// Whether the present pause began with a second chance.
+pub var is_second_chance = false
 
 // The moment that's being reviewed.
 var replay_tick = 0
@@ -71,8 +75,8 @@ pub fn start() {
   if not @is_crossing { input.release_all() }
 
   @attempt = Crossing(@course)
-  @outlook = Forecast(@attempt.acrobat)
-  @outlook.extend(@attempt.acrobat, @course, horizon_ticks)
+  @outlook = @attempt.outlook()
+  @is_second_chance = false
   @mode = :paused
 }
 
@@ -100,6 +104,7 @@ pub fn resume() {
 
   // She doesn't leap as a pause ends, since that would come as a surprise.
   input.forget_let_go()
+  @is_second_chance = false
   @mode = :playing
 }
 
@@ -107,6 +112,24 @@ pub fn toggle_slow_motion() {
   claim identical(@attempt, old @attempt) and @mode == old @mode
 
   @is_slow = not @is_slow
+}
+
+pub fn toggle_second_chances() {
+  claim identical(@attempt, old @attempt) and @mode == old @mode
+
+  @gives_second_chances = not @gives_second_chances
+}
+
+// This follows each tick, so it's the switch as she meets the net that counts.
+fn offer_second_chance() {
+  if not (@gives_second_chances and @mode == :playing and @attempt.acrobat.has_just_met_the_net()) {
+    return
+  }
+
+  @attempt.go_back()
+  @outlook = @attempt.outlook()
+  @is_second_chance = true
+  pause()
 }
 
 // Handing her to the coach ends a pause.
@@ -206,13 +229,15 @@ task run_clock {
       before = copy @performer
       had_coach = @coach is not none
       advance()
-      if @mode == :playing and @attempt.is_finished() {
+      for note in music.notes_between(before, @performer) { sound.play(note) }
+
+      offer_second_chance()
+      if @is_crossing and @attempt.is_finished() {
         end_crossing()
       } else if had_coach and @coach is none {
         hand_back()
       }
 
-      for note in music.notes_between(before, @performer) { sound.play(note) }
       owed_ticks -= 1.0
     }
   }

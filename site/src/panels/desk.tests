@@ -1,6 +1,6 @@
 import test_tabs { BrowserTab, becomes_true, css, wait }
 import ../helpers {
-  land_short_of_the_mark, number_in, place_of, score, start_act, take_off, wait_for_clock,
+  land_short_of_the_mark, number_in, place_of, score, start_act, take_off, tenths_ahead, wait_for_clock,
 }
 import ../rules/acts { Act }
 
@@ -74,12 +74,6 @@ test "one thumb keeps steering while the other lets go" {
   expect score(tab)[0] == "1 of 9" and tab.texts(css(".lane-label.chosen")) == ["Right"]
   tab.finger_up()
   expect tab.count(css(".pad.held")) == 0
-}
-
-// Where a bar begins and ends, in tenths of a second from now.
-fn tenths_ahead(tab: BrowserTab, bar: Str) -> (F64, F64) {
-  (x, width) = (number_in(tab, bar, "x"), number_in(tab, bar, "width"))
-  ((x / 2.0).round(), ((x + width) / 2.0).round())
 }
 
 test "a blue bar and a blue arc lead to the mark, where a green bar takes over" {

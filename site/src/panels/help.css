@@ -11,4 +11,4 @@ p, ul { margin: 0; color: inherit }
 ul { display: grid; gap: 0.4rem; padding-left: 1.1rem }
 b { color: var(--cream) }
 .help[open] { display: grid; gap: 0.9rem }
-.help :global(dl.shortcuts) { display: block; columns: 15rem 2; column-gap: 2rem }
+.help :global(dl.shortcuts) { display: block; columns: 13.5rem 3; column-gap: 2rem }

@@ -37,6 +37,10 @@ pub view Help() {
         " Land there with the first seven ribbons. Until you have, ribbon 8 is only an outline, and you pass through it."
       </li>
       <li><b>"The net throws you back."</b>" You keep every ribbon."</li>
+      <li>
+        <b>"To try a fallen leap again, switch on Second chances with " <kbd>"T"</kbd> "."</b>
+        " A fall then takes the clock and the pendulums back to a second before you let go, and pauses there. The fall still counts, and you still keep every ribbon. The chart leaves out the time that was undone."
+      </li>
     </ul>
     <p>
       "Cord 1 swings 30 times a minute, cord 2 swings 29 times, and so on down to 16. They drift apart, fall into rows, and line up again on the minute."

@@ -32,6 +32,9 @@ kbd { flex: 1; height: auto; color: var(--cream); font-size: 0.9em; text-align: 
 
 @media (width < 640px) {
   ul { display: none }
+
+  /* "Second chance" has to fit beside the overhead view. */
+  h2 { font-size: min(2.6em, 8.5vw) }
 }
 
 @media (height < 560px) {
@@ -43,4 +46,5 @@ kbd { flex: 1; height: auto; color: var(--cream); font-size: 0.9em; text-align: 
 /* Here the camera moves up and down, so the words keep to the corner that has only wires. */
 @media (height < 500px) and (orientation: landscape) {
   .waiting { inset: 1.25rem 2.75rem auto auto; justify-items: end; gap: 0.3em }
+  h2 { font-size: 1.8em }
 }

@@ -19,7 +19,13 @@ view Title() {
 view Waiting() {
   <div class="placard waiting">
     <h2>
-      if show.attempt.span().ticks() == 0 { "Ready?" } else { "Paused" }
+      if show.is_second_chance {
+        "Second chance"
+      } else if show.attempt.span().ticks() == 0 {
+        "Ready?"
+      } else {
+        "Paused"
+      }
     </h2>
     <ul>
       <li><span><kbd>"←"</kbd><kbd>"→"</kbd></span>"Hold to steer, before and during a leap"</li>

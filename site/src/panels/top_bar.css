@@ -43,7 +43,7 @@ button:not(.icon)[aria-pressed="true"] { background: var(--orchid) }
 
 @media (720px <= width < 860px) {
   header { column-gap: 0.5rem; padding-inline: 0.75rem }
-  .score div { min-width: 4.6rem }
+  .score div { min-width: 4.4rem }
 }
 
 @media (width < 720px) {
@@ -54,6 +54,7 @@ button:not(.icon)[aria-pressed="true"] { background: var(--orchid) }
   .commands { gap: 0 }
   .crowded .act { display: none }
   .crowded .commands { grid-column: 1 / 3; justify-content: space-between }
+  .crowded .icon { flex-shrink: 1; min-width: 0 }
   .coached { right: 0.75rem; left: auto; translate: none }
   dd { font-size: 1rem }
 }

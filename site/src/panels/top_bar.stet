@@ -36,6 +36,7 @@ view CommandButton(command: Command) {
   >
     match command {
       :coach => "{command.label}"
+      :second_chances => <Icon name={icons.rewind}/>
       :pause => <Icon name={icons.pause}/>
       :restart => <Icon name={icons.rotate_ccw}/>
       :end => <Icon name={icons.chart_spline}/>

@@ -3,7 +3,7 @@ import ./acrobat { Acrobat, Controls }
 import ./coach { Coach }
 import ./course { Course }
 import ./flight { Ending, Leap, Steer }
-import ./forecast { Forecast }
+import ./forecast { Forecast, effort_per_tick, horizon_ticks }
 import ./openings { Chances, Span }
 import ./rig { Hold }
 import ./wave { ticks_per_second }
@@ -146,6 +146,16 @@ pub fn Crossing.go_back(edit self) {
   @chances.forget_from(tick)
   @keyframes.retain(it => it.acrobat.tick < tick)
   @keyframes.push(Keyframe { acrobat: @acrobat, controls: Controls {} })
+}
+
+// A whole forecast for her present hold. It's begun a little earlier, since a bar that has nearly
+// passed would otherwise seem too brief to show.
+pub fn Crossing.outlook(self) -> Forecast {
+  from = max(@acrobat.tick - openings.briefest_ticks, @course.start)
+  var outlook = Forecast(@replay(from))
+  for tick in from..@acrobat.tick { outlook.extend(@replay(tick), @course, effort_per_tick) }
+  outlook.extend(@acrobat, @course, horizon_ticks)
+  outlook
 }
 
 // Lets a leap or a bounce play out, so that a crossing which is cut short still ends on a hold. The
