@@ -51,6 +51,12 @@ pub live is_crossing = @mode is :paused | :playing
 // The coach, if it has her in a crossing that's still going on.
 pub live coach = if @is_crossing { @attempt.coach } else { none }
 
+// She's paused on a hold, in the player's hands, with no bar in sight.
+pub live is_at_a_loss = @mode == :paused
+  and @coach is none
+  and @attempt.acrobat.posture is :holding
+  and not @outlook.has_bars()
+
 // This has a name so that the claim in app.stet can allow it. That lets any function here call it,
 // so it refuses to replace a player's crossing.
 fn first_attempt() -> Crossing {
@@ -241,6 +247,14 @@ task run_clock {
       owed_ticks -= 1.0
     }
   }
+}
+
+// The forecast only grows as the clock runs, so a pause just after a landing or a climb would leave
+// the advice looking for an opening until the pause ended.
+task finish_looking {
+  run while @is_at_a_loss
+
+  @outlook.extend(@attempt.acrobat, @course, horizon_ticks)
 }
 
 task pause_when_away {

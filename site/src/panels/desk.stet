@@ -21,7 +21,7 @@ pub view Desk() {
       <p class="advice">
         if show.coach is not none {
           "The coach has her. Any control takes her back."
-        } else if show.mode == :paused {
+        } else if show.mode == :paused and not show.is_at_a_loss {
           "Green bars show when to let go, for each way of steering."
         } else {
           {words.advice(show.outlook.advice(show.performer, show.course, show.steer))}

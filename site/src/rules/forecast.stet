@@ -62,6 +62,10 @@ pub fn Forecast.steps_for(self, steer: Steer) -> List<Span> {
   @chances.step_spans_for(steer).filter(span => span.is_fair())
 }
 
+pub fn Forecast.has_bars(self) -> Bool {
+  Steer.all.any(steer => not @openings_for(steer).is_empty() or not @steps_for(steer).is_empty())
+}
+
 pub type Advice =
   | let_go(Steer)
   | get_ready(Steer)
