@@ -10,6 +10,7 @@ import ./panels/overhead { Overhead }
 import ./panels/placard { Placard }
 import ./panels/top_bar { TopBar }
 import ./review/review { Review }
+import ./rules/acrobat
 import ./rules/crossing
 import ./rules/honors
 import ./saved
@@ -23,6 +24,10 @@ claim never uses show.start except [commands.run, placard.Title, review.Summary]
 
 // Going back to the rehearsals gives up a crossing too. `advance` is proved not to change the mode.
 claim never uses show.rehearse except [commands.run, bill.Bill, review.Summary, show.advance]
+
+// Only a second chance turns the clock back, and it's proved to do nothing with the switch off.
+claim never uses crossing.Crossing.go_back except [show.offer_second_chance]
+claim never uses acrobat.Acrobat.go_back_to except [crossing.Crossing.go_back]
 
 // A best only changes by the result of a crossing, and a coached one is proved to have none.
 claim never uses honors.Bests.add except [saved.keep_result]

@@ -128,6 +128,16 @@ pub fn toggle_second_chances() {
 
 // This follows each tick, so it's the switch as she meets the net that counts.
 fn offer_second_chance() {
+  claim @attempt.keeps_ribbons_of(old @attempt)
+    and @attempt.acrobat.falls == old @attempt.acrobat.falls
+  claim if @gives_second_chances
+      and old @mode == :playing
+      and old @attempt.acrobat.has_just_met_the_net() {
+    @attempt.acrobat.posture is :holding and @mode == :paused
+  } else {
+    identical(@attempt, old @attempt) and @mode == old @mode
+  }
+
   if not (@gives_second_chances and @mode == :playing and @attempt.acrobat.has_just_met_the_net()) {
     return
   }
@@ -135,7 +145,7 @@ fn offer_second_chance() {
   @attempt.go_back()
   @outlook = @attempt.outlook()
   @is_second_chance = true
-  pause()
+  @mode = :paused
 }
 
 // Handing her to the coach ends a pause.

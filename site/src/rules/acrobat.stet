@@ -33,6 +33,7 @@ pub type Acrobat {
   pub readonly has_turned: Bool = false,
   pub readonly falls: Size = 0,
 }
+  claim @changed_at <= @tick
   // Nothing takes a ribbon back, whether it's a fall or anything else.
   claim every method { @ribbons >= old @ribbons }
   // Nor does anything take back the landing at the turn.
@@ -87,11 +88,7 @@ pub fn Acrobat.step(edit self, course: Course, controls: Controls) {
     == old @ribbons + if (old self).is_about_to_collect(course, controls) { 1 } else { 0 }
 
   // The turn counts just when she stands on the right platform with every ribbon before it.
-  claim @has_turned
-    == (old @has_turned
-      or (@posture is :holding
-        and @hold == :platform(:right)
-        and course.ribbons.get(@ribbons)?.leap.from == :platform(:right)))
+  claim @has_turned == (old @has_turned or @stands_at_the_turn(course))
 
   // A fall is counted just when she meets the net.
   claim @falls
@@ -113,6 +110,9 @@ pub fn Acrobat.step(edit self, course: Course, controls: Controls) {
 
 // She's as she was at an earlier moment, but keeps her ribbons, her turn and her falls.
 pub fn Acrobat.go_back_to(edit self, earlier: Acrobat, course: Course) {
+  claim @is_placed_as(earlier) and @ribbons == old @ribbons and @falls == old @falls
+  claim @has_turned == (old @has_turned or @stands_at_the_turn(course))
+
   self = Acrobat { ..earlier, ribbons: @ribbons, has_turned: @has_turned, falls: @falls }
 
   // She may now be on the right platform with a ribbon that she didn't have there before.
@@ -130,6 +130,17 @@ pub fn Acrobat.stepped(self, course: Course, controls: Controls) -> Acrobat {
   var next = self
   next.step(course, controls)
   next
+}
+
+spec fn Acrobat.stands_at_the_turn(self, course: Course) -> Bool {
+  @posture is :holding
+    and @hold == :platform(:right)
+    and course.ribbons.get(@ribbons)?.leap.from == :platform(:right)
+}
+
+// The two are at the same moment and in the same place, and differ at most in what they've counted.
+pub spec fn Acrobat.is_placed_as(self, other: Acrobat) -> Bool {
+  identical(self, Acrobat { ..other, ribbons: @ribbons, has_turned: @has_turned, falls: @falls })
 }
 
 spec fn Acrobat.is_about_to_collect(self, course: Course, controls: Controls) -> Bool {

@@ -28,12 +28,60 @@ pub type Crossing {
   pub readonly is_coached: Bool = false,
   chances: Chances = Chances(),
   keyframes: List<Keyframe> = [],
+  // While she's off her hold, this is the tick that a second chance would take her back to.
+  retry_tick: Int = 0,
+  // She as she really was at each tick from the start, without the time that was undone.
+  lived: ProofOnly<List<Acrobat>>,
 }
+  claim @lived.size == @acrobat.tick - @course.start + 1
+    and identical(@lived.last(), some(@acrobat))
+  claim every i, then in @lived { then.tick == @course.start + i }
+  claim are_keyframes_of(@keyframes, @lived, @course)
+  claim has_stayed(
+    @lived,
+    (if @acrobat.posture is :holding { @acrobat.tick } else { @retry_tick }) - @course.start,
+    @acrobat.hold.station(),
+  )
   claim @ribbon_ticks.size == @acrobat.ribbons <= @course.ribbons.size
   claim every taken in @ribbon_ticks { taken <= @acrobat.tick }
   claim every method { @keeps_ribbons_of(old self) }
   // Nothing makes a coached crossing the player's own again.
   claim every method { @is_coached or not old @is_coached }
+
+// Each keyframe has her as she was, and its controls lead from there to the tick before the next.
+spec fn are_keyframes_of(keyframes: [Keyframe], lived: [Acrobat], course: Course) -> Bool {
+  (if keyframes.is_empty() { lived.size == 1 } else { keyframes[0].acrobat.tick == course.start })
+    and every k, keyframe in keyframes {
+      from = keyframe.acrobat.tick - course.start
+      until = if k + 1 < keyframes.size {
+        keyframes[k + 1].acrobat.tick - course.start
+      } else {
+        lived.size
+      }
+
+      0 <= from < lived.size
+        and from <= until <= lived.size
+        and identical(keyframe.acrobat, lived[from])
+        and every i in from + 1..until {
+          leads_to(lived[i - 1], keyframe.controls, lived[i], course)
+        }
+    }
+}
+
+spec fn leads_to(before: Acrobat, controls: Controls, after: Acrobat, course: Course) -> Bool {
+  opaque
+  identical(after, before.stepped(course, controls))
+}
+
+// She had a hold on this rope or platform at every tick from when she got there to `lived[last]`.
+spec fn has_stayed(lived: [Acrobat], last: Int, station: Int) -> Bool {
+  0 <= last < lived.size and every i in 0..=last {
+    lived[i].tick < lived[last].changed_at
+      or (lived[i].posture is :holding
+        and lived[i].changed_at == lived[last].changed_at
+        and lived[i].hold.station() == station)
+  }
+}
 
 // Every ribbon that was collected still is, with its time, or with the present one if the clock has
 // gone back past that. A landing at the turn still counts, and the course is the same.
@@ -50,7 +98,8 @@ pub spec fn Crossing.is_just_as(self, earlier: Crossing) -> Bool {
 }
 
 pub fn Crossing.new(take course: Frozen<Course>) -> Crossing {
-  Crossing { acrobat: Acrobat(course.start), course }
+  acrobat = Acrobat(course.start)
+  Crossing { lived: proof_only([acrobat]), acrobat, course }
 }
 
 pub fn Crossing.is_finished(self) -> Bool { @acrobat.has_finished(@course) }
@@ -94,6 +143,8 @@ pub fn Crossing.step(edit self, controls: Controls) {
   // The player's acrobat takes one step and nothing more, so promises.stet holds for her.
   claim identical(@acrobat, (old @acrobat).stepped(@course, controls))
 
+  claim identical(@lived, old @lived + [@acrobat])
+
   // It becomes coached just when she leaves her grip in the coach's hands.
   claim @is_coached
     == (old @is_coached
@@ -109,7 +160,12 @@ pub fn Crossing.step(edit self, controls: Controls) {
     @chances.try_tick(before, @course, before.tick)
   }
 
+  if before.posture is :holding {
+    @retry_tick = max(before.tick - ticks_per_second, max(before.changed_at, @course.start))
+  }
+
   @acrobat.step(@course, controls)
+  @lived = proof_only(@lived + [@acrobat])
   if @acrobat.ribbons > before.ribbons { @ribbon_ticks.push(@acrobat.tick) }
   if ended_jump(before, @acrobat) is some(jump) { @jumps.push(jump) }
 
@@ -133,24 +189,35 @@ fn ended_jump(before: Acrobat, after: Acrobat) -> Jump? {
 // of that second as she spent on the same rope or platform. Her ribbons and falls aren't undone,
 // and a coached crossing stays coached.
 pub fn Crossing.go_back(edit self) {
-  require @acrobat.has_just_met_the_net()
+  proved require @acrobat.has_just_met_the_net()
 
-  fall = @jumps.last() else panic("she can't have met the net without a leap")
-  arrived = max(@replay(fall.span.from).changed_at, @course.start)
-  tick = max(fall.span.from - ticks_per_second, arrived)
+  // She's on the rope or platform that she left, just as she really was at that moment.
+  claim @acrobat.posture is :holding and @acrobat.hold.station() == old @acrobat.hold.station()
+  claim (old @lived).get(@acrobat.tick - @course.start) is some(then)
+    and @acrobat.is_placed_as(then)
+  claim identical(@lived, (old @lived)[..@acrobat.tick - @course.start] + [@acrobat])
+
+  // The fall was counted as she met the net. It's neither undone nor counted again.
+  claim @acrobat.falls == old @acrobat.falls and @acrobat.ribbons == old @acrobat.ribbons
+  claim @is_coached == old @is_coached
+
+  tick = @retry_tick
   @acrobat.go_back_to(@replay(tick), @course)
+  @lived = proof_only(@lived[..tick - @course.start] + [@acrobat])
 
   @jumps.retain(jump => jump.span.until <= tick)
   @ribbon_ticks = @ribbon_ticks.map(taken => min(taken, tick))
   @coach_spans = openings.cut_off(@coach_spans, tick)
   @chances.forget_from(tick)
-  @keyframes.retain(it => it.acrobat.tick < tick)
+  @keyframes.truncate(@keyframes.find_where(it => it.acrobat.tick >= tick) else @keyframes.size)
   @keyframes.push(Keyframe { acrobat: @acrobat, controls: Controls {} })
 }
 
 // A whole forecast for her present hold. It's begun a little earlier, since a bar that has nearly
 // passed would otherwise seem too brief to show.
 pub fn Crossing.outlook(self) -> Forecast {
+  claim result.hold == @acrobat.hold
+
   from = max(@acrobat.tick - openings.briefest_ticks, @course.start)
   var outlook = Forecast(@replay(from))
   for tick in from..@acrobat.tick { outlook.extend(@replay(tick), @course, effort_per_tick) }
@@ -202,10 +269,19 @@ fn Crossing.would_have_been_fair(self, span: Span, steer: Steer) -> Bool {
 // The acrobat as she was at an earlier tick.
 pub fn Crossing.replay(self, tick: Int) -> Acrobat {
   claim if tick == @acrobat.tick { identical(result, @acrobat) }
+  claim if @course.start <= tick <= @acrobat.tick {
+    identical(result, @lived[tick - @course.start])
+  }
 
   if tick >= @acrobat.tick { return @acrobat }
   keyframe = @keyframes.last_where(it => it.acrobat.tick <= tick) else return Acrobat(@course.start)
   var replayed = copy keyframe.acrobat
-  while replayed.tick < tick { replayed.step(@course, keyframe.controls) }
+  while replayed.tick < tick {
+    invariant keyframe.acrobat.tick <= replayed.tick <= tick
+    invariant identical(replayed, @lived[replayed.tick - @course.start])
+
+    replayed.step(@course, keyframe.controls)
+  }
+
   replayed
 }
