@@ -26,7 +26,7 @@ Choose one of five acts, watch the program rehearse it, and then perform it your
 
 Each has a button too, for a touch screen. While you're crossing, Space lets go, so outside the help, use Enter to press a button that has the focus.
 
-The dotted arc shows where you'd go if you let go now. Green bars under the stage show the openings in the next five seconds. A gold diamond marks where the rehearsal took off for the next ribbon, and thin blue bars show the leaps that would bring you nearer to it. If you're stuck, the coach takes her as far as the next ribbon, but that crossing earns no stars.
+The dotted arc shows where you'd go if you let go now. Green bars under the stage show the openings in the next five seconds. A gold diamond marks where the rehearsal took off for the next ribbon, and thin blue bars show the leaps that would bring you nearer to it. If you're stuck, the coach takes her as far as the next ribbon, but that crossing earns no stars. With second chances switched on, a fall takes you back to just before that leap.
 
 ## Its rules
 
@@ -44,9 +44,9 @@ These three are from SPEC.md. The code that keeps them is in site/src/rules, whi
 - Only tested: that the keys and buttons give those controls, and that the ribbons, the gold diamond, the platforms and the net are drawn where the rules have them.
 
 **Falling never takes back a collected ribbon.**
-- Proved (acrobat.stet, crossing.stet): no method that changes an acrobat or a crossing loses a ribbon, including any that's added later. That covers each tick of play, whatever is pressed, and ending in the air. A ribbon is gained just when she touches the next in the air, unless she still owes the landing at the turn.
-- Proved (promises.stet): whatever she presses, the net returns her to the very hold that she left, a second and a half after she meets it, with the ribbons that she had then.
-- Proved (show.stet, commands.stet): the functions that press a control, pause and resume, open and close the help, switch slow motion, and run or move a replay leave the crossing just as it was, except that a control takes her back from the coach. Ending one keeps its ribbons, and opens the review at its last moment. That proof stops before the result is saved. These rest on Stet's experimental model of a page's vars.
+- Proved (acrobat.stet, crossing.stet): no method that changes an acrobat or a crossing loses a ribbon, including any that's added later. That covers each tick of play, whatever is pressed, a second chance, and ending in the air. A ribbon is gained just when she touches the next in the air, unless she still owes the landing at the turn.
+- Proved (promises.stet): unless she gets a second chance, whatever she presses, the net returns her to the very hold that she left, a second and a half after she meets it, with the ribbons that she had then.
+- Proved (show.stet, commands.stet): the functions that press a control, pause and resume, open and close the help, switch slow motion or second chances, and run or move a replay leave the crossing just as it was, except that a control takes her back from the coach. Ending one keeps its ribbons, and opens the review at its last moment. That proof stops before the result is saved. These rest on Stet's experimental model of a page's vars.
 - Checked by the compiler (app.stet): only the functions and views that are listed there can call the functions that begin a new crossing, go back to the rehearsals or run a command. The one that makes the page's first crossing checks on every call that none is being played or reviewed. New code in show.stet could still set the mode itself, or put back an earlier crossing.
 - Only tested: how near counts as touching, the count on the page, that switching the sound keeps the ribbons, and that each key and button calls the right function.
 - Starting again begins a new crossing, with no ribbons, and going back to the acts gives one up. A replay shows the ribbons that she had at the moment that it's showing.
@@ -54,7 +54,7 @@ These three are from SPEC.md. The code that keeps them is in site/src/rules, whi
 This fourth rule is the owner's too.
 
 **Nobody has ribbon 8 of There and Back without having stood on the right platform with the first seven, and falling never takes back that landing.**
-- Proved (promises.stet): on a course where just one leap leaves the right platform, whatever she presses, she doesn't have that leap's ribbon until she has stood there with all those before it.
+- Proved (promises.stet): on a course where just one leap leaves the right platform, whatever she presses, she doesn't have that leap's ribbon until she has stood there with all those before it. That proof has no second chances in it, but they're proved to add no ribbon, and to keep the next rule.
 - Proved (acrobat.stet, crossing.stet): the landing counts just when she stands there with those ribbons, and no method that changes an acrobat or a crossing takes it back.
 - Only tested: that There and Back's eighth leap is its only one from that platform, how the ribbon is drawn, and that a player who copies any act or encore has a green bar at every takeoff.
 
@@ -73,16 +73,31 @@ So are these three, about the coach.
 **Handing her over or taking her back never moves her, changes the clock or loses a ribbon.**
 - Proved (crossing.stet, show.stet, commands.stet): handing her over, taking her back, the command for G and "Show me", and pressing a control change nothing in the crossing but who has her. The pause after the coach has done changes nothing in it. The coach hands her back as part of an ordinary tick, in which she takes one step by its controls and nothing more.
 
+And so are these three, about second chances.
+
+**A second chance only ever puts her on a hold that she really had, at the moment that she had it.**
+- Proved (crossing.stet): after a second chance she's holding the rope or platform that she left, on the very grip that she had at the tick that the clock now shows. Time that was undone earlier doesn't count as having had it. At every tick of a crossing, a replay has her just as she was, with the undone time left out.
+- Only tested: which moment she goes back to, and that the bars, the route, the missed openings and the coach's part go back with her. The moment and the missed openings are compared with a slow model, on random play.
+
+**Every fall is counted exactly once.**
+- Proved (acrobat.stet, crossing.stet, show.stet): a tick adds one fall just when she meets the net. A second chance can only come at that tick, and leaves her on a hold with the count as it is.
+- Only tested: the count in the top bar and the summary, and the star that it costs.
+
+**With the switch off, every crossing plays as it would without second chances.**
+- Proved (show.stet, commands.stet): with the switch off, the function that offers a second chance changes neither the crossing nor the pause. Nor does pressing the switch.
+- Checked by the compiler (app.stet): no other function calls the method that sends a crossing back.
+- Only tested: that the switch starts off and stays as set, and that the page offers a second chance after each tick of play.
+
 It's also proved that adding a result never worsens an act's best time or stars, or makes them better than the old best and that result (honors.stet), and that joining openings for the chart neither adds a tick nor loses one (openings.stet). It's proved there too that a leap never counts toward an opening if it ends in the net, or goes backward for a ribbon that she hasn't overshot, and that the rehearsal's leap for the ribbon that's ready always counts. No missed opening has a tick that's recorded as the coach's (crossing.stet), and keeping that record is only tested. The rest of finding the openings and the steps, including those that lead to a platform, is only tested, against a slow model that tries each leap with a player's controls. So is the agreement of the chart with the green bars, on the left platform and on each rope that The Staircase lands on, for a leap at any tick of a forecast. That an encore's ribbons differ from those that it replaces is checked on every call (acts.stet), and it's tested that there's always such an encore.
 
-A proof says nothing about a call that panics or never ends. That a flight ends is only tested, since the prover can't bound the sines and cosines that it starts from. A test tries the launch from every grip at every tick. Which controls are held, the advice, the rest of the chart, what a replay shows, the stars and saving are only tested too. The pendulums' notes are tested, but nobody has listened to them.
+A proof says nothing about a call that panics or never ends. That a flight ends is only tested, since the prover can't bound the sines and cosines that it starts from. A test tries the launch from every grip at every tick. Which controls are held, the advice, the rest of the chart, how a replay is drawn, the stars and saving are only tested too. The pendulums' notes are tested, but nobody has listened to them.
 
 ## What the brief left open
 
 - Only the thick rope at the end of a cord can be held. She catches the first that she meets on the way down, and falls more gently than the weights would.
 - One leap can take more than one ribbon, if it meets them in order.
 - There and Back requires a landing at the turn. Ribbon 8 can't be taken until she has stood on the right platform with the first seven, in a crossing, a rehearsal or a replay. Until then it's drawn as an empty outline, she passes through it, and she still faces right. A visit with fewer than seven doesn't count, and one that counts lasts for the rest of the crossing.
-- The net throws her back to the hold that she left, which takes a second and a half.
+- With second chances off, the net throws her back to the hold that she left, which takes a second and a half.
 - T or its button switches *second chances*, while she's crossing. The switch is off when the page loads, stays as set from one crossing to the next, and neither starts nor ends a pause.
   - If it's on when she meets the net, she doesn't bounce. The crossing goes back to one second before she let go, or to when she got to that rope or platform if that's later. Landing where she left, or being thrown back there, counts as getting there. It then pauses, and says "Second chance" until that pause ends.
   - The clock, the pendulums, her grip and the bars go back. The fall still counts, and the other stars and the best go by the clock.

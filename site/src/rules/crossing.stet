@@ -30,7 +30,7 @@ pub type Crossing {
   keyframes: List<Keyframe> = [],
   // While she's off her hold, this is the tick that a second chance would take her back to.
   retry_tick: Int = 0,
-  // She as she really was at each tick from the start, without the time that was undone.
+  // The acrobat as she really was at each tick from the start, without the time that was undone.
   lived: ProofOnly<List<Acrobat>>,
 }
   claim @lived.size == @acrobat.tick - @course.start + 1
