@@ -30,67 +30,77 @@ The dotted arc shows where you'd go if you let go now. Green bars under the stag
 
 ## Its rules
 
-These three are from SPEC.md. The code that keeps them is in site/src/rules, which has no vars or views. No proof covers what's drawn, so page tests read that back.
+The code that keeps these rules is in site/src/rules, which has no vars or views. A *tick* is 1/120 of a second. A *hold* is a platform, or one grip on a rope.
+
+Some gaps are shared by all the rules:
+- What the page draws and says is only tested. So is what each key and button does, and which controls count as held.
+- The proofs in show.stet and commands.stet rest on Stet's experimental model of a page. They cover single functions, and the clock that calls them is only tested. New code in show.stet could still leave a crossing, or put back an earlier one.
+- A proof says nothing about a call that panics or never ends. That every flight ends is only tested, since the prover can't bound sines and cosines. A test tries the launch from every grip at every tick.
+
+### From SPEC.md
 
 **Each pendulum completes a whole number of swings per cycle, and all line up exactly when it ends.**
 - Proved (wave.stet): each goes through its swings at an even rate, with one more to a cycle than its neighbor. All have exactly the same angle at the end of every cycle, neighbors are in step at no other time, and every cycle is the same as the first.
-- Only tested: that the angles count out to 30 down to 16 swings. Also that all fifteen cords are drawn at those angles, with each rope where she can catch it, at sample moments of a rehearsal, a crossing and a replay, and that they're drawn in line when a cycle ends.
+- Only tested: that the angles count out to 30 down to 16 swings.
 
 **A ribbon is placed only on a leap that the program has already flown.**
 - Proved (ribbon.stet, flight.stet): every ribbon hangs at a point of a whole flight, which follows the rules of motion at every tick and ends on a rope or a platform.
-- Proved (promises.stet): a player who lets go from the same hold at the same tick, and steers the same way, follows that flight exactly and lands where it does. If she had the ribbons before it, and didn't owe the landing at the turn, she then has this one.
-- Proved (course.stet, acts.stet, promises.stet): the leaps of any course that the program finds lead from the left platform to its goal. Each leaves the rope or platform where the last one landed, two seconds later or more, which is time to climb to the takeoff. So a player's controls can finish it, in the rehearsal's time and without a fall.
+- Proved (promises.stet): a player who lets go from the same hold at the same tick, and steers the same way, follows that flight exactly and lands where it does. If it's her next ribbon and isn't locked by the turn (see below), she takes it.
+- Proved (course.stet, acts.stet, promises.stet): a player's controls can finish any course that the program finds, in the rehearsal's time and without a fall. There are at least two seconds between leaps, to climb to the takeoff.
 - Only tested: the rules of motion and catching themselves, and that the acts forgive a leap that's a tenth of a second early or late. Also that a course is found for each act and all 60 encores, since the page would panic otherwise, and that the rehearsal on stage finishes it.
-- Only tested: that the keys and buttons give those controls, and that the ribbons, the gold diamond, the platforms and the net are drawn where the rules have them.
 
 **Falling never takes back a collected ribbon.**
-- Proved (acrobat.stet, crossing.stet): no method that changes an acrobat or a crossing loses a ribbon, including any that's added later. That covers each tick of play, whatever is pressed, a second chance, and ending in the air. A ribbon is gained just when she touches the next in the air, unless she still owes the landing at the turn.
-- Proved (promises.stet): unless she gets a second chance, whatever she presses, the net returns her to the very hold that she left, a second and a half after she meets it, with the ribbons that she had then.
-- Proved (show.stet, commands.stet): the functions that press a control, pause and resume, open and close the help, switch slow motion or second chances, and run or move a replay leave the crossing just as it was, except that a control takes her back from the coach. Ending one keeps its ribbons, and opens the review at its last moment. That proof stops before the result is saved. These rest on Stet's experimental model of a page's vars.
-- Checked by the compiler (app.stet): only the functions and views that are listed there can call the functions that begin a new crossing, go back to the rehearsals or run a command. The one that makes the page's first crossing checks on every call that none is being played or reviewed. New code in show.stet could still set the mode itself, or put back an earlier crossing.
-- Only tested: how near counts as touching, the count on the page, that switching the sound keeps the ribbons, and that each key and button calls the right function.
+- Proved (acrobat.stet, crossing.stet): no method of an acrobat or a crossing loses a ribbon, including any that's added later. That covers each tick of play, a second chance, and ending in the air. She gains a ribbon just when she touches the next one in the air, unless it's locked by the turn.
+- Proved (promises.stet): unless she gets a second chance, the net returns her to the very hold that she left, with her ribbons, after a second and a half.
+- Proved (show.stet, commands.stet): pausing, the help, slow motion, the second chances switch and the replay leave the crossing just as it was. Ending a crossing keeps its ribbons, and opens the review at its last moment.
+- Checked by the compiler (app.stet): only the places listed there can call the functions that start again or go back to the acts.
+- Only tested: how near counts as touching, and that switching the sound or saving a result keeps the ribbons.
 - Starting again begins a new crossing, with no ribbons, and going back to the acts gives one up. A replay shows the ribbons that she had at the moment that it's showing.
 
-This fourth rule is the owner's too.
+### The turn
 
 **Nobody has ribbon 8 of There and Back without having stood on the right platform with the first seven, and falling never takes back that landing.**
-- Proved (promises.stet): on a course where just one leap leaves the right platform, whatever she presses, she doesn't have that leap's ribbon until she has stood there with all those before it. That proof has no second chances in it, but they're proved to add no ribbon, and to keep the next rule.
-- Proved (acrobat.stet, crossing.stet): the landing counts just when she stands there with those ribbons, and no method that changes an acrobat or a crossing takes it back.
-- Only tested: that There and Back's eighth leap is its only one from that platform, how the ribbon is drawn, and that a player who copies any act or encore has a green bar at every takeoff.
+- Proved (promises.stet): if just one of a course's leaps leaves the right platform, she can't have its ribbon until she has stood there with all those before it. That proof leaves out second chances, but they're proved to add no ribbon.
+- Proved (acrobat.stet, crossing.stet): the landing counts just when she stands there with those ribbons. No method of an acrobat or a crossing takes it back, not even a second chance.
+- Only tested: that There and Back's eighth leap is its only one from that platform, and that a player who copies any act or encore has a green bar at every takeoff.
 
-So are these three, about the coach.
+### The coach
 
 **From any hold, at any moment of any act or encore, a coach that's left alone gets her the next ribbon, or the platform that she owes, within 60 seconds and without a fall.**
-- Proved (forecast.stet, coach.stet): no bar of either color leads into the net. Given the forecast for her hold, the coach only lets go for a leap that lands safely, and it keeps that leap's steering in the air.
-- Only tested: the 60 seconds. slow/coach_everywhere.stet flies every leap that there is, and a model of the coach then works out the time from every grip and platform, at every tick, for every ribbon of the acts and all 60 encores, and for both platforms. The longest is 35.1 s. The real coach is tried from 2,520 of those starts, and is never slower than the model. The gate doesn't run that program, so run it after a change to the flights, the courses, the advice or the coach.
-- Only tested: that the page gives the coach that forecast, when it hands her back, and what the page says and lights meanwhile.
+- Proved (forecast.stet, coach.stet): letting go on a green or blue bar, and steering as its lane says, never ends in the net. Given the bars for her hold, the coach only chooses a leap that lands safely, and keeps to its steering in the air.
+- Only tested: that the coach is given those bars, that she obeys the coach and not the player's held keys, and when it hands her back.
+- Only tested: the 60 seconds. slow/coach_everywhere.stet works out a model coach's time from every hold and tick, for every ribbon of the acts and all 60 encores, and for both platforms. The longest is 35.1 s. The real coach is tried from 2,520 of those starts, and is never slower than the model. The gate doesn't run that program, so run it after a change to the flights, the courses, the advice or the coach.
 
 **A coached crossing never earns a star or changes a saved best.**
-- Proved (crossing.stet): a crossing becomes coached just when she leaves her grip while the coach has her, and no method makes it the player's own again.
-- Proved (honors.stet): a coached crossing earns no star, and has no result to save.
-- Checked by the compiler (app.stet): only one function adds a result to the bests. That it saves nothing when there's no result is only tested, and so are the stars in the summary.
+- Proved (honors.stet): a crossing that's marked as coached earns no star, and has no result to save.
+- Proved (crossing.stet): a tick that's told that the coach has her sets that mark just when she climbs or lets go. No method clears it.
+- Only tested: that the coach's ticks are told so, and that nothing is saved without a result.
 
 **Handing her over or taking her back never moves her, changes the clock or loses a ribbon.**
-- Proved (crossing.stet, show.stet, commands.stet): handing her over, taking her back, the command for G and "Show me", and pressing a control change nothing in the crossing but who has her. The pause after the coach has done changes nothing in it. The coach hands her back as part of an ordinary tick, in which she takes one step by its controls and nothing more.
+- Proved (crossing.stet, show.stet, commands.stet): "Show me" and pressing a control change nothing in the crossing but who has her. When the coach hands her back, she moves only as she could in any tick, and the pause that follows changes nothing in the crossing.
 
-And so are these three, about second chances.
+### Second chances
 
 **A second chance only ever puts her on a hold that she really had, at the moment that she had it.**
-- Proved (crossing.stet): after a second chance she's holding the rope or platform that she left, on the very grip that she had at the tick that the clock now shows. Time that was undone earlier doesn't count as having had it. At every tick of a crossing, a replay has her just as she was, with the undone time left out.
-- Only tested: which moment she goes back to, and that the bars, the route, the missed openings and the coach's part go back with her. The moment and the missed openings are compared with a slow model, on random play.
+- Proved (crossing.stet): she's back on the rope or platform that she left, on the very grip that she had at the time that the clock now shows. Time that was undone earlier doesn't count.
+- Proved (crossing.stet): a crossing's record gives her just as she was at any tick, with the undone time left out.
+- Only tested: how far back she goes, and that the bars, the route, the missed openings and the coach's part go back with her. Also that the replay shows the record at the tick that was asked for.
 
 **Every fall is counted exactly once.**
 - Proved (acrobat.stet, crossing.stet, show.stet): a tick adds one fall just when she meets the net. A second chance can only come at that tick, and leaves her on a hold with the count as it is.
-- Only tested: the count in the top bar and the summary, and the star that it costs.
 
 **With the switch off, every crossing plays as it would without second chances.**
-- Proved (show.stet, commands.stet): with the switch off, the function that offers a second chance changes neither the crossing nor the pause. Nor does pressing the switch.
+- Proved (show.stet): with the switch off, the function that offers a second chance neither changes the crossing nor pauses it.
 - Checked by the compiler (app.stet): no other function calls the method that sends a crossing back.
-- Only tested: that the switch starts off and stays as set, and that the page offers a second chance after each tick of play.
+- Only tested: that the switch starts off and stays as set, and that pressing it neither starts nor ends a pause.
 
-It's also proved that adding a result never worsens an act's best time or stars, or makes them better than the old best and that result (honors.stet), and that joining openings for the chart neither adds a tick nor loses one (openings.stet). It's proved there too that a leap never counts toward an opening if it ends in the net, or goes backward for a ribbon that she hasn't overshot, and that the rehearsal's leap for the ribbon that's ready always counts. No missed opening has a tick that's recorded as the coach's (crossing.stet), and keeping that record is only tested. The rest of finding the openings and the steps, including those that lead to a platform, is only tested, against a slow model that tries each leap with a player's controls. So is the agreement of the chart with the green bars, on the left platform and on each rope that The Staircase lands on, for a leap at any tick of a forecast. That an encore's ribbons differ from those that it replaces is checked on every call (acts.stet), and it's tested that there's always such an encore.
+### The rest
 
-A proof says nothing about a call that panics or never ends. That a flight ends is only tested, since the prover can't bound the sines and cosines that it starts from. A test tries the launch from every grip at every tick. Which controls are held, the advice, the rest of the chart, how a replay is drawn, the stars and saving are only tested too. The pendulums' notes are tested, but nobody has listened to them.
+- **Bests.** Proved (honors.stet): adding a result keeps the better of its time and the act's best, and likewise the stars. Only tested: which stars a crossing earns, and that the browser's bests are added to that way and kept.
+- **Openings.** Proved (openings.stet): the check on each leap refuses one that ends in the net, or goes backward for a ribbon that she hasn't overshot. It always accepts the rehearsal's leap for her next ribbon, unless that's locked. Only tested: the rest of finding the green and blue bars, against a slow model.
+- **The chart.** Proved (openings.stet, crossing.stet): joining openings neither adds a tick nor loses one, and no missed opening has a tick that's recorded as the coach's. Only tested: keeping that record, and the rest of the chart. That it agrees with the green bars is tested on the left platform, and on each rope that The Staircase lands on.
+- **Encores.** That an encore's ribbons differ from those that it replaces is checked on every call (acts.stet). It's tested that there's always such an encore.
+- **Advice and sound** are only tested, and nobody has listened to the pendulums' notes.
 
 ## What the brief left open
 
