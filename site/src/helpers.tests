@@ -52,8 +52,17 @@ pub fn tenths_ahead(tab: BrowserTab, bar: Str) -> (F64, F64) {
   ((x / 2.0).round(), ((x + width) / 2.0).round())
 }
 
+pub fn advice(tab: BrowserTab) -> Text { tab.texts(css(".advice"))[0] }
+
 pub fn whereabouts(tab: BrowserTab) -> Text {
   tab.name_of(css(".moving")).replace("Fifteen pendulums, with the acrobat ", "")
+}
+
+// The steering key ends any pause, and is left down.
+pub fn let_go_at(tab: BrowserTab, tenths: Int, steer: Str) {
+  tab.key_down(steer)
+  wait_for_clock(tab, tenths)
+  tab.press("space")
 }
 
 // She lets go at 1.0 s of Scattered Rows, and catches cord 1 at 1.9 s, while her mark is cord 2.

@@ -1,7 +1,7 @@
 // Second chances, as a player meets them.
 import test_tabs { BrowserTab, becomes_true, css, wait }
 import ./helpers {
-  land_short_of_the_mark, number_in, perform, place_of, score, start_act, tenths_ahead,
+  land_short_of_the_mark, let_go_at, number_in, perform, place_of, score, start_act, tenths_ahead,
   wait_for_clock, whereabouts,
 }
 import ./rules/point { Point }
@@ -19,13 +19,6 @@ fn on_the_staircase() -> BrowserTab {
   tab.set_frame_rate(10)
   tab.press("t")
   tab
-}
-
-// The steering key ends any pause, and is left down.
-fn let_go_at(tab: BrowserTab, tenths: Int, steer: Str) {
-  tab.key_down(steer)
-  wait_for_clock(tab, tenths)
-  tab.press("space")
 }
 
 fn wait_for_second_chance(tab: BrowserTab) {

@@ -1,6 +1,6 @@
 import test_tabs { BrowserTab, becomes_true, css, wait }
 import ../helpers {
-  land_short_of_the_mark, number_in, place_of, score, start_act, take_off, tenths_ahead,
+  advice, land_short_of_the_mark, number_in, place_of, score, start_act, take_off, tenths_ahead,
   wait_for_clock,
 }
 import ../rules/acts { Act }
@@ -145,8 +145,6 @@ test "green covers blue, in the lane, the arc and the advice" {
 
 const about_the_bars = "Green bars show when to let go, for each way of steering."
 const climb_down = "No bar in sight. Climb down to the bottom of the rope."
-
-fn advice(tab: BrowserTab) -> Text { tab.texts(css(".advice"))[0] }
 
 test "a pause gives the advice just when she's on a hold with no bar, and the coach hasn't got her" {
   set_time_limit(2m)
