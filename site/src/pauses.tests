@@ -1,12 +1,18 @@
 // What a pause shows, and that it changes nothing.
+import random
 import test_tabs { BrowserTab, becomes_true, css, wait }
 import ./helpers {
-  advice, land_short_of_the_mark, let_go_at, number_in, score, start_act, wait_for_clock,
+  advice, land_short_of_the_mark, let_go_at, number_in, place_of, score, start_act, wait_for_clock,
   whereabouts,
 }
-import ./rules/flight { Steer }
+import ./rules/acrobat { Climb, Controls }
+import ./rules/acts { Act }
+import ./rules/crossing { Crossing }
+import ./rules/flight { Flight, Leap, Steer }
+import ./rules/forecast { Forecast, effort_per_tick }
 import ./rules/openings { Span }
-import ./rules/wave
+import ./scene/figure
+import ./words
 
 with test_tabs
 
@@ -31,11 +37,11 @@ fn lane(tab: BrowserTab, steer: Steer) -> Lane {
   Lane { blue: bars[..blue_count], green: bars[blue_count..] }
 }
 
-// Each bar's first and last moments on the crossing's clock, which shows so many tenths of a
-// second.
-fn times(bars: [Span], tenths: Int) -> List<Text> {
+// Each bar's first and last moments, if the crossing's clock shows so many tenths of a second.
+fn times(bars: [Span], now: Int) -> List<Text> {
   bars.map(bar => {
-    [bar.from, bar.until - 1].map(tick => wave.shown_seconds(12 * tenths + tick)).join(" to ")
+    tenths = [bar.from, bar.until - 1].map(ticks => now + (ticks + 6) / 12)
+    tenths.map(it => "{it / 10}.{it % 10}").join(" to ")
   })
 }
 
@@ -89,4 +95,160 @@ test "a second chance with only blue bars says so too" {
   expect whereabouts(tab) == "on the left platform" and score(tab)[..2] == ["1 of 9", "2.0 s"]
   expect tab.count(css(".lane rect")) == 3 and tab.count(css(".step")) == 3
   expect advice(tab) == about_blue
+}
+
+// The page's crossing, and a twin that has the same controls but is never paused.
+type Pair {
+  tab: BrowserTab,
+  gives_second_chances: Bool,
+  twin: Crossing,
+  outlook: Forecast,
+  pressed: Controls = Controls {},
+}
+
+fn Pair.new(act: Act, gives_second_chances: Bool) -> Pair {
+  tab = start_act(act)
+  tab.set_frame_rate(10)
+  if gives_second_chances { tab.press("t") }
+  tab.press("p")
+  twin = Crossing(Frozen.of(act.course()))
+  Pair { tab, gives_second_chances, outlook: twin.outlook(), twin }
+}
+
+fn keys_for(held: Controls) -> List<Str> {
+  [held.steer.name, held.climb.name].filter(name => name is not "straight" | "still")
+}
+
+fn Pair.hold(edit self, steer: Steer, climb: Climb) {
+  for key in keys_for(@pressed) { @tab.key_up(key) }
+  (@pressed.steer, @pressed.climb) = (steer, climb)
+  for key in keys_for(@pressed) { @tab.key_down(key) }
+}
+
+fn Pair.let_go(edit self) {
+  @tab.press("space")
+  @pressed.lets_go = true
+}
+
+fn Pair.toggle_coach(edit self) {
+  @tab.press("g")
+  if @twin.coach is none { @twin.hand_over() } else { @twin.take_back() }
+}
+
+// One frame of 12 ticks, which a second chance or the coach's handing her back cuts short.
+fn Pair.play_frame(edit self) {
+  for _ in 0..12 {
+    had_coach = @twin.coach is not none
+    @twin.play(@pressed, @outlook)
+    @pressed.lets_go = false
+    @outlook.extend(@twin.acrobat, @twin.course, effort_per_tick)
+    if @gives_second_chances and @twin.acrobat.has_just_met_the_net() {
+      @twin.go_back()
+      @outlook = @twin.outlook()
+      break
+    }
+
+    if had_coach and @twin.coach is none { break }
+  }
+
+  // The page's first frame after a pause moves nothing.
+  weights = ["#weight-14", "#weight-15"]
+  before = weights.map(weight => place_of(@tab, weight))
+  while weights.map(weight => place_of(@tab, weight)) == before { wait(100ms) }
+
+  expect score(@tab)[1] == words.duration(@twin.span().ticks())
+  expect place_of(@tab, ".acrobat").distance_to(figure.drawn_position(@twin.acrobat)) < 0.1
+  if @tab.attribute("Pause", "aria-pressed") == "true" { @look_and_go_on() }
+}
+
+fn Pair.pause_and_go_on(self) {
+  @tab.press("p")
+  @look_and_go_on()
+}
+
+fn Pair.look_and_go_on(self) {
+  (her, course) = (@twin.acrobat, @twin.course)
+  lanes = Steer.all.map(steer => Lane {
+    blue: slow_bars(@twin, steer, flown => openings.lands_nearer(flown, her, course)),
+    green: slow_bars(@twin, steer, flown => openings.makes_progress(flown, her, course)),
+  })
+
+  expect Steer.all.map(steer => lane(@tab, steer)) == lanes
+  given = advice(@tab)
+  if @twin.coach is not none {
+    expect given == "The coach has her. Any control takes her back."
+  } else if her.posture is not :holding or lanes.any(it => not it.green.is_empty()) {
+    expect given == about_green
+  } else if lanes.any(it => not it.blue.is_empty()) {
+    expect given == about_blue
+  } else {
+    expect given.contains("Climb") or given.starts_with("You’re on the mark")
+  }
+
+  @tab.press("p")
+}
+
+// Flies every leap of the next five seconds. A bar that's passing the line also counts the ticks
+// that have gone by since she had this grip.
+fn slow_bars(crossing: Crossing, steer: Steer, is_good: fn(Flight) -> Bool) -> List<Span> {
+  her = crossing.acrobat
+  if her.posture is not :holding { return [] }
+  var first = 0
+  while first > -12 and her.tick + first > crossing.course.start {
+    earlier = crossing.replay(her.tick + first - 1)
+    if earlier.posture is not :holding or earlier.hold != her.hold { break }
+    if earlier.ribbons != her.ribbons { break }
+    first -= 1
+  }
+
+  var bars = List<Span>(), from = first
+  for ahead in first..=600 {
+    if ahead < 600 and is_good(Leap { from: her.hold, tick: her.tick + ahead, steer }.fly()) {
+      continue
+    }
+
+    if ahead - from >= 12 and ahead > 0 { bars.push(Span { from: max(0, from), until: ahead }) }
+    from = ahead + 1
+  }
+
+  bars
+}
+
+test "any pause shows every bar of her hold, and she and the coach go on as if there'd been none" {
+  set_time_limit(5m)
+  act = each(Act.staircase, Act.rows, Act.round_trip)
+  var pair = Pair(act, act != :staircase), rng = random.new(Int(act))
+  for _ in 0..200 {
+    if rng.below(if pair.twin.coach is none { 25 } else { 60 }) == 0 { pair.toggle_coach() }
+    if pair.twin.coach is none and rng.below(8) == 0 {
+      pair.hold([Steer.right, :right, :straight, :left][rng.below(4)], Climb.all[rng.below(3)])
+    }
+
+    if pair.twin.coach is none and rng.below(12) == 0 { pair.let_go() }
+    pair.play_frame()
+
+    // She's paused in every frame of a climb, and of the half second after a landing.
+    her = pair.twin.acrobat
+    is_new = her.posture is :holding and pair.twin.replay(her.tick - 60).hold != her.hold
+    if is_new or rng.below(10) == 0 { pair.pause_and_go_on() }
+  }
+}
+
+test "the coach climbs on past the bars that a pause shows on the way down" {
+  set_time_limit(3m)
+  var pair = Pair(:rows, false)
+  pair.hold(:right, :up)
+  for tenths in 0..35 {
+    if tenths == 10 { pair.let_go() }
+    pair.play_frame()
+  }
+
+  expect pair.twin.acrobat.hold == :rope(1, 90)
+  pair.toggle_coach()
+  while pair.twin.acrobat.posture is :holding {
+    pair.pause_and_go_on()
+    pair.play_frame()
+  }
+
+  expect pair.twin.acrobat.hold == :rope(1, 0)
 }
