@@ -122,7 +122,7 @@ Some gaps are shared by all the rules:
 - Her *mark* is the platform that she owes, or else the cord or platform that the rehearsal left for her next ribbon. A *step* is a tenth of a second or more in which, at every tick, letting go and steering one way lands her fewer places from the mark, on either side of it.
   - Each step in the next five seconds is a thin blue bar, which a green one covers. An arc that lands nearer the mark is blue, unless it's green. In the air that's judged from the hold that she left, and the mark moves on as she takes a ribbon. A step is never a missed opening.
   - The advice prefers a green bar, and then a blue one. With neither, off the mark, it says to climb down to the bottom, where there's always a bar in sight, as there is on a platform. It first looks for half a second after a landing. On the mark it says to climb to the diamond, and wait.
-  - A pause says what the green bars are for. But if she's on a hold with no bar of either color, and the coach doesn't have her, it gives the advice. It first finishes looking for bars, in case she had only just landed or climbed.
+  - A pause on a hold shows every bar of the next five seconds, whoever has her, even if she had only just landed or climbed. Unless the coach has her, a pause says what the green bars are for, or the blue ones if there are only those. On a hold with no bar of either color, it gives the advice.
 - G or "Show me" hands her to the *coach*, and ends a pause. It does nothing while she's in the air or bouncing.
   - The coach waits half a second, and again after each landing. It then does as the advice says, with a player's controls, and takes the soonest bar of the color that's preferred. The page says that it has her, in place of the advice, and lights the buttons that it presses.
   - It hands her back when she next has a hold with one more ribbon at least, or stands on the platform that she owed. The crossing then pauses, unless it's finished.

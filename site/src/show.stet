@@ -4,7 +4,7 @@ import ./rules/acrobat { Acrobat }
 import ./rules/acts { Act }
 import ./rules/autopilot
 import ./rules/crossing { Crossing }
-import ./rules/forecast { Forecast, effort_per_tick, horizon_ticks }
+import ./rules/forecast { Forecast, effort_per_tick }
 import ./rules/music
 import ./rules/wave { ticks_per_second }
 import ./saved
@@ -25,7 +25,12 @@ pub var course = Frozen.of(@act.course())
 var understudy = Acrobat(@course.start)
 
 pub var attempt = first_attempt()
-pub var outlook = Forecast(@attempt.acrobat)
+
+// The bars that have been found as the clock ran. The coach goes by these.
+var found = Forecast(@attempt.acrobat)
+
+// The bars that are shown. A pause has them all, even if she had only just landed or climbed.
+pub live outlook = if @mode == :paused { @found.whole(@attempt.acrobat, @course) } else { @found }
 
 // Whether the present pause began with a second chance.
 pub var is_second_chance = false
@@ -81,7 +86,7 @@ pub fn start() {
   if not @is_crossing { input.release_all() }
 
   @attempt = Crossing(@course)
-  @outlook = @attempt.outlook()
+  @found = @attempt.outlook()
   @is_second_chance = false
   @mode = :paused
 }
@@ -143,7 +148,7 @@ fn offer_second_chance() {
   }
 
   @attempt.go_back()
-  @outlook = @attempt.outlook()
+  @found = @attempt.outlook()
   @is_second_chance = true
   @mode = :paused
 }
@@ -159,14 +164,6 @@ pub fn toggle_coach() {
   } else {
     @attempt.take_back()
   }
-}
-
-// The coach has done. The player gets a pause, with all the bars of her new hold to look at.
-fn hand_back() {
-  claim identical(@attempt, old @attempt)
-
-  pause()
-  @outlook.extend(@attempt.acrobat, @course, horizon_ticks)
 }
 
 // Any control ends a pause, and takes her back from the coach.
@@ -219,8 +216,8 @@ fn advance() {
       if @understudy.tick > @course.start + @course.rehearsal_ticks() + salute_ticks { rehearse() }
     }
     :playing => {
-      @attempt.play(input.take_controls(), @outlook)
-      @outlook.extend(@attempt.acrobat, @course, effort_per_tick)
+      @attempt.play(input.take_controls(), @found)
+      @found.extend(@attempt.acrobat, @course, effort_per_tick)
     }
     :reviewing if @is_replaying => {
       @replay_tick += 1
@@ -251,7 +248,7 @@ task run_clock {
       if @is_crossing and @attempt.is_finished() {
         end_crossing()
       } else if had_coach and @coach is none {
-        hand_back()
+        pause()
       }
 
       owed_ticks -= 1.0
@@ -259,12 +256,12 @@ task run_clock {
   }
 }
 
-// The forecast only grows as the clock runs, so a pause just after a landing or a climb would leave
-// the advice looking for an opening until the pause ended.
-task finish_looking {
-  run while @is_at_a_loss
+// A player keeps a pause's bars as she goes on. The coach mustn't, since it would stop a climb for
+// them. One that's handed her later waits until it would have found them all anyway.
+task keep_the_bars {
+  run while @mode == :paused and @coach is none
 
-  @outlook.extend(@attempt.acrobat, @course, horizon_ticks)
+  @found = @outlook
 }
 
 task pause_when_away {

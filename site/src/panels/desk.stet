@@ -21,6 +21,8 @@ pub view Desk() {
       <p class="advice">
         if show.coach is not none {
           "The coach has her. Any control takes her back."
+        } else if show.mode == :paused and show.outlook.has_only_steps() {
+          "Blue bars show leaps that bring you nearer."
         } else if show.mode == :paused and not show.is_at_a_loss {
           "Green bars show when to let go, for each way of steering."
         } else {

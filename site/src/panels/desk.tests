@@ -171,6 +171,7 @@ test "a pause just after a landing finishes looking for bars" {
   wait_for_clock(tab, 20)
   expect tab.count(css(".lane rect")) == 0 and advice(tab) == "Looking for an opening…"
   tab.press("p")
-  expect tab.count(css(".lane-right .step")) == 2 and advice(tab) == about_the_bars
+  expect tab.count(css(".lane-right .step")) == 2
+  expect advice(tab) == "Blue bars show leaps that bring you nearer."
   expect tab.count(css(".lane rect:not(.step)")) == 0
 }

@@ -54,6 +54,16 @@ pub fn Forecast.extend(edit self, acrobat: Acrobat, course: Course, effort: Int)
   @chances.forget_before(acrobat.tick)
 }
 
+// This forecast with the rest of the next five seconds tried.
+pub fn Forecast.whole(self, acrobat: Acrobat, course: Course) -> Forecast {
+  claim result.hold == acrobat.hold
+  claim if acrobat.posture is :holding { result.frontier >= acrobat.tick + horizon_ticks }
+
+  var extended = self
+  extended.extend(acrobat, course, horizon_ticks)
+  extended
+}
+
 pub fn Forecast.openings_for(self, steer: Steer) -> List<Span> {
   @chances.spans_for(steer).filter(span => span.is_fair())
 }
@@ -64,6 +74,10 @@ pub fn Forecast.steps_for(self, steer: Steer) -> List<Span> {
 
 pub fn Forecast.has_bars(self) -> Bool {
   Steer.all.any(steer => not @openings_for(steer).is_empty() or not @steps_for(steer).is_empty())
+}
+
+pub fn Forecast.has_only_steps(self) -> Bool {
+  @has_bars() and Steer.all.all(steer => @openings_for(steer).is_empty())
 }
 
 pub type Advice =
