@@ -97,6 +97,22 @@ test "a second chance with only blue bars says so too" {
   expect advice(tab) == about_blue
 }
 
+test "a Let go that's pressed just before a pause still counts when it ends" {
+  tab = on_the_staircase()
+  let_go_at(tab, 20, "right")
+  for _ in 0..2 { tab.press("p") }
+  wait_for_clock(tab, 29)
+  expect whereabouts(tab) == "on cord 1"
+}
+
+test "but not after starting again, or the help, which releases every control" {
+  tab = on_the_staircase()
+  let_go_at(tab, 1, "right")
+  for key in each(["r", "p"], ["h", "escape", "p"]) { tab.press(key) }
+  wait_for_clock(tab, 5)
+  expect whereabouts(tab) == "on the left platform"
+}
+
 // The page's crossing, and a twin that has the same controls but is never paused.
 type Pair {
   tab: BrowserTab,
@@ -225,12 +241,12 @@ test "any pause shows every bar of her hold, and she and the coach go on as if t
     }
 
     if pair.twin.coach is none and rng.below(12) == 0 { pair.let_go() }
-    pair.play_frame()
 
     // She's paused in every frame of a climb, and of the half second after a landing.
     her = pair.twin.acrobat
     is_new = her.posture is :holding and pair.twin.replay(her.tick - 60).hold != her.hold
     if is_new or rng.below(10) == 0 { pair.pause_and_go_on() }
+    pair.play_frame()
   }
 }
 
