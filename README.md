@@ -132,6 +132,7 @@ Some gaps are shared by all the rules:
   - The chart draws the route differently wherever the coach had her, and a replay shows what it did. An opening isn't missed if the coach had her at any moment of it. Both hold even if it only waited, and the crossing isn't coached.
 - A finished crossing that isn't coached earns a star, another for no falls, and a third if its time is less than the rehearsal's as they're shown, in tenths of a second. Slow motion slows the clock too, and costs no star. The browser keeps the best for each act but the encore, even one that was earned under earlier rules.
 - R and B act at once, without asking. A crossing is short, and a quick retry matters more.
+- The press of Let go that ends a pause doesn't make her leap, but one that came just before the pause does.
 - A control stays held through a pause, or starting again in mid-crossing. Leaving the window or opening the help releases them all, and a crossing that's begun from the acts or the chart starts with none held.
 - Leaving the window pauses a crossing. Ending one in the air lets her come down first, without steering unless the coach has her.
 - A crossing of over 90 seconds is charted in parts, and the slider moves through them.

@@ -49,15 +49,14 @@ pub fn Control.is_among(self, controls: Controls) -> Bool {
   }
 }
 
-pub fn press(source: Source, control: Control) {
-  @presses.push(Press { source, control })
-  if control == :let_go { @wants_to_let_go = true }
-}
+pub fn press(source: Source, control: Control) { @presses.push(Press { source, control }) }
 
 pub fn release(source: Source) { @presses.retain(it => it.source != source) }
 
 // This is for when a release may go unheard.
 pub fn release_all() { @presses = [] }
+
+pub fn let_go() { @wants_to_let_go = true }
 
 pub fn forget_let_go() { @wants_to_let_go = false }
 

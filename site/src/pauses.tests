@@ -101,7 +101,7 @@ test "a Let go that's pressed just before a pause still counts when it ends" {
   tab = on_the_staircase()
   let_go_at(tab, 20, "right")
   for _ in 0..2 { tab.press("p") }
-  wait_for_clock(tab, 29)
+  wait_for_clock(tab, 30)
   expect whereabouts(tab) == "on cord 1"
 }
 

@@ -84,6 +84,7 @@ pub fn rehearse() {
 pub fn start() {
   // A button that was held as the last crossing ended has gone, and never heard its release.
   if not @is_crossing { input.release_all() }
+  input.forget_let_go()
 
   @attempt = Crossing(@course)
   @found = @attempt.outlook()
@@ -105,6 +106,7 @@ pub fn step_away() {
 
   pause()
   input.release_all()
+  input.forget_let_go()
 }
 
 pub fn resume() {
@@ -113,8 +115,6 @@ pub fn resume() {
 
   if @mode != :paused { return }
 
-  // She doesn't leap as a pause ends, since that would come as a surprise.
-  input.forget_let_go()
   @is_second_chance = false
   @mode = :playing
 }
@@ -173,6 +173,9 @@ pub fn press(source: Source, control: Control) {
 
   @attempt.take_back()
   input.press(source, control)
+
+  // The press that ends a pause doesn't make her leap, since that would come as a surprise.
+  if control == :let_go and @mode == :playing { input.let_go() }
   resume()
 }
 
