@@ -1,5 +1,5 @@
 // What the page tests share.
-import test_tabs { BrowserTab, css, open_tab, wait }
+import test_tabs { BrowserTab, css, open_blank_tab, open_tab, wait }
 import ./rules/acts { Act }
 import ./rules/course { Course }
 import ./rules/point { Point }
@@ -29,6 +29,20 @@ pub fn start_act(act: Act) -> BrowserTab {
   tab.click(css("#act-{act.name}"))
   tab.click("Perform this act")
   tab
+}
+
+// The page in a window of this size, at ten frames a second.
+pub fn open_window(width: Int, height: Int, has_touch: Bool = true) -> BrowserTab {
+  tab = open_blank_tab(browser: if has_touch { "phone" } else { "tab" })
+  if has_touch { tab.add_touch_screen() }
+  tab.resize(width, height)
+  tab.visit("/")
+  tab.set_frame_rate(10)
+  tab
+}
+
+pub fn is_on(tab: BrowserTab, button: Str) -> Bool {
+  tab.attribute(button, "aria-pressed") == "true"
 }
 
 // The ribbons, the time and the falls.

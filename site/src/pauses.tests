@@ -2,7 +2,7 @@
 import random
 import test_tabs { BrowserTab, becomes_true, css, wait }
 import ./helpers {
-  advice, land_short_of_the_mark, let_go_at, number_in, place_of, score, start_act, wait_for_clock,
+  advice, is_on, land_short_of_the_mark, let_go_at, number_in, place_of, score, start_act, wait_for_clock,
   whereabouts,
 }
 import ./rules/acrobat { Climb, Controls }
@@ -174,7 +174,7 @@ fn Pair.play_frame(edit self) {
 
   expect score(@tab)[1] == words.duration(@twin.span().ticks())
   expect place_of(@tab, ".acrobat").distance_to(figure.drawn_position(@twin.acrobat)) < 0.1
-  if @tab.attribute("Pause", "aria-pressed") == "true" { @look_and_go_on() }
+  if is_on(@tab, "Pause") { @look_and_go_on() }
 }
 
 fn Pair.pause_and_go_on(self) {
