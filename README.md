@@ -24,7 +24,7 @@ Choose one of five acts, watch the program rehearse it, and then perform it your
 | P, R, C, B | Pause, start again, end and see the chart, go back to the acts |
 | L, M, H | Slow motion, sound, help |
 
-Each has a button too, for a touch screen. While you're crossing, Space lets go, so outside the help, use Enter to press a button that has the focus.
+Each has a button too, for a touch screen. A tap acts once, whatever other fingers are holding, and a finger that slides off a button does nothing. While you're crossing, Space lets go, so outside the help, use Enter to press a button that has the focus.
 
 The dotted arc shows where you'd go if you let go now. Green bars under the stage show the openings in the next five seconds. A gold diamond marks where the rehearsal took off for the next ribbon, and thin blue bars show the leaps that would bring you nearer to it. If you're stuck, the coach takes her as far as the next ribbon, but that crossing earns no stars. With second chances switched on, a fall takes you back to just before that leap.
 

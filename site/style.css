@@ -34,3 +34,6 @@ html, body { background: var(--night) }
 
 /* Nobody can scroll in the middle of a leap, so on a low screen the stage gives way to the controls. */
 .theater.crossing { grid-template-rows: auto minmax(8rem, 1fr) auto }
+
+/* If the browser took a resting thumb for a swipe, the page would hear nothing of the other one. */
+.theater.crossing { touch-action: pinch-zoom }

@@ -16,6 +16,7 @@ import ./rules/honors
 import ./saved
 import ./scene/stage { Stage }
 import ./show
+import ./taps
 
 // Every change to a crossing keeps its ribbons, so it would take a new crossing to lose them. Apart
 // from the one that the page loads with, only a command, the title or the summary can begin one.
@@ -63,6 +64,10 @@ view Page() {
     class.crossing={show.is_crossing}
     on.keydown={press_key(event)}
     on.keyup={release_key(event)}
+    on.touchstart={taps.begin(event)}
+    on.touchmove={taps.follow(event)}
+    on.touchend={taps.end(event)}
+    on.pointercancel={taps.cancel()}
   >
     <TopBar/>
     <Stage>

@@ -41,6 +41,9 @@ button[aria-disabled="true"] { background: none; opacity: 0.4 }
 button:not(.icon) { padding-inline: 0.4rem; border: 1px solid var(--orchid); font-size: 0.8rem }
 button:not(.icon)[aria-pressed="true"] { background: var(--orchid) }
 
+/* A tap and a thumb that's down elsewhere mustn't be taken for a pinch. */
+.crowded button { touch-action: none }
+
 @media (720px <= width < 860px) {
   header { column-gap: 0.5rem; padding-inline: 0.75rem }
   .score div { min-width: 4.4rem }
