@@ -56,3 +56,93 @@ test "on a phone, a replay can be watched, scrolled past, and stopped by a tap o
     expect tab.bounding_box(css(".chart")).x < left - 50.0 and score(tab)[1] == "10.0 s"
   }
 }
+
+// She stands on the left platform for five seconds, so each second is 200 units of the chart.
+fn stand_and_end(width: Int, height: Int, has_touch: Bool = true) -> BrowserTab {
+  tab = open_window(width, height, has_touch: has_touch)
+  tab.click("Perform this act")
+  tab.press("space")
+  wait_for_clock(tab, 50)
+  tab.press("c")
+  tab
+}
+
+test "in any window, starting a replay shows the whole stage, and stopping one scrolls nothing" {
+  set_time_limit(3m)
+  tab = stand_and_end(1280, 800, has_touch: each(true, false))
+  for (width, height) in [
+    (568, 320), (740, 360), (844, 390), (360, 640), (390, 800), (768, 1024), (1280, 500),
+    (1280, 800),
+  ] {
+    tab.resize(width, height)
+    scroll_to_the_foot(tab)
+    tab.press_in("Replay", "enter")
+    wait(300ms)
+    expect_whole_stage(tab, height)
+
+    scroll_to_the_foot(tab)
+    stage = tab.bounding_box(css(".stage"))
+    tab.click("Replay")
+    expect not is_on(tab, "Replay") and tab.bounding_box(css(".stage")) == stage
+  }
+}
+
+test "no swipe that scrolls the page or the chart stops a replay, or changes its moment" {
+  set_time_limit(5m)
+  (width, height, fits) = each((844, 390, true), (568, 320, false), (390, 664, false))
+  tab = stand_and_end(width, height)
+  tab.tap("Replay")
+  wait_for_clock(tab, 3)
+  before = moment(tab)
+
+  var swipes = List<(Text, (F64, F64), (F64, F64))>()
+  for by in [(0.0, 60.0), (30.0, 120.0), (-90.0, 110.0)] {
+    swipes.push((css(".chart"), (300.0, 120.0), by))
+  }
+
+  if not fits { swipes.push((css(".chart"), (300.0, 120.0), (-250.0, 40.0))) }
+  for control in ["Moment of the crossing", "Replay"] {
+    swipes.push((control, (60.0, 8.0), (0.0, 20.0)))
+  }
+
+  for (target, from, by) in swipes {
+    scroll_to_the_foot(tab)
+    chart = tab.bounding_box(css(".chart"))
+    swipe(tab, target, from, by)
+    expect tab.bounding_box(css(".chart")) != chart
+    expect is_on(tab, "Replay") and moment(tab) == before
+  }
+}
+
+test "where the whole chart fits, the moment follows a finger that goes sideways, until it lifts" {
+  set_time_limit(2m)
+  tab = stand_and_end(844, 390)
+  tab.tap("Replay")
+  scroll_to_the_foot(tab)
+  tab.finger_down(css(".chart"), 400.0, 100.0)
+  expect is_on(tab, "Replay")
+  for (x, y, time) in [(600.0, 110.0, "3.0 s"), (400.0, 250.0, "2.0 s")] {
+    tab.finger_move(css(".chart"), x, y)
+    expect not is_on(tab, "Replay") and score(tab)[1] == time
+  }
+
+  tab.finger_up()
+  tab.point_at(css(".chart"), 100.0, 100.0)
+  expect score(tab)[1] == "2.0 s"
+}
+
+test "a finger can still tap the slider, or slide along it" {
+  set_time_limit(2m)
+  tab = stand_and_end(844, 390)
+  slider = "Moment of the crossing"
+  scroll_to_the_foot(tab)
+  width = tab.bounding_box(slider).width
+  tab.finger_down(slider, width / 2.0, 8.0)
+  tab.finger_up()
+  expect score(tab)[1] == "2.5 s"
+  tab.finger_down(slider, width / 2.0, 8.0)
+  tab.finger_move(slider, 1.0, 8.0)
+  expect score(tab)[1] == "0.0 s"
+  tab.finger_up()
+  expect score(tab)[1] == "0.0 s" and moment(tab) == 0
+}
