@@ -17,14 +17,58 @@ const full_height = top_margin + net_y + 22.0
 // review.css gives the whole chart room in such a window, however low it is.
 const wide_window = "(min-width: 68rem)"
 
+// A browser has begun to scroll before a finger has gone this many pixels.
+const least_drag = 20.0
+
+fn fits() -> Bool {
+  (some(whole), some(visible)) = (page.rect(".chart"), page.rect("#chart-scroller"))
+    else return false
+  whole.width < visible.width + 1.0
+}
+
 pub view Chart() {
   var is_dragging = false
+
+  // Where a finger came down, until it's known whether that's a tap, a drag or a swipe to scroll.
+  var touch: PointerEvent? = none
   var window_width = Window.size().0
   live sheet = chart.sheet_at(show.attempt.span(), show.performer.tick)
 
   fn look_under(event: PointerEvent) {
     show.look_at(@sheet.tick_at(event.x * full_width / event.width - left_margin))
   }
+
+  fn press(event: PointerEvent) {
+    if event.touch or event.pen {
+      @touch = event
+    } else {
+      @is_dragging = event.button == 0
+      look_under(event)
+    }
+  }
+
+  fn move_to(event: PointerEvent) {
+    if @touch is some(start) and start.id == event.id {
+      (across, down) = (event.client_x - start.client_x, event.client_y - start.client_y)
+      if across.abs() > max(least_drag, down.abs()) and fits() { @is_dragging = true }
+    }
+
+    if @is_dragging { look_under(event) }
+  }
+
+  // A swipe that scrolls is canceled, and never gets here.
+  fn lift(event: PointerEvent) {
+    if @touch?.id == event.id and not @is_dragging {
+      // The chart stays still under a tap, as it does under a drag.
+      @is_dragging = true
+      look_under(event)
+      await next_draw()
+    }
+
+    release()
+  }
+
+  fn release() { (@touch, @is_dragging) = (none, false) }
 
   // The height is left out, since a phone changes that whenever its address bar slides away.
   task follow_window {
@@ -53,13 +97,10 @@ pub view Chart() {
         viewBox="{-left_margin} {-top_margin} {full_width} {full_height}"
         role="img"
         aria-label="Each cord’s swings over time, with your route and the openings that you missed"
-        on.pointerdown={
-          @is_dragging = event.button == 0
-          look_under(event)
-        }
-        on.pointermove={if @is_dragging { look_under(event) }}
-        on.pointerup={@is_dragging = false}
-        on.pointercancel={@is_dragging = false}
+        on.pointerdown={press(event)}
+        on.pointermove={move_to(event)}
+        on.pointerup={await lift(event)}
+        on.pointercancel={release()}
       >
         <Axes sheet={@sheet}/>
         <Swings sheet={@sheet}/>

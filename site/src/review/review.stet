@@ -65,7 +65,6 @@ view Honor(star: Star) {
 }
 
 view Scrubber() {
-  live span = show.attempt.span()
   live missed = show.attempt.missed_openings()
 
   // After the last one, this goes round to the first.
@@ -74,22 +73,51 @@ view Scrubber() {
     show.look_at(next.middle())
   }
 
+  // On a phone, the stage may have been scrolled away to reach this button.
+  fn toggle_replay() {
+    show.toggle_replay()
+    if show.is_replaying { Window.scroll_into_view("stage") }
+  }
+
   <div class="scrubber">
-    <button class="small" aria-pressed={show.is_replaying} on.click={show.toggle_replay()}>
+    <button class="small" aria-pressed={show.is_replaying} on.click={toggle_replay()}>
       <Icon name={if show.is_replaying { icons.pause } else { icons.play }}/>
       "Replay"
     </button>
-    <input
-      type="range"
-      aria-label="Moment of the crossing"
-      aria-valuetext="{words.duration(show.performer.tick - @span.from)}, {words.whereabouts(show.performer)}"
-      min="0"
-      max={@span.ticks()}
-      value={show.performer.tick - @span.from}
-      on.input={show.look_at(@span.from + value)}
-    />
+    <Slider/>
     <button class="small" disabled={@missed.is_empty()} on.click={show_next_miss()}>
       "Next missed opening"
     </button>
   </div>
+}
+
+// A browser moves a slider as soon as a finger comes down on it, even to scroll. So that first move
+// waits until the finger lifts, or slides along it.
+type Finger = away | down | chose(tick: Int)
+
+view Slider() {
+  var finger = Finger.away
+  live span = show.attempt.span()
+
+  fn choose(tick: Int) {
+    if @finger == :down {
+      @finger = :chose(tick)
+    } else {
+      @finger = :away
+      show.look_at(tick)
+    }
+  }
+
+  <input
+    type="range"
+    aria-label="Moment of the crossing"
+    aria-valuetext="{words.duration(show.performer.tick - @span.from)}, {words.whereabouts(show.performer)}"
+    min="0"
+    max={@span.ticks()}
+    value={show.performer.tick - @span.from}
+    on.input={choose(@span.from + value)}
+    on.pointerdown={if event.touch or event.pen { @finger = :down }}
+    on.pointerup={if @finger is :chose(tick) { choose(tick) } else { @finger = :away }}
+    on.pointercancel={@finger = :away}
+  />
 }

@@ -177,11 +177,12 @@ test "a finger drags through time wherever the chart fits, and scrolls it where 
   tab = stand_and_end()
   for (width, fits) in [(1280, true), (1080, true), (820, true), (768, true), (390, false)] {
     tab.resize(width, 900)
+    tab.type("Moment of the crossing", "0")
     left_edge = tab.bounding_box(css(".chart")).x
     tab.finger_down(css(".chart"), 400.0, 50.0)
     tab.finger_move(css(".chart"), 100.0, 50.0)
     tab.finger_up()
-    expect (score(tab)[1] == "0.5 s") == fits
+    expect score(tab)[1] == if fits { "0.5 s" } else { "0.0 s" }
     expect (tab.bounding_box(css(".chart")).x == left_edge) == fits
   }
 }

@@ -4,6 +4,7 @@
   position: relative;
   overflow: clip;
   container-type: size;
+  scroll-margin: 1px;
   user-select: none;
   background:
     radial-gradient(ellipse 75% 85% at 55% 40%, #0e092000, #0e0920e6),

@@ -19,7 +19,7 @@ pub view Stage(children: view()) {
   live camera_x = @focus.x + camera_lead * figure.facing(show.performer, show.course)
   live camera_y = @focus.y + rig.acrobat_height / 2.0
 
-  <div class="stage" class.close={show.is_crossing}>
+  <div id="stage" class="stage" class.close={show.is_crossing}>
     <div
       class="camera"
       style.--focus={(@camera_x / rig.width).round_to(3)}
