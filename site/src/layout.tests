@@ -1,6 +1,6 @@
 // What's in view, in windows of every size that README.md allows.
 import test_tabs { BoundingBox, BrowserTab, becomes_true, css, wait }
-import ./helpers { open_window }
+import ./helpers { advice, open_window, score }
 
 with test_tabs
 
@@ -16,6 +16,8 @@ fn is_inside(part: BoundingBox, whole: BoundingBox) -> Bool {
     and whole.y <= box.y
     and box.y + box.height <= whole.y + whole.height
 }
+
+fn is_same(a: BoundingBox, b: BoundingBox) -> Bool { is_inside(a, b) and is_inside(b, a) }
 
 fn window_box(width: Int, height: Int) -> BoundingBox {
   BoundingBox { x: 0.0, y: 0.0, width: F64(width), height: F64(height) }
@@ -61,6 +63,69 @@ test "There and Back fits a tablet and small phones, with a touch screen or with
   for (width, height) in [(768, 1024), (740, 360), (860, 400), (568, 320), (360, 640)] {
     tab.resize(width, height)
     faults.append(faults_of_fit(tab, width, height))
+  }
+
+  expect faults == []
+}
+
+// These are on both sides of each size at which the layout changes.
+fn all_windows() -> List<(Int, Int)> {
+  widths = [360, 499, 500, 568, 639, 640, 719, 720, 799, 800, 859, 860, 959, 960, 999, 1000, 1900]
+  heights = [320, 390, 499, 500, 559, 560, 640, 720, 1100]
+  widths.flat_map(width => {
+    heights.filter(height => width >= 568 or height >= 640).map(height => (width, height))
+  })
+}
+
+test "a crossing fits every window, and no advice or pause moves the picture" {
+  set_time_limit(8m)
+  tab = perform_the_round_trip(each(true, false))
+
+  // The time gets another digit, and the advice is at its longest.
+  tab.press("space")
+  wait(100s)
+  tab.key_down("right")
+  expect becomes_true(9s, () => advice(tab).starts_with("Keep steering right."))
+
+  var faults = List<Text>(), pictures = List<BoundingBox>()
+  for (width, height) in all_windows() {
+    tab.resize(width, height)
+    faults.append(faults_of_fit(tab, width, height))
+    pictures.push(tab.bounding_box(css(".camera")))
+  }
+
+  // Now she's paused, with the shortest advice.
+  for key in ["g", "p"] { tab.press(key) }
+  for i, (width, height) in all_windows() {
+    tab.resize(width, height)
+    faults.append(faults_of_fit(tab, width, height))
+    if not is_same(tab.bounding_box(css(".camera")), pictures[i]) {
+      faults.push("{width} by {height}: the picture jumps")
+    }
+  }
+
+  expect faults == []
+}
+
+test "she's wholly in view as she falls along either edge of the tent, wearing ribbons" {
+  set_time_limit(5m)
+  (way, ribbons) = each(("left", "1 of 14"), ("right", "7 of 14"))
+  tab = perform_the_round_trip(true)
+  while score(tab)[0] != ribbons {
+    tab.press("g")
+    expect becomes_true(60s, () => tab.is_visible("Paused"))
+  }
+
+  tab.key_down(way)
+  var faults = List<Text>()
+  while score(tab)[2] == "0" {
+    tab.press("space")
+    for (width, height) in [(360, 640), (568, 320), (700, 480), (1280, 1000)] {
+      tab.resize(width, height)
+      faults.append(faults_of_fit(tab, width, height))
+    }
+
+    wait(200ms)
   }
 
   expect faults == []
