@@ -140,6 +140,7 @@ Some gaps are shared by all the rules:
 - Starting a replay brings the whole stage into view. A swipe that scrolls the page or the chart neither stops a replay nor changes the moment, even if it begins on the slider. A tap on the chart goes to that moment, and so does a sideways drag where the whole chart fits. The mouse goes there as soon as it's pressed.
 - A chart that doesn't fit scrolls sideways to its cursor whenever that moves, or the window's width changes. The lanes' names stay in view.
 - A rehearsal draws no arc that ends in the net, since that would run through the title.
+- **The page is laid out for every window of at least 360 by 640 upright, or 568 by 320 sideways.** In those, with touch or a mouse, every button, the bars and the acrobat are wholly in view during a crossing, without scrolling.
 - While she's crossing in a low, wide window such as a sideways phone's, the stage is drawn at least half as large again as would fit, and the view follows her up and down too.
 
 ## The code

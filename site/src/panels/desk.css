@@ -72,8 +72,14 @@
 }
 
 @media (width < 640px) {
-  .desk { grid-template: "outlook outlook" "arrows leap" / 1fr auto; column-gap: 0.5rem; padding-inline: 0.75rem }
+  .desk { column-gap: 0.5rem; padding-inline: 0.75rem }
   .advice { font-size: 0.9rem }
+  .pad-let_go { width: 6rem }
+}
+
+/* A sideways phone has no room for a second row. */
+@media (width < 568px), (width < 640px) and (height >= 500px) {
+  .desk { grid-template: "outlook outlook" "arrows leap" / 1fr auto }
   .pad-let_go { width: 7.5rem }
 }
 

@@ -44,20 +44,31 @@ button:not(.icon)[aria-pressed="true"] { background: var(--orchid) }
 /* A tap and a thumb that's down elsewhere mustn't be taken for a pinch. */
 .crowded button { touch-action: none }
 
-@media (720px <= width < 860px) {
+/* The buttons are larger on a touch screen, and get narrower where they wouldn't fit. */
+@media (width < 1000px) {
+  .crowded { grid-template-columns: minmax(max-content, 1fr) auto minmax(0, max-content) }
+  .icon { flex-shrink: 1; min-width: 0 }
+}
+
+@media (width < 860px) {
   header { column-gap: 0.5rem; padding-inline: 0.75rem }
   .score div { min-width: 4.4rem }
 }
 
 @media (width < 720px) {
-  header { grid-template-columns: minmax(0, 1fr) auto; column-gap: 0; padding-inline: 0.75rem }
-  .act strong { font-size: 1rem }
+  header { grid-template-columns: minmax(max-content, 1fr) auto minmax(0, max-content) }
+  .crowded { grid-template-columns: auto minmax(0, 1fr) }
+  .crowded .act { display: none }
+  .crowded .commands { justify-content: space-between }
+  .commands { gap: 0 }
+  .act strong, dd { font-size: 1rem }
+  .coached { right: 0.75rem; left: auto; translate: none }
+}
+
+/* A sideways phone has no room for a second row. */
+@media (width < 568px), (width < 720px) and (height >= 500px) {
+  header, .crowded { grid-template-columns: minmax(0, 1fr) auto; column-gap: 0 }
   .score { grid-area: 2 / 1 / 3 / 3; justify-content: space-between }
   .score div { display: flex; align-items: baseline; gap: 0.4rem; min-width: 0 }
-  .commands { gap: 0 }
-  .crowded .act { display: none }
-  .crowded .commands { grid-column: 1 / 3; justify-content: space-between }
-  .crowded .icon { flex-shrink: 1; min-width: 0 }
-  .coached { right: 0.75rem; left: auto; translate: none }
-  dd { font-size: 1rem }
+  .crowded .commands { grid-column: 1 / 3 }
 }

@@ -35,8 +35,16 @@
   --most-y: max(var(--centered-y), 0px);
 }
 
+/* Her limbs and ribbons can reach past the picture's edge, and in a crossing so does the camera. */
+.close .camera {
+  --least: min(var(--centered), 100cqw - max(1, var(--her-x) + 0.04) * var(--width));
+  --most: max(var(--centered), max(0, 0.04 - var(--her-x)) * var(--width));
+  --most-y: max(var(--centered-y), max(0, 0.08 - var(--focus-y)) * var(--height));
+}
+
 /* If these were inherited, every shape would be restyled in every frame. */
 @property --focus { syntax: "<number>"; inherits: false; initial-value: 0 }
+@property --her-x { syntax: "<number>"; inherits: false; initial-value: 0 }
 @property --focus-y { syntax: "<number>"; inherits: false; initial-value: 0 }
 
 svg { position: absolute; inset: 0; width: 100%; height: 100%; overflow: visible }

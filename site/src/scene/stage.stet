@@ -23,6 +23,7 @@ pub view Stage(children: view()) {
     <div
       class="camera"
       style.--focus={(@camera_x / rig.width).round_to(3)}
+      style.--her-x={(@focus.x / rig.width).round_to(3)}
       style.--focus-y={(@camera_y / rig.height).round_to(3)}
     >
       <svg viewBox="0 0 {rig.width} {rig.height}" aria-hidden="true"><Tent/></svg>
