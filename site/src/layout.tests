@@ -1,6 +1,6 @@
 // What's in view, in windows of every size that README.md allows.
 import test_tabs { BoundingBox, BrowserTab, becomes_true, css, wait }
-import ./helpers { advice, open_window, score }
+import ./helpers { advice, open_window, score, wait_for_clock, whereabouts }
 
 with test_tabs
 
@@ -129,4 +129,56 @@ test "she's wholly in view as she falls along either edge of the tent, wearing r
   }
 
   expect faults == []
+}
+
+// The words, their shade and the overhead view. In a large window there's no shade, and the
+// placard's own box has an empty corner.
+fn covers(tab: BrowserTab, width: Int) -> List<BoundingBox> {
+  shade = if width < 1000 { ", .placard" } else { "" }
+  tab.bounding_boxes(css("header, .coached, .placard > *, .overhead, .overhead span{shade}"))
+    .map(shrunk)
+}
+
+fn expect_in_plain_sight(tab: BrowserTab, width: Int, parts: Str) {
+  over = covers(tab, width)
+  for part in tab.bounding_boxes(css(parts)) {
+    expect is_inside(part, frame(tab)) and not over.any(cover => cover.overlaps(part))
+  }
+}
+
+test "on an upright phone, the end of the rehearsal is in plain sight" {
+  set_time_limit(3m)
+  tab = open_window(390, 664)
+  for (tenths, parts) in [
+    (230, ".acrobat, .ribbon.next"), (345, ".acrobat"), (360, ".acrobat, #deck-right"),
+  ] {
+    wait_for_clock(tab, tenths)
+    for (width, height) in [(390, 664), (390, 800), (360, 640)] {
+      tab.resize(width, height)
+      expect_in_plain_sight(tab, width, parts)
+      for part in tab.bounding_boxes(css("h1, .placard button")) {
+        expect is_inside(part, window_box(width, height))
+      }
+    }
+  }
+}
+
+test "so is a second chance on the right platform, and the picture stays still as it ends" {
+  set_time_limit(3m)
+  tab = perform_the_round_trip(true)
+  tab.resize(390, 664)
+  tab.press("t")
+  while whereabouts(tab) != "on the right platform" {
+    tab.press("g")
+    expect becomes_true(60s, () => tab.is_visible("Paused"))
+  }
+
+  tab.key_down("right")
+  wait(1s)
+  tab.press("space")
+  expect becomes_true(5s, () => tab.is_visible("Second chance")) and score(tab)[0] == "7 of 14"
+  expect_in_plain_sight(tab, 390, ".acrobat, #deck-right, #ribbon-8")
+  picture = tab.bounding_box(css(".camera"))
+  tab.press("p")
+  expect is_same(tab.bounding_box(css(".camera")), picture)
 }
