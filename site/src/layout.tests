@@ -1,6 +1,10 @@
 // What's in view, in windows of every size that README.md allows.
 import test_tabs { BoundingBox, BrowserTab, becomes_true, css, wait }
 import ./helpers { advice, open_window, score, wait_for_clock, whereabouts }
+import ./rules/flight { Leap, Steer }
+import ./rules/point { Point }
+import ./rules/rig
+import ./rules/wave { cord_count, cycle_ticks }
 
 with test_tabs
 
@@ -70,8 +74,8 @@ test "There and Back fits a tablet and small phones, with a touch screen or with
 
 // These are on both sides of each size at which the layout changes.
 fn all_windows() -> List<(Int, Int)> {
-  widths = [360, 499, 500, 568, 639, 640, 719, 720, 799, 800, 859, 860, 959, 960, 999, 1000, 1900]
-  heights = [320, 390, 499, 500, 559, 560, 640, 720, 1100]
+  widths = [360, 430, 567, 568, 639, 640, 719, 720, 799, 800, 859, 860, 959, 960, 999, 1000, 1900]
+  heights = [320, 390, 499, 500, 559, 560, 625, 640, 660, 720, 1100]
   widths.flat_map(width => {
     heights.filter(height => width >= 568 or height >= 640).map(height => (width, height))
   })
@@ -131,16 +135,17 @@ test "she's wholly in view as she falls along either edge of the tent, wearing r
   expect faults == []
 }
 
-// The words, their shade and the overhead view. In a large window there's no shade, and the
-// placard's own box has an empty corner.
-fn covers(tab: BrowserTab, width: Int) -> List<BoundingBox> {
-  shade = if width < 1000 { ", .placard" } else { "" }
-  tab.bounding_boxes(css("header, .coached, .placard > *, .overhead, .overhead span{shade}"))
-    .map(shrunk)
+// The words, their shade and the overhead view. Only a placard that spans the stage has a shade.
+fn covers(tab: BrowserTab) -> List<BoundingBox> {
+  stage = tab.bounding_box(css(".stage"))
+  shades = tab.bounding_boxes(css("header, .placard")).filter(box => box.width >= stage.width)
+  (tab.bounding_boxes(css(".coached, .placard > *, .overhead, .overhead span")) + shades).map(
+    shrunk
+  )
 }
 
-fn expect_in_plain_sight(tab: BrowserTab, width: Int, parts: Str) {
-  over = covers(tab, width)
+fn expect_in_plain_sight(tab: BrowserTab, parts: Str) {
+  over = covers(tab)
   for part in tab.bounding_boxes(css(parts)) {
     expect is_inside(part, frame(tab)) and not over.any(cover => cover.overlaps(part))
   }
@@ -150,12 +155,14 @@ test "on an upright phone, the end of the rehearsal is in plain sight" {
   set_time_limit(3m)
   tab = open_window(390, 664)
   for (tenths, parts) in [
-    (230, ".acrobat, .ribbon.next"), (345, ".acrobat"), (360, ".acrobat, #deck-right"),
+    (230, ".acrobat, .ribbon.next"),
+    (345, ".acrobat"),
+    (360, ".acrobat, #deck-right"),
   ] {
     wait_for_clock(tab, tenths)
     for (width, height) in [(390, 664), (390, 800), (360, 640)] {
       tab.resize(width, height)
-      expect_in_plain_sight(tab, width, parts)
+      expect_in_plain_sight(tab, parts)
       for part in tab.bounding_boxes(css("h1, .placard button")) {
         expect is_inside(part, window_box(width, height))
       }
@@ -177,8 +184,114 @@ test "so is a second chance on the right platform, and the picture stays still a
   wait(1s)
   tab.press("space")
   expect becomes_true(5s, () => tab.is_visible("Second chance")) and score(tab)[0] == "7 of 14"
-  expect_in_plain_sight(tab, 390, ".acrobat, #deck-right, #ribbon-8")
+  expect_in_plain_sight(tab, ".acrobat, #deck-right, #ribbon-8")
   picture = tab.bounding_box(css(".camera"))
   tab.press("p")
   expect is_same(tab.bounding_box(css(".camera")), picture)
+}
+
+// The platforms, and where her hands can be on a safe leap, or as they just reach a rope's foot.
+fn places_she_can_be() -> List<Point> {
+  var places = rig.Side.all.map(rig.deck)
+  var holds: List<rig.Hold> = [:platform(:left), :platform(:right)]
+  for cord in 1..=cord_count { holds.extend([:rope(cord, 0), :rope(cord, rig.top_grip)]) }
+  for tick in 0..cycle_ticks by 173 {
+    for cord in 1..=cord_count { places.push(rig.on_cord(cord, rig.rope_bottom, tick)) }
+    for from in holds {
+      for steer in Steer.all {
+        flown = Leap { from, tick, steer }.fly()
+        if flown.ending != :net { places.extend(flown.path.map(flier => flier.position)) }
+      }
+    }
+  }
+
+  places
+}
+
+// The part of the picture that nothing may cover, as upright strips in its own units. The margins
+// hold her body, the weight under her, and the number over a ribbon.
+fn strips_to_keep_clear() -> List<BoundingBox> {
+  places = places_she_can_be()
+  List.filled_by(76, i => 20.0 * F64(i)).map(x => {
+    ys = places.filter(place => x - 45.0 <= place.x <= x + 65.0).map(place => place.y)
+    (some(top), some(bottom)) = (ys.min(), ys.max()) else panic("she can get to every strip")
+    BoundingBox { x, y: top - 55.0, width: 20.0, height: min(bottom + 60.0, 700.0) - top + 55.0 }
+  })
+}
+
+// Where a stretch of the picture can show, on one axis, wherever the camera may point.
+fn sweep(part: (F64, F64), picture: (F64, F64), shown: (F64, F64)) -> (F64, F64) {
+  hidden = picture.1 - shown.1
+  (least, most) = if hidden > 0.0 { (shown.0 - hidden, shown.0) } else { (picture.0, picture.0) }
+  from = max(least + part.0, shown.0)
+  (from, min(most + part.0 + part.1, shown.0 + shown.1) - from)
+}
+
+fn faults_of_cover(tab: BrowserTab, strips: [BoundingBox]) -> List<Text> {
+  (picture, shown, over) = (tab.bounding_box(css(".camera")), frame(tab), covers(tab))
+  scale = picture.width / rig.width
+  var faults = List<Text>()
+  for strip in strips {
+    (x, across) = sweep(
+      (scale * strip.x, scale * strip.width),
+      (picture.x, picture.width),
+      (shown.x, shown.width),
+    )
+
+    (y, down) = sweep(
+      (scale * strip.y, scale * strip.height),
+      (picture.y, picture.height),
+      (shown.y, shown.height),
+    )
+
+    swept = BoundingBox { x, y, width: across, height: down }
+    if over.find_where(cover => cover.overlaps(swept)) is some(i) {
+      faults.push("cover {i} is over x = {strip.x}")
+    }
+  }
+
+  faults.truncate(1)
+  stage = tab.bounding_box(css(".stage"))
+  parts = tab.bounding_boxes(css(".coached, .placard > *, .overhead")).map(shrunk)
+  for i, part in parts {
+    if parts[..i].any(other => other.overlaps(part)) { faults.push("words {i} overlap others") }
+  }
+
+  for part in tab.bounding_boxes(css(".placard > *, .overhead")) {
+    if not is_inside(part, stage) { faults.push("words are cut off") }
+  }
+
+  faults
+}
+
+type Scene = rehearsal | coaching | coach_paused | second_chance
+
+test "in no window is anything over a place where she, her hold or a ribbon could be" {
+  set_time_limit(8m)
+  scene = each(Scene.all)
+  tab = if scene == :rehearsal { open_window(1280, 800) } else { perform_the_round_trip(true) }
+  if scene != :rehearsal {
+    for key in ["t", "g"] { tab.press(key) }
+    expect becomes_true(9s, () => tab.is_visible("Coached"))
+  }
+
+  if scene == :coach_paused { tab.press("p") }
+  if scene == :second_chance {
+    tab.key_down("left")
+    expect becomes_true(9s, () => tab.is_visible("Second chance"))
+  }
+
+  strips = strips_to_keep_clear()
+  var faults = List<Text>()
+  for (width, height) in all_windows() {
+    tab.resize(width, height)
+    var found = faults_of_cover(tab, strips)
+    if not is_inside(tab.bounding_box(css(".stage")), window_box(width, height)) {
+      found.push("the stage is off the first screen")
+    }
+
+    faults.extend(found.map(fault => "{width} by {height}: {fault}"))
+  }
+
+  expect faults == []
 }
