@@ -141,6 +141,8 @@ Some gaps are shared by all the rules:
 - A chart that doesn't fit scrolls sideways to its cursor whenever that moves, or the window's width changes. The lanes' names stay in view.
 - A rehearsal draws no arc that ends in the net, since that would run through the title.
 - **The page is laid out for every window of at least 360 by 640 upright, or 568 by 320 sideways.** In those, with touch or a mouse, every button, the bars and the acrobat are wholly in view during a crossing, without scrolling.
+  - In a rehearsal, a crossing or a pause, she, her rope or platform and her next ribbon are never under words, a shade or the overhead view. Only a fall to the net may pass behind them. Where the picture is too small to have room in its corners, they go below it, or beside it in a low window.
+  - The picture doesn't jump as a pause begins or ends. The title and "Perform this act" are on the first screen.
 - While she's crossing in a low, wide window such as a sideways phone's, the stage is drawn at least half as large again as would fit, and the view follows her up and down too.
 
 ## The code

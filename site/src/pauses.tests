@@ -2,8 +2,8 @@
 import random
 import test_tabs { BrowserTab, becomes_true, css, wait }
 import ./helpers {
-  advice, is_on, land_short_of_the_mark, let_go_at, number_in, place_of, score, start_act, wait_for_clock,
-  whereabouts,
+  advice, is_on, land_short_of_the_mark, let_go_at, number_in, place_of, score, start_act,
+  wait_for_clock, whereabouts,
 }
 import ./rules/acrobat { Climb, Controls }
 import ./rules/acts { Act }

@@ -17,21 +17,20 @@ figcaption { display: grid; margin-top: 0.4em; color: var(--haze); font-size: 1e
 strong { color: var(--cream); font: italic 1.5em var(--font-heading) }
 
 @container (width < 1000px) and (aspect-ratio < 1.9) {
-  .overhead {
-    inset: auto 0.5rem 0 auto;
-    width: 7rem;
-    z-index: 1;
-  }
+  .overhead { inset: auto 0.5rem 0 auto; width: 7rem }
+}
 
-  .large { inset: auto auto 2.5rem 1.5rem }
+/* These are the two smaller layouts in stage.css, with this below the picture or beside it. */
+@container ((width < 1000px) and (aspect-ratio < 1.9)) or (height < 440px) {
+  :global(.makes-room) .overhead { inset: auto 0.5rem 0 auto; width: 7rem; font-size: 0.62rem; white-space: nowrap }
+}
+
+@media (orientation: landscape) {
+  @container (height < 440px) {
+    :global(.makes-room) .overhead { position: static; justify-self: center; width: min(7rem, 85%) }
+  }
 }
 
 @container (height < 300px) {
-  .overhead:not(.large) { opacity: 0 }
-}
-
-/* Here the camera moves up and down, so this keeps to the corner. */
-@media (height < 500px) and (orientation: landscape) {
-  .large { inset: auto auto 0.25rem 2.75rem; width: min(7rem, 46cqh); font-size: 0.62rem; white-space: nowrap }
-  :global(.close) .overhead:not(.large) { opacity: 0 }
+  .overhead:not(.large) { display: none }
 }

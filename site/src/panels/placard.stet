@@ -1,4 +1,5 @@
-// The words that stand in the empty corner of the stage.
+// The words that stand in the picture's empty corner, or next to a picture that's too small for
+// that.
 import ../show
 
 pub view Placard() {

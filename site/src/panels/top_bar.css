@@ -62,7 +62,16 @@ button:not(.icon)[aria-pressed="true"] { background: var(--orchid) }
   .crowded .commands { justify-content: space-between }
   .commands { gap: 0 }
   .act strong, dd { font-size: 1rem }
+}
+
+/* In a small window she can leap up to the middle of the bar, but not to its right end. */
+@media (width < 720px), (height < 680px) {
   .coached { right: 0.75rem; left: auto; translate: none }
+}
+
+/* Where the camera moves up and down she can, so this keeps to the words' side of the stage. */
+@media (height < 500px) {
+  .coached { right: auto; left: 0.75rem }
 }
 
 /* A sideways phone has no room for a second row. */

@@ -21,8 +21,8 @@ const wide_window = "(min-width: 68rem)"
 const least_drag = 20.0
 
 fn fits() -> Bool {
-  (some(whole), some(visible)) = (page.rect(".chart"), page.rect("#chart-scroller"))
-    else return false
+  (some(whole), some(visible)) =
+    (page.rect(".chart"), page.rect("#chart-scroller")) else return false
   whole.width < visible.width + 1.0
 }
 

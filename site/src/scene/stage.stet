@@ -15,33 +15,39 @@ import ./tent { Tent }
 const camera_lead = 120.0
 
 pub view Stage(children: view()) {
+  <div id="stage" class="stage" class.close={show.is_crossing}>
+    <div class="floor" class.makes-room={show.mode != :reviewing}>
+      <div class="frame"><Camera/></div>
+      <div class="wings">children()</div>
+    </div>
+  </div>
+}
+
+view Camera() {
   live focus = figure.drawn_position(show.performer)
   live camera_x = @focus.x + camera_lead * figure.facing(show.performer, show.course)
   live camera_y = @focus.y + rig.acrobat_height / 2.0
 
-  <div id="stage" class="stage" class.close={show.is_crossing}>
-    <div
-      class="camera"
-      style.--focus={(@camera_x / rig.width).round_to(3)}
-      style.--her-x={(@focus.x / rig.width).round_to(3)}
-      style.--focus-y={(@camera_y / rig.height).round_to(3)}
+  <div
+    class="camera"
+    style.--focus={(@camera_x / rig.width).round_to(3)}
+    style.--her-x={(@focus.x / rig.width).round_to(3)}
+    style.--focus-y={(@camera_y / rig.height).round_to(3)}
+  >
+    <svg viewBox="0 0 {rig.width} {rig.height}" aria-hidden="true"><Tent/></svg>
+    <svg
+      class="moving"
+      viewBox="0 0 {rig.width} {rig.height}"
+      role="img"
+      aria-label="Fifteen pendulums, with the acrobat {words.whereabouts(show.performer)}"
     >
-      <svg viewBox="0 0 {rig.width} {rig.height}" aria-hidden="true"><Tent/></svg>
-      <svg
-        class="moving"
-        viewBox="0 0 {rig.width} {rig.height}"
-        role="img"
-        aria-label="Fifteen pendulums, with the acrobat {words.whereabouts(show.performer)}"
-      >
-        <Spotlights on_point={@focus}/>
-        <Pendulums tick={show.performer.tick}/>
-        <Ribbons acrobat={show.performer} course={show.course}/>
-        <Guides/>
-        if show.performer.has_finished(show.course) { <Confetti from={@focus}/> }
-        <Figure acrobat={show.performer} course={show.course}/>
-      </svg>
-    </div>
-    children()
+      <Spotlights on_point={@focus}/>
+      <Pendulums tick={show.performer.tick}/>
+      <Ribbons acrobat={show.performer} course={show.course}/>
+      <Guides/>
+      if show.performer.has_finished(show.course) { <Confetti from={@focus}/> }
+      <Figure acrobat={show.performer} course={show.course}/>
+    </svg>
   </div>
 }
 
