@@ -137,7 +137,7 @@ Some gaps are shared by all the rules:
 - Leaving the window pauses a crossing. Ending one in the air lets her come down first, without steering unless the coach has her.
 - A crossing of over 90 seconds is charted in parts, and the slider moves through them.
 - The patterns' names on the chart always stand clear of each other. Two that would touch are moved apart, and their lines stay where they are.
-- Starting a replay brings the whole stage into view. A swipe that scrolls the page or the chart neither stops a replay nor changes the moment, even if it begins on the slider. A tap on the chart goes to that moment, and so does a sideways drag where the whole chart fits. The mouse goes there as soon as it's pressed.
+- Starting a replay brings the whole stage into view, with the score. A swipe that scrolls the page or the chart neither stops a replay nor changes the moment, even if it begins on the slider. A tap on the chart goes to that moment, and so does a sideways drag where the whole chart fits. The mouse goes there as soon as it's pressed.
 - A chart that doesn't fit scrolls sideways to its cursor whenever that moves, or the window's width changes. The lanes' names stay in view.
 - A rehearsal draws no arc that ends in the net, since that would run through the title.
 - **The page is laid out for every window of at least 360 by 640 upright, or 568 by 320 sideways.** In those, with touch or a mouse, every button, the bars and the acrobat are wholly in view during a crossing, without scrolling.

@@ -5,8 +5,9 @@ import ../helpers { is_on, open_window, perform, score, wait_for_clock }
 with test_tabs
 
 fn expect_whole_stage(tab: BrowserTab, height: Int) {
-  stage = tab.bounding_box(css(".stage"))
-  expect stage.y >= 0.0 and stage.y + stage.height <= F64(height)
+  for part in tab.bounding_boxes(css(".stage, .score")) {
+    expect part.y >= 0.0 and part.y + part.height <= F64(height)
+  }
 }
 
 fn moment(tab: BrowserTab) -> Int {

@@ -9,8 +9,10 @@
 .stage {
   --depth: 1;
   overflow: clip;
-  scroll-margin: 1px;
   user-select: none;
+
+  /* A replay that scrolls to the stage shows the score above it too. */
+  scroll-margin-top: 5.5rem;
   background:
     radial-gradient(ellipse 75% 85% at 55% 40%, #0e092000, #0e0920e6),
     repeating-conic-gradient(from 1deg at 50% -70%, #2f1b55 0 3.5deg, #251546 3.6deg 7deg);
