@@ -24,7 +24,7 @@ Choose one of five acts, watch the program rehearse it, and then perform it your
 | P, R, C, B | Pause, start again, end and see the chart, go back to the acts |
 | L, M, H | Slow motion, sound, help |
 
-Each has a button too, for a touch screen. A tap acts once, whatever other fingers are holding, and a finger that slides off a button does nothing. While you're crossing, Space lets go, so outside the help, use Enter to press a button that has the focus.
+Each has a button too, for a touch screen. A tap acts once, whatever other fingers are holding, and a finger that slides off a button does nothing. While you're crossing, Space lets go, so outside the help, use Enter to press a button that has the focus. The shortcuts from G down go by the letter, so with a keyboard layout that hasn't got those letters, use the buttons.
 
 The dotted arc shows where you'd go if you let go now. Green bars under the stage show the openings in the next five seconds. A gold diamond marks where the rehearsal took off for the next ribbon, and thin blue bars show the leaps that would bring you nearer to it. If you're stuck, the coach takes her as far as the next ribbon, but that crossing earns no stars. With second chances switched on, a fall takes you back to just before that leap.
 
@@ -94,12 +94,26 @@ Some gaps are shared by all the rules:
 - Checked by the compiler (app.stet): no other function calls the method that sends a crossing back.
 - Only tested: that the switch starts off and stays as set, and that pressing it neither starts nor ends a pause.
 
+### Pauses and fingers
+
+**A pause on a hold shows all of that hold's bars, however she came to it.**
+- Proved (forecast.stet): finishing a forecast leaves it for her present hold, and has it reach five seconds ahead.
+- Only tested: that a pause draws that forecast, and the bars in it. The pauses of three random crossings are compared with a slow model.
+
+**Pausing and going on never changes what she or the coach then does.**
+- Proved (show.stet, commands.stet): beginning or ending a pause leaves the crossing just as it was.
+- Only tested: that it also leaves the controls, and the bars that the coach goes by. A crossing that's paused again and again is compared with a twin that never is.
+
+**One tap on a button acts exactly once, and releases nothing that another finger holds, unless it opens the help or leaves the crossing.**
+- Only tested, on Chromium's emulated touch screen. Nobody has tried a real phone.
+
 ### The rest
 
 - **Bests.** Proved (honors.stet): adding a result keeps the better of its time and the act's best, and likewise the stars. Only tested: which stars a crossing earns, and that the browser's bests are added to that way and kept.
 - **Openings.** Proved (openings.stet): the check on each leap refuses one that ends in the net, or goes backward for a ribbon that she hasn't overshot. It always accepts the rehearsal's leap for her next ribbon, unless that's locked. Only tested: the rest of finding the green and blue bars, against a slow model.
 - **The chart.** Proved (openings.stet, crossing.stet): joining openings neither adds a tick nor loses one, and no missed opening has a tick that's recorded as the coach's. Only tested: keeping that record, and the rest of the chart. That it agrees with the green bars is tested on the left platform, and on each rope that The Staircase lands on.
 - **Encores.** That an encore's ribbons differ from those that it replaces is checked on every call (acts.stet). It's tested that there's always such an encore.
+- **The layout** is only tested, in some 160 sizes of window, and with only the fonts that Chromium had there.
 - **Advice and sound** are only tested, and nobody has listened to the pendulums' notes.
 
 ## What the brief left open
@@ -110,7 +124,7 @@ Some gaps are shared by all the rules:
 - With second chances off, the net throws her back to the hold that she left, which takes a second and a half.
 - T or its button switches *second chances*, while she's crossing. The switch is off when the page loads, stays as set from one crossing to the next, and neither starts nor ends a pause.
   - If it's on when she meets the net, she doesn't bounce. The crossing goes back to one second before she let go, or to when she got to that rope or platform if that's later. Landing where she left, or being thrown back there, counts as getting there. It then pauses, and says "Second chance" until that pause ends.
-  - The clock, the pendulums, her grip and the bars go back. The fall still counts, and the other stars and the best go by the clock.
+  - The clock, the pendulums, her grip and the bars go back. The fall still counts, and the other stars and the best go by the clock. So a crossing with second chances still saves its best, even if falls wound the clock back.
   - **A ribbon that she took during the fall doesn't go back,** since falling never takes one back. She has it from the moment that she went back to, and the bars are for what she has to do next.
   - A coached crossing stays coached, even if all that the coach did is undone. The coach doesn't get her again.
   - The chart and the replay leave out the time that was undone, and judge missed openings without it. The fall and any such ribbon count from the moment that she went back to, and move back again if a later second chance undoes that moment too. The chart marks the ribbon there.
@@ -118,7 +132,7 @@ Some gaps are shared by all the rules:
 - An *opening* belongs to one way of steering: left, right or not at all. It's a tenth of a second or more in which, at every tick, letting go and steering that way takes the next ribbon and lands safely. While she has seven and owes the landing at the turn, it has to land on the right platform instead, and once she has them all, on the last platform. Two briefer chances with different steering don't add up to one.
   - A leap backward is an opening only if she has overshot. *Forward* is the way that the rehearsal went for the next ribbon, and a leap is *backward* if it lands on a cord or platform behind the one that it left. She has *overshot* if she's on one beyond the one that the rehearsal left for that ribbon. Otherwise a backward leap gets no green bar, green arc or advice, and is never missed, though it still takes the ribbon. A leap to a platform that she owes is an opening whichever way it goes.
   - Each green bar is one opening, supposing that she stays on her present hold.
-  - The chart judges from where she really was. It draws and counts openings that overlap or touch as one, since she could only have taken one of them. That's *missed* unless she let go during it, however she then steered. One that's still open when she ends the crossing is missed if a tenth of a second of it had passed.
+  - The chart judges from where she really was, so an opening that she climbed through is still missed, even if it never had a green bar. It draws and counts openings that overlap or touch as one, since she could only have taken one of them. That's *missed* unless she let go during it, however she then steered. One that's still open when she ends the crossing is missed if a tenth of a second of it had passed.
 - Her *mark* is the platform that she owes, or else the cord or platform that the rehearsal left for her next ribbon. A *step* is a tenth of a second or more in which, at every tick, letting go and steering one way lands her fewer places from the mark, on either side of it.
   - Each step in the next five seconds is a thin blue bar, which a green one covers. An arc that lands nearer the mark is blue, unless it's green. In the air that's judged from the hold that she left, and the mark moves on as she takes a ribbon. A step is never a missed opening.
   - The advice prefers a green bar, and then a blue one. With neither, off the mark, it says to climb down to the bottom, where there's always a bar in sight, as there is on a platform. It first looks for half a second after a landing. On the mark it says to climb to the diamond, and wait.
@@ -141,13 +155,13 @@ Some gaps are shared by all the rules:
 - A chart that doesn't fit scrolls sideways to its cursor whenever that moves, or the window's width changes. The lanes' names stay in view.
 - A rehearsal draws no arc that ends in the net, since that would run through the title.
 - **The page is laid out for every window of at least 360 by 640 upright, or 568 by 320 sideways.** In those, with touch or a mouse, every button, the bars and the acrobat are wholly in view during a crossing, without scrolling.
-  - In a rehearsal, a crossing or a pause, she, her rope or platform and her next ribbon are never under words, a shade or the overhead view. Only a fall to the net may pass behind them. Where the picture is too small to have room in its corners, they go below it, or beside it in a low window.
+  - In a rehearsal, a crossing or a pause, she, her rope or platform and her next ribbon are never under words, a shade or the overhead view. Only a fall to the net may pass behind them. A tooltip isn't counted, since it only shows while its button is pointed at or has the focus. Where the picture is too small to have room in its corners, they go below it, or beside it in a low window.
   - The picture doesn't jump as a pause begins or ends. The title and "Perform this act" are on the first screen.
 - While she's crossing in a low, wide window such as a sideways phone's, the stage is drawn at least half as large again as would fit, and the view follows her up and down too.
 
 ## The code
 
-In site/src, rules/ has the game, show.stet has the page's state and clock, and input.stet has what's being pressed. scene/ draws the stage, panels/ what's round it, and review/ the chart. The page doesn't run rules/promises.stet, which has the claims that take many ticks to state, or anything in slow/.
+In site/src, rules/ has the game, show.stet has the page's state and clock, input.stet has what's being pressed, and taps.stet lets a button be tapped while other fingers are down. scene/ draws the stage, panels/ what's round it, and review/ the chart. The page doesn't run rules/promises.stet, which has the claims that take many ticks to state, or anything in slow/.
 
 The page uses Stet's look, icons, dialog, tooltips and shortcuts. It leaves these parts:
 - widgets/shortcuts for climbing, steering and letting go, since those need to hear a key's release.
