@@ -24,7 +24,7 @@ Choose one of five acts, watch the program rehearse it, and then perform it your
 | P, R, C, B | Pause, start again, end and see the chart, go back to the acts |
 | L, M, H | Slow motion, sound, help |
 
-Each has a button too, for a touch screen. A tap acts once, whatever other fingers are holding, and a finger that slides off a button does nothing. While you're crossing, Space lets go, so outside the help, use Enter to press a button that has the focus. The shortcuts from G down go by the letter, so with a keyboard layout that hasn't got those letters, use the buttons.
+Each has a button too, for a touch screen. A tap acts once, whatever other fingers are holding, and a finger that slides off a button does nothing. While you're crossing, Space lets go, so outside the help, use Enter to press a button that has the focus. W, A, S and D go by their place on the keyboard. The shortcuts go by the letter, so with a layout that hasn't got those letters, use the buttons.
 
 The dotted arc shows where you'd go if you let go now. Green bars under the stage show the openings in the next five seconds. A gold diamond marks where the rehearsal took off for the next ribbon, and thin blue bars show the leaps that would bring you nearer to it. If you're stuck, the coach takes her as far as the next ribbon, but that crossing earns no stars. With second chances switched on, a fall takes you back to just before that leap.
 
@@ -97,11 +97,11 @@ Some gaps are shared by all the rules:
 ### Pauses and fingers
 
 **A pause on a hold shows all of that hold's bars, however she came to it.**
-- Proved (forecast.stet): finishing a forecast leaves it for her present hold, and has it reach five seconds ahead.
+- Proved (forecast.stet): while she's on a hold, a forecast that's been finished is for that hold, and reaches five seconds ahead.
 - Only tested: that a pause draws that forecast, and the bars in it. The pauses of three random crossings are compared with a slow model.
 
 **Pausing and going on never changes what she or the coach then does.**
-- Proved (show.stet, commands.stet): beginning or ending a pause leaves the crossing just as it was.
+- Proved (show.stet, commands.stet): beginning or ending a pause with P or its button leaves the crossing just as it was.
 - Only tested: that it also leaves the controls, and the bars that the coach goes by. A crossing that's paused again and again is compared with a twin that never is.
 
 **One tap on a button acts exactly once, and releases nothing that another finger holds, unless it opens the help or leaves the crossing.**
