@@ -132,7 +132,7 @@ Some gaps are shared by all the rules:
 - An *opening* belongs to one way of steering: left, right or not at all. It's a tenth of a second or more in which, at every tick, letting go and steering that way takes the next ribbon and lands safely. While she has seven and owes the landing at the turn, it has to land on the right platform instead, and once she has them all, on the last platform. Two briefer chances with different steering don't add up to one.
   - A leap backward is an opening only if she has overshot. *Forward* is the way that the rehearsal went for the next ribbon, and a leap is *backward* if it lands on a cord or platform behind the one that it left. She has *overshot* if she's on one beyond the one that the rehearsal left for that ribbon. Otherwise a backward leap gets no green bar, green arc or advice, and is never missed, though it still takes the ribbon. A leap to a platform that she owes is an opening whichever way it goes.
   - Each green bar is one opening, supposing that she stays on her present hold.
-  - The chart judges from where she really was, so an opening that she climbed through is still missed, even if it never had a green bar. It draws and counts openings that overlap or touch as one, since she could only have taken one of them. That's *missed* unless she let go during it, however she then steered. One that's still open when she ends the crossing is missed if a tenth of a second of it had passed.
+  - The chart judges from where she really was, so an opening that she climbed through is still missed, even if it never had a green bar. It draws and counts openings that overlap or touch as one, since she could only have taken one of them. That's *missed* unless she let go during it, however she then steered. A chance that she cuts short by letting go is judged as if she had stayed. One that's still open when she ends the crossing is missed if a tenth of a second of it had passed.
 - Her *mark* is the platform that she owes, or else the cord or platform that the rehearsal left for her next ribbon. A *step* is a tenth of a second or more in which, at every tick, letting go and steering one way lands her fewer places from the mark, on either side of it.
   - Each step in the next five seconds is a thin blue bar, which a green one covers. An arc that lands nearer the mark is blue, unless it's green. In the air that's judged from the hold that she left, and the mark moves on as she takes a ribbon. A step is never a missed opening.
   - The advice prefers a green bar, and then a blue one. With neither, off the mark, it says to climb down to the bottom, where there's always a bar in sight, as there is on a platform. It first looks for half a second after a landing. On the mark it says to climb to the diamond, and wait.
