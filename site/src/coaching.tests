@@ -1,6 +1,8 @@
 // The coach, as a player meets it.
 import test_tabs { BrowserTab, becomes_true, css, wait }
-import ./helpers { perform, place_of, score, start_act, take_off, wait_for_clock, whereabouts }
+import ./helpers {
+  copy_leaps, perform, place_of, ready_for, score, take_off, wait_for_clock, whereabouts,
+}
 import ./rules/acts { Act }
 
 with test_tabs
@@ -18,12 +20,6 @@ fn lit(tab: BrowserTab) -> List<Str> {
 }
 
 fn wait_for_hand_back(tab: BrowserTab) { expect becomes_true(60s, () => not has_coach(tab)) }
-
-fn ready_for(act: Act) -> BrowserTab {
-  tab = start_act(act)
-  tab.set_frame_rate(10)
-  tab
-}
 
 // The coach has just let go of The Staircase's left platform, steering right.
 fn in_the_coachs_leap() -> BrowserTab {
@@ -166,15 +162,9 @@ test "if she's taken back before the coach has moved, the crossing earns stars a
 
 // She copies so many of There and Back's leaps.
 fn on_the_round_trip(leaps: Int) -> BrowserTab {
-  course = Act.round_trip.course()
   tab = ready_for(:round_trip)
   tab.press("space")
-  for ribbon in course.ribbons[..leaps] {
-    keys = take_off(tab, course, ribbon)
-    wait(2s)
-    for key in keys { tab.key_up(key) }
-  }
-
+  copy_leaps(tab, Act.round_trip.course(), leaps)
   tab
 }
 

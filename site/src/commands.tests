@@ -33,7 +33,7 @@ test "slow motion halves the clock" {
   tab = open_tab("/")
   tab.click("Slow motion")
   wait(2s)
-  expect score(tab)[1] == "1.0 s" and tab.attribute("Slow motion", "aria-pressed") == "true"
+  expect score(tab)[1] == "1.0 s" and helpers.is_on(tab, "Slow motion")
 }
 
 test "the help pauses the crossing, and keeps the keys to itself" {
@@ -55,7 +55,7 @@ test "sound is off until it's asked for, and the show goes on with it" {
   expect tab.attribute("Sound", "aria-pressed") == "false"
   tab.press("m")
   wait(3s)
-  expect tab.attribute("Sound", "aria-pressed") == "true" and score(tab)[0] == "1 of 9"
+  expect helpers.is_on(tab, "Sound") and score(tab)[0] == "1 of 9"
 }
 
 test "on every screen, each key that should close the help does just that" {

@@ -2,6 +2,8 @@
 import test_tabs { BrowserTab, css, open_blank_tab, open_tab, wait }
 import ./rules/acts { Act }
 import ./rules/course { Course }
+import ./rules/flight { Steer }
+import ./rules/openings { Span }
 import ./rules/point { Point }
 import ./rules/ribbon { Ribbon }
 
@@ -28,6 +30,13 @@ pub fn start_act(act: Act) -> BrowserTab {
   tab = open_tab("/")
   tab.click(css("#act-{act.name}"))
   tab.click("Perform this act")
+  tab
+}
+
+// The same, at ten frames a second.
+pub fn ready_for(act: Act) -> BrowserTab {
+  tab = start_act(act)
+  tab.set_frame_rate(10)
   tab
 }
 
@@ -60,10 +69,33 @@ pub fn number_in(tab: BrowserTab, selector: Str, attribute: Str) -> F64 {
   text.replace("%", "").to_float() else panic("that isn't a number")
 }
 
-// Where a bar begins and ends, in tenths of a second from now.
-pub fn tenths_ahead(tab: BrowserTab, bar: Str) -> (F64, F64) {
-  (x, width) = (number_in(tab, bar, "x"), number_in(tab, bar, "width"))
-  ((x / 2.0).round(), ((x + width) / 2.0).round())
+// The ticks that each rect of a picture covers, counted from the picture's left edge.
+pub fn spans_in(tab: BrowserTab, picture: Str, ticks_per_unit: F64) -> List<Span> {
+  List.filled_by(tab.count(css("{picture} > rect")), i => {
+    rect = "{picture} > rect:nth-of-type({i + 1})"
+    (x, width) = (number_in(tab, rect, "x"), number_in(tab, rect, "width"))
+    Span {
+      from: (x * ticks_per_unit).round().to_int_clamped(),
+      until: ((x + width) * ticks_per_unit).round().to_int_clamped(),
+    }
+  })
+}
+
+// Each bar is a span of ticks from now, so one that's crossing the line begins before 0.
+pub data Lane { blue: List<Span>, green: List<Span> }
+
+// A lane is five seconds long, so each percent of it is six ticks.
+pub fn lane(tab: BrowserTab, steer: Steer) -> Lane {
+  // The green bars have to come last, to cover the blue.
+  expect tab.count(css(".lane rect:not(.step) + .step")) == 0
+  bars = spans_in(tab, ".lane-{steer.name}", 6.0)
+  blue_count = tab.count(css(".lane-{steer.name} .step"))
+  Lane { blue: bars[..blue_count], green: bars[blue_count..] }
+}
+
+// Where a span begins and ends, to the nearest tenth of a second.
+pub fn in_tenths(span: Span) -> (Int, Int) {
+  ((span.from + 6).floor_div(12), (span.until + 6).floor_div(12))
 }
 
 pub fn advice(tab: BrowserTab) -> Text { tab.texts(css(".advice"))[0] }
@@ -82,11 +114,8 @@ pub fn let_go_at(tab: BrowserTab, tenths: Int, steer: Str) {
 // She lets go at 1.0 s of Scattered Rows, and catches cord 1 at 1.9 s, while her mark is cord 2.
 // The right arrow is still down.
 pub fn land_short_of_the_mark() -> BrowserTab {
-  tab = start_act(:rows)
-  tab.set_frame_rate(10)
-  tab.key_down("right")
-  wait_for_clock(tab, 10)
-  tab.press("space")
+  tab = ready_for(:rows)
+  let_go_at(tab, 10, "right")
   wait_for_clock(tab, 19)
   tab
 }
@@ -103,14 +132,27 @@ pub fn take_off(tab: BrowserTab, course: Course, ribbon: Ribbon) -> List<Text> {
   keys
 }
 
-// Plays a whole act by the keyboard, leaping when its rehearsal did.
+// Copies so many of the rehearsal's leaps, and keeps each one's keys down for `holding`.
+pub fn copy_leaps(tab: BrowserTab, course: Course, leaps: Int, holding: Duration = 2s) {
+  for ribbon in course.ribbons[..leaps] {
+    keys = take_off(tab, course, ribbon)
+    wait(holding)
+    for key in keys { tab.key_up(key) }
+  }
+}
+
+// Plays a whole act by the keyboard, from a pause, leaping when its rehearsal did.
 pub fn perform(tab: BrowserTab, act: Act) {
   course = act.course()
   tab.set_frame_rate(10)
   tab.press("space")
-  for ribbon in course.ribbons {
-    keys = take_off(tab, course, ribbon)
-    wait(2s)
-    for key in keys { tab.key_up(key) }
-  }
+  copy_leaps(tab, course, course.ribbons.size)
+}
+
+// From "Ready?", she stands on the left platform for so many seconds, and the crossing is ended.
+pub fn stand_and_end(tab: BrowserTab, seconds: Int) {
+  tab.press("space")
+  wait(1s * (seconds - 1))
+  wait_for_clock(tab, 10 * seconds)
+  tab.press("c")
 }

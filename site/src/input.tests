@@ -1,6 +1,6 @@
 import random
 import test_tabs { BrowserTab, css, wait }
-import ./helpers { start_act }
+import ./helpers { start_act, whereabouts }
 
 with test_tabs
 
@@ -14,7 +14,7 @@ test "a leap that's paused in the air still lands, if its key is held throughout
   wait(100ms)
   for _ in 0..2 { tab.press("p") }
   wait(2s)
-  expect tab.name_of(css(".moving")) == "Fifteen pendulums, with the acrobat on cord 1"
+  expect whereabouts(tab) == "on cord 1"
 }
 
 test "she steers until the last of two keys for one way is released" {

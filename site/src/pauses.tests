@@ -2,7 +2,7 @@
 import random
 import test_tabs { BrowserTab, becomes_true, css, wait }
 import ./helpers {
-  advice, is_on, land_short_of_the_mark, let_go_at, number_in, place_of, score, start_act,
+  Lane, advice, is_on, land_short_of_the_mark, lane, let_go_at, place_of, ready_for, score,
   wait_for_clock, whereabouts,
 }
 import ./rules/acrobat { Climb, Controls }
@@ -19,24 +19,6 @@ with test_tabs
 const about_green = "Green bars show when to let go, for each way of steering."
 const about_blue = "Blue bars show leaps that bring you nearer."
 
-// Each bar is a span of ticks from now.
-data Lane { blue: List<Span>, green: List<Span> }
-
-fn lane(tab: BrowserTab, steer: Steer) -> Lane {
-  rects = ".lane-{steer.name} rect"
-  bars = List.filled_by(tab.count(css(rects)), i => {
-    rect = "{rects}:nth-child({i + 1})"
-    (x, width) = (number_in(tab, rect, "x"), number_in(tab, rect, "width"))
-    Span {
-      from: max(0, (6.0 * x).round().to_int_clamped()),
-      until: (6.0 * (x + width)).round().to_int_clamped(),
-    }
-  })
-
-  blue_count = tab.count(css("{rects}.step"))
-  Lane { blue: bars[..blue_count], green: bars[blue_count..] }
-}
-
 // Each bar's first and last moments, if the crossing's clock shows so many tenths of a second.
 fn times(bars: [Span], now: Int) -> List<Text> {
   bars.map(bar => {
@@ -45,19 +27,13 @@ fn times(bars: [Span], now: Int) -> List<Text> {
   })
 }
 
-fn on_the_staircase() -> BrowserTab {
-  tab = start_act(:staircase)
-  tab.set_frame_rate(10)
-  tab
-}
-
 fn pause_at(tab: BrowserTab, tenths: Int) {
   wait_for_clock(tab, tenths)
   tab.press("p")
 }
 
 test "a pause just after a landing shows the bars beyond the first few" {
-  tab = on_the_staircase()
+  tab = ready_for(:staircase)
   let_go_at(tab, 38, "right")
   wait_for_clock(tab, 59)
   tab.press("space")
@@ -69,7 +45,7 @@ test "a pause just after a landing shows the bars beyond the first few" {
 }
 
 test "so does a pause in a climb" {
-  tab = on_the_staircase()
+  tab = ready_for(:staircase)
   let_go_at(tab, 20, "right")
   wait_for_clock(tab, 35)
   tab.key_down("down")
@@ -88,7 +64,7 @@ test "a pause with only blue bars shows them all, and says what they're for" {
 }
 
 test "a second chance with only blue bars says so too" {
-  tab = on_the_staircase()
+  tab = ready_for(:staircase)
   tab.press("t")
   let_go_at(tab, 30, "right")
   expect becomes_true(3s, () => tab.is_visible("Second chance"))
@@ -98,7 +74,7 @@ test "a second chance with only blue bars says so too" {
 }
 
 test "a Let go that's pressed just before a pause still counts when it ends" {
-  tab = on_the_staircase()
+  tab = ready_for(:staircase)
   let_go_at(tab, 20, "right")
   for _ in 0..2 { tab.press("p") }
   wait_for_clock(tab, 30)
@@ -106,7 +82,7 @@ test "a Let go that's pressed just before a pause still counts when it ends" {
 }
 
 test "but not after starting again, or the help, which releases every control" {
-  tab = on_the_staircase()
+  tab = ready_for(:staircase)
   let_go_at(tab, 1, "right")
   for key in each(["r", "p"], ["h", "escape", "p"]) { tab.press(key) }
   wait_for_clock(tab, 5)
@@ -123,8 +99,7 @@ type Pair {
 }
 
 fn Pair.new(act: Act, gives_second_chances: Bool) -> Pair {
-  tab = start_act(act)
-  tab.set_frame_rate(10)
+  tab = ready_for(act)
   if gives_second_chances { tab.press("t") }
   tab.press("p")
   twin = Crossing(Frozen.of(act.course()))
@@ -182,6 +157,14 @@ fn Pair.pause_and_go_on(self) {
   @look_and_go_on()
 }
 
+// The parts of a lane's bars that haven't crossed the line.
+fn still_to_come(drawn: Lane) -> Lane {
+  Lane {
+    blue: drawn.blue.map(bar => Span { ..bar, from: max(0, bar.from) }),
+    green: drawn.green.map(bar => Span { ..bar, from: max(0, bar.from) }),
+  }
+}
+
 fn Pair.look_and_go_on(self) {
   (her, course) = (@twin.acrobat, @twin.course)
   lanes = Steer.all.map(steer => Lane {
@@ -189,7 +172,7 @@ fn Pair.look_and_go_on(self) {
     green: slow_bars(@twin, steer, flown => openings.makes_progress(flown, her, course)),
   })
 
-  expect Steer.all.map(steer => lane(@tab, steer)) == lanes
+  expect Steer.all.map(steer => still_to_come(lane(@tab, steer))) == lanes
   given = advice(@tab)
   if @twin.coach is not none {
     expect given == "The coach has her. Any control takes her back."

@@ -1,22 +1,17 @@
 // Second chances, as a player meets them.
 import test_tabs { BrowserTab, becomes_true, css, wait }
 import ./helpers {
-  land_short_of_the_mark, let_go_at, number_in, perform, place_of, score, start_act, tenths_ahead,
-  wait_for_clock, whereabouts,
+  in_tenths, is_on, land_short_of_the_mark, lane, let_go_at, number_in, perform, place_of,
+  ready_for, score, spans_in, wait_for_clock, whereabouts,
 }
 import ./rules/point { Point }
 
 with test_tabs
 
-fn is_switched_on(tab: BrowserTab) -> Bool {
-  tab.attribute("Second chances", "aria-pressed") == "true"
-}
-
 fn heading(tab: BrowserTab) -> List<Text> { tab.texts(css(".placard h2")) }
 
-fn on_the_staircase() -> BrowserTab {
-  tab = start_act(:staircase)
-  tab.set_frame_rate(10)
+fn staircase_with_second_chances() -> BrowserTab {
+  tab = ready_for(:staircase)
   tab.press("t")
   tab
 }
@@ -38,7 +33,7 @@ fn picture(tab: BrowserTab) -> List<Point> {
 
 test "a fall goes back to a second before she let go, from where she can leap again" {
   set_time_limit(2m)
-  tab = on_the_staircase()
+  tab = staircase_with_second_chances()
   tab.press("space")
   wait_for_clock(tab, 20)
   then = picture(tab)
@@ -49,8 +44,8 @@ test "a fall goes back to a second before she let go, from where she can leap ag
   wait(1s)
   expect heading(tab) == ["Second chance"] and score(tab) == ["0 of 9", "2.0 s", "1"]
   expect whereabouts(tab) == "on the left platform" and picture(tab) == then
-  expect tenths_ahead(tab, ".lane-right rect:nth-child(1)").1 == 4.0
-  expect tenths_ahead(tab, ".lane-right rect:nth-child(2)") == (12.0, 24.0)
+  expect in_tenths(lane(tab, :right).green[0]).1 == 4
+  expect in_tenths(lane(tab, :right).green[1]) == (12, 24)
 
   tab.key_up("left")
   tab.press("space")
@@ -65,27 +60,27 @@ test "a fall goes back to a second before she let go, from where she can leap ag
 
 test "each fall counts once, and the switch lasts until the page is reloaded" {
   set_time_limit(2m)
-  tab = on_the_staircase()
+  tab = staircase_with_second_chances()
   for (let_go, time, falls) in [(5, "0.0 s", "1"), (30, "2.0 s", "2"), (25, "1.5 s", "3")] {
     fall_at(tab, let_go)
     expect score(tab) == ["0 of 9", time, falls]
   }
 
   tab.press("r")
-  expect heading(tab) == ["Ready?"] and score(tab)[2] == "0" and is_switched_on(tab)
+  expect heading(tab) == ["Ready?"] and score(tab)[2] == "0" and is_on(tab, "Second chances")
   tab.press("b")
   tab.click("Perform this act")
-  expect is_switched_on(tab)
+  expect is_on(tab, "Second chances")
   tab.reload()
   tab.click("Perform this act")
-  expect not is_switched_on(tab)
+  expect not is_on(tab, "Second chances")
   tab.click("Second chances")
-  expect is_switched_on(tab) and heading(tab) == ["Ready?"]
+  expect is_on(tab, "Second chances") and heading(tab) == ["Ready?"]
 }
 
 test "the pause outlasts the help and the switch, and ends as any other does" {
   set_time_limit(2m)
-  tab = on_the_staircase()
+  tab = staircase_with_second_chances()
   fall_at(tab, 15)
   tab.press("h")
   expect tab.has_text(css(".help"), "To try a fallen leap again, switch on Second chances")
@@ -99,12 +94,12 @@ test "the pause outlasts the help and the switch, and ends as any other does" {
 
 test "a bar that had nearly passed comes back too" {
   set_time_limit(2m)
-  tab = on_the_staircase()
+  tab = staircase_with_second_chances()
   tab.press("space")
   wait_for_clock(tab, 24)
-  expect tenths_ahead(tab, ".lane-right rect:first-child").1 == 0.0
+  expect in_tenths(lane(tab, :right).green[0]).1 == 0
   fall_at(tab, 34)
-  expect score(tab)[1] == "2.4 s" and tenths_ahead(tab, ".lane-right rect:first-child").1 == 0.0
+  expect score(tab)[1] == "2.4 s" and in_tenths(lane(tab, :right).green[0]).1 == 0
 }
 
 test "she goes back no further than her landing, and has its blue bars" {
@@ -119,8 +114,8 @@ test "she goes back no further than her landing, and has its blue bars" {
   expect whereabouts(tab) == "on cord 1" and score(tab)[1..] == ["1.9 s", "1"]
 
   // She landed at 1.93 s, and the bars are from 3.3 s to 3.7 s and from 5.3 s to 5.7 s.
-  expect tenths_ahead(tab, ".lane-right .step:nth-child(1)") == (14.0, 18.0)
-  expect tenths_ahead(tab, ".lane-right .step:nth-child(2)") == (33.0, 38.0)
+  expect in_tenths(lane(tab, :right).blue[0]) == (14, 18)
+  expect in_tenths(lane(tab, :right).blue[1]) == (33, 38)
 }
 
 test "she goes back to the grip that she had, and not the one that she left" {
@@ -142,7 +137,7 @@ test "she goes back to the grip that she had, and not the one that she left" {
 
 test "the chart and the replay leave out the time that was undone" {
   set_time_limit(2m)
-  tab = on_the_staircase()
+  tab = staircase_with_second_chances()
   fall_at(tab, 46)
   expect score(tab)[1] == "3.6 s"
   let_go_at(tab, 38, "right")
@@ -151,13 +146,11 @@ test "the chart and the replay leave out the time that was undone" {
   expect tab.texts(css(".summary dd"))[..3] == ["1 of 9", "5.0 s", "1"]
   expect tab.count(css(".chart .leap")) == 1 and tab.count(css(".chart .fall, .trail.doomed")) == 0
 
-  // These are in the left platform's lane. Each tenth of a second is 20 units wide.
+  // These are in the left platform's lane. The chart's 1000 units are 600 ticks.
   expect tab.count(css(`.chart .missed[y="-3"]`)) == 2
-  for i, tenths in [(0.0, 4.0), (12.0, 24.0)] {
-    mark = ".chart rect:nth-of-type({i + 1})"
-    (x, width) = (number_in(tab, mark, "x"), number_in(tab, mark, "width"))
-    expect ((x / 20.0).round(), ((x + width) / 20.0).round()) == tenths
-    expect number_in(tab, mark, "y") == -3.0
+  expect spans_in(tab, ".chart", 0.6)[..2].map(in_tenths) == [(0, 4), (12, 24)]
+  for i in 1..=2 {
+    expect number_in(tab, ".chart rect:nth-of-type({i})", "y") == -3.0
   }
 
   for tenths in 0..=50 {
@@ -170,7 +163,7 @@ test "the chart and the replay leave out the time that was undone" {
 
 test "the fall costs its star, and the other stars and the best go by the clock" {
   set_time_limit(3m)
-  tab = on_the_staircase()
+  tab = staircase_with_second_chances()
   fall_at(tab, 20)
   expect score(tab)[1] == "1.0 s"
   perform(tab, :staircase)
@@ -182,8 +175,7 @@ test "the fall costs its star, and the other stars and the best go by the clock"
 
 test "it's the switch as she meets the net that counts, and C lets her come down" {
   set_time_limit(2m)
-  tab = start_act(:staircase)
-  tab.set_frame_rate(10)
+  tab = ready_for(:staircase)
   let_go_at(tab, 30, "left")
   wait_for_clock(tab, 51)
   tab.press("t")
@@ -212,7 +204,7 @@ test "it's the switch as she meets the net that counts, and C lets her come down
 
 test "she keeps a ribbon that she took as she fell, even back at the very start" {
   set_time_limit(2m)
-  tab = on_the_staircase()
+  tab = staircase_with_second_chances()
   let_go_at(tab, 1, "right")
   wait_for_clock(tab, 6)
   tab.key_down("left")
@@ -231,7 +223,7 @@ test "she keeps a ribbon that she took as she fell, even back at the very start"
 
 test "a fall from the coach's leap leaves her with the player, and the crossing coached" {
   set_time_limit(2m)
-  tab = on_the_staircase()
+  tab = staircase_with_second_chances()
   tab.press("g")
   expect becomes_true(5s, () => whereabouts(tab) == "leaping from the left platform")
   tab.key_down("left")
@@ -247,8 +239,7 @@ test "a fall from the coach's leap leaves her with the player, and the crossing 
 
 test "at any width the new button fits with the rest, and the heading clears the overhead view" {
   set_time_limit(3m)
-  tab = start_act(:round_trip)
-  tab.set_frame_rate(10)
+  tab = ready_for(:round_trip)
   tab.press("t")
   fall_at(tab, 1)
   for (width, height) in [

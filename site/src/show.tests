@@ -1,5 +1,5 @@
 import test_tabs { BrowserTab, css, wait }
-import ./helpers { number_in, score, start_act, wait_for_clock }
+import ./helpers { is_on, ready_for, score, wait_for_clock }
 
 with test_tabs
 
@@ -36,8 +36,7 @@ fn expect_ribbons(tab: BrowserTab, count: Int) {
 
 // She flies through the first ribbon, and then turns back toward the net.
 fn take_a_ribbon_and_fall() -> BrowserTab {
-  tab = start_act(:staircase)
-  tab.set_frame_rate(10)
+  tab = ready_for(:staircase)
   tab.key_down("right")
   tab.press("space")
   wait_for_clock(tab, 5)
@@ -85,7 +84,7 @@ test "nor does ending the crossing there, or replaying it" {
   tab.click("Replay")
   expect_ribbons(tab, 0)
   wait_for_clock(tab, 8)
-  while tab.attribute("Replay", "aria-pressed") == "true" {
+  while is_on(tab, "Replay") {
     expect_ribbons(tab, 1)
     wait(200ms)
   }

@@ -1,17 +1,13 @@
 import test_tabs { BrowserTab, becomes_true, css, wait }
 import ../helpers {
-  advice, land_short_of_the_mark, number_in, place_of, score, start_act, take_off, tenths_ahead,
-  wait_for_clock,
+  advice, copy_leaps, in_tenths, land_short_of_the_mark, lane, number_in, place_of, ready_for,
+  score, start_act, wait_for_clock, whereabouts,
 }
 import ../rules/acts { Act }
 
 with test_tabs
 
-// The lane is five seconds long, so each percent of it is 50 ms.
-fn first_bar(tab: BrowserTab, attribute: Str) -> Duration {
-  percent = number_in(tab, ".lane-right rect:first-child", attribute)
-  Duration.from_ms((percent * 50.0).to_int_clamped(0, 5000))
-}
+fn time_of(ticks: Int) -> Duration { 1s * ticks / 120 }
 
 test "a green bar reaches the line when the arc turns green, and letting go then works" {
   tab = start_act(:great_leap)
@@ -20,7 +16,7 @@ test "a green bar reaches the line when the arc turns green, and letting go then
   expect tab.is_visible("Keep steering right. Let go as the green bar crosses the line.")
   expect tab.count(css(".lane-left rect, .lane-straight rect")) == 0
 
-  wait(first_bar(tab, "x") - 50ms)
+  wait(time_of(lane(tab, :right).green[0].from) - 50ms)
   expect tab.count(css(".arc.open")) == 0
   expect becomes_true(150ms, () => tab.count(css(".arc.open")) == 1)
   expect tab.is_visible("Now! Steer right and let go.")
@@ -33,7 +29,7 @@ test "the opening closes when its bar has passed the line" {
   tab = start_act(:great_leap)
   tab.key_down("right")
   wait(1s)
-  wait(first_bar(tab, "x") + first_bar(tab, "width") - 50ms)
+  wait(time_of(lane(tab, :right).green[0].until) - 50ms)
   expect tab.count(css(".arc.open")) == 1
   wait(100ms)
   expect tab.count(css(".arc.open")) == 0
@@ -82,8 +78,8 @@ test "a blue bar and a blue arc lead to the mark, where a green bar takes over" 
   tab = land_short_of_the_mark()
   wait_for_clock(tab, 25)
   expect tab.count(css(".lane rect:not(.step)")) == 0 and tab.count(css(".arc.nearer")) == 0
-  expect tenths_ahead(tab, ".lane-right .step:nth-child(1)") == (8.0, 13.0)
-  expect tenths_ahead(tab, ".lane-right .step:nth-child(2)") == (28.0, 32.0)
+  expect in_tenths(lane(tab, :right).blue[0]) == (8, 13)
+  expect in_tenths(lane(tab, :right).blue[1]) == (28, 32)
   expect tab.is_visible("Steer right, and let go as the blue bar crosses the line.")
 
   wait_for_clock(tab, 35)
@@ -95,9 +91,9 @@ test "a blue bar and a blue arc lead to the mark, where a green bar takes over" 
   }
 
   wait_for_clock(tab, 50)
-  expect tab.name_of(css(".moving")) == "Fifteen pendulums, with the acrobat on cord 2"
+  expect whereabouts(tab) == "on cord 2"
   expect tab.count(css(".step")) == 0
-  expect tenths_ahead(tab, ".lane-right rect:first-child") == (2.0, 9.0)
+  expect in_tenths(lane(tab, :right).green[0]) == (2, 9)
 }
 
 test "with no bar she's told to climb down, and a blue bar that she lets pass isn't missed" {
@@ -110,7 +106,7 @@ test "with no bar she's told to climb down, and a blue bar that she lets pass is
 
   tab.key_down("down")
   wait_for_clock(tab, 48)
-  expect tenths_ahead(tab, ".lane-right .step:first-child") == (3.0, 8.0)
+  expect in_tenths(lane(tab, :right).blue[0]) == (3, 8)
   wait_for_clock(tab, 80)
   tab.press("c")
   expect tab.count(css(".chart")) == 1 and tab.count(css(`.chart .missed[y="12"]`)) == 0
@@ -118,22 +114,16 @@ test "with no bar she's told to climb down, and a blue bar that she lets pass is
 
 test "green covers blue, in the lane, the arc and the advice" {
   set_time_limit(2m)
-  course = Act.staircase.course()
-  tab = start_act(:staircase)
-  tab.set_frame_rate(10)
-  for ribbon in course.ribbons[..2] {
-    keys = take_off(tab, course, ribbon)
-    wait(1100ms)
-    for key in keys { tab.key_up(key) }
-  }
-
+  tab = ready_for(:staircase)
+  copy_leaps(tab, Act.staircase.course(), 2, holding: 1100ms)
   tab.key_down("right")
   wait_for_clock(tab, 80)
   tab.press("space")
   wait_for_clock(tab, 100)
   tab.key_down("left")
+  bars = lane(tab, :left)
+  expect in_tenths(bars.blue[0]) == (5, 15) and in_tenths(bars.green[0]) == (10, 15)
   (blue, green) = (".lane-left .step:first-child", ".lane-left .step + rect:not(.step)")
-  expect tenths_ahead(tab, blue) == (5.0, 15.0) and tenths_ahead(tab, green) == (10.0, 15.0)
   expect number_in(tab, blue, "height") < number_in(tab, green, "height")
 
   wait_for_clock(tab, 107)

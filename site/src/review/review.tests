@@ -1,7 +1,10 @@
 import test_tabs { BrowserTab, css, wait }
-import ../helpers { number_in, perform, place_of, points_of, score, start_act, wait_for_clock }
+import ../helpers {
+  lane, number_in, perform, points_of, ready_for, score, spans_in, stand_and_end, start_act,
+  wait_for_clock,
+}
 import ../rules/chart
-import ../rules/openings { Span }
+import ../rules/flight { Steer }
 import ../rules/point { Point }
 
 with test_tabs
@@ -57,19 +60,16 @@ test "three stars that were saved for 22.0 s are kept, though that time now earn
   expect tab.texts(css("#act-great_leap small")) == ["★★★ Best 22.0 s"]
 }
 
-// She stands on the left platform for five seconds, so each second is 200 units of the chart.
-fn stand_and_end() -> BrowserTab {
-  tab = start_act(:great_leap)
-  tab.set_frame_rate(10)
-  tab.press("space")
-  wait_for_clock(tab, 50)
-  tab.press("c")
+// She stood for five seconds, so each second is 200 units of the chart.
+fn review_of_five_seconds() -> BrowserTab {
+  tab = ready_for(:great_leap)
+  stand_and_end(tab, 5)
   tab
 }
 
 test "the openings that were forecast, and let pass, are the ones that the chart shows" {
   ready = start_act(:great_leap)
-  tab = stand_and_end()
+  tab = review_of_five_seconds()
   expect tab.is_visible("The story so far") and ready.count(css(".lane rect")) == 6
   expect summary(tab) == ["0 of 4", "5.0 s", "0", "6"]
 
@@ -81,29 +81,16 @@ test "the openings that were forecast, and let pass, are the ones that the chart
   }
 }
 
-// The ticks that each rect of a picture covers, counted from the picture's left edge.
-fn spans_in(tab: BrowserTab, picture: Str, ticks_per_unit: F64) -> List<Span> {
-  List.filled_by(tab.count(css("{picture} > rect")), i => {
-    rect = "{picture} > rect:nth-of-type({i + 1})"
-    (x, width) = (number_in(tab, rect, "x"), number_in(tab, rect, "width"))
-    Span {
-      from: (x * ticks_per_unit).round().to_int_clamped(),
-      until: ((x + width) * ticks_per_unit).round().to_int_clamped(),
-    }
-  })
-}
-
 test "on a rope, green bars that overlap are charted and counted as one missed opening" {
   set_time_limit(2m)
-  tab = start_act(:staircase)
-  tab.set_frame_rate(10)
+  tab = ready_for(:staircase)
   tab.key_down("right")
   wait_for_clock(tab, 20)
   tab.press("space")
 
   // The lanes show ticks 480 to 1080 of the crossing, and the chart shows all 1080.
   wait_for_clock(tab, 40)
-  lanes = ["left", "straight", "right"].map(steer => spans_in(tab, ".lane-{steer}", 6.0))
+  lanes = Steer.all.map(steer => lane(tab, steer)).map(bars => bars.blue + bars.green)
   wait_for_clock(tab, 90)
   tab.press("c")
   marks = spans_in(tab, ".chart", 1.08)
@@ -118,13 +105,13 @@ test "on a rope, green bars that overlap are charted and counted as one missed o
 }
 
 test "the seconds and the patterns are written where they happened" {
-  tab = stand_and_end()
+  tab = review_of_five_seconds()
   expect tab.texts(css(`.second[x="0"], .second[x="600"]`)) == ["0 s", "3 s"]
   expect tab.texts(css(`.formation[x="400"]`)) == ["Two rows"]
 }
 
 test "each missed opening can be shown on the stage, with the leap that was open" {
-  tab = stand_and_end()
+  tab = review_of_five_seconds()
   var times = List<Text>()
   for _ in 0..7 {
     tab.click("Next missed opening")
@@ -138,7 +125,7 @@ test "each missed opening can be shown on the stage, with the leap that was open
 }
 
 test "a replay runs from the start, stops at the end, and gives way to the slider" {
-  tab = stand_and_end()
+  tab = review_of_five_seconds()
   tab.click("Replay")
   wait(1s)
   expect "0.8 s" <= score(tab)[1] <= "1.0 s"
@@ -152,7 +139,7 @@ test "a replay runs from the start, stops at the end, and gives way to the slide
 
 test "pressing on the chart shows that moment, and passing over it doesn't" {
   set_time_limit(2m)
-  tab = stand_and_end()
+  tab = review_of_five_seconds()
   tab.point_at(css(".chart"), 400.0, 50.0)
   tab.pointer_down()
   expect score(tab)[1] == "2.0 s"
@@ -164,7 +151,7 @@ test "pressing on the chart shows that moment, and passing over it doesn't" {
 
 test "dragging to the chart's right edge reaches the crossing's last moment" {
   set_time_limit(2m)
-  tab = stand_and_end()
+  tab = review_of_five_seconds()
   tab.point_at(css(".chart"), 400.0, 50.0)
   tab.pointer_down()
   tab.point_at(css(".chart"), 1010.0, 50.0)
@@ -174,7 +161,7 @@ test "dragging to the chart's right edge reaches the crossing's last moment" {
 
 test "a finger drags through time wherever the chart fits, and scrolls it where it doesn't" {
   set_time_limit(3m)
-  tab = stand_and_end()
+  tab = review_of_five_seconds()
   for (width, fits) in [(1280, true), (1080, true), (820, true), (768, true), (390, false)] {
     tab.resize(width, 900)
     tab.type("Moment of the crossing", "0")
@@ -212,16 +199,6 @@ test "a crossing that's ended before it begins has an empty chart" {
   expect tab.is_visible("Ready?") and tab.stored(:local, "bests") is none
 }
 
-fn stand_for_88_seconds() -> BrowserTab {
-  tab = start_act(:staircase)
-  tab.set_frame_rate(10)
-  tab.press("space")
-  wait(87s)
-  wait_for_clock(tab, 880)
-  tab.press("c")
-  tab
-}
-
 fn expect_names_apart(tab: BrowserTab) {
   names = tab.bounding_boxes(css(".formation"))
 
@@ -251,7 +228,8 @@ fn expect_cursor_in_view(tab: BrowserTab) {
 
 test "a chart of 88 s can be read, before and after the window narrows" {
   set_time_limit(5m)
-  tab = stand_for_88_seconds()
+  tab = ready_for(:staircase)
+  stand_and_end(tab, 88)
   expect_names_apart(tab)
   tab.resize(390, 800)
   expect_names_apart(tab)
@@ -261,7 +239,7 @@ test "a chart of 88 s can be read, before and after the window narrows" {
 
 test "the cursor stays in view however the window changes, wherever it is on the chart" {
   set_time_limit(3m)
-  tab = stand_and_end()
+  tab = review_of_five_seconds()
   for moment in ["600", "400", "0"] {
     tab.type("Moment of the crossing", moment)
     for (width, height) in [

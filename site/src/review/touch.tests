@@ -1,6 +1,6 @@
 // The review, on a touch screen.
 import test_tabs { BrowserTab, css, wait }
-import ../helpers { is_on, open_window, perform, score, wait_for_clock }
+import ../helpers { is_on, open_window, perform, score, stand_and_end, wait_for_clock }
 
 with test_tabs
 
@@ -58,19 +58,17 @@ test "on a phone, a replay can be watched, scrolled past, and stopped by a tap o
   }
 }
 
-// She stands on the left platform for five seconds, so each second is 200 units of the chart.
-fn stand_and_end(width: Int, height: Int, has_touch: Bool = true) -> BrowserTab {
+// She stood for five seconds, so each second is 200 units of the chart.
+fn review_in_window(width: Int, height: Int, has_touch: Bool = true) -> BrowserTab {
   tab = open_window(width, height, has_touch: has_touch)
   tab.click("Perform this act")
-  tab.press("space")
-  wait_for_clock(tab, 50)
-  tab.press("c")
+  stand_and_end(tab, 5)
   tab
 }
 
 test "in any window, starting a replay shows the whole stage, and stopping one scrolls nothing" {
   set_time_limit(3m)
-  tab = stand_and_end(1280, 800, has_touch: each(true, false))
+  tab = review_in_window(1280, 800, has_touch: each(true, false))
   for (width, height) in [
     (568, 320), (740, 360), (844, 390), (360, 640), (390, 800), (768, 1024), (1280, 500),
     (1280, 800),
@@ -91,7 +89,7 @@ test "in any window, starting a replay shows the whole stage, and stopping one s
 test "no swipe that scrolls the page or the chart stops a replay, or changes its moment" {
   set_time_limit(5m)
   (width, height, fits) = each((844, 390, true), (568, 320, false), (390, 664, false))
-  tab = stand_and_end(width, height)
+  tab = review_in_window(width, height)
   tab.tap("Replay")
   wait_for_clock(tab, 3)
   before = moment(tab)
@@ -117,7 +115,7 @@ test "no swipe that scrolls the page or the chart stops a replay, or changes its
 
 test "where the whole chart fits, the moment follows a finger that goes sideways, until it lifts" {
   set_time_limit(2m)
-  tab = stand_and_end(844, 390)
+  tab = review_in_window(844, 390)
   tab.tap("Replay")
   scroll_to_the_foot(tab)
   tab.finger_down(css(".chart"), 400.0, 100.0)
@@ -134,7 +132,7 @@ test "where the whole chart fits, the moment follows a finger that goes sideways
 
 test "a finger can still tap the slider, or slide along it" {
   set_time_limit(2m)
-  tab = stand_and_end(844, 390)
+  tab = review_in_window(844, 390)
   slider = "Moment of the crossing"
   scroll_to_the_foot(tab)
   width = tab.bounding_box(slider).width

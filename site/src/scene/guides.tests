@@ -1,5 +1,5 @@
 import test_tabs { becomes_true, css, open_tab, wait }
-import ../helpers { place_of, points_of, score, start_act, wait_for_clock }
+import ../helpers { place_of, points_of, ready_for, score, start_act, wait_for_clock, whereabouts }
 import ../rules/acts { Act }
 import ../rules/rig
 
@@ -53,8 +53,7 @@ test "each of a rehearsal's leaps from a rope takes off from the diamond" {
 
 test "the arc of a leap backward is plain on the rope and in the air, though it takes the ribbon" {
   set_time_limit(2m)
-  tab = start_act(:staircase)
-  tab.set_frame_rate(10)
+  tab = ready_for(:staircase)
   tab.key_down("right")
   wait_for_clock(tab, 20)
   tab.press("space")
@@ -69,7 +68,7 @@ test "the arc of a leap backward is plain on the rope and in the air, though it 
 
   wait(1s)
   expect score(tab)[0] == "2 of 9"
-  expect tab.name_of(css(".moving")) == "Fifteen pendulums, with the acrobat on the left platform"
+  expect whereabouts(tab) == "on the left platform"
 }
 
 test "no arc crosses the title, its text or its button while The Staircase is rehearsed" {

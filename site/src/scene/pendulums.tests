@@ -1,6 +1,6 @@
 import math { tau }
 import test_tabs { BrowserTab, css, open_tab }
-import ../helpers { number_in, place_of, points_of, start_act, wait_for_clock }
+import ../helpers { number_in, place_of, points_of, ready_for, wait_for_clock }
 import ../rules/flight { Flier }
 import ../rules/point { Point }
 
@@ -70,8 +70,7 @@ test "in a rehearsal, each rope is drawn where she can catch it" {
 
 test "so it is in play, in a pause, and at any moment of a replay" {
   set_time_limit(2m)
-  tab = start_act(:staircase)
-  tab.set_frame_rate(10)
+  tab = ready_for(:staircase)
   tab.press("space")
   wait_for_clock(tab, 13)
   expect_row(tab, staircase_start + 156)
@@ -89,8 +88,7 @@ test "so it is in play, in a pause, and at any moment of a replay" {
 
 test "all fifteen cords are drawn at one angle when a cycle ends" {
   set_time_limit(2m)
-  tab = start_act(:staircase)
-  tab.set_frame_rate(10)
+  tab = ready_for(:staircase)
   tab.press("space")
   wait_for_clock(tab, 60)
   expect tab.is_visible("In line")

@@ -1,5 +1,5 @@
 import test_tabs { BrowserTab, css, open_tab, wait }
-import ../helpers { place_of, points_of, score, start_act, take_off, wait_for_clock }
+import ../helpers { copy_leaps, place_of, points_of, ready_for, score, take_off, wait_for_clock }
 import ../rules/acts { Act }
 import ../rules/point { Point }
 
@@ -37,8 +37,7 @@ test "all through a rehearsal, the next four ribbons are drawn halfway along the
 test "a player gains each ribbon in the frame where she's first drawn within reach of it" {
   set_time_limit(2m)
   course = Act.staircase.course()
-  tab = start_act(:staircase)
-  tab.set_frame_rate(10)
+  tab = ready_for(:staircase)
   tab.press("space")
   for collected, ribbon in course.ribbons[..3] {
     keys = take_off(tab, course, ribbon)
@@ -57,16 +56,9 @@ test "a player gains each ribbon in the frame where she's first drawn within rea
 
 test "ribbon 8 is drawn locked until she lands at the turn, in a crossing and in its replay" {
   set_time_limit(3m)
-  course = Act.round_trip.course()
-  tab = start_act(:round_trip)
-  tab.set_frame_rate(10)
+  tab = ready_for(:round_trip)
   tab.press("space")
-  for ribbon in course.ribbons[..6] {
-    keys = take_off(tab, course, ribbon)
-    wait(2s)
-    for key in keys { tab.key_up(key) }
-  }
-
+  copy_leaps(tab, Act.round_trip.course(), 6)
   for key in ["up", "right"] { tab.key_down(key) }
   wait_for_clock(tab, 274)
   tab.press("space")
