@@ -1,25 +1,21 @@
 import ./flight { Leap }
+import ./helpers { leap }
 
 // These leaps both leave the left platform. The first lands on cord 1, and the second comes back.
 const step_off = Leap { from: :platform(:left), tick: 240, steer: :right }
 const hop = Leap { from: :platform(:left), tick: 0, steer: :straight }
 
 fn course_of(leaps: [Leap], goal: rig.Side = :right) -> Course {
-  Course { start: 0, ribbons: leaps.map(leap => ribbon.hang_on(leap) else panic("she fell")), goal }
+  Course { start: 0, ribbons: leaps.map(it => ribbon.hang_on(it) else panic("she fell")), goal }
 }
 
 fn Acrobat.idle(edit self, course: Course, ticks: Int, controls: Controls = Controls {}) {
   for _ in 0..ticks { @step(course, controls) }
 }
 
-fn Acrobat.leap(edit self, course: Course, steer: Steer) {
-  @step(course, Controls { steer, lets_go: true })
-  while @posture is :flying(_) { @step(course, Controls { steer }) }
-}
-
 test "a player's leap follows the program's flight exactly" (tick: u16, steer: Steer) {
   var acrobat = Acrobat(240)
-  acrobat.leap(course_of([]), :right)
+  leap(edit acrobat, course_of([]), :right)
   acrobat.idle(course_of([]), tick % 7200)
   flown = Leap { from: acrobat.hold, tick: acrobat.tick, steer }.fly()
   for flier in flown.path[1..] {
@@ -34,7 +30,7 @@ test "a player's leap follows the program's flight exactly" (tick: u16, steer: S
 test "a ribbon that's touched out of turn stays where it is" {
   course = course_of([step_off, hop])
   var acrobat = Acrobat(0)
-  acrobat.leap(course, :straight)
+  leap(edit acrobat, course, :straight)
   expect acrobat.ribbons == 0
 }
 
@@ -42,7 +38,7 @@ test "she keeps a ribbon that she takes on the way into the net, and is thrown b
   course = course_of([hop, step_off])
   var acrobat = Acrobat(0)
   acrobat.idle(course, 40, Controls { lets_go: true })
-  acrobat.leap(course, :left)
+  leap(edit acrobat, course, :left)
   expect acrobat.posture is :bouncing and acrobat.ribbons == 1 and acrobat.falls == 1
 
   acrobat.idle(course, 179, Controls { lets_go: true })
@@ -58,6 +54,6 @@ test "she finishes only with every ribbon, and standing on the goal" {
   expect not acrobat.has_finished(home)
   acrobat.idle(home, 70, Controls { lets_go: true })
   expect acrobat.ribbons == 1 and not acrobat.has_finished(home)
-  acrobat.leap(home, :straight)
+  leap(edit acrobat, home, :straight)
   expect acrobat.has_finished(home) and not acrobat.has_finished(away)
 }

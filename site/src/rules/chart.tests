@@ -1,7 +1,7 @@
 import ./acrobat { Controls }
 import ./acts { Act }
-import ./autopilot
 import ./forecast { Forecast }
+import ./helpers { performed }
 
 const ten_seconds = Span { from: 1200, until: 2400 }
 
@@ -65,11 +65,7 @@ fn expect_unbroken(route: [Stroke]) {
 }
 
 test "the route runs unbroken from one platform to the other, with a ribbon on each leap" {
-  var crossing = Crossing(Frozen.of(Act.great_leap.course()))
-  while not crossing.is_finished() {
-    crossing.step(autopilot.controls_for(crossing.acrobat, crossing.course))
-  }
-
+  crossing = performed(Act.great_leap.course())
   sheet = sheet_at(crossing.span(), crossing.span().from)
   route = sheet.route(crossing)
   expect_unbroken(route)

@@ -1,26 +1,9 @@
 import ./acts { Act }
-import ./autopilot
 import ./crossing { Crossing }
-import ./flight { Steer }
 import ./forecast { effort_per_tick }
+import ./helpers { after_leaps, clock, copying, leap_at }
 
 const round_trip = Act.round_trip.course()
-
-// She copies the rehearsal until the crossing's clock has run for so many ticks.
-fn copying(course: Course, ticks: Int) -> Crossing {
-  var crossing = Crossing(Frozen.of(course))
-  for _ in 0..ticks {
-    crossing.step(autopilot.controls_for(crossing.acrobat, course))
-  }
-
-  crossing
-}
-
-// She lets go, steers one way throughout, and comes down on a hold or is thrown back to hers.
-fn leap(edit crossing: Crossing, steer: Steer) {
-  crossing.step(Controls { steer, lets_go: true })
-  while crossing.acrobat.posture is not :holding { crossing.step(Controls { steer }) }
-}
 
 // Hands her over, and plays as the page does, until she's handed back or `stop` says so. All the
 // while, the player is pressing what would make her fall.
@@ -58,7 +41,8 @@ test "the coach can't be started in the air or the net, and goes by cord 15 to r
 test "the coach hands her back on the platform that she owed, with no new ribbon" {
   set_time_limit(2m)
   var crossing = copying(round_trip, 281 * 12)
-  leap(edit crossing, :left)
+  leap_at(edit crossing, 281, :left)
+  crossing.settle()
   expect crossing.acrobat.hold.station() == 14 and crossing.acrobat.owes_the_turn(round_trip)
   leave_to_the_coach(edit crossing)
   expect crossing.acrobat.hold == :platform(:right) and crossing.acrobat.ribbons == 7
@@ -75,7 +59,7 @@ test "the coach waits half a second, even on a green bar, and waiting isn't coac
 
 test "with no bar in sight the coach climbs down, and that makes the crossing coached" {
   var crossing = copying(Act.rows.course(), 120)
-  leap(edit crossing, :right)
+  leap_at(edit crossing, 10, :right)
   for _ in 0..90 { crossing.step(Controls { climb: :up }) }
   coach_until(edit crossing, it => it.is_coached)
   expect crossing.acrobat.hold == :rope(1, 89) and crossing.coach?.pressing.climb == :down
@@ -83,12 +67,11 @@ test "with no bar in sight the coach climbs down, and that makes the crossing co
 
 test "the coach lets a blue bar pass if there's a green one to come" {
   staircase = Act.staircase.course()
-  var crossing = copying(staircase, staircase.ribbons[1].landing_tick() - staircase.start)
-  while crossing.span().ticks() < 80 * 12 { crossing.step(Controls {}) }
-  leap(edit crossing, :right)
+  var crossing = after_leaps(staircase, 2)
+  leap_at(edit crossing, 80, :right)
   leave_to_the_coach(edit crossing)
   expect crossing.jumps.size == 4 and crossing.acrobat.ribbons == 4
-  expect wave.shown_seconds(crossing.jumps[3].span.from - staircase.start) == "11.0"
+  expect clock(crossing.jumps[3].span.from, staircase) == "11.0"
 }
 
 test "a crossing that's ended lets the coach finish its leap, unless she has been taken back" {

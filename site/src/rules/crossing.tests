@@ -1,20 +1,10 @@
 import ./acts { Act }
 import ./autopilot
 import ./forecast { Forecast, horizon_ticks }
-
-fn begin(act: Act) -> Crossing { Crossing(Frozen.of(act.course())) }
-
-fn performed(act: Act) -> Crossing {
-  var crossing = begin(act)
-  while not crossing.is_finished() {
-    crossing.step(autopilot.controls_for(crossing.acrobat, crossing.course))
-  }
-
-  crossing
-}
+import ./helpers { after_leaps, clock, copying, leap_at, performed, play_until }
 
 test "the record of a rehearsal has its leaps, with a ribbon in each" {
-  crossing = performed(:rows)
+  crossing = performed(Act.rows.course())
   expect crossing.jumps == crossing.course.ribbons.map(ribbon => Jump {
     from: ribbon.leap.from,
     ending: :caught(ribbon.landing),
@@ -99,7 +89,7 @@ fn model_missed(crossing: Crossing) -> List<Span> {
 
 test "the missed openings are the times when letting go would have worked, but she held on" {
   set_time_limit(2m)
-  crossing = performed(each(Act.staircase, Act.great_leap, Act.round_trip))
+  crossing = performed(each(Act.staircase, Act.great_leap, Act.round_trip).course())
   expect crossing.missed_openings() == model_missed(crossing)
   expect not crossing.missed_openings().is_empty()
 }
@@ -125,16 +115,6 @@ test "a replay shows what happened, and no play loses a ribbon" (moves: List<(Co
   expect crossing.jumps.count(jump => jump.ending == :net) == crossing.acrobat.falls
 }
 
-// She has just landed from so many of the rehearsal's leaps.
-fn after_leaps(course: Course, leaps: Int) -> Crossing {
-  var crossing = Crossing(Frozen.of(course))
-  while crossing.jumps.size < leaps {
-    crossing.step(autopilot.controls_for(crossing.acrobat, crossing.course))
-  }
-
-  crossing
-}
-
 type Moves = List<(Controls, u8)> where it.size <= 6
 
 test "the missed openings follow the model, however she climbs, leaps and falls" (moves: Moves) {
@@ -152,10 +132,7 @@ test "the missed openings follow the model, however she climbs, leaps and falls"
 
 test "the missed openings follow the model before the turn and after it, and so does a replay" {
   set_time_limit(3m)
-  var crossing = after_leaps(round_trip, 6)
-  while crossing.acrobat.tick < 281 * 12 {
-    crossing.step(autopilot.controls_for(crossing.acrobat, crossing.course))
-  }
+  var crossing = copying(round_trip, 281 * 12)
 
   // She falls with seven ribbons, lets one bar pass, takes the next, and waits on the platform.
   while crossing.acrobat.tick < 316 * 12 { crossing.step(Controls { steer: :left }) }
@@ -294,20 +271,6 @@ test "an opening isn't missed if the coach had her for even one tick of it" {
   expect crossing.missed_openings().filter(span => span != second) == [first, third]
 }
 
-// She holds the controls until the crossing's clock shows so many tenths of a second.
-fn play_until(edit crossing: Crossing, tenths: Int, controls: Controls = Controls {}) {
-  while crossing.span().ticks() < 12 * tenths { crossing.step(controls) }
-}
-
-// She lets go at that time, and steers one way until she has a hold or meets the net.
-fn leap_at(edit crossing: Crossing, tenths: Int, steer: Steer) {
-  play_until(edit crossing, tenths)
-  crossing.step(Controls { steer, lets_go: true })
-  while crossing.acrobat.posture is :flying(_) { crossing.step(Controls { steer }) }
-}
-
-fn clock(crossing: Crossing) -> Text { wave.shown_seconds(crossing.span().ticks()) }
-
 test "a second chance goes back a second, or to the start, and takes the later falls with it" {
   var crossing = Crossing(Frozen.of(staircase))
   for falls, (let_go, back_to) in [(5, 0), (30, 240), (25, 180)] {
@@ -325,17 +288,18 @@ test "a second chance goes back a second, or to the start, and takes the later f
 
 test "a second chance goes back no further than her landing, and to the grip that she had" {
   (climbs, let_go, net, back_to) = each((25, 25, "4.5", "1.9"), (40, 45, "6.6", "3.5"))
-  var crossing = begin(:rows)
+  var crossing = Crossing(Frozen.of(Act.rows.course()))
   leap_at(edit crossing, 10, :right)
   landed = copy crossing.acrobat
   play_until(edit crossing, climbs)
   play_until(edit crossing, let_go, Controls { climb: :up })
   expect (crossing.acrobat.hold == :rope(1, 90)) == (climbs < let_go)
   leap_at(edit crossing, let_go, :straight)
-  expect clock(crossing) == net
+  expect clock(crossing.acrobat.tick, crossing.course) == net
 
   crossing.go_back()
-  expect clock(crossing) == back_to and crossing.acrobat.hold == landed.hold
+  expect clock(crossing.acrobat.tick, crossing.course) == back_to
+    and crossing.acrobat.hold == landed.hold
   expect crossing.acrobat.tick >= landed.tick and crossing.jumps.size == 1
 }
 
@@ -344,7 +308,8 @@ test "a second chance goes back no further than the end of a bounce, which stays
   leap_at(edit crossing, 30, :left)
   leap_at(edit crossing, 70, :left)
   crossing.go_back()
-  expect clock(crossing) == "6.5" and crossing.acrobat.posture is :holding
+  expect clock(crossing.acrobat.tick, crossing.course) == "6.5"
+    and crossing.acrobat.posture is :holding
   expect crossing.acrobat.falls == 2 and crossing.jumps.map(jump => jump.ending) == [:net]
 }
 
@@ -369,7 +334,8 @@ test "a second chance leaves her the ribbon that she took as she fell, and her t
   expect crossing.acrobat.ribbons == 8 and crossing.acrobat.posture is :bouncing
   earlier_ticks = crossing.ribbon_ticks[..7].list()
   crossing.go_back()
-  expect clock(crossing) == "29.5" and crossing.acrobat.hold == :platform(:right)
+  expect clock(crossing.acrobat.tick, crossing.course) == "29.5"
+    and crossing.acrobat.hold == :platform(:right)
   expect crossing.acrobat.ribbons == 8 and crossing.acrobat.has_turned
   expect crossing.ribbon_ticks == earlier_ticks + [295 * 12]
 

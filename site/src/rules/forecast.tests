@@ -2,6 +2,7 @@ import ./acrobat { Controls }
 import ./acts { Act }
 import ./autopilot
 import ./flight { Leap }
+import ./helpers { after_leaps, clock, copying, leap, wait_until }
 import ./ribbon
 
 fn advice_for(acrobat: Acrobat, course: Course, effort: Int = horizon_ticks) -> Advice {
@@ -23,11 +24,6 @@ test "each leap of a rehearsal falls in an opening of the forecast" {
 
     acrobat.step(course, controls)
   }
-}
-
-fn leap(edit acrobat: Acrobat, course: Course, steer: Steer) {
-  acrobat.step(course, Controls { steer, lets_go: true })
-  while acrobat.posture is :flying(_) { acrobat.step(course, Controls { steer }) }
 }
 
 // Returns the seconds that the crossing took, after she had dawdled.
@@ -119,22 +115,6 @@ test "however she comes to a hold, the forecast is as if she'd started there" (l
   }
 }
 
-// She copies the rehearsal until the crossing's clock has run for so many ticks.
-fn copying(course: Course, ticks: Int) -> Acrobat {
-  var acrobat = Acrobat(course.start)
-  for _ in 0..ticks {
-    acrobat.step(course, autopilot.controls_for(acrobat, course))
-  }
-
-  acrobat
-}
-
-fn after_leaps(course: Course, leaps: Int) -> Acrobat {
-  copying(course, course.ribbons[leaps - 1].landing_tick() - course.start)
-}
-
-fn clock(tick: Int, course: Course) -> Text { wave.shown_seconds(tick - course.start) }
-
 // One lane's green bars, by the crossing's clock.
 fn bars(acrobat: Acrobat, course: Course, steer: Steer) -> List<Text> {
   var forecast = Forecast(acrobat)
@@ -144,21 +124,25 @@ fn bars(acrobat: Acrobat, course: Course, steer: Steer) -> List<Text> {
 
 test "a player who copies There and Back has a green bar off the right platform" {
   course = Act.round_trip.course()
-  acrobat = after_leaps(course, 7)
+  acrobat = after_leaps(course, 7).acrobat
   expect acrobat.hold == :platform(:right) and clock(acrobat.tick, course) == "28.8"
   expect bars(acrobat, course, :left) == ["28.8 to 29.3", "32.1 to 33.1"] and acrobat.ribbons == 7
 
-  turned = after_leaps(course, 8)
+  turned = after_leaps(course, 8).acrobat
   expect turned.ribbons == 8 and turned.hold.station() == 15
 
-  home = after_leaps(course, 14)
+  home = after_leaps(course, 14).acrobat
   expect home.has_finished(course) and clock(home.tick, course) == "59.6"
   expect home.ribbons == 14 and home.falls == 0
 }
 
 fn expect_a_bar_at_each_takeoff(course: Course) {
+  var acrobat = Acrobat(course.start)
   for hung in course.ribbons {
-    acrobat = copying(course, hung.leap.tick - course.start)
+    while acrobat.tick < hung.leap.tick {
+      acrobat.step(course, autopilot.controls_for(acrobat, course))
+    }
+
     var forecast = Forecast(acrobat)
     forecast.extend(acrobat, course, 12)
     expect forecast.advice(acrobat, course, hung.leap.steer) == :let_go(hung.leap.steer)
@@ -174,16 +158,9 @@ test "nor does any encore" {
   for second in 0..60 { expect_a_bar_at_each_takeoff(Act.encore.course(second)) }
 }
 
-// She keeps still until the crossing's clock has run for so many ticks, and she has a hold.
-fn wait_until(edit acrobat: Acrobat, course: Course, ticks: Int = 0) {
-  while acrobat.tick < course.start + ticks or acrobat.posture is not :holding {
-    acrobat.step(course, Controls {})
-  }
-}
-
 test "while she owes the turn, the bars and the advice lead to the right platform" {
   course = Act.round_trip.course()
-  var acrobat = copying(course, 281 * 12)
+  var acrobat = copying(course, 281 * 12).acrobat
   leap(edit acrobat, course, :left)
   wait_until(edit acrobat, course)
   expect acrobat.hold == :rope(14, 90) and clock(acrobat.tick, course) == "30.4"
@@ -200,7 +177,7 @@ test "while she owes the turn, the bars and the advice lead to the right platfor
 
 test "the landing at the turn still counts after a fall" {
   course = Act.round_trip.course()
-  var acrobat = copying(course, 290 * 12)
+  var acrobat = copying(course, 290 * 12).acrobat
   leap(edit acrobat, course, :right)
   expect acrobat.posture is :bouncing and acrobat.has_turned
   wait_until(edit acrobat, course)
@@ -233,7 +210,7 @@ fn leap_so_that(edit acrobat: Acrobat, course: Course, is_wanted: fn(Acrobat) ->
 test "a visit to the right platform with six ribbons doesn't count as the turn" {
   set_time_limit(2m)
   course = Act.round_trip.course()
-  var acrobat = after_leaps(course, 6)
+  var acrobat = after_leaps(course, 6).acrobat
   for station in [15, 16, 15, 14] {
     leap_so_that(edit acrobat, course, it => it.hold.station() == station and it.ribbons == 6)
   }
@@ -247,7 +224,7 @@ test "a visit to the right platform with six ribbons doesn't count as the turn" 
 
 test "a leap backward gets no bar or advice, but still takes the ribbon" {
   course = Act.staircase.course()
-  var acrobat = after_leaps(course, 1)
+  var acrobat = after_leaps(course, 1).acrobat
   expect bars(acrobat, course, :left) == [] and clock(acrobat.tick + horizon_ticks, course) == "7.9"
   expect bars(acrobat, course, :straight) != [] and bars(acrobat, course, :right) != []
 
@@ -259,7 +236,7 @@ test "a leap backward gets no bar or advice, but still takes the ribbon" {
 
 test "once she has overshot, a leap backward has its bar" {
   course = Act.staircase.course()
-  var acrobat = after_leaps(course, 2)
+  var acrobat = after_leaps(course, 2).acrobat
   wait_until(edit acrobat, course, 80 * 12)
   leap(edit acrobat, course, :right)
   expect acrobat.hold.station() == 5 and acrobat.ribbons == 3
@@ -325,7 +302,7 @@ test "with no bar of either color, off the mark, the advice is to climb down" {
 
 test "the advice waits for a green bar, even while a blue one is at the line" {
   course = Act.staircase.course()
-  var acrobat = after_leaps(course, 2)
+  var acrobat = after_leaps(course, 2).acrobat
   wait_until(edit acrobat, course, 80 * 12)
   leap(edit acrobat, course, :right)
   expect acrobat.hold.station() == 5 and acrobat.mark(course).station() == 3
@@ -337,7 +314,7 @@ test "the advice waits for a green bar, even while a blue one is at the line" {
 
 test "after a fall with ribbon 8, a blue bar leads off the right platform" {
   course = Act.round_trip.course()
-  var acrobat = after_leaps(course, 7)
+  var acrobat = after_leaps(course, 7).acrobat
   wait_until(edit acrobat, course, 305 * 12)
   leap(edit acrobat, course, :left)
   wait_until(edit acrobat, course)
