@@ -50,16 +50,6 @@ test "each press of Encore hangs other ribbons" {
   }
 }
 
-test "the clock waits for the first control, and Space starts it without leaping" {
-  tab = start_act(:staircase)
-  wait(3s)
-  expect tab.is_visible("Ready?") and score(tab) == ["0 of 9", "0.0 s", "0"]
-  tab.press("space")
-  wait(520ms)
-  expect not tab.is_visible("Ready?") and score(tab)[1] == "0.5 s"
-  expect place_of(tab, ".acrobat").y == 190.0
-}
-
 test "she leaps to a cord through a ribbon, and climbs it" {
   set_time_limit(2m)
   (right, up, down) = each(("right", "up", "down"), ("d", "w", "s"))
@@ -103,84 +93,6 @@ test "holding Space leaps once, and a press in the air isn't saved for the landi
   tab.key_down("space")
   wait(1s)
   expect place_of(tab, ".acrobat").y == 190.0
-}
-
-test "leaving the tab pauses the crossing, and releases the keys" {
-  tab = start_act(:staircase)
-  tab.key_down("right")
-  wait(1s)
-  tab.hide()
-  tab.show()
-  wait(5s)
-  expect tab.is_visible("Paused") and score(tab)[1] == "1.0 s"
-  tab.press("space")
-  tab.press("space")
-  wait(500ms)
-  expect place_of(tab, ".acrobat").x == 72.0 and place_of(tab, ".acrobat").y < 120.0
-}
-
-test "on a phone, every screen fits, and the camera keeps her in view" {
-  set_time_limit(3m)
-  tab = open_tab("/")
-  tab.resize(360, 700)
-  tab.set_frame_rate(10)
-  tab.click(css("#act-great_leap"))
-  wait(18s)
-  expect place_of(tab, ".acrobat").x > 900.0 and 0.0 < tab.bounding_box(css(".acrobat")).x < 320.0
-  expect not tab.overflows_horizontally(css("html"))
-
-  tab.click("Perform this act")
-  expect not tab.overflows_horizontally(css("html")) and tab.bounding_box("Let go").y < 620.0
-  tab.press("space")
-  wait(2s)
-  tab.click("End here, and see the chart")
-  wait(200ms)
-  expect not tab.overflows_horizontally(css("html")) and tab.bounding_box(css(".cursor")).x < 360.0
-}
-
-test "upright or sideways, a phone shows the score, the bars and the buttons all at once" {
-  set_time_limit(2m)
-  tab = start_act(:staircase)
-  for (width, height) in [
-    (320, 550), (390, 660), (390, 800), (844, 390), (740, 360), (667, 330), (800, 290),
-  ] {
-    tab.resize(width, height)
-    for part in tab.bounding_boxes(css(".score, .acrobat, .lane, button")) {
-      expect 0.0 <= part.x and part.x + part.width <= F64(width)
-      expect 0.0 <= part.y and part.y + part.height <= F64(height)
-    }
-
-    // The advice gets shorter as the clock starts. A line's height is rounded to 1/64 pixel.
-    stage = tab.bounding_box(css(".stage"))
-    tab.press("space")
-    expect tab.bounding_box(css(".stage")).height.is_near(stage.height, 0.1)
-    tab.press("r")
-  }
-}
-
-test "on a sideways phone she's half as large again, and in view from one platform to the other" {
-  set_time_limit(5m)
-  tab = start_act(:great_leap)
-  tab.resize(844, 390)
-  tab.set_frame_rate(10)
-
-  // When the whole picture had to fit, it was 461 pixels wide.
-  stage = tab.bounding_box(css(".stage"))
-  expect tab.bounding_box(css(".moving")).width >= 1.5 * 461.0
-
-  // She falls to the net first, and the coach then takes her across.
-  tab.key_down("left")
-  tab.press("space")
-  while not tab.is_visible("Bravo!") {
-    her = tab.bounding_box(css(".acrobat"))
-    expect stage.x <= her.x and her.x + her.width <= stage.x + stage.width
-    expect stage.y <= her.y and her.y + her.height <= stage.y + stage.height
-    if score(tab)[2] == "1" and tab.attribute("Show me", "aria-pressed") == "false" {
-      tab.press("g")
-    }
-
-    wait(100ms)
-  }
 }
 
 test "random clicks and keys break nothing, before or after a crossing" {

@@ -3,20 +3,6 @@ import ./helpers { place_of, score, start_act }
 
 with test_tabs
 
-test "a pause holds her in the air, and she flies on afterward" {
-  tab = start_act(:staircase)
-  tab.press("p")
-  tab.press("space")
-  wait(300ms)
-  tab.press("p")
-  frozen = place_of(tab, ".acrobat")
-  wait(2s)
-  expect tab.is_visible("Paused") and place_of(tab, ".acrobat") == frozen and frozen.y < 150.0
-  tab.click("Pause")
-  wait(1200ms)
-  expect place_of(tab, ".acrobat").y == 190.0
-}
-
 test "starting again in the middle of a leap begins from nothing" {
   tab = start_act(:staircase)
   tab.key_down("right")
@@ -34,19 +20,6 @@ test "slow motion halves the clock" {
   tab.click("Slow motion")
   wait(2s)
   expect score(tab)[1] == "1.0 s" and helpers.is_on(tab, "Slow motion")
-}
-
-test "the help pauses the crossing, and keeps the keys to itself" {
-  tab = start_act(:staircase)
-  tab.key_down("right")
-  wait(500ms)
-  tab.press("h")
-  tab.press("left")
-  wait(1s)
-  expect tab.is_visible("How to cross") and score(tab)[1] == "0.5 s"
-  tab.click("Got it")
-  expect not tab.is_visible("How to cross") and tab.is_visible("Paused")
-  expect tab.texts(css(".lane-label.chosen")) == ["No steering"]
 }
 
 test "sound is off until it's asked for, and the show goes on with it" {

@@ -1,21 +1,10 @@
 import random
 import test_tabs { BrowserTab, css, wait }
-import ./helpers { start_act, whereabouts }
+import ./helpers { start_act }
 
 with test_tabs
 
 fn steering(tab: BrowserTab) -> List<Text> { tab.texts(css(".lane-label.chosen")) }
-
-test "a leap that's paused in the air still lands, if its key is held throughout" {
-  tab = start_act(:staircase)
-  tab.key_down("right")
-  wait(2s)
-  tab.press("space")
-  wait(100ms)
-  for _ in 0..2 { tab.press("p") }
-  wait(2s)
-  expect whereabouts(tab) == "on cord 1"
-}
 
 test "she steers until the last of two keys for one way is released" {
   tab = start_act(:staircase)

@@ -1,6 +1,9 @@
-// What's in view, in windows of every size that README.md allows.
-import test_tabs { BoundingBox, BrowserTab, becomes_true, css, wait }
-import ./helpers { advice, open_window, score, wait_for_clock, whereabouts }
+// What's in view, in windows of every size that README.md allows, and in a few smaller ones.
+import test_tabs { BoundingBox, BrowserTab, becomes_true, css, open_tab, wait }
+import ./helpers {
+  advice, is_on, let_go_at, open_window, place_of, ready_for, score, start_act, wait_for_clock,
+  whereabouts,
+}
 import ./rules/flight { Leap, Steer }
 import ./rules/point { Point }
 import ./rules/rig
@@ -133,6 +136,99 @@ test "she's wholly in view as she falls along either edge of the tent, wearing r
   }
 
   expect faults == []
+}
+
+test "on a phone, every screen fits, and the camera keeps her in view" {
+  set_time_limit(3m)
+  tab = open_tab("/")
+  tab.resize(360, 700)
+  tab.set_frame_rate(10)
+  tab.click(css("#act-great_leap"))
+  wait(18s)
+  expect place_of(tab, ".acrobat").x > 900.0 and 0.0 < tab.bounding_box(css(".acrobat")).x < 320.0
+  expect not tab.overflows_horizontally(css("html"))
+
+  tab.click("Perform this act")
+  expect not tab.overflows_horizontally(css("html")) and tab.bounding_box("Let go").y < 620.0
+  tab.press("space")
+  wait(2s)
+  tab.click("End here, and see the chart")
+  wait(200ms)
+  expect not tab.overflows_horizontally(css("html")) and tab.bounding_box(css(".cursor")).x < 360.0
+}
+
+test "upright or sideways, a phone shows the score, the bars and the buttons all at once" {
+  set_time_limit(2m)
+  tab = start_act(:staircase)
+  for (width, height) in [
+    (320, 550), (390, 660), (390, 800), (844, 390), (740, 360), (667, 330), (800, 290),
+  ] {
+    tab.resize(width, height)
+    for part in tab.bounding_boxes(css(".score, .acrobat, .lane, button")) {
+      expect 0.0 <= part.x and part.x + part.width <= F64(width)
+      expect 0.0 <= part.y and part.y + part.height <= F64(height)
+    }
+
+    // The advice gets shorter as the clock starts. A line's height is rounded to 1/64 pixel.
+    stage = tab.bounding_box(css(".stage"))
+    tab.press("space")
+    expect tab.bounding_box(css(".stage")).height.is_near(stage.height, 0.1)
+    tab.press("r")
+  }
+}
+
+test "on a sideways phone she's half as large again, and in view from one platform to the other" {
+  set_time_limit(5m)
+  tab = start_act(:great_leap)
+  tab.resize(844, 390)
+  tab.set_frame_rate(10)
+
+  // This window's stage has room for a whole picture that's 461 pixels wide.
+  stage = tab.bounding_box(css(".stage"))
+  fitted_width = stage.height * rig.width / rig.height
+  expect fitted_width >= 461.0 and tab.bounding_box(css(".moving")).width >= 1.5 * fitted_width
+
+  // She falls to the net first, and the coach then takes her across.
+  tab.key_down("left")
+  tab.press("space")
+  while not tab.is_visible("Bravo!") {
+    her = tab.bounding_box(css(".acrobat"))
+    expect stage.x <= her.x and her.x + her.width <= stage.x + stage.width
+    expect stage.y <= her.y and her.y + her.height <= stage.y + stage.height
+    if score(tab)[2] == "1" and not is_on(tab, "Show me") { tab.press("g") }
+
+    wait(100ms)
+  }
+}
+
+test "at any width the top bar's buttons fit in a row, and a pause's heading clears the overhead view" {
+  set_time_limit(3m)
+  tab = ready_for(:round_trip)
+  tab.press("t")
+  let_go_at(tab, 1, "left")
+  expect becomes_true(3s, () => tab.is_visible("Second chance"))
+  tab.key_up("left")
+  for (width, height) in [
+    (320, 700), (360, 700), (390, 800), (720, 800), (844, 390), (860, 800), (1280, 800),
+  ] {
+    tab.resize(width, height)
+    parts = tab.bounding_boxes(
+      css(if width < 720 { "header button" } else { ".act strong, .score, header button" })
+    )
+
+    var edge = 0.0
+    for part in parts {
+      expect edge <= part.x + 0.1 and part.width >= 24.0
+      edge = part.x + part.width
+    }
+
+    expect edge <= F64(width)
+
+    // A sideways phone hides the overhead view during a pause.
+    if height < 500 { continue }
+    (words, view) = (tab.bounding_box(css(".placard h2")), tab.bounding_box(css(".overhead")))
+    expect words.x + words.width <= view.x or view.x + view.width <= words.x
+  }
 }
 
 // The words, their shade and the overhead view. Only a placard that spans the stage has a shade.

@@ -1,9 +1,9 @@
-// What a pause shows, and that it changes nothing.
+// What begins and ends a pause, what it shows, and that it changes nothing.
 import random
 import test_tabs { BrowserTab, becomes_true, css, wait }
 import ./helpers {
   Lane, advice, is_on, land_short_of_the_mark, lane, let_go_at, place_of, ready_for, score,
-  wait_for_clock, whereabouts,
+  start_act, wait_for_clock, whereabouts,
 }
 import ./rules/acrobat { Climb, Controls }
 import ./rules/acts { Act }
@@ -18,6 +18,7 @@ with test_tabs
 
 const about_green = "Green bars show when to let go, for each way of steering."
 const about_blue = "Blue bars show leaps that bring you nearer."
+const climb_down = "No bar in sight. Climb down to the bottom of the rope."
 
 // Each bar's first and last moments, if the crossing's clock shows so many tenths of a second.
 fn times(bars: [Span], now: Int) -> List<Text> {
@@ -30,6 +31,68 @@ fn times(bars: [Span], now: Int) -> List<Text> {
 fn pause_at(tab: BrowserTab, tenths: Int) {
   wait_for_clock(tab, tenths)
   tab.press("p")
+}
+
+test "the clock waits for the first control, and Space starts it without leaping" {
+  tab = start_act(:staircase)
+  wait(3s)
+  expect tab.is_visible("Ready?") and score(tab) == ["0 of 9", "0.0 s", "0"]
+  tab.press("space")
+  wait(520ms)
+  expect not tab.is_visible("Ready?") and score(tab)[1] == "0.5 s"
+  expect place_of(tab, ".acrobat").y == 190.0
+}
+
+test "a pause holds her in the air, and she flies on afterward" {
+  tab = start_act(:staircase)
+  tab.press("p")
+  tab.press("space")
+  wait(300ms)
+  tab.press("p")
+  frozen = place_of(tab, ".acrobat")
+  wait(2s)
+  expect tab.is_visible("Paused") and place_of(tab, ".acrobat") == frozen and frozen.y < 150.0
+  tab.click("Pause")
+  wait(1200ms)
+  expect place_of(tab, ".acrobat").y == 190.0
+}
+
+test "a leap that's paused in the air still lands, if its key is held throughout" {
+  tab = start_act(:staircase)
+  tab.key_down("right")
+  wait(2s)
+  tab.press("space")
+  wait(100ms)
+  for _ in 0..2 { tab.press("p") }
+  wait(2s)
+  expect whereabouts(tab) == "on cord 1"
+}
+
+test "leaving the tab pauses the crossing, and releases the keys" {
+  tab = start_act(:staircase)
+  tab.key_down("right")
+  wait(1s)
+  tab.hide()
+  tab.show()
+  wait(5s)
+  expect tab.is_visible("Paused") and score(tab)[1] == "1.0 s"
+  tab.press("space")
+  tab.press("space")
+  wait(500ms)
+  expect place_of(tab, ".acrobat").x == 72.0 and place_of(tab, ".acrobat").y < 120.0
+}
+
+test "the help pauses the crossing, and keeps the keys to itself" {
+  tab = start_act(:staircase)
+  tab.key_down("right")
+  wait(500ms)
+  tab.press("h")
+  tab.press("left")
+  wait(1s)
+  expect tab.is_visible("How to cross") and score(tab)[1] == "0.5 s"
+  tab.click("Got it")
+  expect not tab.is_visible("How to cross") and tab.is_visible("Paused")
+  expect tab.texts(css(".lane-label.chosen")) == ["No steering"]
 }
 
 test "a pause just after a landing shows the bars beyond the first few" {
@@ -71,6 +134,36 @@ test "a second chance with only blue bars says so too" {
   expect whereabouts(tab) == "on the left platform" and score(tab)[..2] == ["1 of 9", "2.0 s"]
   expect tab.count(css(".lane rect")) == 3 and tab.count(css(".step")) == 3
   expect advice(tab) == about_blue
+}
+
+test "a pause just after a landing finishes looking for bars" {
+  set_time_limit(2m)
+  tab = land_short_of_the_mark()
+  wait_for_clock(tab, 20)
+  expect tab.count(css(".lane rect")) == 0 and advice(tab) == "Looking for an opening…"
+  tab.press("p")
+  expect tab.count(css(".lane-right .step")) == 2
+  expect advice(tab) == about_blue
+  expect tab.count(css(".lane rect:not(.step)")) == 0
+}
+
+test "a pause gives the advice just when she's on a hold with no bar, and the coach hasn't got her" {
+  set_time_limit(2m)
+  tab = land_short_of_the_mark()
+  tab.key_down("up")
+  wait_for_clock(tab, 35)
+  tab.press("p")
+  expect tab.count(css(".lane rect")) == 0 and advice(tab) == climb_down
+
+  for key in ["g", "p"] { tab.press(key) }
+  expect advice(tab) == "The coach has her. Any control takes her back."
+  tab.press("g")
+  expect tab.is_visible("Paused") and advice(tab) == climb_down
+
+  for _ in 0..2 { tab.press("space") }
+  wait_for_clock(tab, 37)
+  tab.press("p")
+  expect tab.count(css(".lane rect")) == 0 and advice(tab) == about_green
 }
 
 test "a Let go that's pressed just before a pause still counts when it ends" {

@@ -236,31 +236,3 @@ test "a fall from the coach's leap leaves her with the player, and the crossing 
   expect becomes_true(10s, () => heading(tab) == ["Paused"])
   expect whereabouts(tab) == "on cord 1" and score(tab)[0] == "1 of 9" and score(tab)[2] == "1"
 }
-
-test "at any width the new button fits with the rest, and the heading clears the overhead view" {
-  set_time_limit(3m)
-  tab = ready_for(:round_trip)
-  tab.press("t")
-  fall_at(tab, 1)
-  for (width, height) in [
-    (320, 700), (360, 700), (390, 800), (720, 800), (844, 390), (860, 800), (1280, 800),
-  ] {
-    tab.resize(width, height)
-    parts = tab.bounding_boxes(
-      css(if width < 720 { "header button" } else { ".act strong, .score, header button" })
-    )
-
-    var edge = 0.0
-    for part in parts {
-      expect edge <= part.x + 0.1 and part.width >= 24.0
-      edge = part.x + part.width
-    }
-
-    expect edge <= F64(width)
-
-    // A sideways phone hides the overhead view during a pause.
-    if height < 500 { continue }
-    (words, view) = (tab.bounding_box(css(".placard h2")), tab.bounding_box(css(".overhead")))
-    expect words.x + words.width <= view.x or view.x + view.width <= words.x
-  }
-}

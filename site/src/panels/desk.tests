@@ -1,7 +1,7 @@
 import test_tabs { BrowserTab, becomes_true, css, wait }
 import ../helpers {
-  advice, copy_leaps, in_tenths, land_short_of_the_mark, lane, number_in, place_of, ready_for,
-  score, start_act, wait_for_clock, whereabouts,
+  copy_leaps, in_tenths, land_short_of_the_mark, lane, number_in, place_of, ready_for, score,
+  start_act, wait_for_clock, whereabouts,
 }
 import ../rules/acts { Act }
 
@@ -131,37 +131,4 @@ test "green covers blue, in the lane, the arc and the advice" {
   expect tab.is_visible("Keep steering left. Let go as the green bar crosses the line.")
   wait_for_clock(tab, 112)
   expect tab.count(css(".arc.nearer")) == 0 and tab.count(css(".arc.open")) == 1
-}
-
-const about_the_bars = "Green bars show when to let go, for each way of steering."
-const climb_down = "No bar in sight. Climb down to the bottom of the rope."
-
-test "a pause gives the advice just when she's on a hold with no bar, and the coach hasn't got her" {
-  set_time_limit(2m)
-  tab = land_short_of_the_mark()
-  tab.key_down("up")
-  wait_for_clock(tab, 35)
-  tab.press("p")
-  expect tab.count(css(".lane rect")) == 0 and advice(tab) == climb_down
-
-  for key in ["g", "p"] { tab.press(key) }
-  expect advice(tab) == "The coach has her. Any control takes her back."
-  tab.press("g")
-  expect tab.is_visible("Paused") and advice(tab) == climb_down
-
-  for _ in 0..2 { tab.press("space") }
-  wait_for_clock(tab, 37)
-  tab.press("p")
-  expect tab.count(css(".lane rect")) == 0 and advice(tab) == about_the_bars
-}
-
-test "a pause just after a landing finishes looking for bars" {
-  set_time_limit(2m)
-  tab = land_short_of_the_mark()
-  wait_for_clock(tab, 20)
-  expect tab.count(css(".lane rect")) == 0 and advice(tab) == "Looking for an opening…"
-  tab.press("p")
-  expect tab.count(css(".lane-right .step")) == 2
-  expect advice(tab) == "Blue bars show leaps that bring you nearer."
-  expect tab.count(css(".lane rect:not(.step)")) == 0
 }

@@ -50,7 +50,7 @@ test "a finished crossing is summed up, charted and remembered" {
   expect tab.texts(css("nav small"))[..4] == ["☆☆☆", "☆☆☆", "★★☆ Best 22.0 s", "☆☆☆"]
 }
 
-test "three stars that were saved for 22.0 s are kept, though that time now earns two" {
+test "three saved stars are kept when a crossing in the same time earns only two" {
   set_time_limit(3m)
   tab = start_act(:great_leap)
   tab.store(:local, "bests", `{"by_act":{"great_leap":{"ticks":2636,"stars":3}}}`)
@@ -68,6 +68,7 @@ fn review_of_five_seconds() -> BrowserTab {
 }
 
 test "the openings that were forecast, and let pass, are the ones that the chart shows" {
+  set_time_limit(2m)
   ready = start_act(:great_leap)
   tab = review_of_five_seconds()
   expect tab.is_visible("The story so far") and ready.count(css(".lane rect")) == 6
@@ -157,21 +158,6 @@ test "dragging to the chart's right edge reaches the crossing's last moment" {
   tab.point_at(css(".chart"), 1010.0, 50.0)
   tab.pointer_up()
   expect tab.value("Moment of the crossing") == "600"
-}
-
-test "a finger drags through time wherever the chart fits, and scrolls it where it doesn't" {
-  set_time_limit(3m)
-  tab = review_of_five_seconds()
-  for (width, fits) in [(1280, true), (1080, true), (820, true), (768, true), (390, false)] {
-    tab.resize(width, 900)
-    tab.type("Moment of the crossing", "0")
-    left_edge = tab.bounding_box(css(".chart")).x
-    tab.finger_down(css(".chart"), 400.0, 50.0)
-    tab.finger_move(css(".chart"), 100.0, 50.0)
-    tab.finger_up()
-    expect score(tab)[1] == if fits { "0.5 s" } else { "0.0 s" }
-    expect (tab.bounding_box(css(".chart")).x == left_edge) == fits
-  }
 }
 
 test "ending in the middle of a fall charts the fall" {

@@ -1,6 +1,6 @@
 // The review, on a touch screen.
 import test_tabs { BrowserTab, css, wait }
-import ../helpers { is_on, open_window, perform, score, stand_and_end, wait_for_clock }
+import ../helpers { is_on, open_window, perform, ready_for, score, stand_and_end, wait_for_clock }
 
 with test_tabs
 
@@ -110,6 +110,20 @@ test "no swipe that scrolls the page or the chart stops a replay, or changes its
     swipe(tab, target, from, by)
     expect tab.bounding_box(css(".chart")) != chart
     expect is_on(tab, "Replay") and moment(tab) == before
+  }
+}
+
+test "a finger drags through time wherever the chart fits, and scrolls it where it doesn't" {
+  set_time_limit(3m)
+  tab = ready_for(:great_leap)
+  stand_and_end(tab, 5)
+  for (width, fits) in [(1280, true), (1080, true), (820, true), (768, true), (390, false)] {
+    tab.resize(width, 900)
+    tab.type("Moment of the crossing", "0")
+    left_edge = tab.bounding_box(css(".chart")).x
+    swipe(tab, css(".chart"), (400.0, 50.0), (-300.0, 0.0))
+    expect score(tab)[1] == if fits { "0.5 s" } else { "0.0 s" }
+    expect (tab.bounding_box(css(".chart")).x == left_edge) == fits
   }
 }
 

@@ -28,6 +28,7 @@ test "she lands where the arc ends" {
 }
 
 test "a diamond marks where the next ribbon's leap took off" {
+  set_time_limit(2m)
   tab = start_act(:staircase)
   tab.key_down("right")
   wait(2s)
