@@ -1,7 +1,7 @@
 import ./acts { Act }
 import ./crossing { Crossing }
 import ./forecast { effort_per_tick }
-import ./helpers { after_leaps, clock, copying, leap_at }
+import ./helpers { Moves, after_leaps, clock, copying, leap_at }
 
 const round_trip = Act.round_trip.course()
 
@@ -100,8 +100,6 @@ test "the coach takes her right across each act, and a replay shows what it did"
   expect crossing.missed_openings().is_empty()
   for then in seen { expect crossing.replay(then.tick) == then }
 }
-
-type Moves = List<(Controls, u8)> where it.size <= 6
 
 test "wherever she strays, the coach gets her on within a minute, and without a fall" (
   leaps: u8,

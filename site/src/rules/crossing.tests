@@ -1,7 +1,7 @@
 import ./acts { Act }
-import ./autopilot
 import ./forecast { Forecast, horizon_ticks }
-import ./helpers { after_leaps, clock, copying, leap_at, performed, play_until }
+import ./helpers { Moves, after_leaps, clock, copying, leap_at, performed, play_until }
+import ./models { model_going_back, model_missed, stretches, would_succeed }
 
 test "the record of a rehearsal has its leaps, with a ribbon in each" {
   crossing = performed(Act.rows.course())
@@ -12,79 +12,6 @@ test "the record of a rehearsal has its leaps, with a ribbon in each" {
   })
 
   for i, jump in crossing.jumps { expect jump.span.has(crossing.ribbon_ticks[i]) }
-}
-
-// This tries the leap with a player's controls, and so shares nothing with openings.stet.
-fn would_succeed(take acrobat: Acrobat, course: Course, steer: Steer) -> Bool {
-  if acrobat.posture is not :holding or acrobat.has_finished(course) { return false }
-  (had, from) = (acrobat.ribbons, acrobat.hold.station())
-  owed_the_turn = course.goal == :left and had == 7 and not acrobat.has_turned
-  acrobat.step(course, Controls { steer, lets_go: true })
-  while acrobat.posture is :flying(_) { acrobat.step(course, Controls { steer }) }
-  if had == course.ribbons.size { return acrobat.has_finished(course) }
-  if owed_the_turn {
-    return acrobat.posture is :holding and acrobat.hold == :platform(:right)
-  }
-
-  if acrobat.ribbons == had or acrobat.posture is not :holding { return false }
-  (to, takeoff) = (acrobat.hold.station(), course.ribbons[had].leap.from.station())
-  is_homeward = course.goal == :left and had >= 7
-  if is_homeward { to <= from or from < takeoff } else { to >= from or from > takeoff }
-}
-
-// A slow model of one tick of a step, which shares nothing with openings.stet either.
-fn would_come_nearer(take acrobat: Acrobat, course: Course, steer: Steer) -> Bool {
-  mark = if acrobat.ribbons == course.ribbons.size {
-    if course.goal == :left { 0 } else { 16 }
-  } else if course.goal == :left and acrobat.ribbons == 7 and not acrobat.has_turned {
-    16
-  } else {
-    course.ribbons[acrobat.ribbons].leap.from.station()
-  }
-
-  places = (acrobat.hold.station() - mark).abs()
-  acrobat.step(course, Controls { steer, lets_go: true })
-  while acrobat.posture is :flying(_) { acrobat.step(course, Controls { steer }) }
-  acrobat.posture is :holding and mark - places < acrobat.hold.station() < mark + places
-}
-
-// The stretches of a crossing in which something is true at every tick.
-fn stretches(crossing: Crossing, is_true: fn(Int) -> Bool) -> List<Span> {
-  var found = List<Span>(), from = crossing.course.start
-  for tick in crossing.course.start..=crossing.acrobat.tick {
-    if tick < crossing.acrobat.tick and is_true(tick) { continue }
-    if from < tick { found.push(Span { from, until: tick }) }
-    from = tick + 1
-  }
-
-  found
-}
-
-fn held_through(crossing: Crossing, span: Span) -> Bool {
-  crossing.replay(span.until).posture is :holding
-}
-
-// Whether a chance lasted a tenth of a second, or would have if she hadn't let go.
-fn is_long_enough(crossing: Crossing, steer: Steer, span: Span) -> Bool {
-  if held_through(crossing, span) { return span.until - span.from >= 12 }
-  var stayed = crossing.replay(span.until - 1)
-  while stayed.tick < span.from + 12 {
-    if not would_succeed(stayed, crossing.course, steer) { return false }
-    stayed.step(crossing.course, Controls {})
-  }
-
-  true
-}
-
-// A slow model of README.md's rule.
-fn model_missed(crossing: Crossing) -> List<Span> {
-  bars = Steer.all.flat_map(steer => {
-    stretches(crossing, tick => would_succeed(crossing.replay(tick), crossing.course, steer))
-      .filter(span => is_long_enough(crossing, steer, span))
-  })
-
-  joined = stretches(crossing, tick => bars.any(bar => bar.from <= tick < bar.until))
-  joined.filter(span => held_through(crossing, span))
 }
 
 test "the missed openings are the times when letting go would have worked, but she held on" {
@@ -115,8 +42,6 @@ test "a replay shows what happened, and no play loses a ribbon" (moves: List<(Co
   expect crossing.jumps.count(jump => jump.ending == :net) == crossing.acrobat.falls
 }
 
-type Moves = List<(Controls, u8)> where it.size <= 6
-
 test "the missed openings follow the model, however she climbs, leaps and falls" (moves: Moves) {
   set_time_limit(3m)
 
@@ -145,38 +70,6 @@ test "the missed openings follow the model before the turn and after it, and so 
   replayed = since_the_fall.map(span => crossing.replay(span.from))
   expect replayed.map(it => (it.hold.station(), it.ribbons, it.has_turned))
     == [(14, 7, false), (16, 7, true)]
-}
-
-test "the green and blue bars follow the model wherever she strays, on the way out or home" (
-  leaps: u8,
-  moves: Moves,
-) {
-  set_time_limit(3m)
-  var acrobat = Acrobat(round_trip.start)
-  while acrobat.tick < round_trip.ribbons[leaps % 13].landing_tick() {
-    acrobat.step(round_trip, autopilot.controls_for(acrobat, round_trip))
-  }
-
-  for (controls, ticks) in moves {
-    for _ in 0..ticks { acrobat.step(round_trip, controls) }
-  }
-
-  while acrobat.posture is not :holding { acrobat.step(round_trip, Controls {}) }
-
-  // A crossing that's finished shows no bars.
-  if acrobat.has_finished(round_trip) { return }
-  var chances = Chances()
-  for _ in 0..240 {
-    chances.try_tick(acrobat, round_trip, acrobat.tick)
-    for steer in Steer.all {
-      expect chances.spans_for(steer).any(span => span.has(acrobat.tick))
-        == would_succeed(acrobat, round_trip, steer)
-      expect chances.step_spans_for(steer).any(span => span.has(acrobat.tick))
-        == would_come_nearer(acrobat, round_trip, steer)
-    }
-
-    acrobat.step(round_trip, Controls {})
-  }
 }
 
 fn bars_ahead(crossing: Crossing) -> List<Span> {
@@ -341,15 +234,6 @@ test "a second chance leaves her the ribbon that she took as she fell, and her t
 
   play_until(edit crossing, 300)
   expect [295 * 12 - 1, 295 * 12, 298 * 12].map(tick => crossing.replay(tick).ribbons) == [7, 8, 8]
-}
-
-// A slow model of the ticket's rule. `lived` has her as she was at each tick that hasn't been
-// undone, and the last is in the net. This cuts it back to the moment that she returns to.
-fn model_going_back(edit lived: List<Acrobat>) {
-  while lived[lived.size - 1].posture is not :holding { _ = lived.pop() }
-  for _ in 0..120 {
-    if lived.size > 1 and lived[lived.size - 2].posture is :holding { _ = lived.pop() }
-  }
 }
 
 // All of her but what a second chance leaves alone.

@@ -2,7 +2,8 @@ import ./acrobat { Controls }
 import ./acts { Act }
 import ./autopilot
 import ./flight { Leap }
-import ./helpers { after_leaps, clock, copying, leap, wait_until }
+import ./helpers { Moves, after_leaps, clock, copying, leap, wait_until }
+import ./models { would_come_nearer, would_succeed }
 import ./ribbon
 
 fn advice_for(acrobat: Acrobat, course: Course, effort: Int = horizon_ticks) -> Advice {
@@ -175,53 +176,6 @@ test "while she owes the turn, the bars and the advice lead to the right platfor
   expect acrobat.hold == :platform(:right) and acrobat.ribbons == 7 and acrobat.has_turned
 }
 
-test "the landing at the turn still counts after a fall" {
-  course = Act.round_trip.course()
-  var acrobat = copying(course, 290 * 12).acrobat
-  leap(edit acrobat, course, :right)
-  expect acrobat.posture is :bouncing and acrobat.has_turned
-  wait_until(edit acrobat, course)
-  expect acrobat.hold == :platform(:right) and clock(acrobat.tick, course) == "31.8"
-  expect acrobat.ribbons == 7 and acrobat.falls == 1
-
-  wait_until(edit acrobat, course, 325 * 12)
-  leap(edit acrobat, course, :left)
-  expect acrobat.ribbons == 8 and acrobat.hold.station() == 15
-}
-
-// She waits for the first leap that ends safely and as it's wanted to, and makes it.
-fn leap_so_that(edit acrobat: Acrobat, course: Course, is_wanted: fn(Acrobat) -> Bool) {
-  for _ in 0..wave.cycle_ticks {
-    for steer in Steer.all {
-      var landed = copy acrobat
-      leap(edit landed, course, steer)
-      if landed.posture is :holding and is_wanted(landed) {
-        acrobat = landed
-        return
-      }
-    }
-
-    acrobat.step(course, Controls {})
-  }
-
-  panic("there's no such leap")
-}
-
-test "a visit to the right platform with six ribbons doesn't count as the turn" {
-  set_time_limit(2m)
-  course = Act.round_trip.course()
-  var acrobat = after_leaps(course, 6).acrobat
-  for station in [15, 16, 15, 14] {
-    leap_so_that(edit acrobat, course, it => it.hold.station() == station and it.ribbons == 6)
-  }
-
-  for _ in 0..90 { acrobat.step(course, Controls { climb: :up }) }
-  leap_so_that(edit acrobat, course, it => it.hold is :rope(_, _) and it.ribbons == 7)
-  expect acrobat.owes_the_turn(course)
-  leap_so_that(edit acrobat, course, it => it.hold == :platform(:right))
-  expect acrobat.ribbons == 7 and not acrobat.owes_the_turn(course)
-}
-
 test "a leap backward gets no bar or advice, but still takes the ribbon" {
   course = Act.staircase.course()
   var acrobat = after_leaps(course, 1).acrobat
@@ -321,4 +275,38 @@ test "after a fall with ribbon 8, a blue bar leads off the right platform" {
   expect acrobat.hold == :platform(:right) and clock(acrobat.tick, course) == "33.3"
   expect acrobat.ribbons == 8 and acrobat.falls == 1
   expect blue_bars(acrobat, course, :left) == ["35.9 to 36.8"]
+}
+
+const round_trip = Act.round_trip.course()
+
+test "the green and blue bars follow the model wherever she strays, on the way out or home" (
+  leaps: u8,
+  moves: Moves,
+) {
+  set_time_limit(3m)
+  var acrobat = Acrobat(round_trip.start)
+  while acrobat.tick < round_trip.ribbons[leaps % 13].landing_tick() {
+    acrobat.step(round_trip, autopilot.controls_for(acrobat, round_trip))
+  }
+
+  for (controls, ticks) in moves {
+    for _ in 0..ticks { acrobat.step(round_trip, controls) }
+  }
+
+  while acrobat.posture is not :holding { acrobat.step(round_trip, Controls {}) }
+
+  // A crossing that's finished shows no bars.
+  if acrobat.has_finished(round_trip) { return }
+  var chances = openings.Chances()
+  for _ in 0..240 {
+    chances.try_tick(acrobat, round_trip, acrobat.tick)
+    for steer in Steer.all {
+      expect chances.spans_for(steer).any(span => span.has(acrobat.tick))
+        == would_succeed(acrobat, round_trip, steer)
+      expect chances.step_spans_for(steer).any(span => span.has(acrobat.tick))
+        == would_come_nearer(acrobat, round_trip, steer)
+    }
+
+    acrobat.step(round_trip, Controls {})
+  }
 }

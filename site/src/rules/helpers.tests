@@ -54,3 +54,6 @@ pub fn wait_until(edit acrobat: Acrobat, course: Course, ticks: Int = 0) {
     acrobat.step(course, Controls {})
   }
 }
+
+// Each move is some controls, and the ticks for which they're held.
+pub type Moves = List<(Controls, u8)> where it.size <= 6
