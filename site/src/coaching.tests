@@ -1,7 +1,7 @@
 // The coach, as a player meets it.
 import test_tabs { BrowserTab, becomes_true, css, wait }
 import ./helpers {
-  copy_leaps, perform, place_of, ready_for, score, take_off, wait_for_clock, whereabouts,
+  copy_leaps, perform, place_of, ready_for, score, summary, take_off, wait_for_clock, whereabouts,
 }
 import ./rules/acts { Act }
 
@@ -109,7 +109,7 @@ test "C lets the coach finish its leap" {
   tab.press("c")
   expect whereabouts(tab) == "on cord 1" and score(tab)[0] == "1 of 9" and score(tab)[2] == "0"
   expect is_coached(tab) and not has_coach(tab) and tab.is_visible(coached_summary)
-  expect tab.texts(css(".summary dd"))[..3] == score(tab)
+  expect summary(tab)[..3] == score(tab)
 }
 
 test "a crossing that the coach finishes earns nothing, and leaves the saved best alone" {
@@ -122,7 +122,7 @@ test "a crossing that the coach finishes earns nothing, and leaves the saved bes
     wait_for_hand_back(tab)
   }
 
-  [ribbons, time, falls, missed] = tab.texts(css(".summary dd")) else panic("there's no summary")
+  [ribbons, time, falls, missed] = summary(tab) else panic("there's no summary")
   expect (ribbons, falls, missed) == ("4 of 4", "0", "0") and time < "22.0 s"
   expect tab.is_visible(coached_summary) and is_coached(tab) and tab.count(css(".earned")) == 0
   expect tab.is_visible("The coach’s part") and tab.count(css(".chart .coached")) >= 8

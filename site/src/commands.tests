@@ -1,5 +1,6 @@
 import test_tabs { css, open_tab, wait }
-import ./helpers { place_of, score, start_act }
+import ./helpers { copy_leaps, place_of, ready_for, score, start_act, summary }
+import ./rules/acts { Act }
 
 with test_tabs
 
@@ -20,6 +21,21 @@ test "slow motion halves the clock" {
   tab.click("Slow motion")
   wait(2s)
   expect score(tab)[1] == "1.0 s" and helpers.is_on(tab, "Slow motion")
+}
+
+test "slow motion costs no star, and slows a replay too" {
+  set_time_limit(5m)
+  course = Act.staircase.course()
+  tab = ready_for(:staircase)
+  for key in ["l", "space"] { tab.press(key) }
+  copy_leaps(tab, course, course.ribbons.size, holding: 4s)
+  expect summary(tab)[..3] == ["9 of 9", "34.7 s", "0"] and tab.count(css(".earned")) == 3
+
+  tab.click("Replay")
+  wait(4s)
+  expect "1.9 s" <= score(tab)[1] <= "2.0 s"
+  tab.press("b")
+  expect tab.texts(css("#act-staircase small")) == ["★★★ Best 34.7 s"]
 }
 
 test "sound is off until it's asked for, and the show goes on with it" {

@@ -6,6 +6,7 @@ import ./rules/flight { Steer }
 import ./rules/openings { Span }
 import ./rules/point { Point }
 import ./rules/ribbon { Ribbon }
+import ./rules/wave { shown_seconds }
 
 // Reads a pair of coordinates such as "12.5 40".
 fn read_point(text: Str) -> Point {
@@ -56,6 +57,9 @@ pub fn is_on(tab: BrowserTab, button: Str) -> Bool {
 
 // The ribbons, the time and the falls.
 pub fn score(tab: BrowserTab) -> List<Text> { tab.texts(css(".score dd")) }
+
+// The summary's ribbons, time, falls and missed openings.
+pub fn summary(tab: BrowserTab) -> List<Text> { tab.texts(css(".summary dd")) }
 
 // Waits until the clock shows so many tenths of a second. At ten frames a second, a frame is just
 // 12 ticks, so the test then knows the very tick that's drawn.
@@ -120,6 +124,17 @@ pub fn land_short_of_the_mark() -> BrowserTab {
   tab
 }
 
+// Waits for the last frame in which the clock has run for no more than so many ticks.
+fn wait_for_last_frame_by(tab: BrowserTab, ticks: Int) {
+  wait_for_clock(tab, ticks / 12)
+  if not is_on(tab, "Slow motion") { return }
+
+  // A frame is then six ticks, so the clock may have rounded up to this tenth.
+  tenth = ticks / 12 * 12
+  now = if shown_seconds(tenth - 6) == shown_seconds(tenth) { tenth - 6 } else { tenth }
+  wait(100ms * ((ticks - now) / 6))
+}
+
 // Climbs, steers and lets go as the rehearsal did, and returns the keys that are still down. Frames
 // have to be 12 ticks apart, so the leap is up to 11 ticks early.
 pub fn take_off(tab: BrowserTab, course: Course, ribbon: Ribbon) -> List<Text> {
@@ -127,7 +142,7 @@ pub fn take_off(tab: BrowserTab, course: Course, ribbon: Ribbon) -> List<Text> {
   var keys: List<Text> = [climb]
   if ribbon.leap.steer != :straight { keys.push(ribbon.leap.steer.name) }
   for key in keys { tab.key_down(key) }
-  wait_for_clock(tab, (ribbon.leap.tick - course.start) / 12)
+  wait_for_last_frame_by(tab, ribbon.leap.tick - course.start)
   tab.press("space")
   keys
 }

@@ -1,6 +1,6 @@
 import random
 import test_tabs { BrowserTab, css, wait }
-import ./helpers { start_act }
+import ./helpers { score, start_act }
 
 with test_tabs
 
@@ -39,6 +39,13 @@ test "a click doesn't release a key, and a button that's held to the end isn't l
   tab.pointer_up()
   tab.press("r")
   expect steering(tab) == ["No steering"]
+}
+
+test "a key that's pressed with Ctrl, Alt or Meta isn't a control" {
+  tab = start_act(:staircase)
+  for keys in ["ctrl+right", "alt+up", "meta+d"] { tab.press(keys) }
+  wait(1s)
+  expect tab.is_visible("Ready?") and score(tab)[1] == "0.0 s"
 }
 
 table Key | lane: Str {

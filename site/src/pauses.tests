@@ -95,6 +95,17 @@ test "the help pauses the crossing, and keeps the keys to itself" {
   expect tab.texts(css(".lane-label.chosen")) == ["No steering"]
 }
 
+test "a pause says how to go on, for the coach or for the player" {
+  set_time_limit(2m)
+  tab = ready_for(:staircase)
+  let_go_at(tab, 30, "left")
+  wait_for_clock(tab, 75)
+  for key in ["g", "p"] { tab.press(key) }
+  expect tab.texts(css(".placard :is(h2, p)")) == ["Paused", "Unpause for the coach to go on."]
+  tab.press("g")
+  expect tab.texts(css(".placard :is(h2, p)")) == ["Paused", "Press any control to go."]
+}
+
 test "a pause just after a landing shows the bars beyond the first few" {
   tab = ready_for(:staircase)
   let_go_at(tab, 38, "right")

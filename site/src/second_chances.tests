@@ -2,7 +2,7 @@
 import test_tabs { BrowserTab, becomes_true, css, wait }
 import ./helpers {
   in_tenths, is_on, land_short_of_the_mark, lane, let_go_at, number_in, perform, place_of,
-  ready_for, score, spans_in, wait_for_clock, whereabouts,
+  ready_for, score, spans_in, summary, wait_for_clock, whereabouts,
 }
 import ./rules/point { Point }
 
@@ -143,7 +143,7 @@ test "the chart and the replay leave out the time that was undone" {
   let_go_at(tab, 38, "right")
   wait_for_clock(tab, 50)
   tab.press("c")
-  expect tab.texts(css(".summary dd"))[..3] == ["1 of 9", "5.0 s", "1"]
+  expect summary(tab)[..3] == ["1 of 9", "5.0 s", "1"]
   expect tab.count(css(".chart .leap")) == 1 and tab.count(css(".chart .fall, .trail.doomed")) == 0
 
   // These are in the left platform's lane. The chart's 1000 units are 600 ticks.
@@ -167,7 +167,7 @@ test "the fall costs its star, and the other stars and the best go by the clock"
   fall_at(tab, 20)
   expect score(tab)[1] == "1.0 s"
   perform(tab, :staircase)
-  expect tab.texts(css(".summary dd"))[..3] == ["9 of 9", "34.6 s", "1"]
+  expect summary(tab)[..3] == ["9 of 9", "34.6 s", "1"]
   expect tab.texts(css(".summary li b")) == ["★", "☆", "★"]
   tab.press("b")
   expect tab.texts(css("#act-staircase small")) == ["★★☆ Best 34.6 s"]
@@ -198,7 +198,7 @@ test "it's the switch as she meets the net that counts, and C lets her come down
   let_go_at(tab, 30, "left")
   wait_for_clock(tab, 40)
   tab.press("c")
-  expect tab.texts(css(".summary dd"))[1..3] == ["6.5 s", "1"]
+  expect summary(tab)[1..3] == ["6.5 s", "1"]
   expect tab.count(css(".chart .fall")) == 1
 }
 
@@ -217,8 +217,29 @@ test "she keeps a ribbon that she took as she fell, even back at the very start"
   // Her mark is now cord 1, so the leap that was green is blue.
   expect tab.texts(css(".ribbon.next")) == ["2"] and tab.count(css(".lane-right .step")) > 0
   tab.press("c")
-  expect tab.texts(css(".summary dd")) == ["1 of 9", "0.0 s", "1", "0"]
+  expect summary(tab) == ["1 of 9", "0.0 s", "1", "0"]
   expect tab.texts(css(".ribbon-mark")) == ["1"]
+}
+
+test "later second chances take that ribbon and its fall further back" {
+  set_time_limit(2m)
+  tab = staircase_with_second_chances()
+  let_go_at(tab, 51, "right")
+  wait_for_clock(tab, 55)
+  tab.key_up("right")
+  wait_for_second_chance(tab)
+  expect score(tab) == ["1 of 9", "4.1 s", "1"]
+  fall_at(tab, 41)
+  expect score(tab) == ["1 of 9", "3.1 s", "2"]
+  fall_at(tab, 31)
+  expect score(tab) == ["1 of 9", "2.1 s", "3"]
+
+  tab.press("c")
+  expect summary(tab) == ["1 of 9", "2.1 s", "3", "2"] and tab.count(css(".chart .fall")) == 0
+  expect tab.texts(css(".ribbon-mark")) == ["1"]
+  expect place_of(tab, ".ribbon-mark") == Point { x: 1000.0, y: 7.5 }
+  tab.type("Moment of the crossing", "240")
+  expect score(tab) == ["0 of 9", "2.0 s", "0"]
 }
 
 test "a fall from the coach's leap leaves her with the player, and the crossing coached" {

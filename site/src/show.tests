@@ -1,5 +1,5 @@
 import test_tabs { BrowserTab, css, wait }
-import ./helpers { is_on, ready_for, score, wait_for_clock }
+import ./helpers { is_on, ready_for, score, summary, wait_for_clock }
 
 with test_tabs
 
@@ -79,7 +79,7 @@ test "nor does ending the crossing there, or replaying it" {
   tab.press("c")
   expect_ribbons(tab, 1)
   ended = score(tab)
-  expect ended[2] == "1" and tab.texts(css(".summary dd"))[..3] == ended
+  expect ended[2] == "1" and summary(tab)[..3] == ended
 
   tab.click("Replay")
   expect_ribbons(tab, 0)
@@ -89,5 +89,5 @@ test "nor does ending the crossing there, or replaying it" {
     wait(200ms)
   }
 
-  expect score(tab) == ended and tab.texts(css(".summary dd"))[..3] == ended
+  expect score(tab) == ended and summary(tab)[..3] == ended
 }

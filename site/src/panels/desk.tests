@@ -1,7 +1,7 @@
 import test_tabs { BrowserTab, becomes_true, css, wait }
 import ../helpers {
-  copy_leaps, in_tenths, land_short_of_the_mark, lane, number_in, place_of, ready_for, score,
-  start_act, wait_for_clock, whereabouts,
+  advice, copy_leaps, in_tenths, land_short_of_the_mark, lane, let_go_at, number_in, place_of,
+  ready_for, score, start_act, wait_for_clock, whereabouts,
 }
 import ../rules/acts { Act }
 
@@ -131,4 +131,26 @@ test "green covers blue, in the lane, the arc and the advice" {
   expect tab.is_visible("Keep steering left. Let go as the green bar crosses the line.")
   wait_for_clock(tab, 112)
   expect tab.count(css(".arc.nearer")) == 0 and tab.count(css(".arc.open")) == 1
+}
+
+test "when she isn't steering, the advice is for a green bar that needs none" {
+  set_time_limit(2m)
+  tab = ready_for(:staircase)
+  let_go_at(tab, 20, "right")
+  wait_for_clock(tab, 30)
+  tab.key_up("right")
+  wait_for_clock(tab, 31)
+  expect advice(tab) == "Don’t steer. Let go as the green bar crosses the line."
+  wait_for_clock(tab, 35)
+  expect advice(tab) == "Now! Let go without steering."
+}
+
+test "the air and the net each have their own advice" {
+  set_time_limit(2m)
+  tab = ready_for(:staircase)
+  let_go_at(tab, 30, "left")
+  wait_for_clock(tab, 35)
+  expect advice(tab) == "Steer so that the arc doesn’t turn red."
+  wait_for_clock(tab, 55)
+  expect advice(tab) == "The net has you, and your ribbons are safe."
 }

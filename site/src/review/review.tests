@@ -1,15 +1,13 @@
 import test_tabs { BrowserTab, css, wait }
 import ../helpers {
-  lane, number_in, perform, points_of, ready_for, score, spans_in, stand_and_end, start_act,
-  wait_for_clock,
+  advice, in_tenths, lane, let_go_at, number_in, perform, points_of, ready_for, score, spans_in,
+  stand_and_end, start_act, summary, wait_for_clock, whereabouts,
 }
 import ../rules/chart
 import ../rules/flight { Steer }
 import ../rules/point { Point }
 
 with test_tabs
-
-fn summary(tab: BrowserTab) -> List<Text> { tab.texts(css(".summary dd")) }
 
 test "a finished crossing is summed up, charted and remembered" {
   set_time_limit(3m)
@@ -111,6 +109,43 @@ test "the seconds and the patterns are written where they happened" {
   expect tab.texts(css(`.formation[x="400"]`)) == ["Two rows"]
 }
 
+test "an opening that she climbs through is missed, though it never had a green bar" {
+  set_time_limit(2m)
+  tab = ready_for(:rows)
+  let_go_at(tab, 35, "right")
+  wait_for_clock(tab, 53)
+  expect whereabouts(tab) == "on cord 2" and advice(tab) == "Climb up to the gold diamond."
+  tab.key_down("up")
+  for tenths in 53..=59 {
+    wait_for_clock(tab, tenths)
+    expect Steer.all.all(steer => lane(tab, steer).green.is_empty())
+  }
+
+  // The chart's 1000 units are 708 ticks. The marks are in the lanes of the platform and cord 2.
+  tab.press("c")
+  expect summary(tab)[3] == "2"
+  expect spans_in(tab, ".chart", 0.708).map(in_tenths) == [(2, 17), (56, 58)]
+  expect [1, 2].map(i => number_in(tab, ".chart rect:nth-of-type({i})", "y")) == [-3.0, 27.0]
+}
+
+fn expect_part(tab: BrowserTab, number: Int, ends: (Str, Str)) {
+  expect tab.texts(css(".legend h3")) == ["Swings over time, part {number} of 2"]
+  seconds = tab.texts(css(".second"))
+  expect seconds[0] == ends.0 and seconds[seconds.size - 1] == ends.1
+}
+
+test "a crossing of 100 s is charted in two parts, and the slider moves through them" {
+  set_time_limit(5m)
+  tab = ready_for(:staircase)
+  stand_and_end(tab, 100)
+  expect summary(tab)[3] == "62"
+  expect_part(tab, 2, ("50 s", "100 s"))
+  tab.type("Moment of the crossing", "{499 * 12}")
+  expect_part(tab, 1, ("0 s", "50 s"))
+  tab.type("Moment of the crossing", "{500 * 12}")
+  expect_part(tab, 2, ("50 s", "100 s"))
+}
+
 test "each missed opening can be shown on the stage, with the leap that was open" {
   tab = review_of_five_seconds()
   var times = List<Text>()
@@ -173,6 +208,21 @@ test "ending in the middle of a fall charts the fall" {
   whole = summary(tab)
   tab.type("Moment of the crossing", "0")
   expect score(tab) == ["0 of 9", "0.0 s", "0"] and summary(tab) == whole
+}
+
+test "an unfinished crossing saves nothing, and All acts goes back to its rehearsal" {
+  set_time_limit(2m)
+  tab = ready_for(:staircase)
+  let_go_at(tab, 20, "right")
+  wait_for_clock(tab, 30)
+  tab.press("c")
+  expect tab.is_visible("The story so far") and summary(tab) == ["1 of 9", "3.0 s", "0", "1"]
+  expect tab.texts(css(".summary button")) == ["Try again", "All acts"]
+
+  tab.click("All acts")
+  expect tab.is_visible("Now rehearsing") and tab.texts(css(".act strong")) == ["The Staircase"]
+  expect score(tab)[1] == "0.0 s" and tab.stored(:local, "bests") is none
+  expect tab.texts(css("nav small")) == ["☆☆☆", "☆☆☆", "☆☆☆", "☆☆☆", "Press again for another"]
 }
 
 test "a crossing that's ended before it begins has an empty chart" {
