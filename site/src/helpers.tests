@@ -3,9 +3,9 @@ import test_tabs { BrowserTab, css, open_blank_tab, open_tab, wait }
 import ./rules/acts { Act }
 import ./rules/course { Course }
 import ./rules/flight { Steer }
-import ./rules/openings { Span }
 import ./rules/point { Point }
 import ./rules/ribbon { Ribbon }
+import ./rules/spans { Span }
 import ./rules/wave { shown_seconds }
 
 // Reads a pair of coordinates such as "12.5 40".

@@ -10,7 +10,8 @@ import ./rules/acts { Act }
 import ./rules/crossing { Crossing }
 import ./rules/flight { Flight, Leap, Steer }
 import ./rules/forecast { Forecast, effort_per_tick }
-import ./rules/openings { Span }
+import ./rules/openings
+import ./rules/spans { Span }
 import ./scene/figure
 import ./words
 

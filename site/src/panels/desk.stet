@@ -3,7 +3,7 @@ import icons { Icon }
 import ../input { Control }
 import ../rules/flight { Steer }
 import ../rules/forecast { horizon_ticks }
-import ../rules/openings { Span }
+import ../rules/spans { Span }
 import ../show
 import ../words
 

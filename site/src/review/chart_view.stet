@@ -2,9 +2,9 @@
 import page
 import ../drawing { hue, line_through, translate }
 import ../rules/chart { Sheet, lane_height, lane_y, net_y }
-import ../rules/openings { Span }
 import ../rules/pattern
 import ../rules/rig { last_station }
+import ../rules/spans { Span }
 import ../rules/wave { cord_count, ticks_per_second }
 import ../show
 

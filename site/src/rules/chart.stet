@@ -3,10 +3,10 @@
 // right.
 import ./acrobat
 import ./crossing { Crossing, Jump }
-import ./openings { Span }
 import ./pattern
 import ./point { Point }
 import ./rig { Station, last_station }
+import ./spans { Span }
 import ./wave { Cord, cycle_ticks, ticks_per_second }
 
 pub const width = 1000.0

@@ -4,8 +4,9 @@ import ./coach { Coach }
 import ./course { Course }
 import ./flight { Ending, Leap, Steer }
 import ./forecast { Forecast, effort_per_tick, horizon_ticks }
-import ./openings { Chances, Span }
+import ./openings { Chances }
 import ./rig { Hold }
+import ./spans { Span }
 import ./wave { ticks_per_second }
 
 // A leap that the player made, however it was steered.
@@ -170,7 +171,7 @@ pub fn Crossing.step(edit self, controls: Controls) {
   if ended_jump(before, @acrobat) is some(jump) { @jumps.push(jump) }
 
   coach = @coach else return
-  openings.add_tick(edit @coach_spans, before.tick)
+  spans.add_tick(edit @coach_spans, before.tick)
   if @acrobat.posture is not :holding or @acrobat.hold != before.hold { @is_coached = true }
   if coach.is_done(@acrobat, @course) { @coach = none }
 }
@@ -207,7 +208,7 @@ pub fn Crossing.go_back(edit self) {
 
   @jumps.retain(jump => jump.span.until <= tick)
   @ribbon_ticks = @ribbon_ticks.map(taken => min(taken, tick))
-  @coach_spans = openings.cut_off(@coach_spans, tick)
+  @coach_spans = spans.cut_off(@coach_spans, tick)
   @chances.forget_from(tick)
   @keyframes.truncate(@keyframes.find_where(it => it.acrobat.tick >= tick) else @keyframes.size)
   @keyframes.push(Keyframe { acrobat: @acrobat, controls: Controls {} })
@@ -246,11 +247,11 @@ pub fn Crossing.missed_openings(self) -> List<Span> {
   cut_at = Set.of(@jumps.map(jump => jump.span.from + 1))
   offered = Steer.all.flat_map(steer => {
     @chances.spans_for(steer).filter(span => {
-      span.is_fair() or (cut_at.has(span.until) and @would_have_been_fair(span, steer))
+      openings.is_fair(span) or (cut_at.has(span.until) and @would_have_been_fair(span, steer))
     })
   })
 
-  openings.join(offered).filter(span => {
+  spans.join(offered).filter(span => {
     not cut_at.has(span.until) and @coach_spans.all(coached => coached.overlap(span) is none)
   })
 }

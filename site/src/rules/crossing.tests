@@ -105,7 +105,7 @@ test "whenever she lets go, she has missed just the green bars that had wholly p
   (arrived, forecast) = (crossing.acrobat.tick, bars_ahead(crossing))
 
   // A bar that was already open as she arrived may have begun during her climb.
-  bars = openings.join(forecast).filter(bar => bar.from > arrived)
+  bars = spans.join(forecast).filter(bar => bar.from > arrived)
   for tick in arrived..arrived + horizon_ticks - 12 {
     var leapt = copy crossing
     leapt.step(Controls { lets_go: true })

@@ -4,8 +4,9 @@
 import ./acrobat { Acrobat, Climb }
 import ./course { Course }
 import ./flight { Leap, Steer }
-import ./openings { Chances, Span }
+import ./openings { Chances }
 import ./rig { Hold }
+import ./spans { Span }
 import ./wave { ticks_per_second }
 
 pub const horizon_ticks = 5 * ticks_per_second
@@ -65,11 +66,11 @@ pub fn Forecast.whole(self, acrobat: Acrobat, course: Course) -> Forecast {
 }
 
 pub fn Forecast.openings_for(self, steer: Steer) -> List<Span> {
-  @chances.spans_for(steer).filter(span => span.is_fair())
+  @chances.spans_for(steer).filter(openings.is_fair)
 }
 
 pub fn Forecast.steps_for(self, steer: Steer) -> List<Span> {
-  @chances.step_spans_for(steer).filter(span => span.is_fair())
+  @chances.step_spans_for(steer).filter(openings.is_fair)
 }
 
 pub fn Forecast.has_bars(self) -> Bool {

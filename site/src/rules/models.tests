@@ -3,7 +3,7 @@ import ./acrobat { Acrobat, Controls }
 import ./course { Course }
 import ./crossing { Crossing }
 import ./flight { Steer }
-import ./openings { Span }
+import ./spans { Span }
 
 // Whether this tick could be in a green bar. It tries the leap with a player's controls.
 pub fn would_succeed(take acrobat: Acrobat, course: Course, steer: Steer) -> Bool {

@@ -9,72 +9,13 @@ import ./course { Course }
 import ./flight { Flight, Leap, Steer }
 import ./ribbon { Ribbon }
 import ./rig { Hold }
+import ./spans { Span, add_tick, covers, cut_off, still_to_end }
 import ./wave { ticks_per_second }
 
 // Nobody could aim for an opening that's briefer than this, so it isn't shown or counted.
 pub const briefest_ticks = ticks_per_second / 10
 
-// This includes `from`, but not `until`.
-pub data Span { from: Int, until: Int }
-
-pub fn Span.ticks(self) -> Int { @until - @from }
-
-pub fn Span.middle(self) -> Int { @from + @ticks() / 2 }
-
-pub fn Span.has(self, tick: Int) -> Bool { @from <= tick < @until }
-
-// The ticks that are in both, if there are any.
-pub fn Span.overlap(self, other: Span) -> Span? {
-  part = Span { from: max(@from, other.from), until: min(@until, other.until) }
-  if part.ticks() > 0 { part } else { none }
-}
-
-pub fn Span.is_fair(self) -> Bool { @ticks() >= briefest_ticks }
-
-// Lengthens the last span if it ends just before `tick`, and otherwise starts a new one.
-pub fn add_tick(edit spans: List<Span>, tick: Int) {
-  claim every other: Int {
-    not covers(spans, other) or other == tick or covers(old spans, other)
-  }
-
-  if not spans.is_empty() and spans[spans.size - 1].until == tick {
-    spans[spans.size - 1].until += 1
-  } else {
-    spans.push(Span { from: tick, until: tick + 1 })
-  }
-}
-
-// The parts of the spans that come before `tick`.
-pub fn cut_off(spans: [Span], tick: Int) -> List<Span> {
-  spans.filter(span => span.from < tick).map(span => Span { ..span, until: min(span.until, tick) })
-}
-
-// Makes one span of any that overlap or touch, and puts them in order.
-pub fn join(spans: [Span]) -> List<Span> {
-  claim every tick: Int { covers(result, tick) == covers(spans, tick) }
-  claim every i in 1..result.size { result[i - 1].until < result[i].from }
-
-  in_order = spans.sorted_by(span => span.from)
-  var joined = List<Span>()
-  for at, span in in_order {
-    invariant every tick: Int { covers(joined, tick) == covers(in_order[..at], tick) }
-    invariant joined.is_empty()
-      or every later in in_order[at..] { joined[joined.size - 1].from <= later.from }
-
-    if not joined.is_empty() and span.from <= joined[joined.size - 1].until {
-      edit latest = joined[joined.size - 1]
-      latest.until = max(latest.until, span.until)
-    } else {
-      joined.push(span)
-    }
-  }
-
-  joined
-}
-
-spec fn covers(spans: [Span], tick: Int) -> Bool {
-  any span in spans { span.from <= tick < span.until }
-}
+pub fn is_fair(span: Span) -> Bool { span.ticks() >= briefest_ticks }
 
 // The ticks at which each way of steering would work. The bars and the chart both keep one.
 pub type Chances { by_steer: List<List<Span>>, steps_by_steer: List<List<Span>> }
@@ -127,12 +68,6 @@ pub fn Chances.forget_before(edit self, tick: Int) {
 pub fn Chances.forget_from(edit self, tick: Int) {
   @by_steer = @by_steer.map(spans => cut_off(spans, tick))
   @steps_by_steer = @steps_by_steer.map(spans => cut_off(spans, tick))
-}
-
-fn still_to_end(spans: [Span], tick: Int) -> List<Span> {
-  claim every other: Int { not covers(result, other) or covers(spans, other) }
-
-  spans.filter(span => span.until > tick)
 }
 
 // Whether a flight from her hold, or the rest of one, does what she has to do next.

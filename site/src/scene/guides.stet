@@ -2,7 +2,8 @@
 import ../drawing { line_through, translate }
 import ../rules/acrobat { Acrobat }
 import ../rules/flight { Flight, Leap, Steer }
-import ../rules/openings { Span }
+import ../rules/openings
+import ../rules/spans { Span }
 import ../show
 
 pub view Guides() {
