@@ -91,9 +91,9 @@ pub data Lane { blue: List<Span>, green: List<Span> }
 // A lane is five seconds long, so each percent of it is six ticks.
 pub fn lane(tab: BrowserTab, steer: Steer) -> Lane {
   // The green bars have to come last, to cover the blue.
-  expect tab.count(css(".lane rect:not(.step) + .step")) == 0
+  expect tab.count(css(".lane .green + .blue")) == 0
   bars = spans_in(tab, ".lane-{steer.name}", 6.0)
-  blue_count = tab.count(css(".lane-{steer.name} .step"))
+  blue_count = tab.count(css(".lane-{steer.name} .blue"))
   Lane { blue: bars[..blue_count], green: bars[blue_count..] }
 }
 

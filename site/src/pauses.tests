@@ -144,7 +144,7 @@ test "a second chance with only blue bars says so too" {
   let_go_at(tab, 30, "right")
   expect becomes_true(3s, () => tab.is_visible("Second chance"))
   expect whereabouts(tab) == "on the left platform" and score(tab)[..2] == ["1 of 9", "2.0 s"]
-  expect tab.count(css(".lane rect")) == 3 and tab.count(css(".step")) == 3
+  expect tab.count(css(".lane rect")) == 3 and tab.count(css(".blue")) == 3
   expect advice(tab) == about_blue
 }
 
@@ -154,9 +154,9 @@ test "a pause just after a landing finishes looking for bars" {
   wait_for_clock(tab, 20)
   expect tab.count(css(".lane rect")) == 0 and advice(tab) == "Looking for an opening…"
   tab.press("p")
-  expect tab.count(css(".lane-right .step")) == 2
+  expect tab.count(css(".lane-right .blue")) == 2
   expect advice(tab) == about_blue
-  expect tab.count(css(".lane rect:not(.step)")) == 0
+  expect tab.count(css(".lane .green")) == 0
 }
 
 test "a pause gives the advice just when she's on a hold with no bar, and the coach hasn't got her" {

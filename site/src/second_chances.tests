@@ -215,7 +215,7 @@ test "she keeps a ribbon that she took as she fell, even back at the very start"
   expect score(tab) == ["1 of 9", "0.0 s", "1"] and tab.count(css(".streamer")) == 1
 
   // Her mark is now cord 1, so the leap that was green is blue.
-  expect tab.texts(css(".ribbon.next")) == ["2"] and tab.count(css(".lane-right .step")) > 0
+  expect tab.texts(css(".ribbon.next")) == ["2"] and tab.count(css(".lane-right .blue")) > 0
   tab.press("c")
   expect summary(tab) == ["1 of 9", "0.0 s", "1", "0"]
   expect tab.texts(css(".ribbon-mark")) == ["1"]

@@ -60,7 +60,8 @@ pub live coach = if @is_crossing { @attempt.coach } else { none }
 pub live is_at_a_loss = @mode == :paused
   and @coach is none
   and @attempt.acrobat.posture is :holding
-  and not @outlook.has_bars()
+  and not @outlook.has_bars(:green)
+  and not @outlook.has_bars(:blue)
 
 // This has a name so that the claim in app.stet can allow it. That lets any function here call it,
 // so it refuses to replace a player's crossing.

@@ -22,14 +22,15 @@ pub fn whereabouts(acrobat: Acrobat) -> Text {
 
 pub fn advice(given: Advice) -> Text {
   match given {
-    :let_go(:straight) => "Now! Let go without steering."
-    :let_go(steer) => "Now! Steer {steer.name} and let go."
-    :get_ready(:straight) => "Don’t steer. Let go as the green bar crosses the line."
-    :get_ready(steer) => "Keep steering {steer.name}. Let go as the green bar crosses the line."
-    :step_now(:straight) => "Now! Let go on the blue bar, without steering."
-    :step_now(steer) => "Now! Steer {steer.name} and let go on the blue bar."
-    :get_ready_to_step(:straight) => "Don’t steer. Let go as the blue bar crosses the line."
-    :get_ready_to_step(steer) => "Steer {steer.name}, and let go as the blue bar crosses the line."
+    :let_go(:green, :straight) => "Now! Let go without steering."
+    :let_go(:green, steer) => "Now! Steer {steer.name} and let go."
+    :get_ready(:green, :straight) => "Don’t steer. Let go as the green bar crosses the line."
+    :get_ready(:green, steer) =>
+      "Keep steering {steer.name}. Let go as the green bar crosses the line."
+    :let_go(:blue, :straight) => "Now! Let go on the blue bar, without steering."
+    :let_go(:blue, steer) => "Now! Steer {steer.name} and let go on the blue bar."
+    :get_ready(:blue, :straight) => "Don’t steer. Let go as the blue bar crosses the line."
+    :get_ready(:blue, steer) => "Steer {steer.name}, and let go as the blue bar crosses the line."
     :climb(way) => "Climb {way.name} to the gold diamond."
     :climb_to_the_bottom => "No bar in sight. Climb down to the bottom of the rope."
     :be_patient => "You’re on the mark. Wait for the pattern to come round."

@@ -59,12 +59,13 @@
   padding-block: 3px;
   border-left: 3px solid var(--cream);
   background: #150e2d;
-  fill: #427f78;
 }
 
-.lane.chosen { background: #2a1f52; fill: var(--mint) }
-.step { fill: #4272b8 }
-.chosen .step { fill: var(--sky) }
+.lane.chosen { background: #2a1f52 }
+.green { fill: #427f78 }
+.blue { fill: #4272b8 }
+.chosen .green { fill: var(--mint) }
+.chosen .blue { fill: var(--sky) }
 
 /* Here some advice takes two lines, and the stage mustn't change size with it. */
 @media (width < 730px), (width < 860px) and (height >= 500px) {

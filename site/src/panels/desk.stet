@@ -21,7 +21,9 @@ pub view Desk() {
       <p class="advice">
         if show.coach is not none {
           "The coach has her. Any control takes her back."
-        } else if show.mode == :paused and show.outlook.has_only_steps() {
+        } else if show.mode == :paused
+            and show.outlook.has_bars(:blue)
+            and not show.outlook.has_bars(:green) {
           "Blue bars show leaps that bring you nearer."
         } else if show.mode == :paused and not show.is_at_a_loss {
           "Green bars show when to let go, for each way of steering."
@@ -73,10 +75,12 @@ view Lane(steer: Steer) {
   <span class="lane-label" class.chosen={steer == show.steer}>{lane_label(steer)}</span>
   <svg class="lane lane-{steer.name}" class.chosen={steer == show.steer}>
     // The green bars come last, so that they cover the blue.
-    for span in show.outlook.steps_for(steer) key span.from {
-      <Bar span={span} class="step" y="27.5%" height="45%"/>
+    for span in show.outlook.bars(:blue, steer) key span.from {
+      <Bar span={span} class="blue" y="27.5%" height="45%"/>
     }
-    for span in show.outlook.openings_for(steer) key span.from { <Bar span={span} height="100%"/> }
+    for span in show.outlook.bars(:green, steer) key span.from {
+      <Bar span={span} class="green" height="100%"/>
+    }
   </svg>
 }
 

@@ -10,6 +10,7 @@ with test_tabs
 fn time_of(ticks: Int) -> Duration { 1s * ticks / 120 }
 
 test "a green bar reaches the line when the arc turns green, and letting go then works" {
+  set_time_limit(2m)
   tab = start_act(:great_leap)
   tab.key_down("right")
   wait(1s)
@@ -26,6 +27,7 @@ test "a green bar reaches the line when the arc turns green, and letting go then
 }
 
 test "the opening closes when its bar has passed the line" {
+  set_time_limit(2m)
   tab = start_act(:great_leap)
   tab.key_down("right")
   wait(1s)
@@ -77,7 +79,7 @@ test "a blue bar and a blue arc lead to the mark, where a green bar takes over" 
   set_time_limit(2m)
   tab = land_short_of_the_mark()
   wait_for_clock(tab, 25)
-  expect tab.count(css(".lane rect:not(.step)")) == 0 and tab.count(css(".arc.nearer")) == 0
+  expect tab.count(css(".lane .green")) == 0 and tab.count(css(".arc.nearer")) == 0
   expect in_tenths(lane(tab, :right).blue[0]) == (8, 13)
   expect in_tenths(lane(tab, :right).blue[1]) == (28, 32)
   expect tab.is_visible("Steer right, and let go as the blue bar crosses the line.")
@@ -92,7 +94,7 @@ test "a blue bar and a blue arc lead to the mark, where a green bar takes over" 
 
   wait_for_clock(tab, 50)
   expect whereabouts(tab) == "on cord 2"
-  expect tab.count(css(".step")) == 0
+  expect tab.count(css(".blue")) == 0
   expect in_tenths(lane(tab, :right).green[0]) == (2, 9)
 }
 
@@ -123,7 +125,7 @@ test "green covers blue, in the lane, the arc and the advice" {
   tab.key_down("left")
   bars = lane(tab, :left)
   expect in_tenths(bars.blue[0]) == (5, 15) and in_tenths(bars.green[0]) == (10, 15)
-  (blue, green) = (".lane-left .step:first-child", ".lane-left .step + rect:not(.step)")
+  (blue, green) = (".lane-left .blue:first-child", ".lane-left .blue + .green")
   expect number_in(tab, blue, "height") < number_in(tab, green, "height")
 
   wait_for_clock(tab, 107)

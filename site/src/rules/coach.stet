@@ -37,8 +37,8 @@ pub fn Coach.decide(edit self, acrobat: Acrobat, course: Course, outlook: Foreca
 
 fn follow(advice: forecast.Advice) -> Controls {
   match advice {
-    :let_go(steer) | :step_now(steer) => Controls { steer, lets_go: true }
-    :get_ready(steer) | :get_ready_to_step(steer) => Controls { steer }
+    :let_go(_, steer) => Controls { steer, lets_go: true }
+    :get_ready(_, steer) => Controls { steer }
     :climb(climb) => Controls { climb }
     :climb_to_the_bottom => Controls { climb: :down }
     :be_patient | :undecided | :steer_to_safety | :take_heart => Controls {}

@@ -4,7 +4,8 @@ import ./coach { Coach }
 import ./course { Course }
 import ./flight { Ending, Leap, Steer }
 import ./forecast { Forecast, effort_per_tick, horizon_ticks }
-import ./openings { Chances }
+import ./lanes { Lanes }
+import ./openings
 import ./rig { Hold }
 import ./spans { Span }
 import ./wave { ticks_per_second }
@@ -27,7 +28,8 @@ pub type Crossing {
   pub readonly coach_spans: List<Span> = [],
   // Whether the coach has ever climbed or let go.
   pub readonly is_coached: Bool = false,
-  chances: Chances = Chances(),
+  // The leaps that would have been green, from wherever she was at each tick.
+  green: Lanes = Lanes(),
   keyframes: List<Keyframe> = [],
   // While she's off her hold, this is the tick that a second chance would take her back to.
   retry_tick: Int = 0,
@@ -158,7 +160,10 @@ pub fn Crossing.step(edit self, controls: Controls) {
   }
 
   if openings.is_waiting_to_leap(before, @course) {
-    @chances.try_tick(before, @course, before.tick)
+    for steer in Steer.all {
+      leap = Leap { from: before.hold, tick: before.tick, steer }
+      if openings.makes_progress(leap.fly(), before, @course) { @green.add(leap) }
+    }
   }
 
   if before.posture is :holding {
@@ -209,7 +214,7 @@ pub fn Crossing.go_back(edit self) {
   @jumps.retain(jump => jump.span.until <= tick)
   @ribbon_ticks = @ribbon_ticks.map(taken => min(taken, tick))
   @coach_spans = spans.cut_off(@coach_spans, tick)
-  @chances.forget_from(tick)
+  @green.forget_from(tick)
   @keyframes.truncate(@keyframes.find_where(it => it.acrobat.tick >= tick) else @keyframes.size)
   @keyframes.push(Keyframe { acrobat: @acrobat, controls: Controls {} })
 }
@@ -246,7 +251,7 @@ pub fn Crossing.missed_openings(self) -> List<Span> {
 
   cut_at = Set.of(@jumps.map(jump => jump.span.from + 1))
   offered = Steer.all.flat_map(steer => {
-    @chances.spans_for(steer).filter(span => {
+    @green.spans_for(steer).filter(span => {
       openings.is_fair(span) or (cut_at.has(span.until) and @would_have_been_fair(span, steer))
     })
   })

@@ -75,7 +75,7 @@ test "the missed openings follow the model before the turn and after it, and so 
 fn bars_ahead(crossing: Crossing) -> List<Span> {
   var outlook = Forecast(crossing.acrobat)
   outlook.extend(crossing.acrobat, crossing.course, horizon_ticks)
-  Steer.all.flat_map(steer => outlook.openings_for(steer))
+  Steer.all.flat_map(steer => outlook.bars(:green, steer))
 }
 
 // She holds still for five seconds. This returns the green bars that were forecast for them.

@@ -1,10 +1,11 @@
-// The openings and steps that are coming for the acrobat's present hold. Finding them takes nearly
+// The green and blue bars that are coming for the acrobat's present hold. Finding them takes nearly
 // two thousand flights, which is too many for one frame, so a forecast is extended a little at a
 // time.
 import ./acrobat { Acrobat, Climb }
 import ./course { Course }
 import ./flight { Leap, Steer }
-import ./openings { Chances }
+import ./lanes { Lanes }
+import ./openings
 import ./rig { Hold }
 import ./spans { Span }
 import ./wave { ticks_per_second }
@@ -15,16 +16,20 @@ pub const horizon_ticks = 5 * ticks_per_second
 pub const effort_per_tick = 12
 const looking_ticks = ticks_per_second / 2
 
+// A green bar is an opening, and a blue one leads nearer to her mark. The advice prefers green.
+pub type Color = green | blue
+
 pub type Forecast {
   pub readonly hold: Hold,
   collected: Int,
   has_turned: Bool,
   // This is the first tick that hasn't been tried.
   frontier: Int,
-  chances: Chances = Chances(),
+  green: Lanes = Lanes(),
+  blue: Lanes = Lanes(),
 }
   // No bar of either color leads into the net.
-  claim @chances.are_safe_from(@hold)
+  claim @green.are_safe_from(@hold) and @blue.are_safe_from(@hold)
 
 pub fn Forecast.new(acrobat: Acrobat) -> Forecast {
   Forecast {
@@ -47,12 +52,21 @@ pub fn Forecast.extend(edit self, acrobat: Acrobat, course: Course, effort: Int)
   // If she has come back to the hold that she left, the frontier is a tick from before she had it.
   @frontier = max(@frontier, acrobat.tick)
   until = min(@frontier + effort, acrobat.tick + horizon_ticks)
-  while @frontier < until {
-    @chances.try_tick(acrobat, course, @frontier)
-    @frontier += 1
+  while @frontier < until { @try_next_tick(acrobat, course) }
+  @green.forget_before(acrobat.tick)
+  @blue.forget_before(acrobat.tick)
+}
+
+// Each leap is flown once, for both colors.
+fn Forecast.try_next_tick(edit self, acrobat: Acrobat, course: Course) {
+  for steer in Steer.all {
+    leap = Leap { from: @hold, tick: @frontier, steer }
+    flown = leap.fly()
+    if openings.makes_progress(flown, acrobat, course) { @green.add(leap) }
+    if openings.lands_nearer(flown, acrobat, course) { @blue.add(leap) }
   }
 
-  @chances.forget_before(acrobat.tick)
+  @frontier += 1
 }
 
 // This forecast with the rest of the next five seconds tried.
@@ -65,27 +79,20 @@ pub fn Forecast.whole(self, acrobat: Acrobat, course: Course) -> Forecast {
   extended
 }
 
-pub fn Forecast.openings_for(self, steer: Steer) -> List<Span> {
-  @chances.spans_for(steer).filter(openings.is_fair)
+pub fn Forecast.bars(self, color: Color, steer: Steer) -> List<Span> {
+  match color {
+    :green => @green.bars_for(steer)
+    :blue => @blue.bars_for(steer)
+  }
 }
 
-pub fn Forecast.steps_for(self, steer: Steer) -> List<Span> {
-  @chances.step_spans_for(steer).filter(openings.is_fair)
-}
-
-pub fn Forecast.has_bars(self) -> Bool {
-  Steer.all.any(steer => not @openings_for(steer).is_empty() or not @steps_for(steer).is_empty())
-}
-
-pub fn Forecast.has_only_steps(self) -> Bool {
-  @has_bars() and Steer.all.all(steer => @openings_for(steer).is_empty())
+pub fn Forecast.has_bars(self, color: Color) -> Bool {
+  Steer.all.any(steer => not @bars(color, steer).is_empty())
 }
 
 pub type Advice =
-  | let_go(Steer)
-  | get_ready(Steer)
-  | step_now(Steer)
-  | get_ready_to_step(Steer)
+  | let_go(Color, Steer)
+  | get_ready(Color, Steer)
   | climb(Climb)
   | climb_to_the_bottom
   | be_patient
@@ -99,18 +106,13 @@ pub fn Forecast.advice(
   course: Course,
   steering: Steer? = :straight,
 ) -> Advice {
-  claim if result is :let_go(steer) | :step_now(steer) {
-    Leap { from: @hold, tick: acrobat.tick, steer }.is_safe()
-  }
+  claim if result is :let_go(_, steer) { Leap { from: @hold, tick: acrobat.tick, steer }.is_safe() }
 
   if acrobat.posture is :flying(_) { return :steer_to_safety }
   if acrobat.posture is :bouncing { return :take_heart }
-  if best_bar(steering, steer => @openings_for(steer)) is some((steer, span)) {
-    return if span.has(acrobat.tick) { :let_go(steer) } else { :get_ready(steer) }
-  }
-
-  if best_bar(steering, steer => @steps_for(steer)) is some((steer, span)) {
-    return if span.has(acrobat.tick) { :step_now(steer) } else { :get_ready_to_step(steer) }
+  for color in [Color.green, Color.blue] {
+    (steer, bar) = @best_bar(color, steering) else continue
+    return if bar.has(acrobat.tick) { :let_go(color, steer) } else { :get_ready(color, steer) }
   }
 
   mark = acrobat.mark(course)
@@ -134,7 +136,7 @@ pub fn Forecast.advice(
 
 // This keeps to the way that she's steering if it can, so that the advice doesn't flit about. With
 // no way to keep to, it's the soonest bar.
-fn best_bar(steering: Steer?, bars_for: fn(Steer) -> List<Span>) -> (Steer, Span)? {
-  firsts = Steer.all.filter_map(steer => bars_for(steer).first().map(span => (steer, span)))
+fn Forecast.best_bar(self, color: Color, steering: Steer?) -> (Steer, Span)? {
+  firsts = Steer.all.filter_map(steer => @bars(color, steer).first().map(span => (steer, span)))
   firsts.min_by(((steer, span)) => (steer != steering, span.from))
 }

@@ -20,7 +20,7 @@ test "each leap of a rehearsal falls in an opening of the forecast" {
     forecast.extend(acrobat, course, 12)
     controls = autopilot.controls_for(acrobat, course)
     if controls.lets_go {
-      expect forecast.openings_for(controls.steer)[0].has(acrobat.tick)
+      expect forecast.bars(:green, controls.steer)[0].has(acrobat.tick)
     }
 
     acrobat.step(course, controls)
@@ -36,14 +36,14 @@ fn follow_advice(course: Course, dawdling_seconds: Int) -> F64 {
     expect acrobat.falls == 0 and acrobat.tick < start + 3 * 7200
     forecast.extend(acrobat, course, 12)
     match forecast.advice(acrobat, course) {
-      :let_go(steer) => {
+      :let_go(:green, steer) => {
         before = copy acrobat
         leap(edit acrobat, course, steer)
         expect acrobat.ribbons > before.ribbons
           or acrobat.has_turned != before.has_turned
           or acrobat.has_finished(course)
       }
-      :step_now(steer) => leap(edit acrobat, course, steer)
+      :let_go(:blue, steer) => leap(edit acrobat, course, steer)
       :climb_to_the_bottom => acrobat.step(course, Controls { climb: :down })
       :climb(climb) => acrobat.step(course, Controls { climb })
       else => acrobat.step(course, Controls {})
@@ -72,7 +72,7 @@ test "with no opening in sight, the advice leads to where the ribbon's leap took
   // On this course, her next ribbon is one that was flown from cord 5.
   far_off = Course { ..course, ribbons: course.ribbons[3..] }
   expect acrobat.mark(far_off).station() == 5
-  expect advice_for(acrobat, far_off) == :get_ready_to_step(:straight)
+  expect advice_for(acrobat, far_off) == :get_ready(:blue, :straight)
   expect advice_for(acrobat, far_off, effort: 10) == :undecided
 
   acrobat.step(course, Controls { climb: :up })
@@ -91,7 +91,7 @@ test "a chance with 11 ticks left as the net returns her gets no green bar" {
   }
 
   expect acrobat.falls == 1 and acrobat.changed_at == 7001
-  expect forecast.openings_for(:right) == []
+  expect forecast.bars(:green, :right) == []
 }
 
 type Leaps = List<(u8, Steer)> where it.size <= 4
@@ -116,18 +116,19 @@ test "however she comes to a hold, the forecast is as if she'd started there" (l
   }
 }
 
-// One lane's green bars, by the crossing's clock.
-fn bars(acrobat: Acrobat, course: Course, steer: Steer) -> List<Text> {
+// One lane's bars of one color, by the crossing's clock.
+fn bars(acrobat: Acrobat, course: Course, color: Color, steer: Steer) -> List<Text> {
   var forecast = Forecast(acrobat)
   forecast.extend(acrobat, course, horizon_ticks)
-  forecast.openings_for(steer).map(bar => "{clock(bar.from, course)} to {clock(bar.until, course)}")
+  forecast.bars(color, steer).map(bar => "{clock(bar.from, course)} to {clock(bar.until, course)}")
 }
 
 test "a player who copies There and Back has a green bar off the right platform" {
   course = Act.round_trip.course()
   acrobat = after_leaps(course, 7).acrobat
   expect acrobat.hold == :platform(:right) and clock(acrobat.tick, course) == "28.8"
-  expect bars(acrobat, course, :left) == ["28.8 to 29.3", "32.1 to 33.1"] and acrobat.ribbons == 7
+  expect bars(acrobat, course, :green, :left) == ["28.8 to 29.3", "32.1 to 33.1"]
+    and acrobat.ribbons == 7
 
   turned = after_leaps(course, 8).acrobat
   expect turned.ribbons == 8 and turned.hold.station() == 15
@@ -146,7 +147,7 @@ fn expect_a_bar_at_each_takeoff(course: Course) {
 
     var forecast = Forecast(acrobat)
     forecast.extend(acrobat, course, 12)
-    expect forecast.advice(acrobat, course, hung.leap.steer) == :let_go(hung.leap.steer)
+    expect forecast.advice(acrobat, course, hung.leap.steer) == :let_go(:green, hung.leap.steer)
   }
 }
 
@@ -166,12 +167,12 @@ test "while she owes the turn, the bars and the advice lead to the right platfor
   wait_until(edit acrobat, course)
   expect acrobat.hold == :rope(14, 90) and clock(acrobat.tick, course) == "30.4"
   expect acrobat.ribbons == 7 and acrobat.falls == 1
-  expect bars(acrobat, course, :right)
+  expect bars(acrobat, course, :green, :right)
     == ["30.8 to 31.2", "31.4 to 31.8", "34.3 to 34.7", "34.9 to 35.3"]
-  expect advice_for(acrobat, course) == :get_ready(:right)
+  expect advice_for(acrobat, course) == :get_ready(:green, :right)
 
   wait_until(edit acrobat, course, each(310, 316, 345, 351) * 12)
-  expect advice_for(acrobat, course) == :let_go(:right)
+  expect advice_for(acrobat, course) == :let_go(:green, :right)
   leap(edit acrobat, course, :right)
   expect acrobat.hold == :platform(:right) and acrobat.ribbons == 7 and acrobat.has_turned
 }
@@ -179,11 +180,13 @@ test "while she owes the turn, the bars and the advice lead to the right platfor
 test "a leap backward gets no bar or advice, but still takes the ribbon" {
   course = Act.staircase.course()
   var acrobat = after_leaps(course, 1).acrobat
-  expect bars(acrobat, course, :left) == [] and clock(acrobat.tick + horizon_ticks, course) == "7.9"
-  expect bars(acrobat, course, :straight) != [] and bars(acrobat, course, :right) != []
+  expect bars(acrobat, course, :green, :left) == []
+    and clock(acrobat.tick + horizon_ticks, course) == "7.9"
+  expect bars(acrobat, course, :green, :straight) != []
+    and bars(acrobat, course, :green, :right) != []
 
   wait_until(edit acrobat, course, 39 * 12)
-  expect advice_for(acrobat, course) is not :let_go(:left) | :get_ready(:left)
+  expect advice_for(acrobat, course) is not :let_go(:green, :left) | :get_ready(:green, :left)
   leap(edit acrobat, course, :left)
   expect acrobat.ribbons == 2 and acrobat.hold == :platform(:left)
 }
@@ -194,17 +197,11 @@ test "once she has overshot, a leap backward has its bar" {
   wait_until(edit acrobat, course, 80 * 12)
   leap(edit acrobat, course, :right)
   expect acrobat.hold.station() == 5 and acrobat.ribbons == 3
-  expect bars(acrobat, course, :left).has("11.0 to 11.5")
+  expect bars(acrobat, course, :green, :left).has("11.0 to 11.5")
 
   wait_until(edit acrobat, course, 112 * 12)
   leap(edit acrobat, course, :left)
   expect acrobat.hold.station() == 3 and acrobat.ribbons == 4
-}
-
-fn blue_bars(acrobat: Acrobat, course: Course, steer: Steer) -> List<Text> {
-  var forecast = Forecast(acrobat)
-  forecast.extend(acrobat, course, horizon_ticks)
-  forecast.steps_for(steer).map(bar => "{clock(bar.from, course)} to {clock(bar.until, course)}")
 }
 
 // She lets go at 1.0 s of Scattered Rows, and comes down a cord short of the rehearsal.
@@ -220,17 +217,17 @@ test "with no green bar, a blue one leads to the mark, where there are no blue o
   var acrobat = short_of_the_mark(course)
   expect acrobat.hold.station() == 1 and clock(acrobat.tick, course) == "1.9"
   expect acrobat.ribbons == 1 and acrobat.mark(course).station() == 2
-  expect Steer.all.all(steer => bars(acrobat, course, steer) == [])
+  expect Steer.all.all(steer => bars(acrobat, course, :green, steer) == [])
 
   // The first ends at just 3.75 s.
-  expect blue_bars(acrobat, course, :right) == ["3.3 to 3.8", "5.3 to 5.7"]
-  expect advice_for(acrobat, course) == :get_ready_to_step(:right)
+  expect bars(acrobat, course, :blue, :right) == ["3.3 to 3.8", "5.3 to 5.7"]
+  expect advice_for(acrobat, course) == :get_ready(:blue, :right)
 
   wait_until(edit acrobat, course, 35 * 12)
-  expect advice_for(acrobat, course) == :step_now(:right)
+  expect advice_for(acrobat, course) == :let_go(:blue, :right)
   leap(edit acrobat, course, :right)
-  expect acrobat.hold == :rope(2, 90) and bars(acrobat, course, :right)[0] == "5.2 to 5.9"
-  expect Steer.all.all(steer => blue_bars(acrobat, course, steer) == [])
+  expect acrobat.hold == :rope(2, 90) and bars(acrobat, course, :green, :right)[0] == "5.2 to 5.9"
+  expect Steer.all.all(steer => bars(acrobat, course, :blue, steer) == [])
 }
 
 test "with no bar of either color, off the mark, the advice is to climb down" {
@@ -241,7 +238,7 @@ test "with no bar of either color, off the mark, the advice is to climb down" {
   expect advice_for(acrobat, course, effort: 12) == :undecided
   while acrobat.tick < course.start + 35 * 12 { acrobat.step(course, Controls { climb: :up }) }
   for steer in Steer.all {
-    expect bars(acrobat, course, steer) == [] and blue_bars(acrobat, course, steer) == []
+    expect bars(acrobat, course, :green, steer) == [] and bars(acrobat, course, :blue, steer) == []
   }
 
   expect advice_for(acrobat, course) == :climb_to_the_bottom
@@ -251,7 +248,7 @@ test "with no bar of either color, off the mark, the advice is to climb down" {
   }
 
   expect advice_for(acrobat, course, effort: 12) == :undecided
-  expect blue_bars(acrobat, course, :right)[0] == "5.1 to 5.6"
+  expect bars(acrobat, course, :blue, :right)[0] == "5.1 to 5.6"
 }
 
 test "the advice waits for a green bar, even while a blue one is at the line" {
@@ -260,10 +257,10 @@ test "the advice waits for a green bar, even while a blue one is at the line" {
   wait_until(edit acrobat, course, 80 * 12)
   leap(edit acrobat, course, :right)
   expect acrobat.hold.station() == 5 and acrobat.mark(course).station() == 3
-  expect blue_bars(acrobat, course, :left).has("10.5 to 11.5")
-  expect bars(acrobat, course, :left).has("11.0 to 11.5")
+  expect bars(acrobat, course, :blue, :left).has("10.5 to 11.5")
+  expect bars(acrobat, course, :green, :left).has("11.0 to 11.5")
   wait_until(edit acrobat, course, 107 * 12)
-  expect advice_for(acrobat, course) == :get_ready(:left)
+  expect advice_for(acrobat, course) == :get_ready(:green, :left)
 }
 
 test "after a fall with ribbon 8, a blue bar leads off the right platform" {
@@ -274,7 +271,7 @@ test "after a fall with ribbon 8, a blue bar leads off the right platform" {
   wait_until(edit acrobat, course)
   expect acrobat.hold == :platform(:right) and clock(acrobat.tick, course) == "33.3"
   expect acrobat.ribbons == 8 and acrobat.falls == 1
-  expect blue_bars(acrobat, course, :left) == ["35.9 to 36.8"]
+  expect bars(acrobat, course, :blue, :left) == ["35.9 to 36.8"]
 }
 
 const round_trip = Act.round_trip.course()
@@ -297,13 +294,13 @@ test "the green and blue bars follow the model wherever she strays, on the way o
 
   // A crossing that's finished shows no bars.
   if acrobat.has_finished(round_trip) { return }
-  var chances = openings.Chances()
+  var forecast = Forecast(acrobat)
   for _ in 0..240 {
-    chances.try_tick(acrobat, round_trip, acrobat.tick)
+    forecast.try_next_tick(acrobat, round_trip)
     for steer in Steer.all {
-      expect chances.spans_for(steer).any(span => span.has(acrobat.tick))
+      expect forecast.green.spans_for(steer).any(span => span.has(acrobat.tick))
         == would_succeed(acrobat, round_trip, steer)
-      expect chances.step_spans_for(steer).any(span => span.has(acrobat.tick))
+      expect forecast.blue.spans_for(steer).any(span => span.has(acrobat.tick))
         == would_come_nearer(acrobat, round_trip, steer)
     }
 
