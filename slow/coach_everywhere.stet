@@ -10,7 +10,7 @@ import ../site/src/rules/acts { Act }
 import ../site/src/rules/course { Course }
 import ../site/src/rules/crossing { Crossing }
 import ../site/src/rules/flight { Steer }
-import ../site/src/rules/forecast { Forecast, effort_per_tick }
+import ../site/src/rules/forecast { Forecast }
 import ../site/src/rules/ribbon { Ribbon }
 import ../site/src/rules/rig { Side, top_grip }
 import ../site/src/rules/wave { cycle_ticks, shown_seconds, ticks_per_second }
@@ -38,11 +38,10 @@ fn all_ribbons() -> List<Ribbon> {
 // Plays as the page does, and returns the ticks until she's handed back.
 fn leave_to_the_coach(edit crossing: Crossing) -> Int {
   handed = copy crossing.acrobat
-  var outlook = Forecast(handed)
+  var forecast = Forecast(handed)
   crossing.hand_over()
   while crossing.coach is not none {
-    crossing.play(Controls {}, outlook)
-    outlook.extend(crossing.acrobat, crossing.course, effort_per_tick)
+    crossing.play(Controls {}, edit forecast)
     if crossing.acrobat.falls > handed.falls { panic("the coach let her fall") }
     if crossing.acrobat.tick > handed.tick + minute { panic("the coach took over a minute") }
   }

@@ -9,7 +9,7 @@ import ./rules/acrobat { Climb, Controls }
 import ./rules/acts { Act }
 import ./rules/crossing { Crossing }
 import ./rules/flight { Flight, Leap, Steer }
-import ./rules/forecast { Forecast, effort_per_tick }
+import ./rules/forecast { Forecast }
 import ./rules/openings
 import ./rules/spans { Span }
 import ./scene/figure
@@ -59,6 +59,7 @@ test "a pause holds her in the air, and she flies on afterward" {
 }
 
 test "a leap that's paused in the air still lands, if its key is held throughout" {
+  set_time_limit(2m)
   tab = start_act(:staircase)
   tab.key_down("right")
   wait(2s)
@@ -108,6 +109,7 @@ test "a pause says how to go on, for the coach or for the player" {
 }
 
 test "a pause just after a landing shows the bars beyond the first few" {
+  set_time_limit(2m)
   tab = ready_for(:staircase)
   let_go_at(tab, 38, "right")
   wait_for_clock(tab, 59)
@@ -199,7 +201,7 @@ type Pair {
   tab: BrowserTab,
   gives_second_chances: Bool,
   twin: Crossing,
-  outlook: Forecast,
+  forecast: Forecast,
   pressed: Controls = Controls {},
 }
 
@@ -208,7 +210,7 @@ fn Pair.new(act: Act, gives_second_chances: Bool) -> Pair {
   if gives_second_chances { tab.press("t") }
   tab.press("p")
   twin = Crossing(Frozen.of(act.course()))
-  Pair { tab, gives_second_chances, outlook: twin.outlook(), twin }
+  Pair { tab, gives_second_chances, forecast: twin.new_forecast(), twin }
 }
 
 fn keys_for(held: Controls) -> List<Str> {
@@ -235,12 +237,11 @@ fn Pair.toggle_coach(edit self) {
 fn Pair.play_frame(edit self) {
   for _ in 0..12 {
     had_coach = @twin.coach is not none
-    @twin.play(@pressed, @outlook)
+    @twin.play(@pressed, edit @forecast)
     @pressed.lets_go = false
-    @outlook.extend(@twin.acrobat, @twin.course, effort_per_tick)
     if @gives_second_chances and @twin.acrobat.has_just_met_the_net() {
       @twin.go_back()
-      @outlook = @twin.outlook()
+      @forecast = @twin.new_forecast()
       break
     }
 

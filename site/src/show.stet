@@ -4,7 +4,7 @@ import ./rules/acrobat { Acrobat }
 import ./rules/acts { Act }
 import ./rules/autopilot
 import ./rules/crossing { Crossing }
-import ./rules/forecast { Forecast, effort_per_tick }
+import ./rules/forecast { Forecast }
 import ./rules/music
 import ./rules/wave { ticks_per_second }
 import ./saved
@@ -26,11 +26,9 @@ var understudy = Acrobat(@course.start)
 
 pub var attempt = first_attempt()
 
-// The bars that have been found as the clock ran. The coach goes by these.
-var found = Forecast(@attempt.acrobat)
-
-// The bars that are shown. A pause has them all, even if she had only just landed or climbed.
-pub live outlook = if @mode == :paused { @found.whole(@attempt.acrobat, @course) } else { @found }
+// The bars that have been found for her hold, which are all that the coach goes by. Playing extends
+// them a little at each tick, and a player's pause fills in the rest.
+pub var forecast = Forecast(@attempt.acrobat)
 
 // Whether the present pause began with a second chance.
 pub var is_second_chance = false
@@ -55,13 +53,6 @@ pub live is_crossing = @mode is :paused | :playing
 
 // The coach, if it has her in a crossing that's still going on.
 pub live coach = if @is_crossing { @attempt.coach } else { none }
-
-// She's paused on a hold, in the player's hands, with no bar in sight.
-pub live is_at_a_loss = @mode == :paused
-  and @coach is none
-  and @attempt.acrobat.posture is :holding
-  and not @outlook.has_bars(:green)
-  and not @outlook.has_bars(:blue)
 
 // This has a name so that the claim in app.stet can allow it. That lets any function here call it,
 // so it refuses to replace a player's crossing.
@@ -88,7 +79,7 @@ pub fn start() {
   input.forget_let_go()
 
   @attempt = Crossing(@course)
-  @found = @attempt.outlook()
+  @forecast = @attempt.new_forecast()
   @is_second_chance = false
   @mode = :paused
 }
@@ -98,6 +89,15 @@ pub fn pause() {
   claim @mode == if old @mode == :playing { :paused } else { old @mode }
 
   if @mode == :playing { @mode = :paused }
+  fill_forecast_if_player_is_paused()
+}
+
+// A player keeps a pause's bars as she goes on. The coach mustn't, since it would stop a climb for
+// them. One that's handed her later waits until it would have found them all anyway.
+fn fill_forecast_if_player_is_paused() {
+  if @mode == :paused and @attempt.coach is none {
+    @forecast = @forecast.filled(@attempt.acrobat, @course)
+  }
 }
 
 // The player has turned to the help or another window, so a release may never be reported.
@@ -149,7 +149,7 @@ fn offer_second_chance() {
   }
 
   @attempt.go_back()
-  @found = @attempt.outlook()
+  @forecast = @attempt.new_forecast()
   @is_second_chance = true
   @mode = :paused
 }
@@ -164,6 +164,7 @@ pub fn toggle_coach() {
     resume()
   } else {
     @attempt.take_back()
+    fill_forecast_if_player_is_paused()
   }
 }
 
@@ -219,10 +220,7 @@ fn advance() {
       @understudy.step(@course, autopilot.controls_for(@understudy, @course))
       if @understudy.tick > @course.start + @course.rehearsal_ticks() + salute_ticks { rehearse() }
     }
-    :playing => {
-      @attempt.play(input.take_controls(), @found)
-      @found.extend(@attempt.acrobat, @course, effort_per_tick)
-    }
+    :playing => @attempt.play(input.take_controls(), edit @forecast)
     :reviewing if @is_replaying => {
       @replay_tick += 1
       if @replay_tick >= @attempt.acrobat.tick { look_at(@replay_tick) }
@@ -258,14 +256,6 @@ task run_clock {
       owed_ticks -= 1.0
     }
   }
-}
-
-// A player keeps a pause's bars as she goes on. The coach mustn't, since it would stop a climb for
-// them. One that's handed her later waits until it would have found them all anyway.
-task keep_the_bars {
-  run while @mode == :paused and @coach is none
-
-  @found = @outlook
 }
 
 task pause_when_away {

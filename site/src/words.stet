@@ -1,6 +1,8 @@
 // How the page puts things.
 import ./rules/acrobat { Acrobat }
-import ./rules/forecast { Advice }
+import ./rules/crossing { Crossing }
+import ./rules/flight { Steer }
+import ./rules/forecast { Advice, Forecast }
 import ./rules/rig { Station }
 import ./rules/wave
 
@@ -20,7 +22,28 @@ pub fn whereabouts(acrobat: Acrobat) -> Text {
   }
 }
 
-pub fn advice(given: Advice) -> Text {
+// The line above the bars. `forecast` has the bars that are drawn.
+pub fn line_of_advice(
+  crossing: Crossing,
+  forecast: Forecast,
+  steering: Steer,
+  is_paused: Bool,
+) -> Text {
+  if crossing.coach is not none { return "The coach has her. Any control takes her back." }
+
+  // A pause says what the bars are for, unless she's on a hold that has none.
+  if is_paused {
+    if forecast.has_bars(:green) or crossing.acrobat.posture is not :holding {
+      return "Green bars show when to let go, for each way of steering."
+    }
+
+    if forecast.has_bars(:blue) { return "Blue bars show leaps that bring you nearer." }
+  }
+
+  advice(forecast.advice(crossing.acrobat, crossing.course, steering))
+}
+
+fn advice(given: Advice) -> Text {
   match given {
     :let_go(:green, :straight) => "Now! Let go without steering."
     :let_go(:green, steer) => "Now! Steer {steer.name} and let go."

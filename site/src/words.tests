@@ -2,13 +2,11 @@ import ./rules/acrobat { Controls }
 import ./rules/acts { Act }
 import ./rules/autopilot
 import ./rules/course { Course }
-import ./rules/forecast { Forecast, horizon_ticks }
 import ./rules/openings
 
 fn is_told_to_wait(acrobat: Acrobat, course: Course) -> Bool {
-  var outlook = Forecast(acrobat)
-  outlook.extend(acrobat, course, horizon_ticks)
-  advice(outlook.advice(acrobat, course)).lower_ascii().contains("wait")
+  forecast = Forecast(acrobat).filled(acrobat, course)
+  advice(forecast.advice(acrobat, course)).lower_ascii().contains("wait")
 }
 
 // Every cycle is the same, so a chance that doesn't come in one never will.

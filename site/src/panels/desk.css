@@ -1,6 +1,6 @@
 .desk {
   display: grid;
-  grid-template: "arrows outlook leap" / auto minmax(0, 46rem) auto;
+  grid-template: "arrows forecast leap" / auto minmax(0, 46rem) auto;
   align-items: center;
   justify-content: center;
   gap: 0.75rem 2rem;
@@ -46,7 +46,7 @@
 .with-coach .advice { color: var(--orchid) }
 .with-coach .pad.held { border-color: var(--orchid); background: var(--orchid) }
 
-.outlook { grid-area: outlook }
+.forecast { grid-area: forecast }
 .advice { margin: 0 0 0.4rem; text-align: center }
 
 .lanes { display: grid; grid-template-columns: auto minmax(0, 1fr); align-items: center; column-gap: 0.6rem }
@@ -80,7 +80,7 @@
 
 /* A sideways phone has no room for a second row. */
 @media (width < 568px), (width < 640px) and (height >= 500px) {
-  .desk { grid-template: "outlook outlook" "arrows leap" / 1fr auto }
+  .desk { grid-template: "forecast forecast" "arrows leap" / 1fr auto }
   .pad-let_go { width: 7.5rem }
 }
 

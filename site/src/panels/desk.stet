@@ -2,12 +2,21 @@
 import icons { Icon }
 import ../input { Control }
 import ../rules/flight { Steer }
-import ../rules/forecast { horizon_ticks }
+import ../rules/forecast { Forecast, horizon_ticks }
 import ../rules/spans { Span }
 import ../show
 import ../words
 
 pub view Desk() {
+  live is_paused = show.mode == :paused
+
+  // Any pause draws every bar, even one that the coach hasn't found yet.
+  live drawn = if @is_paused {
+    show.forecast.filled(show.performer, show.course)
+  } else {
+    show.forecast
+  }
+
   <section class="desk" class.with-coach={show.coach is not none} aria-label="Controls">
     <div class="arrows">
       <PadButton control={:up} aria-label="Climb up"><Icon name={icons.arrow_up}/></PadButton>
@@ -17,22 +26,10 @@ pub view Desk() {
         <Icon name={icons.arrow_right}/>
       </PadButton>
     </div>
-    <div class="outlook">
-      <p class="advice">
-        if show.coach is not none {
-          "The coach has her. Any control takes her back."
-        } else if show.mode == :paused
-            and show.outlook.has_bars(:blue)
-            and not show.outlook.has_bars(:green) {
-          "Blue bars show leaps that bring you nearer."
-        } else if show.mode == :paused and not show.is_at_a_loss {
-          "Green bars show when to let go, for each way of steering."
-        } else {
-          {words.advice(show.outlook.advice(show.performer, show.course, show.steer))}
-        }
-      </p>
+    <div class="forecast">
+      <p class="advice">{words.line_of_advice(show.attempt, @drawn, show.steer, @is_paused)}</p>
       <div class="lanes" role="img" aria-label="The openings and steps in the next five seconds">
-        for steer in Steer.all { <Lane steer={steer}/> }
+        for steer in Steer.all { <Lane forecast={@drawn} steer={steer}/> }
       </div>
     </div>
     <PadButton control={:let_go}>"Let go"</PadButton>
@@ -71,14 +68,14 @@ table lane_label(steer: Steer) -> Str {
 
 fn percent_ahead(ticks: Int) -> F64 { (100.0 * F64(ticks) / F64(horizon_ticks)).round_to(2) }
 
-view Lane(steer: Steer) {
+view Lane(forecast: Forecast, steer: Steer) {
   <span class="lane-label" class.chosen={steer == show.steer}>{lane_label(steer)}</span>
   <svg class="lane lane-{steer.name}" class.chosen={steer == show.steer}>
     // The green bars come last, so that they cover the blue.
-    for span in show.outlook.bars(:blue, steer) key span.from {
+    for span in forecast.bars(:blue, steer) key span.from {
       <Bar span={span} class="blue" y="27.5%" height="45%"/>
     }
-    for span in show.outlook.bars(:green, steer) key span.from {
+    for span in forecast.bars(:green, steer) key span.from {
       <Bar span={span} class="green" height="100%"/>
     }
   </svg>

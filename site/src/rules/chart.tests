@@ -89,12 +89,11 @@ test "a fall goes down to the net and back" {
 }
 
 test "the coach's part runs from the hand-over to where she's taken back, even in the air" {
-  var crossing = Crossing(Frozen.of(Act.staircase.course())), outlook = Forecast(crossing.acrobat)
+  var crossing = Crossing(Frozen.of(Act.staircase.course())), forecast = Forecast(crossing.acrobat)
   for tick in 0..1000 {
     if tick == 30 { crossing.hand_over() }
     if tick == 160 { crossing.take_back() }
-    crossing.play(Controls { steer: :left }, outlook)
-    outlook.extend(crossing.acrobat, crossing.course, 12)
+    crossing.play(Controls { steer: :left }, edit forecast)
   }
 
   // Each tick is one unit wide.

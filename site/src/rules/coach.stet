@@ -3,7 +3,7 @@
 import ./acrobat { Acrobat, Controls }
 import ./course { Course }
 import ./flight { Leap }
-import ./forecast { Forecast }
+import ./forecast { Advice, Forecast }
 import ./wave { ticks_per_second }
 
 // It waits this long when it's handed her and after each landing, by when it has seen every bar.
@@ -18,9 +18,9 @@ pub type Coach { handed: Acrobat, pub readonly pressing: Controls = Controls {} 
 pub fn Coach.new(handed: Acrobat) -> Coach { Coach { handed } }
 
 // Chooses what to press for one tick.
-pub fn Coach.decide(edit self, acrobat: Acrobat, course: Course, outlook: Forecast) {
+pub fn Coach.decide(edit self, acrobat: Acrobat, course: Course, forecast: Forecast) {
   // It only lets go for a leap that lands safely, and it keeps to that leap's steering in the air.
-  claim if acrobat.posture is :holding and @pressing.lets_go and outlook.hold == acrobat.hold {
+  claim if acrobat.posture is :holding and @pressing.lets_go and forecast.hold == acrobat.hold {
     Leap { from: acrobat.hold, tick: acrobat.tick, steer: @pressing.steer }.is_safe()
   }
 
@@ -31,11 +31,11 @@ pub fn Coach.decide(edit self, acrobat: Acrobat, course: Course, outlook: Foreca
   } else if acrobat.tick - max(@handed.tick, acrobat.changed_at) < waiting_ticks {
     Controls {}
   } else {
-    follow(outlook.advice(acrobat, course, steering: none))
+    follow(forecast.advice(acrobat, course, steering: none))
   }
 }
 
-fn follow(advice: forecast.Advice) -> Controls {
+fn follow(advice: Advice) -> Controls {
   match advice {
     :let_go(_, steer) => Controls { steer, lets_go: true }
     :get_ready(_, steer) => Controls { steer }

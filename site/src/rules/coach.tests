@@ -1,6 +1,5 @@
 import ./acts { Act }
 import ./crossing { Crossing }
-import ./forecast { effort_per_tick }
 import ./helpers { Moves, after_leaps, clock, copying, leap_at }
 
 const round_trip = Act.round_trip.course()
@@ -10,12 +9,11 @@ const round_trip = Act.round_trip.course()
 fn coach_until(edit crossing: Crossing, stop: fn(Crossing) -> Bool) {
   crossing.hand_over()
   expect crossing.coach is not none
-  var outlook = Forecast(crossing.acrobat)
+  var forecast = Forecast(crossing.acrobat)
   deadline = crossing.acrobat.tick + 60 * 120
   while crossing.coach is not none and not stop(crossing) {
     expect crossing.acrobat.tick < deadline
-    crossing.play(Controls { steer: :left, climb: :up, lets_go: true }, outlook)
-    outlook.extend(crossing.acrobat, crossing.course, effort_per_tick)
+    crossing.play(Controls { steer: :left, climb: :up, lets_go: true }, edit forecast)
   }
 }
 

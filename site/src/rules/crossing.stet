@@ -3,7 +3,7 @@ import ./acrobat { Acrobat, Controls }
 import ./coach { Coach }
 import ./course { Course }
 import ./flight { Ending, Leap, Steer }
-import ./forecast { Forecast, effort_per_tick, horizon_ticks }
+import ./forecast { Forecast }
 import ./lanes { Lanes }
 import ./openings
 import ./rig { Hold }
@@ -127,8 +127,9 @@ pub fn Crossing.take_back(edit self) {
   @coach = none
 }
 
-// One tick of play. What the player has pressed is ignored while the coach has her.
-pub fn Crossing.play(edit self, pressed: Controls, outlook: Forecast) {
+// One tick of play. While the coach has her, it goes by the forecast, and what the player has
+// pressed is ignored. The forecast is then extended for the next tick.
+pub fn Crossing.play(edit self, pressed: Controls, edit forecast: Forecast) {
   claim if old @coach is none {
     identical(@acrobat, (old @acrobat).stepped(@course, pressed))
   }
@@ -138,8 +139,9 @@ pub fn Crossing.play(edit self, pressed: Controls, outlook: Forecast) {
     identical(@acrobat, (old @acrobat).stepped(@course, controls))
   }
 
-  if edit @coach is some(coach) { coach.decide(@acrobat, @course, outlook) }
+  if edit @coach is some(coach) { coach.decide(@acrobat, @course, forecast) }
   @step(@coach?.pressing else pressed)
+  forecast.extend(@acrobat, @course)
 }
 
 pub fn Crossing.step(edit self, controls: Controls) {
@@ -219,16 +221,15 @@ pub fn Crossing.go_back(edit self) {
   @keyframes.push(Keyframe { acrobat: @acrobat, controls: Controls {} })
 }
 
-// A whole forecast for her present hold. It's begun a little earlier, since a bar that has nearly
-// passed would otherwise seem too brief to show.
-pub fn Crossing.outlook(self) -> Forecast {
+// The forecast to go on with when the clock has just been set. It's begun a little earlier, since a
+// bar that has nearly passed would otherwise seem too brief to show.
+pub fn Crossing.new_forecast(self) -> Forecast {
   claim result.hold == @acrobat.hold
 
   from = max(@acrobat.tick - openings.briefest_ticks, @course.start)
-  var outlook = Forecast(@replay(from))
-  for tick in from..@acrobat.tick { outlook.extend(@replay(tick), @course, effort_per_tick) }
-  outlook.extend(@acrobat, @course, horizon_ticks)
-  outlook
+  var forecast = Forecast(@replay(from))
+  for tick in from..@acrobat.tick { forecast.extend(@replay(tick), @course) }
+  forecast.filled(@acrobat, @course)
 }
 
 // Lets a leap or a bounce play out, so that a crossing which is cut short still ends on a hold. The

@@ -73,9 +73,8 @@ test "the missed openings follow the model before the turn and after it, and so 
 }
 
 fn bars_ahead(crossing: Crossing) -> List<Span> {
-  var outlook = Forecast(crossing.acrobat)
-  outlook.extend(crossing.acrobat, crossing.course, horizon_ticks)
-  Steer.all.flat_map(steer => outlook.bars(:green, steer))
+  forecast = Forecast(crossing.acrobat).filled(crossing.acrobat, crossing.course)
+  Steer.all.flat_map(steer => forecast.bars(:green, steer))
 }
 
 // She holds still for five seconds. This returns the green bars that were forecast for them.
@@ -102,10 +101,10 @@ test "whenever she lets go, she has missed just the green bars that had wholly p
   set_time_limit(2m)
   var crossing = after_leaps(staircase, each(0..9))
   for _ in 0..90 { crossing.step(Controls { climb: :up }) }
-  (arrived, forecast) = (crossing.acrobat.tick, bars_ahead(crossing))
+  (arrived, ahead) = (crossing.acrobat.tick, bars_ahead(crossing))
 
   // A bar that was already open as she arrived may have begun during her climb.
-  bars = spans.join(forecast).filter(bar => bar.from > arrived)
+  bars = spans.join(ahead).filter(bar => bar.from > arrived)
   for tick in arrived..arrived + horizon_ticks - 12 {
     var leapt = copy crossing
     leapt.step(Controls { lets_go: true })
@@ -153,10 +152,10 @@ test "an opening isn't missed if the coach had her for even one tick of it" {
     (second.until, true),
   )
 
-  var crossing = Crossing(Frozen.of(staircase))
+  var crossing = Crossing(Frozen.of(staircase)), forecast = Forecast(crossing.acrobat)
   for _ in 0..horizon_ticks {
     if crossing.acrobat.tick == tick { crossing.hand_over() }
-    crossing.play(Controls {}, Forecast(crossing.acrobat))
+    crossing.play(Controls {}, edit forecast)
     crossing.take_back()
   }
 
@@ -207,12 +206,9 @@ test "a second chance goes back no further than the end of a bounce, which stays
 }
 
 test "a second chance undoes the coach's part, but the crossing stays coached" {
-  var crossing = Crossing(Frozen.of(staircase)), outlook = Forecast(crossing.acrobat)
+  var crossing = Crossing(Frozen.of(staircase)), forecast = Forecast(crossing.acrobat)
   crossing.hand_over()
-  while crossing.acrobat.posture is :holding {
-    outlook.extend(crossing.acrobat, staircase, 12)
-    crossing.play(Controls {}, outlook)
-  }
+  while crossing.acrobat.posture is :holding { crossing.play(Controls {}, edit forecast) }
 
   crossing.take_back()
   while crossing.acrobat.posture is :flying(_) { crossing.step(Controls { steer: :left }) }

@@ -13,7 +13,7 @@ import ./wave { ticks_per_second }
 pub const horizon_ticks = 5 * ticks_per_second
 
 // Each tick of play looks this many ticks further ahead, which fills a forecast in `looking_ticks`.
-pub const effort_per_tick = 12
+const effort_per_tick = 12
 const looking_ticks = ticks_per_second / 2
 
 // A green bar is an opening, and a blue one leads nearer to her mark. The advice prefers green.
@@ -40,8 +40,25 @@ pub fn Forecast.new(acrobat: Acrobat) -> Forecast {
   }
 }
 
+// Looks as much further ahead as one tick of play has time for.
+pub fn Forecast.extend(edit self, acrobat: Acrobat, course: Course) {
+  claim @hold == acrobat.hold
+
+  @extend_by(effort_per_tick, acrobat, course)
+}
+
+// This forecast with the rest of the next five seconds tried.
+pub fn Forecast.filled(self, acrobat: Acrobat, course: Course) -> Forecast {
+  claim result.hold == acrobat.hold
+  claim if acrobat.posture is :holding { result.frontier >= acrobat.tick + horizon_ticks }
+
+  var extended = self
+  extended.extend_by(horizon_ticks, acrobat, course)
+  extended
+}
+
 // Tries up to `effort` more ticks, starting over if she has moved or has something new to go for.
-pub fn Forecast.extend(edit self, acrobat: Acrobat, course: Course, effort: Int) {
+fn Forecast.extend_by(edit self, effort: Int, acrobat: Acrobat, course: Course) {
   claim @hold == acrobat.hold
 
   is_holding = acrobat.posture is :holding
@@ -67,16 +84,6 @@ fn Forecast.try_next_tick(edit self, acrobat: Acrobat, course: Course) {
   }
 
   @frontier += 1
-}
-
-// This forecast with the rest of the next five seconds tried.
-pub fn Forecast.whole(self, acrobat: Acrobat, course: Course) -> Forecast {
-  claim result.hold == acrobat.hold
-  claim if acrobat.posture is :holding { result.frontier >= acrobat.tick + horizon_ticks }
-
-  var extended = self
-  extended.extend(acrobat, course, horizon_ticks)
-  extended
 }
 
 pub fn Forecast.bars(self, color: Color, steer: Steer) -> List<Span> {
@@ -124,7 +131,7 @@ pub fn Forecast.advice(
   }
 
   // Each grip of a climb starts the forecast over, so this can't wait for it on the way down. At
-  // the bottom, or on a platform, a whole forecast always has a bar.
+  // the bottom, or on a platform, a filled forecast always has a bar.
   has_just_landed = acrobat.tick - acrobat.changed_at < looking_ticks
   is_at_the_bottom = acrobat.hold.climbed(-1) == acrobat.hold
   if is_looking and (has_just_landed or is_at_the_bottom) {

@@ -8,7 +8,7 @@ import ./ribbon
 
 fn advice_for(acrobat: Acrobat, course: Course, effort: Int = horizon_ticks) -> Advice {
   var forecast = Forecast(acrobat)
-  forecast.extend(acrobat, course, effort)
+  forecast.extend_by(effort, acrobat, course)
   forecast.advice(acrobat, course)
 }
 
@@ -17,7 +17,7 @@ test "each leap of a rehearsal falls in an opening of the forecast" {
   var acrobat = Acrobat(course.start)
   var forecast = Forecast(acrobat)
   while not acrobat.has_finished(course) {
-    forecast.extend(acrobat, course, 12)
+    forecast.extend(acrobat, course)
     controls = autopilot.controls_for(acrobat, course)
     if controls.lets_go {
       expect forecast.bars(:green, controls.steer)[0].has(acrobat.tick)
@@ -34,7 +34,7 @@ fn follow_advice(course: Course, dawdling_seconds: Int) -> F64 {
   var forecast = Forecast(acrobat)
   while not acrobat.has_finished(course) {
     expect acrobat.falls == 0 and acrobat.tick < start + 3 * 7200
-    forecast.extend(acrobat, course, 12)
+    forecast.extend(acrobat, course)
     match forecast.advice(acrobat, course) {
       :let_go(:green, steer) => {
         before = copy acrobat
@@ -87,7 +87,7 @@ test "a chance with 11 ticks left as the net returns her gets no green bar" {
   // She's back on the platform at tick 7001, and steering right works until 7012.
   while acrobat.tick < 7002 {
     acrobat.step(course, Controls { steer: :left, lets_go: acrobat.tick == 6580 })
-    forecast.extend(acrobat, course, 12)
+    forecast.extend(acrobat, course)
   }
 
   expect acrobat.falls == 1 and acrobat.changed_at == 7001
@@ -107,19 +107,18 @@ test "however she comes to a hold, the forecast is as if she'd started there" (l
     takeoff = acrobat.tick + delay
     while acrobat.tick <= takeoff or acrobat.posture is not :holding {
       acrobat.step(course, Controls { steer, lets_go: acrobat.tick == takeoff })
-      kept.extend(acrobat, course, 2)
+      kept.extend_by(2, acrobat, course)
     }
 
     var fresh = Forecast(acrobat)
-    fresh.extend(acrobat, course, 2)
+    fresh.extend_by(2, acrobat, course)
     expect kept == fresh
   }
 }
 
 // One lane's bars of one color, by the crossing's clock.
 fn bars(acrobat: Acrobat, course: Course, color: Color, steer: Steer) -> List<Text> {
-  var forecast = Forecast(acrobat)
-  forecast.extend(acrobat, course, horizon_ticks)
+  forecast = Forecast(acrobat).filled(acrobat, course)
   forecast.bars(color, steer).map(bar => "{clock(bar.from, course)} to {clock(bar.until, course)}")
 }
 
@@ -146,7 +145,7 @@ fn expect_a_bar_at_each_takeoff(course: Course) {
     }
 
     var forecast = Forecast(acrobat)
-    forecast.extend(acrobat, course, 12)
+    forecast.extend(acrobat, course)
     expect forecast.advice(acrobat, course, hung.leap.steer) == :let_go(:green, hung.leap.steer)
   }
 }
@@ -235,7 +234,7 @@ test "with no bar of either color, off the mark, the advice is to climb down" {
   var acrobat = short_of_the_mark(course)
 
   // A bar may yet be found for where she has landed.
-  expect advice_for(acrobat, course, effort: 12) == :undecided
+  expect advice_for(acrobat, course, effort: effort_per_tick) == :undecided
   while acrobat.tick < course.start + 35 * 12 { acrobat.step(course, Controls { climb: :up }) }
   for steer in Steer.all {
     expect bars(acrobat, course, :green, steer) == [] and bars(acrobat, course, :blue, steer) == []
@@ -243,11 +242,11 @@ test "with no bar of either color, off the mark, the advice is to climb down" {
 
   expect advice_for(acrobat, course) == :climb_to_the_bottom
   while acrobat.hold != :rope(1, 0) {
-    expect advice_for(acrobat, course, effort: 12) == :climb_to_the_bottom
+    expect advice_for(acrobat, course, effort: effort_per_tick) == :climb_to_the_bottom
     acrobat.step(course, Controls { climb: :down })
   }
 
-  expect advice_for(acrobat, course, effort: 12) == :undecided
+  expect advice_for(acrobat, course, effort: effort_per_tick) == :undecided
   expect bars(acrobat, course, :blue, :right)[0] == "5.1 to 5.6"
 }
 

@@ -93,12 +93,11 @@ test "any two close times of up to two minutes compare as they read" {
 
 // The coach has her for so many ticks of the hop's course, and the player then hops if it hasn't.
 fn hop_after_coaching(ticks: Int) -> Crossing {
-  var crossing = Crossing(hop_at(0).course), outlook = Forecast(crossing.acrobat)
+  var crossing = Crossing(hop_at(0).course), forecast = Forecast(crossing.acrobat)
   crossing.hand_over()
   while not crossing.is_finished() {
     if crossing.acrobat.tick == ticks { crossing.take_back() }
-    crossing.play(Controls { lets_go: true }, outlook)
-    outlook.extend(crossing.acrobat, crossing.course, 12)
+    crossing.play(Controls { lets_go: true }, edit forecast)
   }
 
   crossing
