@@ -229,6 +229,26 @@ fn advance() {
   }
 }
 
+fn advance_with_sound() {
+  before = copy @performer
+  advance()
+  for note in music.notes_between(before, @performer) { sound.play(note) }
+}
+
+// One tick, and then whatever it calls for: a second chance, the review, or a pause once the coach
+// has handed her back.
+fn run_tick() {
+  had_coach = @coach is not none
+  advance_with_sound()
+  offer_second_chance()
+  if @is_crossing and @attempt.is_finished() {
+    end_crossing()
+  } else if had_coach and @coach is none {
+    pause()
+  }
+}
+
+// Turns the browser's frames into ticks.
 task run_clock {
   run while if @mode == :reviewing { @is_replaying } else { @mode != :paused }
 
@@ -241,18 +261,7 @@ task run_clock {
     last_frame = now
     owed_ticks += seconds * F64(ticks_per_second) * if @is_slow { 0.5 } else { 1.0 }
     while owed_ticks >= 0.5 {
-      before = copy @performer
-      had_coach = @coach is not none
-      advance()
-      for note in music.notes_between(before, @performer) { sound.play(note) }
-
-      offer_second_chance()
-      if @is_crossing and @attempt.is_finished() {
-        end_crossing()
-      } else if had_coach and @coach is none {
-        pause()
-      }
-
+      run_tick()
       owed_ticks -= 1.0
     }
   }
