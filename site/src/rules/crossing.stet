@@ -128,7 +128,7 @@ pub fn Crossing.take_back(edit self) {
 }
 
 // One tick of play. While the coach has her, it goes by the forecast, and what the player has
-// pressed is ignored. The forecast is then extended for the next tick.
+// pressed is ignored. A coach that's done hands her back, and the forecast is extended.
 pub fn Crossing.play(edit self, pressed: Controls, edit forecast: Forecast) {
   claim if old @coach is none {
     identical(@acrobat, (old @acrobat).stepped(@course, pressed))
@@ -141,9 +141,11 @@ pub fn Crossing.play(edit self, pressed: Controls, edit forecast: Forecast) {
 
   if edit @coach is some(coach) { coach.decide(@acrobat, @course, forecast) }
   @step(@coach?.pressing else pressed)
+  if @coach is some(coach) and coach.is_done(@acrobat, @course) { @coach = none }
   forecast.extend(@acrobat, @course)
 }
 
+// Moves her on by one tick, and keeps the record.
 pub fn Crossing.step(edit self, controls: Controls) {
   // The player's acrobat takes one step and nothing more, so promises.stet holds for her.
   claim identical(@acrobat, (old @acrobat).stepped(@course, controls))
@@ -157,30 +159,49 @@ pub fn Crossing.step(edit self, controls: Controls) {
         and (@acrobat.posture is not :holding or @acrobat.hold != old @acrobat.hold)))
 
   before = copy @acrobat
-  if @keyframes.last()?.controls != controls or before.tick % ticks_per_second == 0 {
-    @keyframes.push(Keyframe { acrobat: before, controls })
-  }
+  @record_keyframe(controls)
+  @record_green_leaps()
+  @record_retry_tick()
+  @move_acrobat(controls)
+  if ended_jump(before, @acrobat) is some(jump) { @jumps.push(jump) }
+  if @coach is not none { @record_coaching(before) }
+}
 
-  if openings.is_waiting_to_leap(before, @course) {
-    for steer in Steer.all {
-      leap = Leap { from: before.hold, tick: before.tick, steer }
-      if openings.makes_progress(leap.fly(), before, @course) { @green.add(leap) }
-    }
+// There's one at least every second, so that a replay never has far to run.
+fn Crossing.record_keyframe(edit self, controls: Controls) {
+  if @keyframes.last()?.controls != controls or @acrobat.tick % ticks_per_second == 0 {
+    @keyframes.push(Keyframe { acrobat: @acrobat, controls })
   }
+}
 
-  if before.posture is :holding {
-    @retry_tick = max(before.tick - ticks_per_second, max(before.changed_at, @course.start))
+fn Crossing.record_green_leaps(edit self) {
+  if not openings.is_waiting_to_leap(@acrobat, @course) { return }
+  for steer in Steer.all {
+    leap = Leap { from: @acrobat.hold, tick: @acrobat.tick, steer }
+    if openings.makes_progress(leap.fly(), @acrobat, @course) { @green.add(leap) }
   }
+}
 
+fn Crossing.record_retry_tick(edit self) {
+  if @acrobat.posture is not :holding { return }
+  @retry_tick = max(@acrobat.tick - ticks_per_second, max(@acrobat.changed_at, @course.start))
+}
+
+// The keyframes and the retry tick have to be ready for this move.
+fn Crossing.move_acrobat(edit self, controls: Controls) {
+  proved require @keyframes.last()?.controls == controls
+  proved require @acrobat.posture is not :holding
+    or max(@acrobat.changed_at, @course.start) <= @retry_tick <= @acrobat.tick
+
+  had = @acrobat.ribbons
   @acrobat.step(@course, controls)
   @lived = proof_only(@lived + [@acrobat])
-  if @acrobat.ribbons > before.ribbons { @ribbon_ticks.push(@acrobat.tick) }
-  if ended_jump(before, @acrobat) is some(jump) { @jumps.push(jump) }
+  if @acrobat.ribbons > had { @ribbon_ticks.push(@acrobat.tick) }
+}
 
-  coach = @coach else return
+fn Crossing.record_coaching(edit self, before: Acrobat) {
   spans.add_tick(edit @coach_spans, before.tick)
   if @acrobat.posture is not :holding or @acrobat.hold != before.hold { @is_coached = true }
-  if coach.is_done(@acrobat, @course) { @coach = none }
 }
 
 fn ended_jump(before: Acrobat, after: Acrobat) -> Jump? {
@@ -250,6 +271,8 @@ pub fn Crossing.missed_openings(self) -> List<Span> {
     }
   }
 
+  // She still has her hold as the tick of letting go begins, so a span that she cut short has that
+  // tick in it, and its `until` is the next.
   cut_at = Set.of(@jumps.map(jump => jump.span.from + 1))
   offered = Steer.all.flat_map(steer => {
     @green.spans_for(steer).filter(span => {
@@ -275,7 +298,6 @@ fn Crossing.would_have_been_fair(self, span: Span, steer: Steer) -> Bool {
 
 // The acrobat as she was at an earlier tick.
 pub fn Crossing.replay(self, tick: Int) -> Acrobat {
-  claim if tick == @acrobat.tick { identical(result, @acrobat) }
   claim if @course.start <= tick <= @acrobat.tick {
     identical(result, @lived[tick - @course.start])
   }
