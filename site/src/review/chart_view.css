@@ -3,7 +3,6 @@
 .legend span { display: flex; align-items: center; gap: 0.35rem }
 .legend svg { width: 1.5rem }
 
-.scroller { overflow-x: auto; margin-block: 0.3rem; container-type: inline-size }
 .sheet { display: grid; grid-template-columns: minmax(0, 1fr); min-width: 44rem; color: var(--haze); user-select: none }
 .chart { grid-area: 1 / 1; width: 100%; cursor: ew-resize }
 .lane-names { grid-area: 1 / 1; position: sticky; left: 0; overflow: visible; pointer-events: none }

@@ -1,5 +1,4 @@
 // Draws the chart of swings over time. Pointing at it shows that moment on the stage.
-import page
 import ../drawing { hue, line_through, translate }
 import ../rules/chart { Sheet, lane_height, lane_y, net_y }
 import ../rules/pattern
@@ -7,6 +6,8 @@ import ../rules/rig { last_station }
 import ../rules/spans { Span }
 import ../rules/wave { cord_count, ticks_per_second }
 import ../show
+import ./gestures { Gesture, Pointable }
+import ./scroller { Scroller }
 
 // The labels go in a margin round the lanes.
 const left_margin = 58.0
@@ -14,93 +15,29 @@ const top_margin = 20.0
 const full_width = left_margin + chart.width + chart.right_margin
 const full_height = top_margin + net_y + 22.0
 
-// review.css gives the whole chart room in such a window, however low it is.
-const wide_window = "(min-width: 68rem)"
-
-// A browser has begun to scroll before a finger has gone this many pixels.
-const least_drag = 20.0
-
-fn fits() -> Bool {
-  (some(whole), some(visible)) =
-    (page.rect(".chart"), page.rect("#chart-scroller")) else return false
-  whole.width < visible.width + 1.0
-}
-
 pub view Chart() {
-  var is_dragging = false
-
-  // Where a finger came down, until it's known whether that's a tap, a drag or a swipe to scroll.
-  var touch: PointerEvent? = none
-  var window_width = Window.size().0
+  var gesture = Gesture.idle
   live sheet = chart.sheet_at(show.attempt.span(), show.performer.tick)
+  live cursor_x = @sheet.x(show.performer.tick)
 
-  fn look_under(event: PointerEvent) {
-    show.look_at(@sheet.tick_at(event.x * full_width / event.width - left_margin))
-  }
-
-  fn press(event: PointerEvent) {
-    if event.touch or event.pen {
-      @touch = event
-    } else {
-      @is_dragging = event.button == 0
-      look_under(event)
-    }
-  }
-
-  fn move_to(event: PointerEvent) {
-    if @touch is some(start) and start.id == event.id {
-      (across, down) = (event.client_x - start.client_x, event.client_y - start.client_y)
-      if across.abs() > max(least_drag, down.abs()) and fits() { @is_dragging = true }
-    }
-
-    if @is_dragging { look_under(event) }
-  }
-
-  // A swipe that scrolls is canceled, and never gets here.
-  fn lift(event: PointerEvent) {
-    if @touch?.id == event.id and not @is_dragging {
-      // The chart stays still under a tap, as it does under a drag.
-      @is_dragging = true
-      look_under(event)
-      await next_draw()
-    }
-
-    release()
-  }
-
-  fn release() { (@touch, @is_dragging) = (none, false) }
-
-  // The height is left out, since a phone changes that whenever its address bar slides away.
-  task follow_window {
-    loop {
-      await Window.wait_for(["resize"])
-      @window_width = Window.size().0
-    }
-  }
-
-  // On a narrow screen the chart scrolls sideways, and this keeps the cursor in view.
-  task follow_cursor {
-    restart on show.performer.tick, @window_width
-
-    if @is_dragging or Window.matches_media(wide_window) { return }
-    await next_draw()
-    (some(whole), some(visible)) = (page.rect(".chart"), page.rect("#chart-scroller")) else return
-    left = (whole.width - visible.width) * @sheet.x(show.performer.tick) / chart.width
-    Window.scroll("chart-scroller", left.to_int_clamped(), 0)
+  fn look_under(pointer: PointerEvent) {
+    show.look_at(@sheet.tick_at(pointer.x * full_width / pointer.width - left_margin))
   }
 
   <Legend sheet={@sheet}/>
-  <div id="chart-scroller" class="scroller">
+  <Scroller
+    tick={show.performer.tick}
+    share={@cursor_x / chart.width}
+    stays_still={@gesture.is_choosing()}
+  >
     <div class="sheet">
-      <svg
+      <Pointable
         class="chart"
         viewBox="{-left_margin} {-top_margin} {full_width} {full_height}"
         role="img"
         aria-label="Each cord’s swings over time, with your route and the openings that you missed"
-        on.pointerdown={press(event)}
-        on.pointermove={move_to(event)}
-        on.pointerup={await lift(event)}
-        on.pointercancel={release()}
+        gesture={edit @gesture}
+        on.choose={look_under(value)}
       >
         <Axes sheet={@sheet}/>
         <Swings sheet={@sheet}/>
@@ -108,11 +45,11 @@ pub view Chart() {
           <MissedOpening sheet={@sheet} opening={opening}/>
         }
         <Route sheet={@sheet}/>
-        <path class="cursor" d="M{@sheet.x(show.performer.tick).round_to(1)} -3V{net_y + 3.0}"/>
-      </svg>
+        <path class="cursor" d="M{@cursor_x.round_to(1)} -3V{net_y + 3.0}"/>
+      </Pointable>
       <LaneNames/>
     </div>
-  </div>
+  </Scroller>
 }
 
 view Legend(sheet: Sheet) {

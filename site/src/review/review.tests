@@ -185,6 +185,25 @@ test "pressing on the chart shows that moment, and passing over it doesn't" {
   expect score(tab)[1] == "3.0 s"
 }
 
+test "a chart that doesn't fit stays still under the mouse, and then follows the slider again" {
+  set_time_limit(2m)
+  tab = review_of_five_seconds()
+  tab.resize(390, 900)
+  wait(300ms)
+  left_edge = tab.bounding_box(css(".chart")).x
+  tab.point_at(css(".chart"), 800.0, 50.0)
+  tab.pointer_down()
+  wait(300ms)
+  tab.point_at(css(".chart"), 700.0, 50.0)
+  tab.pointer_up()
+  wait(300ms)
+  expect score(tab)[1] == "3.5 s" and tab.bounding_box(css(".chart")).x == left_edge
+
+  tab.type("Moment of the crossing", "0")
+  expect_cursor_in_view(tab)
+  expect tab.bounding_box(css(".chart")).x > left_edge
+}
+
 test "dragging to the chart's right edge reaches the crossing's last moment" {
   set_time_limit(2m)
   tab = review_of_five_seconds()
