@@ -42,11 +42,11 @@ button:not(.icon) { padding-inline: 0.4rem; border: 1px solid var(--orchid); fon
 button:not(.icon)[aria-pressed="true"] { background: var(--orchid) }
 
 /* A tap and a thumb that's down elsewhere mustn't be taken for a pinch. */
-.crowded button { touch-action: none }
+:global(.crossing) button { touch-action: none }
 
 /* The buttons are larger on a touch screen, and get narrower where they wouldn't fit. */
 @media (width < 1000px) {
-  .crowded { grid-template-columns: minmax(max-content, 1fr) auto minmax(0, max-content) }
+  :global(.crossing) header { grid-template-columns: minmax(max-content, 1fr) auto minmax(0, max-content) }
   .icon { flex-shrink: 1; min-width: 0 }
 }
 
@@ -57,9 +57,9 @@ button:not(.icon)[aria-pressed="true"] { background: var(--orchid) }
 
 @media (width < 720px) {
   header { grid-template-columns: minmax(max-content, 1fr) auto minmax(0, max-content) }
-  .crowded { grid-template-columns: auto minmax(0, 1fr) }
-  .crowded .act { display: none }
-  .crowded .commands { justify-content: space-between }
+  :global(.crossing) header { grid-template-columns: auto minmax(0, 1fr) }
+  :global(.crossing) .act { display: none }
+  :global(.crossing) .commands { justify-content: space-between }
   .commands { gap: 0 }
   .act strong, dd { font-size: 1rem }
 }
@@ -76,8 +76,8 @@ button:not(.icon)[aria-pressed="true"] { background: var(--orchid) }
 
 /* A sideways phone has no room for a second row. */
 @media (width < 568px), (width < 720px) and (height >= 500px) {
-  header, .crowded { grid-template-columns: minmax(0, 1fr) auto; column-gap: 0 }
+  header, :global(.crossing) header { grid-template-columns: minmax(0, 1fr) auto; column-gap: 0 }
   .score { grid-area: 2 / 1 / 3 / 3; justify-content: space-between }
   .score div { display: flex; align-items: baseline; gap: 0.4rem; min-width: 0 }
-  .crowded .commands { grid-column: 1 / 3 }
+  :global(.crossing) .commands { grid-column: 1 / 3 }
 }

@@ -4,7 +4,7 @@ import ../show
 import ../words
 
 pub view TopBar() {
-  <header class.crowded={show.is_crossing}>
+  <header>
     <p class="act">
       <small>
         if show.mode == :rehearsing { "Now rehearsing" } else { "Your act" }

@@ -15,7 +15,7 @@ import ./tent { Tent }
 const camera_lead = 120.0
 
 pub view Stage(children: view()) {
-  <div id="stage" class="stage" class.close={show.is_crossing}>
+  <div id="stage" class="stage">
     <div class="floor" class.makes-room={show.mode != :reviewing}>
       <div class="frame"><Camera/></div>
       <div class="wings">children()</div>
