@@ -30,6 +30,9 @@ pub var attempt = first_attempt()
 // them a little at each tick, and a player's pause fills in the rest.
 pub var forecast = Forecast(@attempt.acrobat)
 
+// This can take longer than a frame, so it's only read in a pause, and worked out once there.
+pub live filled_forecast = @forecast.filled(@attempt.acrobat, @course)
+
 // Whether the present pause began with a second chance.
 pub var is_second_chance = false
 
@@ -95,9 +98,7 @@ pub fn pause() {
 // A player keeps a pause's bars as she goes on. The coach mustn't, since it would stop a climb for
 // them. One that's handed her later waits until it would have found them all anyway.
 fn fill_forecast_if_player_is_paused() {
-  if @mode == :paused and @attempt.coach is none {
-    @forecast = @forecast.filled(@attempt.acrobat, @course)
-  }
+  if @mode == :paused and @attempt.coach is none { @forecast = @filled_forecast }
 }
 
 // The player has turned to the help or another window, so a release may never be reported.

@@ -11,11 +11,7 @@ pub view Desk() {
   live is_paused = show.mode == :paused
 
   // Any pause draws every bar, even one that the coach hasn't found yet.
-  live drawn = if @is_paused {
-    show.forecast.filled(show.performer, show.course)
-  } else {
-    show.forecast
-  }
+  live drawn = if @is_paused { show.filled_forecast } else { show.forecast }
 
   <section class="desk" class.with-coach={show.coach is not none} aria-label="Controls">
     <div class="arrows">
