@@ -1,5 +1,5 @@
 import test_tabs { css, open_tab, wait }
-import ./helpers { place_of, score, start_act }
+import ./helpers { advice, place_of, score, start_act, wait_for_clock, whereabouts }
 import ./rules/point { Point }
 
 with test_tabs
@@ -47,6 +47,24 @@ test "each press of Encore hangs other ribbons" {
     hung = List.filled_by(tab.count(css(".ribbon")), i => place_of(tab, "#ribbon-{i + 1}"))
     expect hung != shown
     shown = hung
+  }
+}
+
+test "README.md's first leap works as it's shown, early or late" {
+  set_time_limit(2m)
+  tab = open_tab("/")
+  tab.set_frame_rate(10)
+  tab.click("Perform this act")
+  for tenths in 13..=23 {
+    expect tab.is_visible("Ready?")
+    tab.key_down("right")
+    wait_for_clock(tab, tenths)
+    expect advice(tab) == "Now! Steer right and let go." and tab.count(css(".arc.open")) == 1
+    tab.press("space")
+    wait(1500ms)
+    expect whereabouts(tab) == "on cord 1" and score(tab)[0] == "1 of 9"
+    tab.key_up("right")
+    tab.press("r")
   }
 }
 
